@@ -1,0 +1,94 @@
+// The poem: who is in it, and who says each line.
+import unicode
+
+pub const max_lines = 1_000
+pub const max_cast = 32
+pub const max_text_size = 1_024
+const max_name_size = 64
+
+// A performer, as a position in the cast.
+pub type Voice = Size
+
+pub data Line {
+  number: Size,         // Its line number in the file, which is how performers refer to it.
+  voices: List<Voice>,  // In the cast's order. A shared line has several.
+  text: Text,
+}
+
+pub type Script { pub readonly cast: List<Text>, pub readonly lines: List<Line> }
+
+pub table Problem   | message: Literal {
+  no_speaker        | "a line has to look like `Ana: words` or `Ana+Ben: words`"
+  bad_name          | "a name has to be one word of at most 64 bytes, and All has to stand alone"
+  no_words          | "there's nothing to say after the colon"
+  control_character | "the line has a control character"
+  too_long          | "the line has more than 1,024 bytes"
+  too_many_lines    | "the script has more than 1,000 lines to say"
+  too_many_names    | "the script has more than 32 performers"
+  nobody            | "the script ends without naming a performer"
+}
+
+pub data Invalid { number: Size, problem: Problem }
+
+pub Invalid is Shown {
+  fn text(self) -> LogLine { "line {@number} of the script: {@problem.message}" }
+}
+
+pub fn parse(source: Str) -> Script fails Invalid {
+  var cast = List<Text>(), lines = List<Line>()
+  rows = source.trim_prefix("\u{feff}").lines()
+  for index, row in rows {
+    content = unicode.trim(row)
+    if content.is_empty() or content.starts_with("#") { continue }
+    number = index + 1
+    if lines.size >= max_lines { fail Invalid { number, problem: :too_many_lines } }
+    lines.push(parse_line(edit cast, number, content) catch problem {
+      fail Invalid { number, problem }
+    })
+  }
+
+  if cast.is_empty() { fail Invalid { number: max(rows.size, 1), problem: :nobody } }
+
+  // Who `All` means is only known once the whole script has been read.
+  for edit line in lines {
+    if line.voices.is_empty() { line.voices = List.filled_by(cast.size, voice => voice) }
+  }
+
+  Script { cast, lines }
+}
+
+// Adds any new names to the cast. A line for `All` is returned with no voices.
+fn parse_line(edit cast: List<Text>, number: Size, content: Str) -> Line fails Problem {
+  if content.bytes.any(byte => byte < ' ' and byte != '\t') { fail Problem.control_character }
+  (speakers, rest) = content.cut(':')
+  text = unicode.trim(rest else fail Problem.no_speaker)
+  if text.is_empty() { fail Problem.no_words }
+  if text.size > max_text_size { fail Problem.too_long }
+
+  var voices = List<Voice>()
+  if not means_everyone(speakers) {
+    for name in speakers.split('+') { voices.push_unique(enroll(edit cast, unicode.trim(name))) }
+  }
+
+  Line { number, voices: voices.sorted(), text }
+}
+
+fn means_everyone(name: Str) -> Bool { unicode.name_key(name) == "all" }
+
+fn enroll(edit cast: List<Text>, name: Str) -> Voice fails Problem {
+  if unicode.words(name).size != 1 or name.size > max_name_size or means_everyone(name) {
+    fail Problem.bad_name
+  }
+
+  if find_name(cast, name) is some(voice) { return voice }
+  if cast.size >= max_cast { fail Problem.too_many_names }
+  cast.push(name)
+  cast.size - 1
+}
+
+fn find_name(cast: [Text], name: Str) -> Voice? {
+  key = unicode.name_key(name)
+  cast.find_where(member => unicode.name_key(member) == key)
+}
+
+pub fn Script.find_voice(self, name: Str) -> Voice? { find_name(@cast, name) }
