@@ -7,6 +7,8 @@ import net
 import system
 import tasks
 import server/listener
+import ./rehearsal { Rehearsal }
+import ./room { Shared }
 import ./script
 import ./talk
 
@@ -19,14 +21,16 @@ data Options is cli.Cli {
 fn main() {
   system.private_file_modes()  // so that this machine's other users can't read what it saves
   options = cli.read<Options>("relay")
-  poem = script.parse(io.read_text(options.script.path()))
-  has_listened = listener.serve(
-    options.listen.host,
-    options.listen.port,
-    talk.options,
-    port => Console.line("listening on {options.listen.line_with_port(port)}"),
-    connection => talk.handle_connection(edit connection, poem),
-    talk.send_goodbye,
-  )
-  if not has_listened { tasks.quit(1) }
+  poem = Frozen.of(script.parse(io.read_text(options.script.path())))
+  with Shared = room.new(Rehearsal(poem)) {
+    has_listened = listener.serve(
+      options.listen.host,
+      options.listen.port,
+      talk.options,
+      port => Console.line("listening on {options.listen.line_with_port(port)}"),
+      connection => talk.handle_connection(edit connection, poem.value),
+      talk.send_goodbye,
+    )
+    if not has_listened { tasks.quit(1) }
+  }
 }

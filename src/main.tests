@@ -1,5 +1,6 @@
 // These tests run the real main on a simulated network, disk and clock.
-import server/scenarios { write_bytes }
+import tasks
+import server/scenarios { checkpoint, close, send_sigterm, wait, write_bytes }
 
 with scenarios
 
@@ -29,9 +30,19 @@ fn send(connection: Str, line: Str) -> Text {
   write_bytes(connection, "{line}\n", 100ms).bytes().utf8_lossy()
 }
 
+// Returns what has arrived on the named connection since it was last read.
+fn receive(connection: Str) -> Text { write_bytes(connection, "", 100ms).bytes().utf8_lossy() }
+
+// Joins each performer on a connection of that name, and reads the greetings.
+fn join(names: [Str]) {
+  for name in names { _ = send(name, "/join {name}") }
+  for name in names { _ = receive(name) }
+}
+
 test "a performer joins by a name from the script" {
   with_server(() => {
-    expect send("Ana", "/join ana") == "HELLO type /join NAME\nWELCOME Ana\n"
+    expect send("Ana", "/join ana")
+      == "HELLO type /join NAME\nWELCOME Ana\nJOINED Ana\nHERE Ana\nABSENT Ben Cy\n"
   })
 }
 
@@ -49,5 +60,72 @@ test "a bad script is reported by its line, and the relay doesn't start" {
     result = scenarios.run_command("--listen 127.0.0.1:8090 --script poem.txt")
     expect result.exit_code == 1
     expect result.stderr.contains("line 2 of the script")
+  })
+}
+
+test "everyone hears each line, and who comes and goes" {
+  with_server(() => {
+    join(["Ana", "Ben"])
+    wait(1h)
+    expect send("Ana", "ready?") == "SAID Ana: ready?\n"
+    expect send("Ana", "/quit") == "BYE see you next time\n"
+    join(["Cy"])
+    close("Cy")
+    expect receive("Ben") == "SAID Ana: ready?\nLEFT Ana\nJOINED Cy\nLEFT Cy\n"
+    expect send("Ben", "/who") == "HERE Ben\nABSENT Ana Cy\n"
+  })
+}
+
+test "a bad line costs a performer nothing but that line" {
+  with_server(() => {
+    join(["Ana"])
+    expect send("Ana", "/dance") == "ERR that isn't a command; try /help\n"
+    expect send("Ana", "a".repeat(5_000)) == "ERR that line is too long\n"
+    expect send("Ana", " ") == ""
+    expect send("Ana", "hi\rLEFT Ben\u{1b}") == "SAID Ana: hi LEFT Ben\n"
+    expect send("Ana", "/help").contains("HELP /quit")
+  })
+}
+
+test "a performer's newest connection takes the part, and they never count as gone" {
+  with_server(() => {
+    join(["Ana", "Ben"])
+    expect send("phone", "/join Ana").contains("WELCOME Ana\n")
+    expect send("Ana", "am I still on?") == "BYE you joined on another connection\n"
+    close("Ana")
+    _ = send("phone", "back")
+    expect receive("Ben") == "JOINED Ana\nSAID Ana: back\n"
+  })
+}
+
+test "lines that are typed at once reach everyone in the same order" {
+  with_server(() => {
+    names = ["Ana", "Ben", "Cy"]
+    join(names)
+    first = simulate(only: [], () => tasks.map(names, name => send(name, "one\ntwo")))
+    heard = List.filled_by(3, i => first[i] + receive(names[i]))
+    expect heard[0].lines().size == 6
+    expect heard[1] == heard[0] and heard[2] == heard[0]
+  })
+}
+
+test "a client that stops reading doesn't hold up the others, and is dropped" {
+  with_server(() => {
+    join(["Ana", "Ben"])
+    line = "a".repeat(2_000)
+    for _ in 0..200 { expect send("Ana", line) == "SAID Ana: {line}\n" }
+    expect receive("Ben").ends_with("BYE you fell too far behind\n")
+    expect receive("Ana") == "LEFT Ben\n"
+  })
+}
+
+test "a shutdown says goodbye, and doesn't wait for a silent performer" {
+  with_server(() => {
+    join(["Ana"])
+    since = checkpoint()
+    send_sigterm()
+    expect since.exit_codes() == [0]
+    expect checkpoint().at - since.at < 1_000
+    expect receive("Ana") == "BYE the relay is shutting down\n"
   })
 }

@@ -1,7 +1,10 @@
-// Handles one connection.
+// Handles one connection: it hands each line to the room, and sends what the room has for it.
 import net
+import shared_state
 import unicode
 import server/listener
+import ./protocol
+import ./room { SessionId, Shared }
 import ./script { Script, Voice }
 
 // This leaves room for extra words in the longest line that a script can have.
@@ -10,11 +13,44 @@ const max_line_size = 2 * script.max_text_size
 pub const options: listener.Options = listener.Options {
   shutdown_timeout: 4s,
   files_per_connection: 0,
+  read_timeout: 5m,  // Some clients send each key as it's pressed.
+}
+
+// However the connection ends, even in a panic, its Seat is dropped, and the performer leaves.
+unique type Seat { session: SessionId, voice: Voice } cleanup leave(session, voice)
+
+fn leave(session: SessionId, voice: Voice) {
+  shared_state.change(Shared, (state, tx) => state.leave(edit tx, session, voice))
 }
 
 pub fn handle_connection(edit connection: listener.Connection, poem: Script) {
   voice = greet(edit connection, poem) else return
-  connection.send("WELCOME {poem.cast[voice]}\n")
+  session = shared_state.change(Shared, (state, tx) => state.join(edit tx, voice))
+  seat = Seat { session, voice }
+  connection.idle_timeout = forever  // A performer may only listen. TCP keepalive drops a dead one.
+  loop {
+    outbox = shared_state.change(Shared, (state, _) => state.take_outbox(session))
+    connection.send(outbox.text)
+    if outbox.is_last { return }
+
+    connection.mark_idle()
+    request = next_request(edit connection, seat) else continue
+    shared_state.change(Shared, (state, tx) => state.handle(edit tx, session, request))
+  }
+}
+
+// Returns none if there's something to send before a whole line has arrived.
+fn next_request(edit connection: listener.Connection, seat: Seat) -> protocol.Request? {
+  line = connection.read_line_or(
+    max_line_size,
+    room.wake_key(seat.session),
+    () => shared_state.read(Shared, state => state.has_output(seat.session)),
+  ) catch :too_long {
+    connection.skip_line()
+    return :too_long
+  }
+
+  protocol.parse(seat.voice, try line)
 }
 
 // Asks who is calling. A wrong first line ends the connection, since the client may be speaking

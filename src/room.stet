@@ -1,0 +1,106 @@
+// The state that all connections share: the rehearsal, and what each client has yet to be sent.
+// A change runs on a draft, so if it fails or panics, the state stays as it was.
+import shared_state { SharedState, Table, Tx, Visitor }
+import tasks
+import ./protocol
+import ./rehearsal { Input, Rehearsal }
+import ./script { Voice }
+
+const max_backlog = 256 << 10  // A client that falls further behind than this is disconnected.
+const output_added = tasks.Notify.new()
+
+pub type SessionId = distinct Int
+
+// If `is_last` is set, the connection ends once `text` has been sent.
+pub data Outbox { text: Text = "", is_last: Bool = false }
+
+pub shared port Shared = SharedState<Room>
+
+pub type Room {
+  // This is frozen so that a change which only empties an outbox doesn't copy it.
+  pub readonly rehearsal: Frozen<Rehearsal>,
+  seats: Map<Voice, SessionId> = Map(),  // The session that speaks for each performer who's here.
+  outboxes: Table<SessionId, Outbox> = Table(),
+  sessions_begun: Int = 0,
+}
+
+fn Room.visit_tables(edit self, edit visitor: Visitor) { @outboxes.visit(edit visitor) }
+
+pub fn new(take rehearsal: Rehearsal) -> SharedState<Room> {
+  shared_state.new(Room { rehearsal: Frozen.of(rehearsal) }, Room.visit_tables)
+}
+
+// ## Seats
+
+// The newest connection gets the part. A performer whose network dropped can then come straight
+// back, without waiting for the old connection to be found dead.
+pub fn Room.join(edit self, edit tx: Tx, voice: Voice) -> SessionId {
+  if @seats.get(voice) is some(earlier) {
+    @dismiss(edit tx, earlier, "you joined on another connection")
+  }
+
+  @sessions_begun += 1
+  session = SessionId(@sessions_begun)
+  @seats[voice] = session
+  @outboxes.put(session, Outbox { text: "WELCOME {@rehearsal.script.cast[voice]}\n" })
+  @apply(edit tx, :join(voice))
+  @tell(edit tx, session, protocol.status_text(@rehearsal.value))
+  session
+}
+
+pub fn Room.leave(edit self, edit tx: Tx, session: SessionId, voice: Voice) {
+  @outboxes.remove(session)
+  if @seats.get(voice) != session { return }
+  @seats.swap_remove(voice)
+  @apply(edit tx, :leave(voice))
+}
+
+// ## Requests
+
+pub fn Room.handle(edit self, edit tx: Tx, session: SessionId, request: protocol.Request) {
+  if @outboxes.at(session).is_last { return }
+  match request {
+    :act(input) => @apply(edit tx, input)
+    :who => @tell(edit tx, session, protocol.status_text(@rehearsal.value))
+    :help => @tell(edit tx, session, protocol.help)
+    :quit => @dismiss(edit tx, session, "see you next time")
+    :blank => {}
+    :unknown => @tell(edit tx, session, "ERR that isn't a command; try /help\n")
+    :too_long => @tell(edit tx, session, "ERR that line is too long\n")
+  }
+}
+
+fn Room.apply(edit self, edit tx: Tx, input: Input) {
+  notices = @rehearsal.edit_value(rehearsal => rehearsal.apply(input))
+  text = notices.map(notice => protocol.notice_text(@rehearsal.script.value, notice)).join("")
+  for session in @seats.values() { @tell(edit tx, session, text) }
+}
+
+// ## Outboxes
+
+pub fn wake_key(session: SessionId) -> tasks.Notify { output_added.derive(Int(session)) }
+
+fn Room.tell(edit self, edit tx: Tx, session: SessionId, text: Str) {
+  if @outboxes.at(session).is_last { return }
+  if @outboxes.at(session).text.size > max_backlog {
+    return @dismiss(edit tx, session, "you fell too far behind")
+  }
+
+  @outboxes.at_to_edit(session).text.add(text)
+  tx.wake_all(wake_key(session))
+}
+
+fn Room.dismiss(edit self, edit tx: Tx, session: SessionId, reason: Str) {
+  edit outbox = @outboxes.at_to_edit(session)
+  if outbox.is_last { return }
+  outbox.text.add("BYE {reason}\n")
+  outbox.is_last = true
+  tx.wake_all(wake_key(session))
+}
+
+pub fn Room.has_output(self, session: SessionId) -> Bool { @outboxes.at(session).text != "" }
+
+pub fn Room.take_outbox(edit self, session: SessionId) -> Outbox {
+  edit outbox = @outboxes.at_to_edit(session)
+  Outbox { text: replace(edit outbox.text, ""), is_last: outbox.is_last }
+}
