@@ -1,5 +1,6 @@
 // The poem: who is in it, and who says each line.
 import unicode
+import ./words { Phrase }
 
 pub const max_lines = 1_000
 pub const max_cast = 32
@@ -13,6 +14,7 @@ pub data Line {
   number: Size,         // Its line number in the file, which is how performers refer to it.
   voices: List<Voice>,  // In the cast's order. A shared line has several.
   text: Text,
+  phrase: Phrase,
 }
 
 pub type Script { pub readonly cast: List<Text>, pub readonly lines: List<Line> }
@@ -70,7 +72,7 @@ fn parse_line(edit cast: List<Text>, number: Size, content: Str) -> Line fails P
     for name in speakers.split('+') { voices.push_unique(enroll(edit cast, unicode.trim(name))) }
   }
 
-  Line { number, voices: voices.sorted(), text }
+  Line { number, voices: voices.sorted(), text, phrase: Phrase(text) }
 }
 
 fn means_everyone(name: Str) -> Bool { unicode.name_key(name) == "all" }
@@ -92,3 +94,16 @@ fn find_name(cast: [Text], name: Str) -> Voice? {
 }
 
 pub fn Script.find_voice(self, name: Str) -> Voice? { find_name(@cast, name) }
+
+// A line, by its position in the script, that some typed words could be.
+pub data Fit { line: Size, slips: Size }
+
+pub fn Script.find_fits(self, text: Str) -> List<Fit> {
+  typed = Phrase(text)
+  var fits = List<Fit>()
+  for line, scripted in @lines {
+    if scripted.phrase.count_slips(typed) is some(slips) { fits.push(Fit { line, slips }) }
+  }
+
+  fits
+}

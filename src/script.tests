@@ -2,12 +2,9 @@ test "a script has a cast, and lines that keep their words and their numbers in 
   script =
     parse("\u{feff}# Flood\r\nAna: First:  light, \r\n\nAll: we rise\nben + ANA: Again\nCy: so")
   expect script.cast == ["Ana", "ben", "Cy"]
-  expect script.lines == [
-    Line { number: 2, voices: [0], text: "First:  light," },
-    Line { number: 4, voices: [0, 1, 2], text: "we rise" },
-    Line { number: 5, voices: [0, 1], text: "Again" },
-    Line { number: 6, voices: [2], text: "so" },
-  ]
+  expect script.lines.map(line => line.number) == [2, 4, 5, 6]
+  expect script.lines.map(line => line.voices) == [[0], [0, 1, 2], [0, 1], [2]]
+  expect script.lines.map(line => line.text) == ["First:  light,", "we rise", "Again", "so"]
   expect script.find_voice("BEN") == 1
   expect script.find_voice("All") is none
 }
@@ -35,4 +32,11 @@ test "a script may reach each limit, and not pass it" {
 test "any text is either refused, or a script whose lines all have a voice" (source: Text) {
   script = parse("Ana: {source}") catch _ { return }
   expect script.lines.all(line => not line.voices.is_empty() and not line.text.is_empty())
+}
+
+test "typed words fit every verse of a refrain, whoever has it" {
+  script = parse("Ana: we rise like smoke\nBen: and then\nBen: We rise like stone!")
+  expect script.find_fits("we rise like stone")
+    == [Fit { line: 0, slips: 1 }, Fit { line: 2, slips: 0 }]
+  expect script.find_fits("whose turn is it").is_empty()
 }

@@ -1,0 +1,79 @@
+// Decides whether what someone typed from memory is a given line of the poem.
+import text_search
+import unicode
+
+// A line with only what matters for telling it from another: no case, accents or punctuation.
+pub type Phrase { words: List<List<Char>> }
+
+pub fn Phrase.new(text: Str) -> Phrase {
+  var letters = ""
+  for char in text_search.fold(unicode.nfkc(text)).chars {
+    if char is '\'' | '’' { continue }  // So that "dont" is one word, like "don't".
+    letters.push_char(if unicode.is_punctuation_or_symbol(char) { ' ' } else { char })
+  }
+
+  // A line such as "..." has nothing else to be known by.
+  spelling = if unicode.trim(letters).is_empty() { text } else { letters[..] }
+  Phrase { words: unicode.words(spelling).map(word => word.char_list()) }
+}
+
+// Returns how many words are wrong, missing or extra, or none if `typed` isn't this line at all.
+// It's this line if the words that they have in common, in order, are three fifths of all their
+// words.
+pub fn Phrase.count_slips(self, typed: Phrase) -> Size? {
+  total = @words.size + typed.words.size
+  if not is_enough(min(@words.size, typed.words.size), total) { return none }
+  common = count_common(@words, typed.words)
+  if not is_enough(common, total) { return none }
+  max(@words.size, typed.words.size) - common
+}
+
+fn is_enough(common: Int, total: Int) -> Bool { 5 * (2 * common) >= 3 * total }
+
+// The length of the longest common subsequence.
+fn count_common(first: [List<Char>], second: [List<Char>]) -> Int {
+  var row = List.filled(second.size + 1, 0)
+  for word in first {
+    var diagonal = 0
+    for at, other in second {
+      above = row[at + 1]
+      row[at + 1] = if is_same_word(word, other) { diagonal + 1 } else { max(above, row[at]) }
+      diagonal = above
+    }
+  }
+
+  row[second.size]
+}
+
+// A typo isn't a slip. Otherwise one stray key could decide between two verses of a refrain.
+fn is_same_word(first: [Char], second: [Char]) -> Bool {
+  if first == second { return true }
+  allowed = typos_allowed(max(first.size, second.size))
+  allowed > 0
+    and (first.size - second.size).abs() <= allowed
+    and count_typos(first, second) <= allowed
+}
+
+fn typos_allowed(length: Size) -> Size {
+  if length <= 2 { 0 } else { max(length / 4, 1) }
+}
+
+// A typo adds, drops or changes a letter, or swaps two neighbors.
+fn count_typos(first: [Char], second: [Char]) -> Int {
+  var two_above = List.filled(second.size + 1, 0), above = copy two_above
+  var row: List<Int> = List.filled_by(second.size + 1, j => j)
+  for i, letter in first {
+    swap(edit two_above, edit above)
+    swap(edit above, edit row)
+    row[0] = i + 1
+    for j, other in second {
+      change = above[j] + if letter == other { 0 } else { 1 }
+      row[j + 1] = min(change, min(above[j + 1], row[j]) + 1)
+      if i > 0 and j > 0 and letter == second[j - 1] and first[i - 1] == other {
+        row[j + 1] = min(row[j + 1], two_above[j - 1] + 1)
+      }
+    }
+  }
+
+  row[second.size]
+}

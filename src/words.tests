@@ -1,0 +1,48 @@
+fn slips(scripted: Str, typed: Str) -> Size? { Phrase(scripted).count_slips(Phrase(typed)) }
+
+test "case, accents, punctuation and typos aren't slips" {
+  expect slips("Don’t stop—the café’s open!", "dont stop the cafes open") == 0
+  expect slips("And still the water rises", "adn stil teh watter risez") == 0
+  expect slips("水はまだ上がっている", "水はまだ上ってる") == 0
+  expect slips("...", "...") == 0
+}
+
+test "each wrong, missing or extra word is a slip" {
+  expect slips("My mother kept her papers in a jar", "my mother hid her papers in a jar") == 1
+  expect slips("My mother kept her papers in a jar", "my mother kept her papers") == 3
+  expect slips("So we grew gills", "um so we all grew gills") == 2
+  expect slips("we rise like smoke", "we rise like stone") == 1
+}
+
+test "a few words in common don't make it the same line" {
+  expect slips("My mother kept her papers in a jar", "my mother kept") is none
+  expect slips("So we grew gills", "so are we ready") is none
+  expect slips("one two three four", "four three two one") is none
+  expect slips("Go", "No") is none
+  expect slips("...", "?") is none
+}
+
+test "any line is itself" (text: Text) { expect slips(text, text) == 0 }
+
+type Letter = a | b | c
+type Word = List<Letter> where it.size <= 5
+
+fn plain_typos(first: [Char], second: [Char]) -> Int {
+  if first.is_empty() or second.is_empty() { return first.size + second.size }
+  var costs: List<Int> = [
+    1 + plain_typos(first[1..], second),
+    1 + plain_typos(first, second[1..]),
+    Int(first[0] != second[0]) + plain_typos(first[1..], second[1..]),
+  ]
+  if first.size > 1 and second.size > 1 and first[0] == second[1] and first[1] == second[0] {
+    costs.push(1 + plain_typos(first[2..], second[2..]))
+  }
+
+  costs.min() else panic("there are three costs")
+}
+
+test "typos are counted as a plain search would" (first: Word, second: Word) {
+  one = first.map(letter => letter.name).join("").char_list()
+  other = second.map(letter => letter.name).join("").char_list()
+  expect count_typos(one, other) == plain_typos(one, other)
+}
