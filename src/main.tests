@@ -1,20 +1,9 @@
 // These tests run the real main on a simulated network, disk and clock.
 import tasks
 import server/scenarios { checkpoint, close, send_sigterm, wait, write_bytes }
+import ./helpers { poem }
 
 with scenarios
-
-const poem = """
-  Ana: We were born in the year of the flood
-  Ben: Our cradles knocked against the ceiling
-  All: And still the water rises
-  Cy: My mother kept her papers in a jar
-  Ana: My father kept his silence in a boat
-  Ben: Somebody kept the score
-  All: And still the water rises
-  Ben: So we grew gills
-  Ana: So here is how a drowned town sings
-  """
 
 fn with_server(scenario: fn()) {
   scenarios.run(

@@ -1,0 +1,100 @@
+// One account of how far a pass has got, and of what became of each cue on the way. A line is a
+// position in the script's list, and a part is one voice's share of a line.
+import ./script { Voice }
+import ./stage { Stage }
+
+// What became of a part.
+pub table Mark | was_heard: Bool | is_miss: Bool {
+  pending      | false           | false
+  said         | true            | false
+  skipped      | false           | true
+  late         | true            | true
+}
+
+pub type Place {
+  pub readonly line: Size,  // The line that's due, or the number of lines once the poem is over.
+  latest: List<Size?>,      // For each voice, the last line that it said.
+  marks: List<Mark>,        // For each line in turn, a mark for each member of the cast.
+}
+
+pub fn Place.new(stage: Stage, line: Size) -> Place {
+  cast_size = stage.script.cast.size
+  Place {
+    line,
+    latest: List<Size?>.filled(cast_size, none),
+    marks: List.filled(stage.line_count() * cast_size, Mark.pending),
+  }
+}
+
+pub fn Place.is_over(self, stage: Stage) -> Bool { @line >= stage.line_count() }
+
+// ## Marks
+
+fn Place.part(self, line: Size, voice: Voice) -> Int { line * @latest.size + voice }
+
+pub fn Place.mark(self, line: Size, voice: Voice) -> Mark { @marks[@part(line, voice)] }
+
+fn Place.set_mark(edit self, line: Size, voice: Voice, mark: Mark) {
+  @marks[@part(line, voice)] = mark
+}
+
+// ## Moving
+
+// Whether this voice has said its part of the line that's due.
+pub fn Place.has_said(self, voice: Voice) -> Bool { @latest[voice] is some(line) and line >= @line }
+
+// Records a line without moving to it.
+pub fn Place.say(edit self, line: Size, voice: Voice) {
+  @latest[voice] = line
+  match @mark(line, voice) {
+    :pending => @set_mark(line, voice, :said)
+    :skipped => @set_mark(line, voice, :late)
+    :said | :late => {}
+  }
+}
+
+// Moves to a line that wasn't due, because this voice has just said it.
+pub fn Place.jump_and_say(edit self, stage: Stage, line: Size, voice: Voice) {
+  @say(line, voice)  // This comes first, so that going back for a skipped line counts as late.
+  @skip_to(stage, line)
+  @latest[voice] = line
+}
+
+// Like `go_to`, but the connected performers have missed whatever is passed over.
+pub fn Place.skip_to(edit self, stage: Stage, target: Size) {
+  for line in @line..target {
+    for voice in stage.voices(line) {
+      if stage.present.has(voice) and @mark(line, voice) is :pending {
+        @set_mark(line, voice, :skipped)
+      }
+    }
+  }
+
+  @go_to(target)
+}
+
+pub fn Place.go_to(edit self, target: Size) {
+  if target < @line {
+    // These lines are to come again, so nobody has said or skipped them yet.
+    for edit latest in @latest {
+      if latest is some(line) and line >= target { latest = none }
+    }
+
+    for part in @part(target, 0)..@marks.size {
+      if @marks[part] is :skipped { @marks[part] = :pending }
+    }
+  }
+
+  @line = target
+}
+
+// Goes past each line that someone has said, and that no connected performer has yet to say.
+pub fn Place.advance(edit self, stage: Stage) {
+  while not @is_over(stage) and @is_line_complete(stage) { @line += 1 }
+}
+
+fn Place.is_line_complete(self, stage: Stage) -> Bool {
+  voices = stage.voices(@line)
+  voices.any(voice => @has_said(voice))
+    and voices.all(voice => @has_said(voice) or not stage.present.has(voice))
+}
