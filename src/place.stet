@@ -38,7 +38,23 @@ fn Place.set_mark(edit self, line: Size, voice: Voice, mark: Mark) {
   @marks[@part(line, voice)] = mark
 }
 
+pub fn Place.was_heard(self, stage: Stage, line: Size) -> Bool {
+  stage.voices(line).any(voice => @mark(line, voice).was_heard)
+}
+
 // ## Moving
+
+pub fn Place.latest_line(self, voice: Voice) -> Size? { @latest[voice] }
+
+// The first line from here on that this voice has yet to say.
+pub fn Place.next_line_of(self, stage: Stage, voice: Voice) -> Size? {
+  first = if @latest[voice] is some(said) { max(said + 1, @line) } else { @line }
+  for line in first..stage.line_count() {
+    if stage.voices(line).has(voice) { return line }
+  }
+
+  none
+}
 
 // Whether this voice has said its part of the line that's due.
 pub fn Place.has_said(self, voice: Voice) -> Bool { @latest[voice] is some(line) and line >= @line }

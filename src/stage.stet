@@ -6,3 +6,8 @@ pub data Stage { script: Frozen<Script>, present: Set<Voice> = Set() }
 pub fn Stage.line_count(self) -> Size { @script.lines.size }
 
 pub fn Stage.voices(self, line: Size) -> [Voice] { @script.lines[line].voices }
+
+// Whether a connected performer has a part in this line.
+pub fn Stage.is_attended(self, line: Size) -> Bool {
+  @voices(line).any(voice => @present.has(voice))
+}

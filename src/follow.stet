@@ -1,0 +1,158 @@
+// Finds the place in the script from what the performers type.
+//
+// Each way to explain a typed line is a reading. One is dropped only if another beats it, being at
+// least as expected and at least as close in its words. If several are left, as when a refrain
+// comes out of turn, the follower keeps a place for each until a later line rules out the rest.
+import ./place { Place }
+import ./script { Fit, Voice }
+import ./stage { Stage }
+
+// A line that's within this many of the place may have crossed with someone else's.
+const nearby = 3
+
+// How a line relates to a place. A lower rank is more to be expected.
+pub table Timing | rank: Size {
+  due            | 0  // It's the speaker's turn for it.
+  ahead          | 1  // It's the speaker's next line, and no connected performer's cue comes before it.
+  recent         | 1  // It has just gone by, so it's a late arrival or a correction.
+  in_doubt       | 1  // It's the speaker's next line, but has the same words as their last.
+  borrowed       | 2  // It's due, but from someone else.
+  elsewhere      | 2
+}
+
+data Reading { place: Size, fit: Fit, timing: Timing }
+
+// What a typed line turned out to be.
+pub type Heard = off_script | unsure | line(Size, Timing)
+
+// The places are in the script's order, with at most one for each line.
+pub type Follower { pub readonly places: List<Place> } where not places.is_empty()
+
+pub fn Follower.new(stage: Stage, line: Size) -> Follower {
+  Follower { places: [Place(stage, line)] }
+}
+
+pub fn Follower.is_sure(self) -> Bool { @places.size == 1 }
+
+pub fn Follower.lines(self) -> List<Size> { @places.map(place => place.line) }
+
+pub fn Follower.hear(edit self, stage: Stage, voice: Voice, text: Str) -> Heard {
+  readings = unbeaten(@find_readings(stage, voice, stage.script.find_fits(text)))
+  best = readings.first() else return :off_script
+  @places = distinct_places(readings.map(reading => @follow(stage, voice, reading)))
+  if readings.any(reading => reading.fit.line != best.fit.line) { return :unsure }
+  if best.timing is :borrowed { :off_script } else { :line(best.fit.line, best.timing) }
+}
+
+// Call this when someone has left, since a shared line may have been waiting only for them.
+pub fn Follower.advance(edit self, stage: Stage) {
+  var places = @places
+  for edit place in places { place.advance(stage) }
+  @places = distinct_places(places)
+}
+
+fn Follower.follow(self, stage: Stage, voice: Voice, reading: Reading) -> Place {
+  var place = @places[reading.place]
+  match reading.timing {
+    :due | :recent => place.say(reading.fit.line, voice)
+    :ahead | :in_doubt | :elsewhere => place.jump_and_say(stage, reading.fit.line, voice)
+    :borrowed => {}
+  }
+
+  place.advance(stage)
+  place
+}
+
+// Of the places that are at one line, this keeps the first.
+fn distinct_places(take places: List<Place>) -> List<Place> {
+  places.sort_by(place => place.line)
+  places.dedup_by(place => place.line)
+  places
+}
+
+// ## Readings
+
+fn Follower.find_readings(self, stage: Stage, voice: Voice, fits: [Fit]) -> List<Reading> {
+  var readings = List<Reading>()
+  for index, place in @places {
+    turn = Turn(stage, place, voice, fits)
+    for fit in fits {
+      if turn.timing_of(fit.line) is some(timing) {
+        readings.push(Reading { place: index, fit, timing })
+      }
+    }
+  }
+
+  // A jump comes from the last place before it, which blames the fewest skipped cues.
+  for fit in fits {
+    if not stage.voices(fit.line).has(voice) { continue }
+    origin = @places.find_last_where(place => place.line <= fit.line) else 0
+    readings.push(Reading { place: origin, fit, timing: :elsewhere })
+  }
+
+  readings
+}
+
+// Returns the readings that no other beats, with the most expected first.
+fn unbeaten(readings: [Reading]) -> List<Reading> {
+  var kept = List<Reading>()
+  for rank in 0..=Timing.elsewhere.rank {
+    peers = readings.filter(reading => reading.timing.rank == rank)
+    fewest = peers.map(reading => reading.fit.slips).min() else continue
+    if kept.all(reading => fewest < reading.fit.slips) {
+      kept.append(peers.filter(reading => reading.fit.slips == fewest))
+    }
+  }
+
+  kept
+}
+
+// The lines that one voice might say at one place without it being a jump.
+type Turn { lines: List<(Size, Timing)> }
+
+fn Turn.timing_of(self, line: Size) -> Timing? { (try @lines.first_where(it => it.0 == line)).1 }
+
+fn Turn.new(stage: Stage, place: Place, voice: Voice, fits: [Fit]) -> Turn {
+  recent = recent_lines(stage, place, voice)
+  var lines = recent.map(line => (line, Timing.recent))
+  if not place.is_over(stage) and not stage.voices(place.line).has(voice) {
+    lines.push((place.line, :borrowed))
+  }
+
+  if place.next_line_of(stage, voice) is some(next) {
+    may_be_repeating =
+      fits.any(fit => fit.line == place.latest_line(voice) and recent.has(fit.line))
+    if is_due(stage, place, next) {
+      lines.push((next, :due))
+    } else if is_clear_until(stage, place, next) {
+      lines.push((next, :ahead))
+    } else if may_be_repeating and next <= place.line + nearby {
+      lines.push((next, :in_doubt))
+    }
+  }
+
+  Turn { lines }
+}
+
+// In a run of lines that the same voices share, a quick typist may be ahead of the others.
+fn is_due(stage: Stage, place: Place, next: Size) -> Bool {
+  every line in place.line..next { stage.voices(line) == stage.voices(next) }
+}
+
+fn is_clear_until(stage: Stage, place: Place, next: Size) -> Bool {
+  every line in place.line..next { place.was_heard(stage, line) or not stage.is_attended(line) }
+}
+
+// To say a line from before the speaker's latest, or from before one that was never heard, is to
+// go back.
+fn recent_lines(stage: Stage, place: Place, voice: Voice) -> List<Size> {
+  latest = place.latest_line(voice)
+  if latest is some(line) and line >= place.line { return [line] }
+  var lines = List<Size>()
+  for line in reverse max(place.line - nearby, latest else 0)..place.line {
+    if stage.voices(line).has(voice) { lines.push(line) }
+    if not place.was_heard(stage, line) { break }
+  }
+
+  lines
+}

@@ -1,0 +1,127 @@
+import ./helpers { ana, ben, cy, stage_with }
+
+const refrain = "and still the water rises"
+
+// A follower along with its stage.
+type Run { stage: Stage, follower: Follower }
+
+fn Run.new(stage: Stage, line: Size) -> Run { Run { follower: Follower(stage, line), stage } }
+
+// Returns the lines that may be due afterward.
+fn Run.say(edit self, voice: Voice, text: Str) -> List<Size> {
+  _ = @follower.hear(@stage, voice, text)
+  @follower.lines()
+}
+
+test "a poem that's said in order is followed through its refrains, whoever is first in a shared line" {
+  var run = Run(stage_with([ana, ben, cy]), 0)
+  order = each([ana, ben, cy], [cy, ben, ana], [ben, cy, ana])
+  for index, line in copy run.stage.script.lines {
+    for voice in order.filter(voice => line.voices.has(voice)) {
+      expect run.follower.lines() == [index]
+      expect run.follower.hear(run.stage, voice, line.text) == :line(index, :due)
+    }
+  }
+
+  expect run.follower.lines() == [9]
+}
+
+test "chatter and someone else's line leave the place alone, and a slip doesn't lose it" {
+  var run = Run(stage_with([ana, ben]), 0)
+  expect run.say(ana, "is everyone ready") == [0]
+  expect run.say(ben, "we were born in the year of the flood") == [0]
+  expect run.say(ben, "my mother kept her papers in a jar") == [0]
+  expect run.say(ana, "we was borne in the time of the flood") == [1]
+}
+
+test "a line that's said only once in the poem moves the place, forward or back" {
+  var run = Run(stage_with([ana, ben]), 0)
+  expect run.say(ben, "somebody kept the score") == [6]
+  expect run.say(ben, "our cradles knocked against the ceiling") == [2]
+}
+
+test "a refrain out of turn leaves the place open until a line settles it" {
+  var run = Run(stage_with([ana, ben]), 1)
+  expect run.follower.hear(run.stage, ana, refrain) == :unsure
+  expect run.say(ben, refrain) == [3, 7]
+  expect run.say(ben, "where are we") == [3, 7]
+  (voice, text, line) = each((ben, "so we grew gills", 8), (ana, "my father kept his silence", 5))
+  expect run.say(voice, text) == [line]
+}
+
+test "a refrain of two lines stays open through both" {
+  verse = "Ana: we rise\nBen: like smoke from a chimney\n"
+  var run = Run(stage_with([ana, ben], "Ana: first\n{verse}Ana: second\n{verse}Ana: third"), 0)
+  expect run.say(ana, "we rise") == [2, 5]
+  expect run.say(ben, "like smoke from a chimney") == [3, 6]
+  expect run.say(ana, "third") == [7]
+}
+
+test "the wrong verse of a refrain could be a slip or a jump" {
+  source = "Ana: we rise like smoke\nBen: up\nAna: we rise like stone\nBen: down"
+  var run = Run(stage_with([ana, ben], source), 0)
+  expect run.say(ana, "we rise like stone") == [1, 3]
+  expect run.say(ben, "up") == [2]
+}
+
+test "a refrain that's due from someone else could be borrowed or a jump" {
+  var run = Run(stage_with([ana, ben], "Ana: we rise\nBen: we rise\nAna: up\nBen: down"), 0)
+  expect run.say(ben, "we rise") == [0, 2]
+}
+
+test "lines that cross, and a line that's typed again, don't move the place back" {
+  var run = Run(stage_with([ana, ben, cy]), 3)
+  expect run.say(ana, "my father kept his silence in a boot") == [5]
+  expect run.say(cy, "my mother kept her papers in a jar") == [5]
+  expect run.say(ben, "somebody kept the score") == [6]
+  expect run.say(ana, "my father kept his silence in a boat") == [6]
+}
+
+test "a slow voice in a shared refrain isn't taken for a jump" {
+  var run = Run(stage_with([ana, ben, cy]), 2)
+  expect run.say(cy, refrain) == [2]
+  expect run.say(cy, refrain) == [2]
+  expect run.say(cy, "my mother kept her papers in a jar") == [4]
+  expect run.say(ben, refrain) == [4]
+  expect run.follower.places[0].mark(2, ben) is :late
+}
+
+test "a quick typist doesn't finish a repeated shared line for a slow one" {
+  var run = Run(stage_with([ana, ben], "Ana+Ben: we rise\nAna+Ben: we rise\nCy: and fall"), 0)
+  expect run.say(ana, "we rise") == [0]
+  expect run.say(ana, "we rise") == [0]
+  expect run.say(ben, "we rise") == [1]
+  expect run.say(ben, "we rise") == [2]
+}
+
+test "a refrain that only comes ahead of an absent member's line is in its place" {
+  var run = Run(stage_with([ana]), 5)
+  expect run.follower.hear(run.stage, ana, refrain) == :line(6, :ahead)
+}
+
+test "a refrain that's typed twice could be a correction or its next verse" {
+  present = each(1, 2)
+  source = "Ana: we rise\nBen: up\nAna: we rise\nBen: down"
+  var run = Run(stage_with([ana, ben][..present], source), 0)
+  expect run.say(ana, "we rise") == [1]
+  expect run.say(ana, "we rise") == [1, 3]
+}
+
+type Rank = Size where it < 6
+type Slips = Size where it < 3
+
+test "the readings that are kept are just those that no other beats" (drawn: List<(Rank, Slips)>) {
+  readings = List.filled_by(drawn.size, place => Reading {
+    place,
+    fit: Fit { line: 0, slips: drawn[place].1 },
+    timing: Timing.all[drawn[place].0],
+  })
+
+  plain = readings.filter(mine => not readings.any(other => {
+    theirs = (other.timing.rank, other.fit.slips)
+    ours = (mine.timing.rank, mine.fit.slips)
+    theirs.0 <= ours.0 and theirs.1 <= ours.1 and theirs != ours
+  }))
+
+  expect unbeaten(readings).sorted_by(reading => reading.place) == plain
+}
