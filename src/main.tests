@@ -56,11 +56,11 @@ test "everyone hears each line, and who comes and goes" {
   with_server(() => {
     join(["Ana", "Ben"])
     wait(1h)
-    expect send("Ana", "ready?") == "SAID Ana: ready?\n"
+    expect send("Ana", "ready?") == "SAID - Ana: ready?\n"
     expect send("Ana", "/quit") == "BYE see you next time\n"
     join(["Cy"])
     close("Cy")
-    expect receive("Ben") == "SAID Ana: ready?\nLEFT Ana\nJOINED Cy\nLEFT Cy\n"
+    expect receive("Ben") == "SAID - Ana: ready?\nLEFT Ana\nJOINED Cy\nLEFT Cy\n"
     expect send("Ben", "/who") == "HERE Ben\nABSENT Ana Cy\n"
   })
 }
@@ -71,7 +71,7 @@ test "a bad line costs a performer nothing but that line" {
     expect send("Ana", "/dance") == "ERR that isn't a command; try /help\n"
     expect send("Ana", "a".repeat(5_000)) == "ERR that line is too long\n"
     expect send("Ana", " ") == ""
-    expect send("Ana", "hi\rLEFT Ben\u{1b}") == "SAID Ana: hi LEFT Ben\n"
+    expect send("Ana", "hi\rLEFT Ben\u{1b}") == "SAID - Ana: hi LEFT Ben\n"
     expect send("Ana", "/help").contains("HELP /quit")
   })
 }
@@ -83,7 +83,7 @@ test "a performer's newest connection takes the part, and they never count as go
     expect send("Ana", "am I still on?") == "BYE you joined on another connection\n"
     close("Ana")
     _ = send("phone", "back")
-    expect receive("Ben") == "JOINED Ana\nSAID Ana: back\n"
+    expect receive("Ben") == "JOINED Ana\nSAID - Ana: back\n"
   })
 }
 
@@ -102,7 +102,7 @@ test "a client that stops reading doesn't hold up the others, and is dropped" {
   with_server(() => {
     join(["Ana", "Ben"])
     line = "a".repeat(2_000)
-    for _ in 0..200 { expect send("Ana", line) == "SAID Ana: {line}\n" }
+    for _ in 0..200 { expect send("Ana", line) == "SAID - Ana: {line}\n" }
     expect receive("Ben").ends_with("BYE you fell too far behind\n")
     expect receive("Ana") == "LEFT Ben\n"
   })
@@ -116,5 +116,64 @@ test "a shutdown says goodbye, and doesn't wait for a silent performer" {
     expect since.exit_codes() == [0]
     expect checkpoint().at - since.at < 1_000
     expect receive("Ana") == "BYE the relay is shutting down\n"
+  })
+}
+
+// ## Passes
+
+test "a pass is followed from its start to its end" {
+  with_server(() => {
+    join(["Ana", "Ben", "Cy"])
+    _ = send("Ana", "/start")
+    _ = send("Ana", "we were born in the yaer of the flood")
+    _ = send("Ana", "and still the water rises")
+    _ = send("Ben", "lost it, sorry")
+    _ = send("Ben", "so we grew gills")
+    _ = send("Ana", "so here is how a drowned town sings")
+    expect receive("Cy") == """
+      START 1
+      SAID 1 Ana: we were born in the yaer of the flood
+      SAID ? Ana: and still the water rises
+      UNSURE 3 or 7
+      SAID - Ben: lost it, sorry
+      SAID 8 Ben: so we grew gills
+      PLACE 9
+      SAID 9 Ana: so here is how a drowned town sings
+      END finished
+
+      """
+  })
+}
+
+test "a pass can start partway and be stopped, and a newcomer is told its place" {
+  with_server(() => {
+    join(["Ana"])
+    expect send("Ana", "/stop") == "ERR no pass is under way; /start begins one\n"
+    expect send("Ana", "/start 10") == "ERR the script ends before that line\n"
+    expect send("Ana", "/start 0") == "ERR that isn't a command; try /help\n"
+    expect send("Ana", "/start 5") == "START 5\n"
+    expect send("Ben", "/join Ben").ends_with("HERE Ana Ben\nABSENT Cy\nPLACE 5\n")
+    expect send("Ben", "/stop").starts_with("END stopped\n")
+  })
+}
+
+test "when everyone starts at once, there's one pass" {
+  with_server(() => {
+    names = ["Ana", "Ben", "Cy"]
+    join(names)
+    first = simulate(only: [], () => tasks.map(names, name => send(name, "/start")))
+    heard = List.filled_by(3, i => first[i] + receive(names[i]))
+    expect heard.all(text => text.count("START 1\n") == 1)
+    expect heard.count(text => text.contains("ERR a pass is under way")) == 2
+  })
+}
+
+test "a shared line stops waiting for someone who leaves" {
+  with_server(() => {
+    join(["Ana", "Ben", "Cy"])
+    _ = send("Ana", "/start 3\nand still the water rises")
+    _ = send("Cy", "and still the water rises")
+    close("Ben")
+    expect receive("Cy") == "LEFT Ben\nPLACE 4\n"
   })
 }

@@ -1,13 +1,16 @@
 // The lines that go over a connection, in both directions.
 import unicode
-import ./rehearsal { Input, Notice, Rehearsal }
+import ./notice { Notice }
+import ./rehearsal { Input, Rehearsal }
 import ./script { Script, Voice }
 
 pub type Request = act(Input) | who | help | quit | blank | unknown | too_long
 
 pub const help = """
   HELP (any line)  says it to everyone
-  HELP /who        shows who is here
+  HELP /start [N]  begins a pass, from the top or from line N of the script
+  HELP /stop       ends the pass early
+  HELP /who        shows who is here, and the place
   HELP /quit       leaves
 
   """
@@ -17,6 +20,9 @@ pub fn parse(voice: Voice, line: [u8]) -> Request {
   if text.is_empty() { return :blank }
   if not line.starts_with("/") { return :act(:say(voice, text)) }
   match unicode.words(text) {
+    ["/start"] => :act(:start(1))
+    ["/start", word] if word.to_int() is some(number) and number >= 1 => :act(:start(number))
+    ["/stop"] => :act(:stop)
     ["/who"] => :who
     ["/help"] => :help
     ["/quit"] => :quit
@@ -38,16 +44,28 @@ pub fn notice_text(poem: Script, notice: Notice) -> Text {
   match notice {
     :joined(voice) => "JOINED {poem.cast[voice]}\n"
     :left(voice) => "LEFT {poem.cast[voice]}\n"
-    :said(voice, text) => "SAID {poem.cast[voice]}: {text}\n"
+    :said(voice, :off_script, text) => "SAID - {poem.cast[voice]}: {text}\n"
+    :said(voice, :unsure, text) => "SAID ? {poem.cast[voice]}: {text}\n"
+    :said(voice, :line(line, _), text) => "SAID {label(poem, line)} {poem.cast[voice]}: {text}\n"
+    :started(line) => "START {label(poem, line)}\n"
+    :place([line]) => "PLACE {label(poem, line)}\n"
+    :place(lines) => "UNSURE {lines.map(line => label(poem, line)).join(" or ")}\n"
+    :ended(ending) => "END {ending.name}\n"
   }
 }
 
+fn label(poem: Script, line: Size) -> Text {
+  if poem.lines.get(line) is some(found) { "{found.number}" } else { "end" }
+}
+
 pub fn status_text(rehearsal: Rehearsal) -> Text {
+  poem = rehearsal.stage.script.value
   var here = "HERE", absent = "ABSENT"
-  for voice, name in rehearsal.script.cast {
-    edit list = if rehearsal.present.has(voice) { here } else { absent }
+  for voice, name in poem.cast {
+    edit list = if rehearsal.stage.present.has(voice) { here } else { absent }
     list.add(" {name}")
   }
 
-  "{here}\n{absent}\n"
+  place = rehearsal.pass.map(current => notice_text(poem, :place(current.follower.lines())))
+  "{here}\n{absent}\n{place else ""}"
 }

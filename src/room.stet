@@ -42,8 +42,8 @@ pub fn Room.join(edit self, edit tx: Tx, voice: Voice) -> SessionId {
   @sessions_begun += 1
   session = SessionId(@sessions_begun)
   @seats[voice] = session
-  @outboxes.put(session, Outbox { text: "WELCOME {@rehearsal.script.cast[voice]}\n" })
-  @apply(edit tx, :join(voice))
+  @outboxes.put(session, Outbox { text: "WELCOME {@rehearsal.stage.script.cast[voice]}\n" })
+  @apply_always(edit tx, :join(voice))
   @tell(edit tx, session, protocol.status_text(@rehearsal.value))
   session
 }
@@ -52,7 +52,7 @@ pub fn Room.leave(edit self, edit tx: Tx, session: SessionId, voice: Voice) {
   @outboxes.remove(session)
   if @seats.get(voice) != session { return }
   @seats.swap_remove(voice)
-  @apply(edit tx, :leave(voice))
+  @apply_always(edit tx, :leave(voice))
 }
 
 // ## Requests
@@ -60,7 +60,9 @@ pub fn Room.leave(edit self, edit tx: Tx, session: SessionId, voice: Voice) {
 pub fn Room.handle(edit self, edit tx: Tx, session: SessionId, request: protocol.Request) {
   if @outboxes.at(session).is_last { return }
   match request {
-    :act(input) => @apply(edit tx, input)
+    :act(input) => @apply(edit tx, input) catch refusal {
+      @tell(edit tx, session, "ERR {refusal.message}\n")
+    }
     :who => @tell(edit tx, session, protocol.status_text(@rehearsal.value))
     :help => @tell(edit tx, session, protocol.help)
     :quit => @dismiss(edit tx, session, "see you next time")
@@ -70,9 +72,13 @@ pub fn Room.handle(edit self, edit tx: Tx, session: SessionId, request: protocol
   }
 }
 
+fn Room.apply_always(edit self, edit tx: Tx, input: Input) {
+  @apply(edit tx, input) catch _ { panic("only a command can be refused") }
+}
+
 fn Room.apply(edit self, edit tx: Tx, input: Input) {
   notices = @rehearsal.edit_value(rehearsal => rehearsal.apply(input))
-  text = notices.map(notice => protocol.notice_text(@rehearsal.script.value, notice)).join("")
+  text = notices.map(notice => protocol.notice_text(@rehearsal.stage.script.value, notice)).join("")
   for session in @seats.values() { @tell(edit tx, session, text) }
 }
 

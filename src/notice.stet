@@ -1,0 +1,21 @@
+// What the rehearsal tells its performers. A line is a position in the script's list.
+import ./follow { Heard }
+import ./script { Voice }
+
+// Something that everyone is told.
+pub type Notice =
+  | joined(Voice)
+  | left(Voice)
+  | said(Voice, Heard, Text)
+  | started(line: Size)
+  | place(lines: List<Size>)  // It's uncertain if there are several.
+  | ended(Ending)
+
+pub type Ending = finished | stopped
+
+// Why a command was refused. Only the one who sent it is told.
+pub table Refusal | message: Str {
+  no_pass         | "no pass is under way; /start begins one"
+  under_way       | "a pass is under way; /stop ends it"
+  no_such_line    | "the script ends before that line"
+}
