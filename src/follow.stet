@@ -13,6 +13,7 @@ const nearby = 3
 // How a line relates to a place. A lower rank is more to be expected.
 pub table Timing | rank: Size {
   due            | 0  // It's the speaker's turn for it.
+  uncued         | 0  // It's the speaker's next line, after some that the relay was too unsure to supply.
   ahead          | 1  // It's the speaker's next line, and no connected performer's cue comes before it.
   recent         | 1  // It has just gone by, so it's a late arrival or a correction.
   in_doubt       | 1  // It's the speaker's next line, but has the same words as their last.
@@ -51,11 +52,17 @@ pub fn Follower.advance(edit self, stage: Stage) {
   @places = distinct_places(places)
 }
 
+pub fn Follower.supply(edit self, stage: Stage) {
+  require @is_sure()
+
+  @places[0].supply(stage)
+}
+
 fn Follower.follow(self, stage: Stage, voice: Voice, reading: Reading) -> Place {
   var place = @places[reading.place]
   match reading.timing {
     :due | :recent => place.say(reading.fit.line, voice)
-    :ahead | :in_doubt | :elsewhere => place.jump_and_say(stage, reading.fit.line, voice)
+    :uncued | :ahead | :in_doubt | :elsewhere => place.jump_and_say(stage, reading.fit.line, voice)
     :borrowed => {}
   }
 
@@ -78,7 +85,12 @@ fn Follower.find_readings(self, stage: Stage, voice: Voice, fits: [Fit]) -> List
     turn = Turn(stage, place, voice, fits)
     for fit in fits {
       if turn.timing_of(fit.line) is some(timing) {
-        readings.push(Reading { place: index, fit, timing })
+        is_uncued = timing is :ahead and not @is_sure()
+        readings.push(Reading {
+          place: index,
+          fit,
+          timing: if is_uncued { :uncued } else { timing },
+        })
       }
     }
   }

@@ -57,6 +57,14 @@ test "a refrain of two lines stays open through both" {
   expect run.say(ana, "third") == [7]
 }
 
+test "a line that the relay held back doesn't count against a place" {
+  source =
+    "Ana: first\nAna: we rise\nAna: like smoke\nAna: we rise\nBen: up\nAna: like smoke\nBen: down"
+  var run = Run(stage_with([ana], source), 0)
+  expect run.say(ana, "we rise") == [2, 4]
+  expect run.say(ana, "like smoke") == [3, 6]
+}
+
 test "the wrong verse of a refrain could be a slip or a jump" {
   source = "Ana: we rise like smoke\nBen: up\nAna: we rise like stone\nBen: down"
   var run = Run(stage_with([ana, ben], source), 0)
@@ -107,10 +115,12 @@ test "a refrain that's typed twice could be a correction or its next verse" {
   expect run.say(ana, "we rise") == [1, 3]
 }
 
-type Rank = Size where it < 6
+type TimingIndex = Size where it < 7
 type Slips = Size where it < 3
 
-test "the readings that are kept are just those that no other beats" (drawn: List<(Rank, Slips)>) {
+test "the readings that are kept are just those that no other beats" (
+  drawn: List<(TimingIndex, Slips)>,
+) {
   readings = List.filled_by(drawn.size, place => Reading {
     place,
     fit: Fit { line: 0, slips: drawn[place].1 },

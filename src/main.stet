@@ -30,6 +30,7 @@ fn main() {
       port => Console.line("listening on {options.listen.line_with_port(port)}"),
       connection => talk.handle_connection(edit connection, poem.value),
       talk.send_goodbye,
+      background: room.supply_lines,
     )
     if not has_listened { tasks.quit(1) }
   }

@@ -177,3 +177,95 @@ test "a shared line stops waiting for someone who leaves" {
     expect receive("Cy") == "LEFT Ben\nPLACE 4\n"
   })
 }
+
+// ## Speaking for the absent
+
+const first_line = "we were born in the year of the flood"
+const refrain = "and still the water rises"
+
+test "one performer can rehearse alone" {
+  with_server(() => {
+    join(["Ana"])
+    _ = send("Ana", "/start\n{first_line}")
+    wait(3s)
+    expect receive("Ana") == ""  // Ben's line has 34 letters.
+    wait(1m)
+    expect receive("Ana") == "FOR 2 Ben: Our cradles knocked against the ceiling\n"
+    expect send("Ana", refrain) == "SAID 3 Ana: {refrain}\nWITH 3 Ben+Cy\n"
+    wait(1m)
+    expect receive("Ana") == "FOR 4 Cy: My mother kept her papers in a jar\n"
+  })
+}
+
+test "a part is taken when its performer drops out, and handed back when they return" {
+  with_server(() => {
+    join(["Ana", "Ben"])
+    _ = send("Ana", "/start\n{first_line}")
+    wait(1m)
+    expect receive("Ana") == ""
+    close("Ben")
+    expect receive("Ana") == "LEFT Ben\nFOR 2 Ben: Our cradles knocked against the ceiling\n"
+
+    _ = send("Ana", "my father kept his silence in a boat")
+    join(["Ben"])
+    wait(1m)
+    expect receive("Ana") == "JOINED Ben\n"
+    expect send("Ben", "somebody kept the score") == "SAID 6 Ben: somebody kept the score\n"
+  })
+}
+
+test "the relay is silent until a refrain is settled" {
+  with_server(() => {
+    join(["Ana"])
+    expect send("Ana", "/start\n{refrain}").ends_with("UNSURE 4 or 8\n")
+    wait(5m)
+    expect receive("Ana") == ""
+    _ = send("Ana", "my father kept his silence in a boat")
+    wait(1m)
+    expect receive("Ana") == "FOR 6 Ben: Somebody kept the score\n"
+  })
+}
+
+test "going back doesn't bring a line twice, but the next pass does" {
+  with_server(() => {
+    join(["Ana"])
+    for _ in 0..2 {
+      _ = send("Ana", "/start\n{first_line}")
+      wait(1m)
+      expect receive("Ana").starts_with("FOR 2 Ben: ")
+      _ = send("Ana", "my father kept his silence in a boat\n{first_line}")
+      wait(1m)
+      expect receive("Ana") == "AGAIN 2 Ben\n"
+      _ = send("Ana", "/stop")
+    }
+  })
+}
+
+test "a pass stands still while nobody is there" {
+  with_server(() => {
+    join(["Ana"])
+    _ = send("Ana", "/start\n{first_line}")
+    close("Ana")
+    wait(5m)
+    expect send("Ana", "/join Ana").ends_with("PLACE 2\n")
+    wait(1m)
+    expect receive("Ana").starts_with("FOR 2 Ben: ")
+  })
+}
+
+test "when a performer returns just as their line is due, it comes before they join or not at all" {
+  with_server(() => {
+    join(["Ana"])
+    _ = send("Ana", "/start\n{first_line}")
+    delay = each(3_299ms, 3_300ms, 3_301ms)
+    simulate(only: [], () => {
+      wait(delay)
+      join(["Ben"])
+    })
+
+    wait(1m)
+    supplied = "FOR 2 Ben: Our cradles knocked against the ceiling\n"
+    heard = receive("Ana")
+    expect heard == "JOINED Ben\n" or heard == "{supplied}JOINED Ben\n"
+  })
+}

@@ -7,6 +7,8 @@ pub type Notice =
   | joined(Voice)
   | left(Voice)
   | said(Voice, Heard, Text)
+  | counted_in(line: Size, absent: List<Voice>)  // A shared line is complete without these voices.
+  | already_given(line: Size)  // The relay's turn came for a line that it has spoken in this pass.
   | started(line: Size)
   | place(lines: List<Size>)  // It's uncertain if there are several.
   | ended(Ending)

@@ -1,32 +1,88 @@
-// One run through the poem.
+// One run through the poem. Only this module can make a Speech.
 import ./follow { Follower }
 import ./notice { Notice }
 import ./script { Voice }
 import ./stage { Stage }
 
-pub type Pass { pub readonly follower: Follower }
+// A line of the poem that the relay speaks. No notice has the script's words in it.
+pub type Speech { pub readonly line: Size, pub readonly text: Text }
 
-pub fn Pass.new(stage: Stage, line: Size) -> Pass { Pass { follower: Follower(stage, line) } }
+// What everyone is sent, in this order.
+pub data Output { speech: Speech? = none, notices: List<Notice> = [] }
+
+pub type Pass {
+  pub readonly follower: Follower,
+  pub readonly cued_at: MonotonicTime,    // When the line that's due became so.
+  pub readonly given: Set<Size> = Set(),  // The lines that the relay has spoken.
+}
+
+pub fn Pass.new(stage: Stage, line: Size, now: MonotonicTime) -> Pass {
+  Pass { follower: Follower(stage, line), cued_at: now }
+}
 
 pub fn Pass.is_over(self, stage: Stage) -> Bool {
   @follower.is_sure() and @follower.places[0].is_over(stage)
 }
 
-pub fn Pass.hear(edit self, stage: Stage, voice: Voice, text: Str) -> List<Notice> {
+// Returns none if the place is uncertain, or the poem is over.
+fn Pass.due_line(self, stage: Stage) -> Size? {
+  if @follower.is_sure() and not @is_over(stage) { @follower.places[0].line } else { none }
+}
+
+// ## Performers
+
+pub fn Pass.hear(edit self, stage: Stage, voice: Voice, text: Str, now: MonotonicTime) -> Output {
   before = @follower.lines()
   heard = @follower.hear(stage, voice, text)
   after = @follower.lines()
 
   var notices: List<Notice> = [:said(voice, heard, text)]
+  if after == before { return Output { notices } }
+  @cued_at = now
+
+  if heard is :line(line, _) and after == [line + 1] {
+    absent = stage.voices(line).filter(other => not stage.present.has(other))
+    if not absent.is_empty() { notices.push(:counted_in(line, absent)) }
+  }
+
   is_smooth = before.size == 1 and after.size == 1 and heard is not :line(_, :elsewhere)
-  if after != before and not is_smooth { notices.push(:place(after)) }
-  notices
+  if not is_smooth { notices.push(:place(after)) }
+  Output { notices }
+}
+
+// Call this once the stage has the performer.
+pub fn Pass.welcome(edit self, stage: Stage, now: MonotonicTime) {
+  // The pass stood still while nobody was here.
+  if stage.present.size == 1 { @cued_at = now }
 }
 
 // Call this once the stage no longer has the performer.
-pub fn Pass.see_off(edit self, stage: Stage) -> List<Notice> {
+pub fn Pass.see_off(edit self, stage: Stage, now: MonotonicTime) -> List<Notice> {
   before = @follower.lines()
   @follower.advance(stage)
   after = @follower.lines()
-  if after == before { [] } else { [:place(after)] }
+  if after == before { return [] }
+  @cued_at = now
+  [:place(after)]
+}
+
+// ## The relay's own voice
+
+// The line that's due, if it falls to the relay and there's someone to hear it.
+pub fn Pass.line_to_supply(self, stage: Stage) -> Size? {
+  line = try @due_line(stage)
+  if stage.is_attended(line) or stage.present.is_empty() { none } else { line }
+}
+
+pub fn Pass.supply(edit self, stage: Stage, now: MonotonicTime) -> Output {
+  line = @line_to_supply(stage) else return Output {}
+  @follower.supply(stage)
+  @cued_at = now
+  speech = @give(stage, line) else return Output { notices: [:already_given(line)] }
+  Output { speech }
+}
+
+// Returns none if the relay has already spoken this line.
+fn Pass.give(edit self, stage: Stage, line: Size) -> Speech? {
+  if @given.add(line) { Speech { line, text: stage.script.lines[line].text } } else { none }
 }

@@ -7,6 +7,7 @@ import ./stage { Stage }
 pub table Mark | was_heard: Bool | is_miss: Bool {
   pending      | false           | false
   said         | true            | false
+  supplied     | true            | false
   skipped      | false           | true
   late         | true            | true
 }
@@ -65,7 +66,7 @@ pub fn Place.say(edit self, line: Size, voice: Voice) {
   match @mark(line, voice) {
     :pending => @set_mark(line, voice, :said)
     :skipped => @set_mark(line, voice, :late)
-    :said | :late => {}
+    :said | :supplied | :late => {}
   }
 }
 
@@ -102,6 +103,15 @@ pub fn Place.go_to(edit self, target: Size) {
   }
 
   @line = target
+}
+
+// Goes past the line that's due, which the relay has taken.
+pub fn Place.supply(edit self, stage: Stage) {
+  for voice in stage.voices(@line) {
+    if @mark(@line, voice) is :pending { @set_mark(@line, voice, :supplied) }
+  }
+
+  @line += 1
 }
 
 // Goes past each line that someone has said, and that no connected performer has yet to say.

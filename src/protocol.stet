@@ -1,6 +1,7 @@
 // The lines that go over a connection, in both directions.
 import unicode
 import ./notice { Notice }
+import ./pass { Output, Speech }
 import ./rehearsal { Input, Rehearsal }
 import ./script { Script, Voice }
 
@@ -40,19 +41,38 @@ fn printable(line: [u8]) -> Text {
   unicode.trim(text)
 }
 
-pub fn notice_text(poem: Script, notice: Notice) -> Text {
+pub fn output_text(poem: Script, output: Output) -> Text {
+  var text = if output.speech is some(speech) { speech_text(poem, speech) } else { "" }
+  for notice in output.notices { text.add(notice_text(poem, notice)) }
+  text
+}
+
+fn speech_text(poem: Script, speech: Speech) -> Text {
+  "FOR {heading(poem, speech.line)}: {speech.text}\n"
+}
+
+fn notice_text(poem: Script, notice: Notice) -> Text {
   match notice {
     :joined(voice) => "JOINED {poem.cast[voice]}\n"
     :left(voice) => "LEFT {poem.cast[voice]}\n"
     :said(voice, :off_script, text) => "SAID - {poem.cast[voice]}: {text}\n"
     :said(voice, :unsure, text) => "SAID ? {poem.cast[voice]}: {text}\n"
     :said(voice, :line(line, _), text) => "SAID {label(poem, line)} {poem.cast[voice]}: {text}\n"
+    :counted_in(line, absent) => "WITH {label(poem, line)} {names(poem, absent)}\n"
+    :already_given(line) => "AGAIN {heading(poem, line)}\n"
     :started(line) => "START {label(poem, line)}\n"
     :place([line]) => "PLACE {label(poem, line)}\n"
     :place(lines) => "UNSURE {lines.map(line => label(poem, line)).join(" or ")}\n"
     :ended(ending) => "END {ending.name}\n"
   }
 }
+
+// A line's number and whose it is, as in "7 Ana+Ben".
+fn heading(poem: Script, line: Size) -> Text {
+  "{label(poem, line)} {names(poem, poem.lines[line].voices)}"
+}
+
+fn names(poem: Script, voices: [Voice]) -> Text { voices.map(voice => poem.cast[voice]).join("+") }
 
 fn label(poem: Script, line: Size) -> Text {
   if poem.lines.get(line) is some(found) { "{found.number}" } else { "end" }

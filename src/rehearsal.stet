@@ -1,11 +1,17 @@
 // The rules of a rehearsal. Nothing here waits, or knows about connections.
 import ./notice { Ending, Notice, Refusal }
-import ./pass { Pass }
+import ./pace
+import ./pass { Output, Pass }
 import ./script { Script, Voice }
 import ./stage { Stage }
 
-// A number is a line's number in the script's file.
-pub type Input = join(Voice) | leave(Voice) | say(Voice, Text) | start(number: Int) | stop
+pub type Input =
+  | join(Voice)
+  | leave(Voice)
+  | say(Voice, Text)
+  | start(number: Int)  // A number is a line's number in the script's file.
+  | stop
+  | tick  // Time has passed.
 
 pub type Rehearsal { pub readonly stage: Stage, pub readonly pass: Pass? = none }
 
@@ -13,41 +19,57 @@ pub fn Rehearsal.new(take script: Frozen<Script>) -> Rehearsal {
   Rehearsal { stage: Stage { script } }
 }
 
-pub fn Rehearsal.apply(edit self, input: Input) -> List<Notice> fails Refusal {
-  var notices = match input {
-    :join(voice) => @join(voice)
-    :leave(voice) => @leave(voice)
-    :say(voice, text) => @say(voice, text)
-    :start(number) => @start(number)
-    :stop => @end_pass(:stopped)
+pub fn Rehearsal.apply(edit self, input: Input, now: MonotonicTime) -> Output fails Refusal {
+  var output = match input {
+    :join(voice) => @join(voice, now)
+    :leave(voice) => @leave(voice, now)
+    :say(voice, text) => @say(voice, text, now)
+    :start(number) => @start(number, now)
+    :stop => Output { notices: @end_pass(:stopped) }
+    :tick => @tick(now)
   }
 
-  if @pass is some(current) and current.is_over(@stage) { notices.append(@end_pass(:finished)) }
-  notices
+  if @pass is some(current) and current.is_over(@stage) {
+    output.notices.append(@end_pass(:finished))
+  }
+
+  output
 }
 
-fn Rehearsal.join(edit self, voice: Voice) -> List<Notice> {
-  @stage.present.add(voice)
-  [:joined(voice)]
+// When the relay is next to speak for someone, unless something happens first.
+pub fn Rehearsal.supply_time(self) -> MonotonicTime? {
+  current = try @pass
+  line = try current.line_to_supply(@stage)
+  current.cued_at + pace.time_for(@stage.script.lines[line])
 }
 
-fn Rehearsal.leave(edit self, voice: Voice) -> List<Notice> {
+fn Rehearsal.tick(edit self, now: MonotonicTime) -> Output {
+  is_time = @supply_time() is some(time) and time <= now
+  if is_time and edit @pass is some(current) { current.supply(@stage, now) } else { Output {} }
+}
+
+fn Rehearsal.join(edit self, voice: Voice, now: MonotonicTime) -> Output {
+  if @stage.present.add(voice) and edit @pass is some(current) { current.welcome(@stage, now) }
+  Output { notices: [:joined(voice)] }
+}
+
+fn Rehearsal.leave(edit self, voice: Voice, now: MonotonicTime) -> Output {
   @stage.present.swap_remove(voice)
   var notices: List<Notice> = [:left(voice)]
-  if edit @pass is some(current) { notices.append(current.see_off(@stage)) }
-  notices
+  if edit @pass is some(current) { notices.append(current.see_off(@stage, now)) }
+  Output { notices }
 }
 
-fn Rehearsal.say(edit self, voice: Voice, text: Str) -> List<Notice> {
-  edit current = @pass else return [:said(voice, :off_script, text)]
-  current.hear(@stage, voice, text)
+fn Rehearsal.say(edit self, voice: Voice, text: Str, now: MonotonicTime) -> Output {
+  edit current = @pass else return Output { notices: [:said(voice, :off_script, text)] }
+  current.hear(@stage, voice, text, now)
 }
 
-fn Rehearsal.start(edit self, number: Int) -> List<Notice> {
+fn Rehearsal.start(edit self, number: Int, now: MonotonicTime) -> Output {
   if @pass is not none { fail Refusal.under_way }
   line = @stage.script.find_line(number) else fail Refusal.no_such_line
-  @pass = Pass(@stage, line)
-  [:started(line)]
+  @pass = Pass(@stage, line, now)
+  Output { notices: [:started(line)] }
 }
 
 fn Rehearsal.end_pass(edit self, ending: Ending) -> List<Notice> {

@@ -7,6 +7,7 @@ import ./rehearsal { Input, Rehearsal }
 import ./script { Voice }
 
 const max_backlog = 256 << 10  // A client that falls further behind than this is disconnected.
+const rehearsal_changed = tasks.Notify.new()
 const output_added = tasks.Notify.new()
 
 pub type SessionId = distinct Int
@@ -77,9 +78,35 @@ fn Room.apply_always(edit self, edit tx: Tx, input: Input) {
 }
 
 fn Room.apply(edit self, edit tx: Tx, input: Input) {
-  notices = @rehearsal.edit_value(rehearsal => rehearsal.apply(input))
-  text = notices.map(notice => protocol.notice_text(@rehearsal.stage.script.value, notice)).join("")
+  now = Clock.monotonic()
+  output = @rehearsal.edit_value(rehearsal => rehearsal.apply(input, now))
+  text = protocol.output_text(@rehearsal.stage.script.value, output)
   for session in @seats.values() { @tell(edit tx, session, text) }
+  tx.wake_all(rehearsal_changed)
+}
+
+// ## The relay's turn
+
+// Speaks for absent members when their time comes, until it's canceled.
+pub fn supply_lines() {
+  while not tasks.is_canceled() {
+    tasks.isolated(await_next_supply) catch why {
+      Log.line("can't supply a line: {why}")
+      _ = tasks.sleep(1s)
+    }
+  }
+}
+
+// Returns early if that time changes.
+fn await_next_supply() {
+  planned = supply_time()
+  delay = if planned is some(time) { time - Clock.monotonic() } else { forever }
+  if rehearsal_changed.wait_until(delay, () => supply_time() != planned) { return }
+  shared_state.change(Shared, (state, tx) => state.apply_always(edit tx, :tick))
+}
+
+fn supply_time() -> MonotonicTime? {
+  shared_state.read(Shared, state => state.rehearsal.supply_time())
 }
 
 // ## Outboxes

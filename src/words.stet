@@ -17,6 +17,8 @@ pub fn Phrase.new(text: Str) -> Phrase {
   Phrase { words: unicode.words(spelling).map(word => word.char_list()) }
 }
 
+pub fn Phrase.count_letters(self) -> Int { @words.sum(word => word.size) }
+
 // Returns how many words are wrong, missing or extra, or none if `typed` isn't this line at all.
 // It's this line if the words that they have in common, in order, are three fifths of all their
 // words.
