@@ -52,10 +52,23 @@ pub fn Follower.advance(edit self, stage: Stage) {
   @places = distinct_places(places)
 }
 
-pub fn Follower.supply(edit self, stage: Stage) {
+pub fn Follower.sure_place(edit self) -> edit Place {
   require @is_sure()
 
-  @places[0].supply(stage)
+  @places[0]
+}
+
+// Settles the place at a line that a performer has named.
+pub fn Follower.go_to(edit self, stage: Stage, line: Size) {
+  var place = @places[@origin_of(line)]
+  place.go_to(line)
+  place.advance(stage)
+  @places = [place]
+}
+
+// A jump comes from the last place before it, which blames the fewest skipped cues.
+fn Follower.origin_of(self, line: Size) -> Size {
+  @places.find_last_where(place => place.line <= line) else 0
 }
 
 fn Follower.follow(self, stage: Stage, voice: Voice, reading: Reading) -> Place {
@@ -95,11 +108,9 @@ fn Follower.find_readings(self, stage: Stage, voice: Voice, fits: [Fit]) -> List
     }
   }
 
-  // A jump comes from the last place before it, which blames the fewest skipped cues.
   for fit in fits {
     if not stage.voices(fit.line).has(voice) { continue }
-    origin = @places.find_last_where(place => place.line <= fit.line) else 0
-    readings.push(Reading { place: origin, fit, timing: :elsewhere })
+    readings.push(Reading { place: @origin_of(fit.line), fit, timing: :elsewhere })
   }
 
   readings

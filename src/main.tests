@@ -269,3 +269,52 @@ test "when a performer returns just as their line is due, it comes before they j
     expect heard == "JOINED Ben\n" or heard == "{supplied}JOINED Ben\n"
   })
 }
+
+// ## Help for a performer who's stuck
+
+test "a prompt gives the line once, and still waits for its performer" {
+  with_server(() => {
+    join(["Ana"])
+    expect send("Ana", "/prompt").starts_with("ERR no pass")
+    expect send("Ana", "/start\n/prompt")
+      == "START 1\nPROMPT 1 Ana: We were born in the year of the flood\n"
+    expect send("Ana", "/prompt").starts_with("ERR that line has already been given")
+    wait(1m)
+    expect send("Ana", first_line) == "SAID 1 Ana: {first_line}\n"
+    expect send("Ana", "/prompt") == "ERR that line is an absent member's, and is on its way\n"
+  })
+}
+
+test "a line that was prompted isn't spoken again when its performer drops out" {
+  with_server(() => {
+    join(["Ana", "Ben"])
+    expect send("Ana", "/start 2\n/prompt").contains("PROMPT 2 Ben: ")
+    close("Ben")
+    wait(1m)
+    expect receive("Ana") == "LEFT Ben\nAGAIN 2 Ben\n"
+  })
+}
+
+test "when several ask for a prompt at once, it's spoken once" {
+  with_server(() => {
+    names = ["Ana", "Ben", "Cy"]
+    join(names)
+    _ = send("Ana", "/start")
+    first = simulate(only: [], () => tasks.map(names, name => send(name, "/prompt")))
+    for i, name in names {
+      expect (first[i] + receive(name)).count("PROMPT 1 Ana: ") == 1
+    }
+  })
+}
+
+test "an uncertain place can't be prompted or skipped, but can be named" {
+  with_server(() => {
+    join(["Ana"])
+    _ = send("Ana", "/start\n{refrain}")
+    expect send("Ana", each("/prompt", "/skip")).starts_with("ERR the place is uncertain")
+    expect send("Ana", "/goto 8") == "PLACE 8\n"
+    wait(1m)
+    expect receive("Ana") == "FOR 8 Ben: So we grew gills\n"
+    expect send("Ana", "/skip").starts_with("PLACE end\nEND finished\n")
+  })
+}

@@ -20,4 +20,7 @@ pub table Refusal | message: Str {
   no_pass         | "no pass is under way; /start begins one"
   under_way       | "a pass is under way; /stop ends it"
   no_such_line    | "the script ends before that line"
+  unsure          | "the place is uncertain; say a line that settles it, or /goto N"
+  on_its_way      | "that line is an absent member's, and is on its way"
+  already_given   | "that line has already been given in this pass; /skip goes on without it"
 }

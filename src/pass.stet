@@ -1,11 +1,11 @@
 // One run through the poem. Only this module can make a Speech.
 import ./follow { Follower }
-import ./notice { Notice }
+import ./notice { Notice, Refusal }
 import ./script { Voice }
 import ./stage { Stage }
 
 // A line of the poem that the relay speaks. No notice has the script's words in it.
-pub type Speech { pub readonly line: Size, pub readonly text: Text }
+pub type Speech { pub readonly line: Size, pub readonly text: Text, pub readonly is_prompt: Bool }
 
 // What everyone is sent, in this order.
 pub data Output { speech: Speech? = none, notices: List<Notice> = [] }
@@ -66,6 +66,20 @@ pub fn Pass.see_off(edit self, stage: Stage, now: MonotonicTime) -> List<Notice>
   [:place(after)]
 }
 
+// Goes on without the line that's due, which counts as missed.
+pub fn Pass.skip(edit self, stage: Stage, now: MonotonicTime) -> Output {
+  line = @due_line(stage) else fail Refusal.unsure
+  @follower.sure_place().skip_to(stage, line + 1)
+  @go_to(stage, line + 1, now)
+}
+
+// This is a cut that the group chose, so nobody misses a cue by it.
+pub fn Pass.go_to(edit self, stage: Stage, line: Size, now: MonotonicTime) -> Output {
+  @follower.go_to(stage, line)
+  @cued_at = now
+  Output { notices: [:place(@follower.lines())] }
+}
+
 // ## The relay's own voice
 
 // The line that's due, if it falls to the relay and there's someone to hear it.
@@ -76,13 +90,25 @@ pub fn Pass.line_to_supply(self, stage: Stage) -> Size? {
 
 pub fn Pass.supply(edit self, stage: Stage, now: MonotonicTime) -> Output {
   line = @line_to_supply(stage) else return Output {}
-  @follower.supply(stage)
+  @follower.sure_place().supply(stage)
   @cued_at = now
-  speech = @give(stage, line) else return Output { notices: [:already_given(line)] }
+  speech = @give(stage, line, is_prompt: false)
+    else return Output { notices: [:already_given(line)] }
+  Output { speech }
+}
+
+// Speaks the line that's due. It's still for its performers to say, so the place doesn't move.
+pub fn Pass.prompt(edit self, stage: Stage) -> Output {
+  line = @due_line(stage) else fail Refusal.unsure
+  if not stage.is_attended(line) { fail Refusal.on_its_way }
+  speech = @give(stage, line, is_prompt: true) else fail Refusal.already_given
+  edit place = @follower.sure_place()
+  for voice in place.awaited(stage) { place.set_mark(line, voice, :prompted) }
   Output { speech }
 }
 
 // Returns none if the relay has already spoken this line.
-fn Pass.give(edit self, stage: Stage, line: Size) -> Speech? {
-  if @given.add(line) { Speech { line, text: stage.script.lines[line].text } } else { none }
+fn Pass.give(edit self, stage: Stage, line: Size, is_prompt: Bool) -> Speech? {
+  if not @given.add(line) { return none }
+  Speech { line, text: stage.script.lines[line].text, is_prompt }
 }

@@ -10,6 +10,7 @@ pub table Mark | was_heard: Bool | is_miss: Bool {
   supplied     | true            | false
   skipped      | false           | true
   late         | true            | true
+  prompted     | true            | true
 }
 
 pub type Place {
@@ -35,7 +36,7 @@ fn Place.part(self, line: Size, voice: Voice) -> Int { line * @latest.size + voi
 
 pub fn Place.mark(self, line: Size, voice: Voice) -> Mark { @marks[@part(line, voice)] }
 
-fn Place.set_mark(edit self, line: Size, voice: Voice, mark: Mark) {
+pub fn Place.set_mark(edit self, line: Size, voice: Voice, mark: Mark) {
   @marks[@part(line, voice)] = mark
 }
 
@@ -66,7 +67,7 @@ pub fn Place.say(edit self, line: Size, voice: Voice) {
   match @mark(line, voice) {
     :pending => @set_mark(line, voice, :said)
     :skipped => @set_mark(line, voice, :late)
-    :said | :supplied | :late => {}
+    :said | :supplied | :late | :prompted => {}
   }
 }
 
@@ -119,8 +120,11 @@ pub fn Place.advance(edit self, stage: Stage) {
   while not @is_over(stage) and @is_line_complete(stage) { @line += 1 }
 }
 
+// The connected performers who have yet to say the line that's due.
+pub fn Place.awaited(self, stage: Stage) -> List<Voice> {
+  stage.voices(@line).filter(voice => stage.present.has(voice) and not @has_said(voice))
+}
+
 fn Place.is_line_complete(self, stage: Stage) -> Bool {
-  voices = stage.voices(@line)
-  voices.any(voice => @has_said(voice))
-    and voices.all(voice => @has_said(voice) or not stage.present.has(voice))
+  stage.voices(@line).any(voice => @has_said(voice)) and @awaited(stage).is_empty()
 }

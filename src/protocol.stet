@@ -10,6 +10,9 @@ pub type Request = act(Input) | who | help | quit | blank | unknown | too_long
 pub const help = """
   HELP (any line)  says it to everyone
   HELP /start [N]  begins a pass, from the top or from line N of the script
+  HELP /prompt     has the relay speak the line that's due
+  HELP /skip       goes on without the line that's due
+  HELP /goto N     moves the pass to line N
   HELP /stop       ends the pass early
   HELP /who        shows who is here, and the place
   HELP /quit       leaves
@@ -22,13 +25,21 @@ pub fn parse(voice: Voice, line: [u8]) -> Request {
   if not line.starts_with("/") { return :act(:say(voice, text)) }
   match unicode.words(text) {
     ["/start"] => :act(:start(1))
-    ["/start", word] if word.to_int() is some(number) and number >= 1 => :act(:start(number))
+    ["/start", word] if parse_number(word) is some(number) => :act(:start(number))
+    ["/goto", word] if parse_number(word) is some(number) => :act(:go_to(number))
+    ["/prompt"] => :act(:prompt)
+    ["/skip"] => :act(:skip)
     ["/stop"] => :act(:stop)
     ["/who"] => :who
     ["/help"] => :help
     ["/quit"] => :quit
     else => :unknown
   }
+}
+
+fn parse_number(word: Str) -> Int? {
+  number = try word.to_int()
+  if number >= 1 { number } else { none }
 }
 
 // With a control character, a performer's line could pass for one of the relay's.
@@ -48,7 +59,8 @@ pub fn output_text(poem: Script, output: Output) -> Text {
 }
 
 fn speech_text(poem: Script, speech: Speech) -> Text {
-  "FOR {heading(poem, speech.line)}: {speech.text}\n"
+  kind = if speech.is_prompt { "PROMPT" } else { "FOR" }
+  "{kind} {heading(poem, speech.line)}: {speech.text}\n"
 }
 
 fn notice_text(poem: Script, notice: Notice) -> Text {

@@ -10,6 +10,9 @@ pub type Input =
   | leave(Voice)
   | say(Voice, Text)
   | start(number: Int)  // A number is a line's number in the script's file.
+  | go_to(number: Int)
+  | skip
+  | prompt
   | stop
   | tick  // Time has passed.
 
@@ -25,6 +28,18 @@ pub fn Rehearsal.apply(edit self, input: Input, now: MonotonicTime) -> Output fa
     :leave(voice) => @leave(voice, now)
     :say(voice, text) => @say(voice, text, now)
     :start(number) => @start(number, now)
+    :go_to(number) => {
+      edit current = @pass else fail Refusal.no_pass
+      current.go_to(@stage, find_line(@stage, number), now)
+    }
+    :skip => {
+      edit current = @pass else fail Refusal.no_pass
+      current.skip(@stage, now)
+    }
+    :prompt => {
+      edit current = @pass else fail Refusal.no_pass
+      current.prompt(@stage)
+    }
     :stop => Output { notices: @end_pass(:stopped) }
     :tick => @tick(now)
   }
@@ -67,9 +82,13 @@ fn Rehearsal.say(edit self, voice: Voice, text: Str, now: MonotonicTime) -> Outp
 
 fn Rehearsal.start(edit self, number: Int, now: MonotonicTime) -> Output {
   if @pass is not none { fail Refusal.under_way }
-  line = @stage.script.find_line(number) else fail Refusal.no_such_line
+  line = find_line(@stage, number)
   @pass = Pass(@stage, line, now)
   Output { notices: [:started(line)] }
+}
+
+fn find_line(stage: Stage, number: Int) -> Size {
+  stage.script.find_line(number) else fail Refusal.no_such_line
 }
 
 fn Rehearsal.end_pass(edit self, ending: Ending) -> List<Notice> {
