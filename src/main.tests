@@ -318,3 +318,59 @@ test "an uncertain place can't be prompted or skipped, but can be named" {
     expect send("Ana", "/skip").starts_with("PLACE end\nEND finished\n")
   })
 }
+
+// ## Pace
+
+const second_line = "our cradles knocked against the ceiling"
+
+// Ben rehearses his first line by `attempt`, which begins at its cue, and then leaves.
+fn rehearse_with_ben(attempt: fn()) {
+  join(["Ana", "Ben"])
+  _ = send("Ben", "/start 2")
+  attempt()
+  _ = send("Ben", "/stop\n/quit")
+  close("Ben")
+}
+
+// Returns how many whole seconds the relay takes over Ben's first line.
+fn seconds_to_supply() -> Int {
+  _ = receive("Ana")
+  began = checkpoint().at
+  reply = scenarios.write_bytes_until("Ana", "/start 2\n", 5m, it => it.bytes().contains("FOR 2"))
+  expect reply.bytes().contains("FOR 2 Ben: ")
+  seconds = (checkpoint().at - began) / 1_000
+  _ = send("Ana", "/stop")
+  seconds
+}
+
+fn say_second_line_after(time: Duration) {
+  wait(time)
+  expect send("Ben", second_line).contains("SAID 2 Ben: ")
+}
+
+test "an absent member's line comes at the pace of their earlier rehearsal" {
+  with_server(() => {
+    rehearse_with_ben(() => say_second_line_after(12s))
+    expect seconds_to_supply() == 12
+    expect seconds_to_supply() == 12
+  })
+}
+
+test "nothing is learned from a prompted line, a long break or a line that someone rejoined for" {
+  with_server(() => {
+    rehearse_with_ben(() => match each(0..3) {
+      0 => {
+        _ = send("Ben", "/prompt")
+        say_second_line_after(12s)
+      }
+      1 => say_second_line_after(2m)
+      else => {
+        close("Ben")
+        join(["Ben"])
+        say_second_line_after(12s)
+      }
+    })
+
+    expect seconds_to_supply() == 3
+  })
+}

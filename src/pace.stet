@@ -1,7 +1,74 @@
 // How long performers take over their lines, from the cue until the whole line has arrived.
-import ./script { Line }
+import unicode
+import ./script { Line, Script, Voice }
 
-// This is about the speed of a poem that's read aloud.
+// This is for someone who has never been timed, and is about the speed of a poem that's read aloud.
 const default_time_per_letter = 100ms
 
-pub fn time_for(line: Line) -> Duration { default_time_per_letter * line.phrase.count_letters() }
+// Picking up a cue takes about as long as this many letters, however short the line is.
+const letters_per_cue = 10
+
+const times_kept = 5
+
+// A performer's name and a line's id, so that times outlast edits to the rest of the script.
+pub type Key = (Text, Text)
+
+// One performer's latest times for one line, oldest first.
+pub data History { letters: Size, times: List<Duration> } where 1 <= times.size <= times_kept
+
+// The median, so that one stumble doesn't set the pace. Of two in the middle, it's the shorter.
+fn History.usual_time(self) -> Duration { @times.sorted()[(@times.size - 1) / 2] }
+
+pub type Paces { histories: Map<Key, History> = Map() }
+
+pub fn Paces.new() -> Paces { Paces {} }
+
+fn performer(poem: Script, voice: Voice) -> Text { unicode.name_key(poem.cast[voice]) }
+
+// A line that takes this long was a lapse or a break, and says nothing about anyone's pace.
+pub fn is_overdue(line: Line, time: Duration) -> Bool {
+  time > 30s + 500ms * line.phrase.count_letters()
+}
+
+pub fn Paces.learn(edit self, poem: Script, voice: Voice, line: Line, time: Duration) {
+  key = (performer(poem, voice), line.id)
+  var times = List<Duration>()
+  if @histories.get(key) is some(history) { times.extend(history.times.last_items(times_kept - 1)) }
+  times.push(time)
+  @histories[key] = History { letters: line.phrase.count_letters(), times }
+}
+
+// A shared line takes as long as its slowest voice.
+pub fn Paces.time_for(self, poem: Script, line: Line) -> Duration {
+  var longest = 0s
+  for voice in line.voices {
+    name = performer(poem, voice)
+    longest = max(longest, @usual_time(name, line) else @speed_of(name).estimate(line))
+  }
+
+  longest
+}
+
+fn Paces.usual_time(self, name: Text, line: Line) -> Duration? {
+  (try @histories.get((name, line.id))).usual_time()
+}
+
+// The total over all the lines that someone has been timed on.
+type Speed { time: Duration = 0s, letters: Int = 0 }
+
+fn Paces.speed_of(self, name: Str) -> Speed {
+  var speed = Speed {}
+  for key, history in @histories {
+    if key.0 != name { continue }
+    speed.time += history.usual_time()
+    speed.letters += history.letters + letters_per_cue
+  }
+
+  speed
+}
+
+fn Speed.estimate(self, line: Line) -> Duration {
+  letters = line.phrase.count_letters()
+  if @letters == 0 { return default_time_per_letter * letters }
+  @time * (letters + letters_per_cue) / @letters
+}

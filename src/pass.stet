@@ -1,6 +1,7 @@
 // One run through the poem. Only this module can make a Speech.
 import ./follow { Follower }
 import ./notice { Notice, Refusal }
+import ./pace { Paces }
 import ./script { Voice }
 import ./stage { Stage }
 
@@ -14,10 +15,14 @@ pub type Pass {
   pub readonly follower: Follower,
   pub readonly cued_at: MonotonicTime,    // When the line that's due became so.
   pub readonly given: Set<Size> = Set(),  // The lines that the relay has spoken.
+
+  // Those whose time for the line that's due would be a fair one: they've been here since its cue,
+  // and haven't yet said it or been prompted.
+  timed: Set<Voice>,
 }
 
 pub fn Pass.new(stage: Stage, line: Size, now: MonotonicTime) -> Pass {
-  Pass { follower: Follower(stage, line), cued_at: now }
+  Pass { follower: Follower(stage, line), cued_at: now, timed: stage.present }
 }
 
 pub fn Pass.is_over(self, stage: Stage) -> Bool {
@@ -29,16 +34,35 @@ fn Pass.due_line(self, stage: Stage) -> Size? {
   if @follower.is_sure() and not @is_over(stage) { @follower.places[0].line } else { none }
 }
 
+// Call this when the place has moved.
+fn Pass.cue(edit self, stage: Stage, now: MonotonicTime) {
+  @cued_at = now
+
+  // If someone has already begun a shared line, the others' cue came at some earlier time.
+  is_fresh = @due_line(stage) is not none and not @follower.places[0].is_line_begun(stage)
+  @timed = if is_fresh { stage.present } else { Set() }
+}
+
 // ## Performers
 
-pub fn Pass.hear(edit self, stage: Stage, voice: Voice, text: Str, now: MonotonicTime) -> Output {
+pub fn Pass.hear(
+  edit self,
+  stage: Stage,
+  edit paces: Paces,
+  voice: Voice,
+  text: Str,
+  now: MonotonicTime,
+) -> Output {
   before = @follower.lines()
   heard = @follower.hear(stage, voice, text)
   after = @follower.lines()
+  if heard is :line(line, :due) and before == [line] {
+    @time_line(stage, edit paces, voice, line, now)
+  }
 
   var notices: List<Notice> = [:said(voice, heard, text)]
   if after == before { return Output { notices } }
-  @cued_at = now
+  @cue(stage, now)
 
   if heard is :line(line, _) and after == [line + 1] {
     absent = stage.voices(line).filter(other => not stage.present.has(other))
@@ -50,6 +74,21 @@ pub fn Pass.hear(edit self, stage: Stage, voice: Voice, text: Str, now: Monotoni
   Output { notices }
 }
 
+fn Pass.time_line(
+  edit self,
+  stage: Stage,
+  edit paces: Paces,
+  voice: Voice,
+  line: Size,
+  now: MonotonicTime,
+) {
+  if not @timed.has(voice) { return }
+  @timed.swap_remove(voice)
+  scripted = stage.script.lines[line]
+  time = now - @cued_at
+  if not pace.is_overdue(scripted, time) { paces.learn(stage.script.value, voice, scripted, time) }
+}
+
 // Call this once the stage has the performer.
 pub fn Pass.welcome(edit self, stage: Stage, now: MonotonicTime) {
   // The pass stood still while nobody was here.
@@ -58,11 +97,12 @@ pub fn Pass.welcome(edit self, stage: Stage, now: MonotonicTime) {
 
 // Call this once the stage no longer has the performer.
 pub fn Pass.see_off(edit self, stage: Stage, now: MonotonicTime) -> List<Notice> {
+  @timed = @timed.intersection(stage.present)
   before = @follower.lines()
   @follower.advance(stage)
   after = @follower.lines()
   if after == before { return [] }
-  @cued_at = now
+  @cue(stage, now)
   [:place(after)]
 }
 
@@ -76,7 +116,7 @@ pub fn Pass.skip(edit self, stage: Stage, now: MonotonicTime) -> Output {
 // This is a cut that the group chose, so nobody misses a cue by it.
 pub fn Pass.go_to(edit self, stage: Stage, line: Size, now: MonotonicTime) -> Output {
   @follower.go_to(stage, line)
-  @cued_at = now
+  @cue(stage, now)
   Output { notices: [:place(@follower.lines())] }
 }
 
@@ -91,7 +131,7 @@ pub fn Pass.line_to_supply(self, stage: Stage) -> Size? {
 pub fn Pass.supply(edit self, stage: Stage, now: MonotonicTime) -> Output {
   line = @line_to_supply(stage) else return Output {}
   @follower.sure_place().supply(stage)
-  @cued_at = now
+  @cue(stage, now)
   speech = @give(stage, line, is_prompt: false)
     else return Output { notices: [:already_given(line)] }
   Output { speech }
@@ -102,6 +142,7 @@ pub fn Pass.prompt(edit self, stage: Stage) -> Output {
   line = @due_line(stage) else fail Refusal.unsure
   if not stage.is_attended(line) { fail Refusal.on_its_way }
   speech = @give(stage, line, is_prompt: true) else fail Refusal.already_given
+  @timed = Set()
   edit place = @follower.sure_place()
   for voice in place.awaited(stage) { place.set_mark(line, voice, :prompted) }
   Output { speech }

@@ -125,6 +125,10 @@ pub fn Place.awaited(self, stage: Stage) -> List<Voice> {
   stage.voices(@line).filter(voice => stage.present.has(voice) and not @has_said(voice))
 }
 
+pub fn Place.is_line_begun(self, stage: Stage) -> Bool {
+  stage.voices(@line).any(voice => @has_said(voice))
+}
+
 fn Place.is_line_complete(self, stage: Stage) -> Bool {
-  stage.voices(@line).any(voice => @has_said(voice)) and @awaited(stage).is_empty()
+  @is_line_begun(stage) and @awaited(stage).is_empty()
 }

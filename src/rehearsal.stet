@@ -1,6 +1,6 @@
 // The rules of a rehearsal. Nothing here waits, or knows about connections.
 import ./notice { Ending, Notice, Refusal }
-import ./pace
+import ./pace { Paces }
 import ./pass { Output, Pass }
 import ./script { Script, Voice }
 import ./stage { Stage }
@@ -16,7 +16,11 @@ pub type Input =
   | stop
   | tick  // Time has passed.
 
-pub type Rehearsal { pub readonly stage: Stage, pub readonly pass: Pass? = none }
+pub type Rehearsal {
+  pub readonly stage: Stage,
+  pub readonly pass: Pass? = none,
+  paces: Paces = Paces(),
+}
 
 pub fn Rehearsal.new(take script: Frozen<Script>) -> Rehearsal {
   Rehearsal { stage: Stage { script } }
@@ -55,7 +59,7 @@ pub fn Rehearsal.apply(edit self, input: Input, now: MonotonicTime) -> Output fa
 pub fn Rehearsal.supply_time(self) -> MonotonicTime? {
   current = try @pass
   line = try current.line_to_supply(@stage)
-  current.cued_at + pace.time_for(@stage.script.lines[line])
+  current.cued_at + @paces.time_for(@stage.script.value, @stage.script.lines[line])
 }
 
 fn Rehearsal.tick(edit self, now: MonotonicTime) -> Output {
@@ -77,7 +81,7 @@ fn Rehearsal.leave(edit self, voice: Voice, now: MonotonicTime) -> Output {
 
 fn Rehearsal.say(edit self, voice: Voice, text: Str, now: MonotonicTime) -> Output {
   edit current = @pass else return Output { notices: [:said(voice, :off_script, text)] }
-  current.hear(@stage, voice, text, now)
+  current.hear(@stage, edit @paces, voice, text, now)
 }
 
 fn Rehearsal.start(edit self, number: Int, now: MonotonicTime) -> Output {

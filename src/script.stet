@@ -1,4 +1,6 @@
 // The poem: who is in it, and who says each line.
+import codec
+import sha256
 import unicode
 import ./words { Phrase }
 
@@ -15,6 +17,7 @@ pub data Line {
   voices: List<Voice>,  // In the cast's order. A shared line has several.
   text: Text,
   phrase: Phrase,
+  id: Text = "",  // It depends only on the words, and on how many earlier lines have the same ones.
 }
 
 pub type Script { pub readonly cast: List<Text>, pub readonly lines: List<Line> }
@@ -51,8 +54,14 @@ pub fn parse(source: Str) -> Script fails Invalid {
 
   if cast.is_empty() { fail Invalid { number: max(rows.size, 1), problem: :nobody } }
 
-  // Who `All` means is only known once the whole script has been read.
+  var repeats = Map<Text, Int>()
   for edit line in lines {
+    spelling = line.phrase.spelling()
+    edit earlier = repeats.get_or_insert(spelling, 0)
+    line.id = codec.hex(sha256.sha256("{earlier} {spelling}"))
+    earlier += 1
+
+    // Who `All` means is only known once the whole script has been read.
     if line.voices.is_empty() { line.voices = List.filled_by(cast.size, voice => voice) }
   }
 

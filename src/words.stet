@@ -17,6 +17,10 @@ pub fn Phrase.new(text: Str) -> Phrase {
   Phrase { words: unicode.words(spelling).map(word => word.char_list()) }
 }
 
+pub fn Phrase.spelling(self) -> Text {
+  @words.map(word => word.map(letter => "{letter}").join("")).join(" ")
+}
+
 pub fn Phrase.count_letters(self) -> Int { @words.sum(word => word.size) }
 
 // Returns how many words are wrong, missing or extra, or none if `typed` isn't this line at all.
