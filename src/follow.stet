@@ -3,7 +3,7 @@
 // Each way to explain a typed line is a reading. One is dropped only if another beats it, being at
 // least as expected and at least as close in its words. If several are left, as when a refrain
 // comes out of turn, the follower keeps a place for each until a later line rules out the rest.
-import ./place { Place }
+import ./place { Mark, Place }
 import ./script { Fit, Voice }
 import ./stage { Stage }
 
@@ -75,7 +75,12 @@ fn Follower.follow(self, stage: Stage, voice: Voice, reading: Reading) -> Place 
   var place = @places[reading.place]
   match reading.timing {
     :due | :recent => place.say(reading.fit.line, voice)
-    :uncued | :ahead | :in_doubt | :elsewhere => place.jump_and_say(stage, reading.fit.line, voice)
+    :ahead => {
+      cuts_in = any line in place.line..reading.fit.line { not place.was_heard(stage, line) }
+      if cuts_in { place.set_mark(reading.fit.line, voice, :early) }
+      place.jump_and_say(stage, reading.fit.line, voice)
+    }
+    :uncued | :in_doubt | :elsewhere => place.jump_and_say(stage, reading.fit.line, voice)
     :borrowed => {}
   }
 
@@ -88,6 +93,29 @@ fn distinct_places(take places: List<Place>) -> List<Place> {
   places.sort_by(place => place.line)
   places.dedup_by(place => place.line)
   places
+}
+
+// ## Missed cues
+
+pub data Miss { line: Size, voice: Voice, mark: Mark }
+
+pub fn Follower.mark_late(edit self, line: Size, voice: Voice) {
+  for edit place in @places { place.set_mark(line, voice, :late) }
+}
+
+// While the place is uncertain, a cue counts as missed only if every account agrees.
+pub fn Follower.misses(self, stage: Stage) -> List<Miss> {
+  var misses = List<Miss>()
+  for line in 0..stage.line_count() {
+    for voice in stage.voices(line) {
+      mark = @places[0].mark(line, voice)
+      if mark.is_miss and @places.all(place => place.mark(line, voice) == mark) {
+        misses.push(Miss { line, voice, mark })
+      }
+    }
+  }
+
+  misses
 }
 
 // ## Readings

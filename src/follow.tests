@@ -115,6 +115,29 @@ test "a refrain that's typed twice could be a correction or its next verse" {
   expect run.say(ana, "we rise") == [1, 3]
 }
 
+test "the cues that were missed depend on how a refrain is settled" {
+  var run = Run(stage_with([ana, ben]), 1)
+  _ = run.say(ana, refrain)
+  expect run.follower.misses(run.stage) == [Miss { line: 1, voice: ben, mark: :skipped }]
+  _ = run.say(ben, refrain)
+
+  (voice, text, skipped) =
+    each((ana, "my father kept his silence", 1), (ben, "so we grew gills", 5))
+  _ = run.say(voice, text)
+  expect run.follower.misses(run.stage).size == skipped
+}
+
+test "cutting into an absent member's line is early, unless the relay was holding it back" {
+  var run = Run(stage_with([ana]), 3)
+  _ = run.say(ana, "my father kept his silence in a boat")
+  expect run.follower.misses(run.stage) == [Miss { line: 4, voice: ana, mark: :early }]
+
+  run = Run(stage_with([ana]), 0)
+  _ = run.say(ana, refrain)
+  _ = run.say(ana, "my father kept his silence in a boat")
+  expect run.follower.misses(run.stage) == [Miss { line: 0, voice: ana, mark: :skipped }]
+}
+
 type TimingIndex = Size where it < 7
 type Slips = Size where it < 3
 

@@ -2,6 +2,7 @@
 import tasks
 import server/scenarios { checkpoint, close, send_sigterm, wait, write_bytes }
 import ./helpers { poem }
+import ./script
 
 with scenarios
 
@@ -140,6 +141,17 @@ test "a pass is followed from its start to its end" {
       PLACE 9
       SAID 9 Ana: so here is how a drowned town sings
       END finished
+      MISSED 2 Ben skipped
+      MISSED 3 Ana skipped
+      MISSED 3 Ben skipped
+      MISSED 3 Cy skipped
+      MISSED 4 Cy skipped
+      MISSED 5 Ana skipped
+      MISSED 6 Ben skipped
+      MISSED 7 Ben skipped
+      MISSED 7 Cy skipped
+      TOOK 0:01
+      LIKELY 0:14
 
       """
   })
@@ -372,5 +384,44 @@ test "nothing is learned from a prompted line, a long break or a line that someo
     })
 
     expect seconds_to_supply() == 3
+  })
+}
+
+// ## Reports
+
+test "a report lists each kind of missed cue, and can be asked for again" {
+  with_server(() => {
+    join(["Ana", "Ben"])
+    expect send("Ana", "/report") == "ERR no pass has ended yet\n"
+    _ = send("Ana", "/start\n/prompt\n{first_line}")
+    say_second_line_after(1m)
+    _ = send("Ben", refrain)
+    _ = send("Ana", "{refrain}\nmy father kept his silence in a boat\n/skip\n/goto 9")
+    ending = send("Ana", "/stop")
+    expect ending.lines()[..6] == [
+      "END stopped",
+      "MISSED 1 Ana prompted",
+      "MISSED 2 Ben late",
+      "MISSED 5 Ana early",
+      "MISSED 6 Ben skipped",
+      "TOOK 1:00",
+    ]
+    expect "END stopped\n{send("Ana", "/report")}" == ending
+  })
+}
+
+test "a clean pass has no missed cues, and sets the likely running time" {
+  with_server(() => {
+    join(["Ana", "Ben", "Cy"])
+    expect send("Ana", "/start\n/stop") == "START 1\nEND stopped\nTOOK 0:00\nLIKELY 0:22\n"
+    _ = send("Ana", "/start")
+    parsed = script.parse(poem)
+    for line in parsed.lines {
+      wait(10s)
+      for voice in line.voices { _ = send(parsed.cast[voice], line.text) }
+    }
+
+    // Each send takes a tenth of a second.
+    expect receive("Cy").ends_with("END finished\nTOOK 1:31\nLIKELY 1:31\n")
   })
 }

@@ -1,5 +1,5 @@
 // What the rehearsal tells its performers. A line is a position in the script's list.
-import ./follow { Heard }
+import ./follow { Heard, Miss }
 import ./script { Voice }
 
 // Something that everyone is told.
@@ -11,9 +11,12 @@ pub type Notice =
   | already_given(line: Size)  // The relay's turn came for a line that it has spoken in this pass.
   | started(line: Size)
   | place(lines: List<Size>)  // It's uncertain if there are several.
-  | ended(Ending)
+  | ended(Report)
 
 pub type Ending = finished | stopped
+
+// `likely` is the running time of the whole poem, however much of it this pass covered.
+pub data Report { ending: Ending, misses: List<Miss>, took: Duration, likely: Duration }
 
 // Why a command was refused. Only the one who sent it is told.
 pub table Refusal | message: Str {

@@ -38,12 +38,24 @@ pub fn Paces.learn(edit self, poem: Script, voice: Voice, line: Line, time: Dura
   @histories[key] = History { letters: line.phrase.count_letters(), times }
 }
 
-// A shared line takes as long as its slowest voice.
 pub fn Paces.time_for(self, poem: Script, line: Line) -> Duration {
+  @slowest_time(poem, @speeds(poem), line)
+}
+
+// How long the whole poem is likely to take.
+pub fn Paces.running_time(self, poem: Script) -> Duration {
+  speeds = @speeds(poem)
+  var total = 0s
+  for line in poem.lines { total += @slowest_time(poem, speeds, line) }
+  total
+}
+
+// A shared line takes as long as its slowest voice.
+fn Paces.slowest_time(self, poem: Script, speeds: [Speed], line: Line) -> Duration {
   var longest = 0s
   for voice in line.voices {
-    name = performer(poem, voice)
-    longest = max(longest, @usual_time(name, line) else @speed_of(name).estimate(line))
+    time = @usual_time(performer(poem, voice), line) else speeds[voice].estimate(line)
+    longest = max(longest, time)
   }
 
   longest
@@ -55,6 +67,10 @@ fn Paces.usual_time(self, name: Text, line: Line) -> Duration? {
 
 // The total over all the lines that someone has been timed on.
 type Speed { time: Duration = 0s, letters: Int = 0 }
+
+fn Paces.speeds(self, poem: Script) -> List<Speed> {
+  List.filled_by(poem.cast.size, voice => @speed_of(performer(poem, voice)))
+}
 
 fn Paces.speed_of(self, name: Str) -> Speed {
   var speed = Speed {}

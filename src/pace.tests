@@ -34,6 +34,7 @@ test "a new line goes by its performer's other lines, and a shared one by its sl
   expect times(paces, poem) == [4s, 8s, 4s, 4s]
   paces.learn(poem, ben, poem.lines[2], 7s)
   expect times(paces, poem) == [4s, 8s, 7s, 4s]
+  expect paces.running_time(poem) == 23s
 }
 
 test "each verse of a refrain has its own time, which outlasts an edit to the script" {

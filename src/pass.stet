@@ -13,6 +13,7 @@ pub data Output { speech: Speech? = none, notices: List<Notice> = [] }
 
 pub type Pass {
   pub readonly follower: Follower,
+  pub readonly began_at: MonotonicTime,
   pub readonly cued_at: MonotonicTime,    // When the line that's due became so.
   pub readonly given: Set<Size> = Set(),  // The lines that the relay has spoken.
 
@@ -22,7 +23,7 @@ pub type Pass {
 }
 
 pub fn Pass.new(stage: Stage, line: Size, now: MonotonicTime) -> Pass {
-  Pass { follower: Follower(stage, line), cued_at: now, timed: stage.present }
+  Pass { follower: Follower(stage, line), began_at: now, cued_at: now, timed: stage.present }
 }
 
 pub fn Pass.is_over(self, stage: Stage) -> Bool {
@@ -86,7 +87,8 @@ fn Pass.time_line(
   @timed.swap_remove(voice)
   scripted = stage.script.lines[line]
   time = now - @cued_at
-  if not pace.is_overdue(scripted, time) { paces.learn(stage.script.value, voice, scripted, time) }
+  if pace.is_overdue(scripted, time) { return @follower.mark_late(line, voice) }
+  paces.learn(stage.script.value, voice, scripted, time)
 }
 
 // Call this once the stage has the performer.

@@ -10,6 +10,7 @@ pub table Mark | was_heard: Bool | is_miss: Bool {
   supplied     | true            | false
   skipped      | false           | true
   late         | true            | true
+  early        | true            | true
   prompted     | true            | true
 }
 
@@ -67,7 +68,7 @@ pub fn Place.say(edit self, line: Size, voice: Voice) {
   match @mark(line, voice) {
     :pending => @set_mark(line, voice, :said)
     :skipped => @set_mark(line, voice, :late)
-    :said | :supplied | :late | :prompted => {}
+    :said | :supplied | :late | :early | :prompted => {}
   }
 }
 

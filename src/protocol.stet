@@ -1,11 +1,11 @@
 // The lines that go over a connection, in both directions.
 import unicode
-import ./notice { Notice }
+import ./notice { Notice, Report }
 import ./pass { Output, Speech }
 import ./rehearsal { Input, Rehearsal }
 import ./script { Script, Voice }
 
-pub type Request = act(Input) | who | help | quit | blank | unknown | too_long
+pub type Request = act(Input) | who | report | help | quit | blank | unknown | too_long
 
 pub const help = """
   HELP (any line)  says it to everyone
@@ -14,6 +14,7 @@ pub const help = """
   HELP /skip       goes on without the line that's due
   HELP /goto N     moves the pass to line N
   HELP /stop       ends the pass early
+  HELP /report     shows the last pass's report again
   HELP /who        shows who is here, and the place
   HELP /quit       leaves
 
@@ -31,6 +32,7 @@ pub fn parse(voice: Voice, line: [u8]) -> Request {
     ["/skip"] => :act(:skip)
     ["/stop"] => :act(:stop)
     ["/who"] => :who
+    ["/report"] => :report
     ["/help"] => :help
     ["/quit"] => :quit
     else => :unknown
@@ -75,9 +77,25 @@ fn notice_text(poem: Script, notice: Notice) -> Text {
     :started(line) => "START {label(poem, line)}\n"
     :place([line]) => "PLACE {label(poem, line)}\n"
     :place(lines) => "UNSURE {lines.map(line => label(poem, line)).join(" or ")}\n"
-    :ended(ending) => "END {ending.name}\n"
+    :ended(report) => "END {report.ending.name}\n{report_text(poem, report)}"
   }
 }
+
+fn report_text(poem: Script, report: Report) -> Text {
+  var text = ""
+  for miss in report.misses {
+    text.add("MISSED {label(poem, miss.line)} {poem.cast[miss.voice]} {miss.mark.name}\n")
+  }
+
+  "{text}TOOK {minutes_and_seconds(report.took)}\nLIKELY {minutes_and_seconds(report.likely)}\n"
+}
+
+fn minutes_and_seconds(time: Duration) -> Text {
+  seconds = (time + 500ms).seconds()
+  "{seconds / 60}:{(seconds % 60).zero_pad(2)}"
+}
+
+expect [0s, 59_499ms, 59_500ms, 61m].map(minutes_and_seconds) == ["0:00", "0:59", "1:00", "61:00"]
 
 // A line's number and whose it is, as in "7 Ana+Ben".
 fn heading(poem: Script, line: Size) -> Text {
@@ -100,4 +118,9 @@ pub fn status_text(rehearsal: Rehearsal) -> Text {
 
   place = rehearsal.pass.map(current => notice_text(poem, :place(current.follower.lines())))
   "{here}\n{absent}\n{place else ""}"
+}
+
+pub fn last_report_text(rehearsal: Rehearsal) -> Text {
+  report = rehearsal.last_report else return "ERR no pass has ended yet\n"
+  report_text(rehearsal.stage.script.value, report)
 }

@@ -1,5 +1,5 @@
 // The rules of a rehearsal. Nothing here waits, or knows about connections.
-import ./notice { Ending, Notice, Refusal }
+import ./notice { Ending, Notice, Refusal, Report }
 import ./pace { Paces }
 import ./pass { Output, Pass }
 import ./script { Script, Voice }
@@ -19,6 +19,7 @@ pub type Input =
 pub type Rehearsal {
   pub readonly stage: Stage,
   pub readonly pass: Pass? = none,
+  pub readonly last_report: Report? = none,
   paces: Paces = Paces(),
 }
 
@@ -44,12 +45,12 @@ pub fn Rehearsal.apply(edit self, input: Input, now: MonotonicTime) -> Output fa
       edit current = @pass else fail Refusal.no_pass
       current.prompt(@stage)
     }
-    :stop => Output { notices: @end_pass(:stopped) }
+    :stop => Output { notices: @end_pass(:stopped, now) }
     :tick => @tick(now)
   }
 
   if @pass is some(current) and current.is_over(@stage) {
-    output.notices.append(@end_pass(:finished))
+    output.notices.append(@end_pass(:finished, now))
   }
 
   output
@@ -95,8 +96,15 @@ fn find_line(stage: Stage, number: Int) -> Size {
   stage.script.find_line(number) else fail Refusal.no_such_line
 }
 
-fn Rehearsal.end_pass(edit self, ending: Ending) -> List<Notice> {
-  if @pass is none { fail Refusal.no_pass }
-  @pass = none
-  [:ended(ending)]
+fn Rehearsal.end_pass(edit self, ending: Ending, now: MonotonicTime) -> List<Notice> {
+  current = @pass.take() else fail Refusal.no_pass
+  report = Report {
+    ending,
+    misses: current.follower.misses(@stage),
+    took: now - current.began_at,
+    likely: @paces.running_time(@stage.script.value),
+  }
+
+  @last_report = report
+  [:ended(report)]
 }

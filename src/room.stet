@@ -65,6 +65,7 @@ pub fn Room.handle(edit self, edit tx: Tx, session: SessionId, request: protocol
       @tell(edit tx, session, "ERR {refusal.message}\n")
     }
     :who => @tell(edit tx, session, protocol.status_text(@rehearsal.value))
+    :report => @tell(edit tx, session, protocol.last_report_text(@rehearsal.value))
     :help => @tell(edit tx, session, protocol.help)
     :quit => @dismiss(edit tx, session, "see you next time")
     :blank => {}
