@@ -1,4 +1,4 @@
-// relay --listen HOST:PORT --script FILE
+// relay --listen HOST:PORT --script FILE [--data DIR]
 //
 // A rehearsal relay for a group poem. README.md describes the script and the protocol.
 import cli
@@ -7,31 +7,45 @@ import net
 import system
 import tasks
 import server/listener
+import server/saved_state
 import ./rehearsal { Rehearsal }
 import ./room { Shared }
-import ./script
+import ./saved { database }
+import ./script { Script }
 import ./talk
 
 data Options is cli.Cli {
   listen: net.Address,  // where performers connect
   script: cli.File,     // the poem
+  data: cli.File?,      // the folder that holds the learned paces (data by default)
 }
 
-// The exit code is 2 for a bad option, and 1 for any other failure.
+// The exit code is 2 for a bad option, 3 if the data is in use, 4 if it's damaged, and 1 for any
+// other failure.
 fn main() {
   system.private_file_modes()  // so that this machine's other users can't read what it saves
   options = cli.read<Options>("relay")
   poem = Frozen.of(script.parse(io.read_text(options.script.path())))
-  with Shared = room.new(Rehearsal(poem)) {
-    has_listened = listener.serve(
-      options.listen.host,
-      options.listen.port,
-      talk.options,
-      port => Console.line("listening on {options.listen.line_with_port(port)}"),
-      connection => talk.handle_connection(edit connection, poem.value),
-      talk.send_goodbye,
-      background: room.supply_lines,
-    )
-    if not has_listened { tasks.quit(1) }
+  data: Path = options.data?.path() else "data"
+  with saved_state.Store = database.open_in(data) {
+    with Shared = room.new(Rehearsal(poem, saved.load_paces())) {
+      database.upkeep().run(() => {
+        serve(options.listen, poem.value)
+        saved.save_paces()  // A line may have been timed just before the shutdown.
+      })
+    }
   }
+}
+
+fn serve(address: net.Address, poem: Script) {
+  has_listened = listener.serve(
+    address.host,
+    address.port,
+    talk.options,
+    port => Console.line("listening on {address.line_with_port(port)}"),
+    connection => talk.handle_connection(edit connection, poem),
+    talk.send_goodbye,
+    background: () => { _ = tasks.all(room.supply_lines, saved.keep_saving) },
+  )
+  if not has_listened { tasks.quit(1) }
 }

@@ -1,6 +1,8 @@
 // These tests run the real main on a simulated network, disk and clock.
 import tasks
-import server/scenarios { checkpoint, close, send_sigterm, wait, write_bytes }
+import server/scenarios {
+  checkpoint, close, power_loss, send_sigterm, set_disk_fault, start, wait, write_bytes,
+}
 import ./helpers { poem }
 import ./script
 
@@ -384,6 +386,64 @@ test "nothing is learned from a prompted line, a long break or a line that someo
     })
 
     expect seconds_to_supply() == 3
+  })
+}
+
+// Starts the relay again, and joins Ana.
+fn come_back() {
+  start([])
+  close("Ana")
+  join(["Ana"])
+}
+
+test "a learned pace survives a power failure" {
+  with_server(() => {
+    rehearse_with_ben(() => say_second_line_after(12s))
+    power_loss()
+    come_back()
+    expect seconds_to_supply() == 12
+  })
+}
+
+test "a bad disk doesn't hold up the rehearsal, and the pace is saved once it's mended" {
+  with_server(() => {
+    set_disk_fault(each(:full, :slow(3s)))
+    rehearse_with_ben(() => say_second_line_after(12s))
+    expect seconds_to_supply() == 12
+    set_disk_fault(:ok)
+    wait(10s)
+    power_loss()
+    come_back()
+    expect seconds_to_supply() == 12
+  })
+}
+
+test "a shutdown saves a pace that's still waiting for the disk" {
+  with_server(() => {
+    set_disk_fault(:full)
+    rehearse_with_ben(() => say_second_line_after(12s))
+    set_disk_fault(:ok)
+    send_sigterm()
+    come_back()
+    expect seconds_to_supply() == 12
+  })
+}
+
+test "whatever fails while a pace is saved, it's the one before or the new one" {
+  with_server(() => {
+    rehearse_with_ben(() => say_second_line_after(12s))
+    join(["Ben"])
+    _ = send("Ben", "/start 2")
+
+    // The full disk puts off the save, so that the faults hit it and can't alter Ben's time.
+    set_disk_fault(:full)
+    say_second_line_after(6s)
+    set_disk_fault(:ok)
+    simulate(() => wait(6s))
+
+    power_loss()
+    come_back()
+    expect seconds_to_supply() is 6 | 12
   })
 }
 

@@ -19,9 +19,9 @@ pub data History { letters: Size, times: List<Duration> } where 1 <= times.size 
 // The median, so that one stumble doesn't set the pace. Of two in the middle, it's the shorter.
 fn History.usual_time(self) -> Duration { @times.sorted()[(@times.size - 1) / 2] }
 
-pub type Paces { histories: Map<Key, History> = Map() }
+pub type Paces { histories: Map<Key, History>, unsaved: Set<Key> = Set() }
 
-pub fn Paces.new() -> Paces { Paces {} }
+pub fn Paces.new(take histories: Map<Key, History> = Map()) -> Paces { Paces { histories } }
 
 fn performer(poem: Script, voice: Voice) -> Text { unicode.name_key(poem.cast[voice]) }
 
@@ -36,6 +36,7 @@ pub fn Paces.learn(edit self, poem: Script, voice: Voice, line: Line, time: Dura
   if @histories.get(key) is some(history) { times.extend(history.times.last_items(times_kept - 1)) }
   times.push(time)
   @histories[key] = History { letters: line.phrase.count_letters(), times }
+  @unsaved.add(key)
 }
 
 pub fn Paces.time_for(self, poem: Script, line: Line) -> Duration {
@@ -87,4 +88,19 @@ fn Speed.estimate(self, line: Line) -> Duration {
   letters = line.phrase.count_letters()
   if @letters == 0 { return default_time_per_letter * letters }
   @time * (letters + letters_per_cue) / @letters
+}
+
+// ## Saving
+
+pub fn Paces.has_unsaved(self) -> Bool { not @unsaved.is_empty() }
+
+pub fn Paces.unsaved_rows(self) -> List<(Key, History)> {
+  @unsaved.keys().map(key => (key, @histories.get(key) else panic("no history is ever removed")))
+}
+
+// A row that has changed since it was read still has to be saved.
+pub fn Paces.mark_saved(edit self, rows: [(Key, History)]) {
+  for (key, history) in rows {
+    if @histories.get(key) == history { @unsaved.swap_remove(key) }
+  }
 }

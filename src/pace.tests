@@ -45,3 +45,15 @@ test "each verse of a refrain has its own time, which outlasts an edit to the sc
   edited = script.parse("Ben: a new opening\nANA: Rise. Rise up.\nAna: rise rise up")
   expect times(paces, edited)[1..] == [2s, 6s]
 }
+
+test "a time that's learned during a save is left for the next one" {
+  poem = script.parse(source)
+  var paces = Paces()
+  paces.learn(poem, ana, poem.lines[0], 2s)
+  rows = paces.unsaved_rows()
+  paces.learn(poem, ana, poem.lines[0], 3s)
+  paces.mark_saved(rows)
+  expect paces.unsaved_rows().map(row => row.1.times) == [[2s, 3s]]
+  paces.mark_saved(paces.unsaved_rows())
+  expect not paces.has_unsaved()
+}

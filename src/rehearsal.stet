@@ -20,12 +20,14 @@ pub type Rehearsal {
   pub readonly stage: Stage,
   pub readonly pass: Pass? = none,
   pub readonly last_report: Report? = none,
-  paces: Paces = Paces(),
+  pub readonly paces: Paces,
 }
 
-pub fn Rehearsal.new(take script: Frozen<Script>) -> Rehearsal {
-  Rehearsal { stage: Stage { script } }
+pub fn Rehearsal.new(take script: Frozen<Script>, take paces: Paces) -> Rehearsal {
+  Rehearsal { stage: Stage { script }, paces }
 }
+
+pub fn Rehearsal.mark_saved(edit self, rows: [(pace.Key, pace.History)]) { @paces.mark_saved(rows) }
 
 pub fn Rehearsal.apply(edit self, input: Input, now: MonotonicTime) -> Output fails Refusal {
   var output = match input {

@@ -2,12 +2,13 @@
 // A change runs on a draft, so if it fails or panics, the state stays as it was.
 import shared_state { SharedState, Table, Tx, Visitor }
 import tasks
+import ./pace
 import ./protocol
 import ./rehearsal { Input, Rehearsal }
 import ./script { Voice }
 
 const max_backlog = 256 << 10  // A client that falls further behind than this is disconnected.
-const rehearsal_changed = tasks.Notify.new()
+pub const rehearsal_changed = tasks.Notify.new()
 const output_added = tasks.Notify.new()
 
 pub type SessionId = distinct Int
@@ -29,6 +30,10 @@ fn Room.visit_tables(edit self, edit visitor: Visitor) { @outboxes.visit(edit vi
 
 pub fn new(take rehearsal: Rehearsal) -> SharedState<Room> {
   shared_state.new(Room { rehearsal: Frozen.of(rehearsal) }, Room.visit_tables)
+}
+
+pub fn Room.mark_saved(edit self, rows: [(pace.Key, pace.History)]) {
+  @rehearsal.edit_value(rehearsal => rehearsal.mark_saved(rows))
 }
 
 // ## Seats
