@@ -1,17 +1,21 @@
 // relay --listen HOST:PORT --script FILE [--data DIR]
 //
-// A rehearsal relay for a group poem. README.md describes the script and the protocol.
+// A rehearsal relay for a group poem. README.md describes the script and the protocol. If
+// TOKENS is set, as in `Ana:token,Ben:token`, each performer needs their token to join.
 import cli
 import io
 import net
+import settings
 import system
 import tasks
+import server/config
 import server/listener
 import server/saved_state
+import ./door { Door }
 import ./rehearsal { Rehearsal }
 import ./room { Shared }
 import ./saved { database }
-import ./script { Script }
+import ./script
 import ./talk
 
 data Options is cli.Cli {
@@ -26,24 +30,31 @@ fn main() {
   system.private_file_modes()  // so that this machine's other users can't read what it saves
   options = cli.read<Options>("relay")
   poem = Frozen.of(script.parse(io.read_text(options.script.path())))
+  tokens: config.Tokens? = if settings.has("TOKENS") {
+    config.tokens_from_env("TOKENS")
+  } else {
+    none
+  }
+
+  door = Door { poem, tokens }
   data: Path = options.data?.path() else "data"
   with saved_state.Store = database.open_in(data) {
     with Shared = room.new(Rehearsal(poem, saved.load_paces())) {
       database.upkeep().run(() => {
-        serve(options.listen, poem.value)
+        serve(options.listen, door)
         saved.save_paces()  // A line may have been timed just before the shutdown.
       })
     }
   }
 }
 
-fn serve(address: net.Address, poem: Script) {
+fn serve(address: net.Address, door: Door) {
   has_listened = listener.serve(
     address.host,
     address.port,
     talk.options,
     port => Console.line("listening on {address.line_with_port(port)}"),
-    connection => talk.handle_connection(edit connection, poem),
+    connection => talk.handle_connection(edit connection, door),
     talk.send_goodbye,
     background: () => { _ = tasks.all(room.supply_lines, saved.keep_saving) },
   )

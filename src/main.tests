@@ -47,6 +47,31 @@ test "any other first line closes the connection" {
   })
 }
 
+test "with tokens, only a performer's own token gets their part" {
+  (own, other) = ("3f9c1d7a5be04862a1c3", "8d20e6b4f7a9135c0e7d")
+  scenarios.run(
+    main,
+    settings: [
+      "--listen",
+      "127.0.0.1:8090",
+      "--script",
+      "poem.txt",
+      "TOKENS=ana:{own},Ben:{other}",
+    ],
+    files: [("poem.txt", poem)],
+    () => {
+      expect send("Ana", "/join Ana {own}")
+        .starts_with("HELLO type /join NAME TOKEN\nWELCOME Ana\n")
+      attempt = each("Ana", "Ana guess", "Ana {other}", "Cy", "Dee guess")
+      reply = write_bytes("stranger", "/join {attempt}\nhello\n", 1s)
+      expect reply.bytes()
+        == "HELLO type /join NAME TOKEN\nBYE that isn't the token for that name\n"
+      expect reply.is_closed()
+      expect receive("Ana") == ""
+    },
+  )
+}
+
 test "a bad script is reported by its line, and the relay doesn't start" {
   scenarios.run(main, autostart: false, files: [("poem.txt", "Ana: hi\nBen\n")], () => {
     result = scenarios.run_command("--listen 127.0.0.1:8090 --script poem.txt")

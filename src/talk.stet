@@ -1,11 +1,11 @@
 // Handles one connection: it hands each line to the room, and sends what the room has for it.
 import net
 import shared_state
-import unicode
 import server/listener
+import ./door { Door }
 import ./protocol
 import ./room { SessionId, Shared }
-import ./script { Script, Voice }
+import ./script { Voice }
 
 // This leaves room for extra words in the longest line that a script can have.
 const max_line_size = 2 * script.max_text_size
@@ -23,8 +23,8 @@ fn leave(session: SessionId, voice: Voice) {
   shared_state.change(Shared, (state, tx) => state.leave(edit tx, session, voice))
 }
 
-pub fn handle_connection(edit connection: listener.Connection, poem: Script) {
-  voice = greet(edit connection, poem) else return
+pub fn handle_connection(edit connection: listener.Connection, door: Door) {
+  voice = greet(edit connection, door) else return
   session = shared_state.change(Shared, (state, tx) => state.join(edit tx, voice))
   seat = Seat { session, voice }
   connection.idle_timeout = forever  // A performer may only listen. TCP keepalive drops a dead one.
@@ -55,17 +55,14 @@ fn next_request(edit connection: listener.Connection, seat: Seat) -> protocol.Re
 
 // Asks who is calling. A wrong first line ends the connection, since the client may be speaking
 // some other protocol.
-fn greet(edit connection: listener.Connection, poem: Script) -> Voice? {
-  connection.send("HELLO type /join NAME\n")
+fn greet(edit connection: listener.Connection, door: Door) -> Voice? {
+  connection.send("HELLO type {door.how_to_join()}\n")
   connection.mark_idle()
   line = connection.read_line(max_line_size).utf8_lossy()
-  ["/join", name] = unicode.words(line) else return turn_away(edit connection, "join first")
-  poem.find_voice(name) else turn_away(edit connection, "that name isn't in the script")
-}
-
-fn turn_away(edit connection: listener.Connection, reason: Str) -> Voice? {
-  connection.send("BYE {reason}\n")
-  none
+  door.admit(connection.socket, line) catch denial {
+    connection.send("BYE {denial.message}\n")
+    none
+  }
 }
 
 // The listener calls this whenever a connection ends, unless handle_connection returned normally.

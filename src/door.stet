@@ -1,0 +1,41 @@
+// Decides whose part a new connection gets.
+import net
+import unicode
+import server/auth_throttle
+import server/config
+import ./script { Script, Voice }
+
+// Without tokens, anyone who can reach the relay may take any part.
+pub data Door { poem: Frozen<Script>, tokens: config.Tokens? }
+
+pub table Denial | message: Str {
+  not_joining    | "join first"
+  unknown_name   | "that name isn't in the script"
+  wrong_token    | "that isn't the token for that name"
+  try_later      | "too many wrong tokens; try later"
+}
+
+pub fn Door.how_to_join(self) -> Str {
+  if @tokens is none { "/join NAME" } else { "/join NAME TOKEN" }
+}
+
+pub fn Door.admit(self, socket: net.Conn, first_line: Str) -> Voice fails Denial {
+  words = unicode.words(first_line)
+  ["/join", name, ..] = words else fail Denial.not_joining
+  if @tokens is some(tokens) {
+    [_, _, token] = words else fail Denial.wrong_token
+    check_token(socket, name, token, tokens)
+  } else if words.size > 2 {
+    fail Denial.unknown_name
+  }
+
+  @poem.find_voice(name) else fail Denial.unknown_name
+}
+
+fn check_token(socket: net.Conn, name: Str, token: Str, tokens: config.Tokens) {
+  match auth_throttle.verify_token_text(socket, token, tokens) {
+    :valid(owner) if unicode.name_key(owner) == unicode.name_key(name) => {}
+    :valid(_) | :invalid => fail Denial.wrong_token
+    :try_later => fail Denial.try_later
+  }
+}
