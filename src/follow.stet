@@ -16,7 +16,8 @@ pub table Timing | rank: Size {
   uncued         | 0  // It's the speaker's next line, after some that the relay was too unsure to supply.
   ahead          | 1  // It's the speaker's next line, and no connected performer's cue comes before it.
   recent         | 1  // It has just gone by, so it's a late arrival or a correction.
-  in_doubt       | 1  // It's the speaker's next line, but has the same words as their last.
+  in_doubt       | 1  // It's the speaker's next line, but has the words of a recent one too.
+  repeated       | 2  // It's the speaker's last line over again, after the poem has gone on.
   borrowed       | 2  // It's due, but from someone else.
   elsewhere      | 2
 }
@@ -74,7 +75,7 @@ fn Follower.origin_of(self, line: Size) -> Size {
 fn Follower.follow(self, stage: Stage, voice: Voice, reading: Reading) -> Place {
   var place = @places[reading.place]
   match reading.timing {
-    :due | :recent => place.say(reading.fit.line, voice)
+    :due | :recent | :repeated => place.say(reading.fit.line, voice)
     :ahead => {
       cuts_in = any line in place.line..reading.fit.line { not place.was_heard(stage, line) }
       if cuts_in { place.set_mark(reading.fit.line, voice, :early) }
@@ -137,7 +138,8 @@ fn Follower.find_readings(self, stage: Stage, voice: Voice, fits: [Fit]) -> List
   }
 
   for fit in fits {
-    if not stage.voices(fit.line).has(voice) { continue }
+    is_repeated = readings.any(reading => reading.timing is :repeated and reading.fit == fit)
+    if is_repeated or not stage.voices(fit.line).has(voice) { continue }
     readings.push(Reading { place: @origin_of(fit.line), fit, timing: :elsewhere })
   }
 
@@ -164,20 +166,23 @@ type Turn { lines: List<(Size, Timing)> }
 fn Turn.timing_of(self, line: Size) -> Timing? { (try @lines.first_where(it => it.0 == line)).1 }
 
 fn Turn.new(stage: Stage, place: Place, voice: Voice, fits: [Fit]) -> Turn {
-  recent = recent_lines(stage, place, voice)
-  var lines = recent.map(line => (line, Timing.recent))
+  var lines = recent_lines(stage, place, voice).map(line => {
+    is_stale = line == place.latest_line(voice) and line + 1 < place.line
+    (line, if is_stale { Timing.repeated } else { :recent })
+  })
+
+  fits_recent = fits.any(fit => lines.has((fit.line, :recent)))
+
   if not place.is_over(stage) and not stage.voices(place.line).has(voice) {
     lines.push((place.line, :borrowed))
   }
 
   if place.next_line_of(stage, voice) is some(next) {
-    may_be_repeating =
-      fits.any(fit => fit.line == place.latest_line(voice) and recent.has(fit.line))
     if is_due(stage, place, next) {
       lines.push((next, :due))
     } else if is_clear_until(stage, place, next) {
       lines.push((next, :ahead))
-    } else if may_be_repeating and next <= place.line + nearby {
+    } else if fits_recent and next <= place.line + nearby {
       lines.push((next, :in_doubt))
     }
   }

@@ -115,6 +115,21 @@ test "a refrain that's typed twice could be a correction or its next verse" {
   expect run.say(ana, "we rise") == [1, 3]
 }
 
+test "a refrain that comes again after the poem has gone on could be its next verse" {
+  var run = Run(stage_with([ana, cy]), 2)
+  _ = run.say(ana, refrain)
+  _ = run.say(cy, refrain)
+  expect run.say(cy, "my mother kept her papers in a jar") == [4]
+  expect run.say(ana, refrain) == [4, 6]
+}
+
+test "a refrain from someone who skipped it could be late, or their next line" {
+  var run =
+    Run(stage_with([ana, ben], "Ana: we rise\nBen: up\nBen: and up\nAna: we rise\nBen: down"), 0)
+  expect run.say(ben, "up") == [2]
+  expect run.say(ana, "we rise") == [2, 4]
+}
+
 test "the cues that were missed depend on how a refrain is settled" {
   var run = Run(stage_with([ana, ben]), 1)
   _ = run.say(ana, refrain)
@@ -138,7 +153,7 @@ test "cutting into an absent member's line is early, unless the relay was holdin
   expect run.follower.misses(run.stage) == [Miss { line: 0, voice: ana, mark: :skipped }]
 }
 
-type TimingIndex = Size where it < 7
+type TimingIndex = Size where it < 8
 type Slips = Size where it < 3
 
 test "the readings that are kept are just those that no other beats" (
