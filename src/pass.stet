@@ -30,6 +30,10 @@ pub fn Pass.is_over(self, stage: Stage) -> Bool {
   @follower.is_sure() and @follower.places[0].is_over(stage)
 }
 
+pub spec fn Pass.is_sure_of(self, line: Size) -> Bool {
+  @follower.places.size == 1 and @follower.places[0].line == line
+}
+
 // Returns none if the place is uncertain, or the poem is over.
 fn Pass.due_line(self, stage: Stage) -> Size? {
   if @follower.is_sure() and not @is_over(stage) { @follower.places[0].line } else { none }

@@ -118,6 +118,13 @@ pub fn Place.supply(edit self, stage: Stage) {
 
 // Goes past each line that someone has said, and that no connected performer has yet to say.
 pub fn Place.advance(edit self, stage: Stage) {
+  // It never goes past a line that a connected performer has yet to reach.
+  claim every line in old @line..@line {
+    every voice in stage.script.lines[line].voices {
+      if stage.present.has(voice) { @latest[voice] is some(said) and said >= line }
+    }
+  }
+
   while not @is_over(stage) and @is_line_complete(stage) { @line += 1 }
 }
 

@@ -61,6 +61,8 @@ pub fn output_text(poem: Script, output: Output) -> Text {
 }
 
 fn speech_text(poem: Script, speech: Speech) -> Text {
+  claim result.ends_with(": {speech.text}\n")
+
   kind = if speech.is_prompt { "PROMPT" } else { "FOR" }
   "{kind} {heading(poem, speech.line)}: {speech.text}\n"
 }

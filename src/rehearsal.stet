@@ -30,6 +30,58 @@ pub fn Rehearsal.new(take script: Frozen<Script>, take paces: Paces) -> Rehearsa
 pub fn Rehearsal.mark_saved(edit self, rows: [(pace.Key, pace.History)]) { @paces.mark_saved(rows) }
 
 pub fn Rehearsal.apply(edit self, input: Input, now: MonotonicTime) -> Output fails Refusal {
+  // The relay never speaks a line that a connected performer has a part in, except as a prompt.
+  claim if succeeds and result.speech is some(speech) and input is not :prompt {
+    every voice in @stage.script.lines[speech.line].voices { not @stage.present.has(voice) }
+  }
+
+  // What it speaks is exactly as scripted.
+  claim identical(@stage.script, old @stage.script)
+  claim if succeeds and result.speech is some(speech) {
+    speech.text == @stage.script.lines[speech.line].text
+  }
+
+  // It speaks only when there's just one place that the pass could be at, and only that line.
+  claim if succeeds and result.speech is some(speech) {
+    old @pass is some(before) and before.is_sure_of(speech.line)
+  }
+
+  // It speaks a line once in a pass: never one that's on record, and the record only grows.
+  claim if succeeds and result.speech is some(speech) {
+    old @pass is some(before) and not before.given.has(speech.line)
+  }
+
+  claim if succeeds and result.speech is some(speech) and @pass is some(after) {
+    after.given.has(speech.line)
+  }
+
+  claim if old @pass is some(before) and @pass is some(after) {
+    every line in before.given { after.given.has(line) }
+  }
+
+  claim if old @pass is none and @pass is not none { input is :start(_) }
+
+  // It does speak an absent member's line when its time has come, and not before.
+  claim if input is :tick and old @owes_line() {
+    succeeds
+      and (old self).supply_time() is some(time)
+      and (result.speech is not none) == (time <= now)
+  }
+
+  // Time alone never takes the pass beyond a line that a connected performer has a part in.
+  claim if input is :tick and old @pass is some(before) and before.follower.places.size == 1 {
+    spec line = before.follower.places[0].line
+    if @stage.script.lines.get(line) is some(due) and due.voices.any(v => @stage.present.has(v)) {
+      @pass is some(after) and after.is_sure_of(line)
+    }
+  }
+
+  // A performer counts as connected from when they join until they leave.
+  claim every voice: Voice {
+    @stage.present.has(voice)
+      == (input == :join(voice) or (old @stage.present.has(voice) and input != :leave(voice)))
+  }
+
   var output = match input {
     :join(voice) => @join(voice, now)
     :leave(voice) => @leave(voice, now)
@@ -56,6 +108,16 @@ pub fn Rehearsal.apply(edit self, input: Input, now: MonotonicTime) -> Output fa
   }
 
   output
+}
+
+// The place is certain, someone is listening, and the line that's due is new and wholly absent.
+spec fn Rehearsal.owes_line(self) -> Bool {
+  current = @pass else return false
+  [place] = current.follower.places else return false
+  due = @stage.script.lines.get(place.line) else return false
+  @stage.present.size > 0
+    and not current.given.has(place.line)
+    and every voice in due.voices { not @stage.present.has(voice) }
 }
 
 // When the relay is next to speak for someone, unless something happens first.
