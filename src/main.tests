@@ -510,3 +510,84 @@ test "a clean pass has no missed cues, and sets the likely running time" {
     expect receive("Cy").ends_with("END finished\nTOOK 1:31\nLIKELY 1:31\n")
   })
 }
+
+// ## The rules, as a listener sees them
+
+type Member = ana | ben | cy
+type LineIndex = Size where it < 9
+
+type Action =
+  | come_or_go(Member)
+  | say_own_line(LineIndex)
+  | say(Member, LineIndex)
+  | ask_for_prompt
+  | restart
+  | pause
+
+type Actions = List<Action> where it.size <= 24
+
+// Checks the first four rules in NOTES.md against everything that one performer was sent.
+fn check_transcript(transcript: Str, prompts_asked: Int) {
+  var present = Set.of(["Ana", "Ben", "Cy"].map(name => "{name}")), spoken = Set<Text>()
+  var is_unsure = false, prompts = 0
+  for line in transcript.lines() {
+    match line.words().list() {
+      ["JOINED", name] => present.add(name)
+      ["LEFT", name] => present.swap_remove(name)
+      ["START", _] => (spoken, is_unsure) = (Set(), false)
+      ["UNSURE", ..] => is_unsure = true
+      ["PLACE", _] => is_unsure = false
+      [kind, number, ..] if kind == "FOR" or kind == "PROMPT" => {
+        row = poem.lines()[(number.to_int() else panic("no line number")) - 1]
+        expect line == "{kind} {number} {row.replace("All:", "Ana+Ben+Cy:")}"
+        expect not is_unsure
+        expect spoken.add(number)
+        owner = row.cut(':').0
+        if kind == "PROMPT" {
+          prompts += 1
+        } else {
+          expect owner != "All" and not present.has(owner)
+        }
+      }
+      else => {}
+    }
+  }
+
+  expect prompts <= prompts_asked
+}
+
+test "whatever performers do, what Ana hears keeps the rules" (actions: Actions) {
+  set_time_limit(120s)
+  with_server(() => {
+    names = ["Ana", "Ben", "Cy"]
+    parsed = script.parse(poem)
+    join(names)
+    close("Ben")
+    var is_connected = [true, false, true], transcript = send("Ana", "/start")
+    for action in actions {
+      (voice, line): (Int, Text) = match action {
+        :come_or_go(:ana) | :pause => {
+          wait(5s)
+          continue
+        }
+        :come_or_go(member) => {
+          name = names[Int(member)]
+          if is_connected[Int(member)] { close(name) } else { join([name]) }
+          is_connected[Int(member)] = not is_connected[Int(member)]
+          continue
+        }
+        :say_own_line(index) => (parsed.lines[index].voices[0], parsed.lines[index].text)
+        :say(member, index) => (Int(member), parsed.lines[index].text)
+        :ask_for_prompt => (0, "/prompt")
+        :restart => (0, "/stop\n/start")
+      }
+
+      if not is_connected[voice] { continue }
+      reply = send(names[voice], line)
+      if voice == 0 { transcript.add(reply) }
+    }
+
+    wait(10s)
+    check_transcript(transcript + receive("Ana"), actions.count(it => it is :ask_for_prompt))
+  })
+}
