@@ -1,25 +1,91 @@
-// Runs the built relay on real sockets. It starts in an empty folder, with the program's path in
-// PROGRAM and a free port in PORT.
+// Runs the built relay on real sockets, a real disk and a real clock. It starts in an empty folder,
+// with the program's path in PROGRAM and a free port in PORT.
 import exec
 import io
 import net
 import settings
+import tasks
 
-fn main() {
+fn port() -> net.Port { settings.port("PORT") else panic("PORT isn't set") }
+
+fn with_relay<E>(poem: Str, rehearse: fn() fails E) {
   program = Env.get("PROGRAM") else panic("PROGRAM isn't set")
-  port = settings.port("PORT") else panic("PORT isn't set")
-  io.save("poem.txt", "Ana: We were born in the year of the flood\n")
-  command = exec.any_program(program, ["--listen", "127.0.0.1:{port}", "--script", "poem.txt"])
+  io.save("poem.txt", poem)
+  command = exec.any_program(program, ["--listen", "127.0.0.1:{port()}", "--script", "poem.txt"])
   :started(server) = exec.start(command, exec.Start { output: :pipe, error: :inherit })
     else panic("the relay didn't start")
   if Exec.stream(server, :output)?.next() is none { panic("the relay didn't start") }
 
-  client = net.connect("127.0.0.1", port)
-  client.add("/join Ana\n".bytes)
-  var received = List<u8>()
-  while not received.contains("WELCOME Ana\n") {
-    received.append(client.next() else panic("no welcome"))
-  }
-
+  rehearse()
   if exec.stop(server, :term, 10s) is not :exited(0) { panic("the relay didn't stop cleanly") }
+}
+
+type Client { socket: net.Conn, unread: List<u8> = [] }
+
+fn Client.new(name: Str) -> Client {
+  var client = Client { socket: net.connect("127.0.0.1", port()) }
+  client.say("/join {name}")
+  _ = client.read_through("ABSENT")
+  client
+}
+
+fn Client.say(self, line: Str) { @socket.add("{line}\n".bytes) }
+
+fn Client.read_through(edit self, wanted: Str) -> Text {
+  loop {
+    if @unread.find_bytes(wanted) is some(at) {
+      rest = @unread.split_off(at + wanted.size)
+      return replace(edit @unread, rest).utf8_lossy()
+    }
+
+    @unread.append(tasks.limit_waits(30s, () => @socket.next()) else panic("the relay hung up"))
+  }
+}
+
+// At the default pace, Ben's line would take a fifth of a second.
+fn check_pace_across_a_restart() {
+  poem = "Ana: Who is there?\nBen: Me.\n"
+  with_relay(poem, () => {
+    var ben = Client("Ben")
+    ben.say("/start 2")
+    _ = ben.read_through("START 2\n")
+    _ = tasks.sleep(2s)
+    ben.say("me")
+    _ = ben.read_through("END finished\n")
+  })
+
+  with_relay(poem, () => {
+    var ana = Client("Ana")
+    began = Clock.monotonic()
+    ana.say("/start\nwho is there")
+    _ = ana.read_through("FOR 2 Ben: Me.\nEND finished\n")
+    if Clock.monotonic() - began < 2s { panic("Ben's pace wasn't kept") }
+  })
+}
+
+// The script is at every limit, and all but its first and last lines are one refrain.
+fn check_largest_script() {
+  names = List.filled_by(32, i => "P{i}")
+  refrain = "{"we rise ".repeat(127)}upwards!"
+  poem = "P0: opening\n{"All: {refrain}\n".repeat(998)}{names.join("+")}: closing\n"
+  with_relay(poem, () => {
+    var clients = names.map(name => Client(name))
+    clients[0].say("/start\n{refrain}")
+    _ = clients[0].read_through("UNSURE")
+    if clients[0].read_through("\n").count(" or ") != 997 { panic("a place was left out") }
+
+    for client in clients { client.say("closing") }
+    for edit client in clients {
+      _ = client.read_through("END finished\n")
+
+      // The opening was skipped, and so was every part of the refrains but the one that was said.
+      missed = client.read_through("LIKELY").count("MISSED")
+      if missed != 1 + 998 * 32 - 1 { panic("the report is wrong") }
+    }
+  })
+}
+
+fn main() {
+  check_pace_across_a_restart()
+  check_largest_script()
 }
