@@ -14,3 +14,32 @@
 5. When the place is certain and everyone on the next line is absent, that line comes, at their pace.
 6. The relay doesn't go on from a shared line by itself until each of us who's connected has said it.
 7. What I type reaches everyone who's connected, in the same order for all.
+
+## Other rules
+**Recognizing a line**
+- Case, accents and punctuation are ignored. A word of three letters or more may have a typo, and a long one may have one for every four letters.
+- Typed words are a scripted line if the words that the two share, in order, are at least three fifths of all their words. Each wrong, missing or extra word is a slip.
+- Only a performer's own lines move the pass on. Anything else is passed on as it is, with control characters turned into spaces.
+
+**Finding the place**
+- A line that's due is taken as that line, unless another fits with fewer slips. Then the place is uncertain between them.
+- A performer's next line is taken as that line even if it cuts into lines that the relay was about to supply. Those are dropped.
+- A line from the last three that arrives late, or is typed again, doesn't move the place back.
+- Any other line of the speaker's moves the place there. If they have it more than once, the place is uncertain among all of those, however near one is.
+- In a run of lines that the same voices share, a quick typist may be ahead, and the relay still waits for the others. But if someone goes on to a different line, the relay follows, and those who were left behind have missed their cue.
+- A pass stands still while nobody is connected, and goes on when someone returns.
+
+**Pace**
+- A line's time runs from its cue, which is the end of the line before or the start of the pass, until it has arrived. So paces and running times are those of typing.
+- A performer's pace for a line is the median of their last five times for it, and a new time counts at once. For a line that they've never been timed on, it's scaled from their other lines, and with none it's a tenth of a second a letter. A shared line takes as long as its slowest voice.
+- Nothing is learned from a line that was prompted, out of turn or overdue, or whose performer wasn't connected from its cue on.
+- If a performer drops out when their line is already past its time, it's supplied at once.
+- A connection that dies silently counts as connected until TCP notices, which takes a few minutes. The others can use `/prompt` and `/skip` meanwhile.
+
+**Missed cues**
+- Only a connected performer can miss a cue. It's `skipped` if the pass went by without it, and `early` if it cut into a line that the relay was about to supply.
+- It's `late` if it came after the pass had gone by, or was overdue, which is more than 30 seconds plus half a second a letter after its cue.
+- If a pass is stopped while the place is uncertain, the report lists only the cues that were missed whichever place is right.
+
+**Connections**
+- A client that falls more than 256 KB behind is disconnected, and its part is then supplied.
