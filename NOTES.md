@@ -24,7 +24,7 @@
 **Finding the place**
 - A line that's due is taken as that line, unless another fits with fewer slips. Then the place is uncertain between them.
 - A performer's next line is taken as that line even if it cuts into lines that the relay was about to supply. Those are dropped.
-- A line from the last three that arrives late, or is typed again, doesn't move the place back.
+- A line from the last three that arrives late, or is typed again, doesn't move the place back. But a refrain makes the place uncertain if it could as well be the speaker's next line, or if they repeat it after the poem has gone on.
 - Any other line of the speaker's moves the place there. If they have it more than once, the place is uncertain among all of those, however near one is.
 - In a run of lines that the same voices share, a quick typist may be ahead, and the relay still waits for the others. But if someone goes on to a different line, the relay follows, and those who were left behind have missed their cue.
 - A pass stands still while nobody is connected, and goes on when someone returns.

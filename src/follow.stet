@@ -13,8 +13,8 @@ const nearby = 3
 // How a line relates to a place. A lower rank is more to be expected.
 pub table Timing | rank: Size {
   due            | 0  // It's the speaker's turn for it.
-  uncued         | 0  // It's the speaker's next line, after some that the relay was too unsure to supply.
-  ahead          | 1  // It's the speaker's next line, and no connected performer's cue comes before it.
+  uncued         | 0  // It's the speaker's next line, after some that the relay held back.
+  ahead          | 1  // It's the speaker's next line, and only the relay's come before it.
   recent         | 1  // It has just gone by, so it's a late arrival or a correction.
   in_doubt       | 1  // It's the speaker's next line, but has the words of a recent one too.
   repeated       | 2  // It's the speaker's last line over again, after the poem has gone on.
@@ -166,8 +166,13 @@ type Turn { lines: List<(Size, Timing)> }
 fn Turn.timing_of(self, line: Size) -> Timing? { (try @lines.first_where(it => it.0 == line)).1 }
 
 fn Turn.new(stage: Stage, place: Place, voice: Voice, fits: [Fit]) -> Turn {
+  next_line = place.next_line_of(stage, voice)
+  is_up_next = next_line is some(line) and is_clear_until(stage, place, line)
+  may_be_early = is_up_next and fits.any(fit => fit.line == next_line)
+
+  // A repeat grows less likely as the poem goes on, but never less so than cutting in early.
   var lines = recent_lines(stage, place, voice).map(line => {
-    is_stale = line == place.latest_line(voice) and line + 1 < place.line
+    is_stale = line == place.latest_line(voice) and line + 1 < place.line and not may_be_early
     (line, if is_stale { Timing.repeated } else { :recent })
   })
 
@@ -177,10 +182,10 @@ fn Turn.new(stage: Stage, place: Place, voice: Voice, fits: [Fit]) -> Turn {
     lines.push((place.line, :borrowed))
   }
 
-  if place.next_line_of(stage, voice) is some(next) {
+  if next_line is some(next) {
     if is_due(stage, place, next) {
       lines.push((next, :due))
-    } else if is_clear_until(stage, place, next) {
+    } else if is_up_next {
       lines.push((next, :ahead))
     } else if fits_recent and next <= place.line + nearby {
       lines.push((next, :in_doubt))
@@ -196,7 +201,7 @@ fn is_due(stage: Stage, place: Place, next: Size) -> Bool {
 }
 
 fn is_clear_until(stage: Stage, place: Place, next: Size) -> Bool {
-  every line in place.line..next { place.was_heard(stage, line) or not stage.is_attended(line) }
+  every line in place.line..next { place.is_begun(stage, line) or not stage.is_attended(line) }
 }
 
 // To say a line from before the speaker's latest, or from before one that was never heard, is to

@@ -130,6 +130,20 @@ test "a refrain from someone who skipped it could be late, or their next line" {
   expect run.say(ana, "we rise") == [2, 4]
 }
 
+test "after going back, a refrain out of turn is as uncertain as it was the first time" {
+  var run = Run(stage_with([ana, ben]), 1)
+  _ = run.say(ben, "our cradles knocked against the ceiling")
+  run.follower.go_to(run.stage, 1)
+  expect run.say(ana, refrain) == [2, 6]
+}
+
+test "a refrain that's typed again during the relay's lines could be a correction or early" {
+  var run = Run(stage_with([ana], "Ana: we rise\nBen: up\nBen: and up\nAna: we rise\nBen: down"), 0)
+  _ = run.say(ana, "we rise")
+  run.follower.sure_place().supply(run.stage)
+  expect run.say(ana, "we rise") == [2, 4]
+}
+
 test "the cues that were missed depend on how a refrain is settled" {
   var run = Run(stage_with([ana, ben]), 1)
   _ = run.say(ana, refrain)

@@ -44,7 +44,7 @@ fn Pass.cue(edit self, stage: Stage, now: MonotonicTime) {
   @cued_at = now
 
   // If someone has already begun a shared line, the others' cue came at some earlier time.
-  is_fresh = @due_line(stage) is not none and not @follower.places[0].is_line_begun(stage)
+  is_fresh = @due_line(stage) is some(line) and not @follower.places[0].is_begun(stage, line)
   @timed = if is_fresh { stage.present } else { Set() }
 }
 

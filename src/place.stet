@@ -59,8 +59,10 @@ pub fn Place.next_line_of(self, stage: Stage, voice: Voice) -> Size? {
   none
 }
 
-// Whether this voice has said its part of the line that's due.
-pub fn Place.has_said(self, voice: Voice) -> Bool { @latest[voice] is some(line) and line >= @line }
+// Whether this voice has said its part of a line that's due or still to come.
+pub fn Place.has_said(self, line: Size, voice: Voice) -> Bool {
+  @latest[voice] is some(latest) and latest >= line
+}
 
 // Records a line without moving to it.
 pub fn Place.say(edit self, line: Size, voice: Voice) {
@@ -130,13 +132,13 @@ pub fn Place.advance(edit self, stage: Stage) {
 
 // The connected performers who have yet to say the line that's due.
 pub fn Place.awaited(self, stage: Stage) -> List<Voice> {
-  stage.voices(@line).filter(voice => stage.present.has(voice) and not @has_said(voice))
+  stage.voices(@line).filter(voice => stage.present.has(voice) and not @has_said(@line, voice))
 }
 
-pub fn Place.is_line_begun(self, stage: Stage) -> Bool {
-  stage.voices(@line).any(voice => @has_said(voice))
+pub fn Place.is_begun(self, stage: Stage, line: Size) -> Bool {
+  stage.voices(line).any(voice => @has_said(line, voice))
 }
 
 fn Place.is_line_complete(self, stage: Stage) -> Bool {
-  @is_line_begun(stage) and @awaited(stage).is_empty()
+  @is_begun(stage, @line) and @awaited(stage).is_empty()
 }

@@ -37,5 +37,5 @@ test "going back for a skipped line makes it late, and the lines after it are du
   place.advance(stage)
   expect place.line == 2
   expect place.mark(1, ben) is :late and place.mark(2, ana) is :pending
-  expect not place.has_said(ana)
+  expect not place.has_said(2, ana)
 }
