@@ -40,3 +40,99 @@ test "typed words fit every verse of a refrain, whoever has it" {
     == [Fit { line: 0, slips: 1 }, Fit { line: 2, slips: 0 }]
   expect script.find_fits("whose turn is it").is_empty()
 }
+
+// ## Generated files
+
+// A performer may be spelled in several ways. The first one in the file is the one in the cast.
+table Name       | spelling: Str | performer: Size {
+  ana            | "Ana"         | 0
+  ana_shouted    | "ANA"         | 0
+  zoe            | "Zoë"         | 1
+  zoe_decomposed | "zoe\u{308}"  | 1
+  zoe_plain      | "Zoe"         | 2
+  allie          | "Allie"       | 3
+}
+
+// These mean something elsewhere in a script, or would be changed by tidying the words.
+table Piece  | text: Str {
+  word       | "Rise"
+  colon      | ":"
+  speaker    | "Ben+Cy:"
+  hash       | "#"
+  quoted     | "“don’t…”"
+  decomposed | "cafe\u{301}"
+  ligature   | "ﬂood"
+  kanji      | "水"
+}
+
+table Gap  | text: Str {
+  nothing  | ""
+  space    | " "
+  spaces   | "   "
+  tab      | "\t"
+  no_break | "\u{a0}"
+}
+
+type Names = List<Name> where it.size <= 3
+type Pieces = List<(Gap, Piece)> where it.size <= 4
+
+// With no names, it's a line for `All`.
+data Spoken { names: Names, first: Piece, rest: Pieces }
+
+type Content = blank | comment(Spoken) | spoken(Spoken)
+data Row { content: Content, margin: Gap, ends_with_return: Bool }
+
+fn Spoken.words(self) -> Text {
+  "{@first.text}{@rest.map(((gap, piece)) => "{gap.text}{piece.text}").join("")}"
+}
+
+fn Spoken.written(self, margin: Str) -> Text {
+  names = @names.map(name => name.spelling).join("{margin}+{margin}")
+  "{if @names.is_empty() { "All" } else { names[..] }}{margin}:{margin}{@words()}"
+}
+
+fn Row.written(self) -> Text {
+  content: Text = match @content {
+    :blank => ""
+    :comment(spoken) => "#{spoken.written(@margin.text)}"
+    :spoken(spoken) => spoken.written(@margin.text)
+  }
+
+  "{@margin.text}{content}{@margin.text}{if @ends_with_return { "\r\n" } else { "\n" }}"
+}
+
+test "a script has just the words, voices and line numbers that were written in its file" (
+  rows: List<Row>,
+  has_byte_order_mark: Bool,
+  has_last_newline: Bool,
+) {
+  var source = rows.map(row => row.written()).join("")
+  if has_byte_order_mark { source.insert(0, "\u{feff}") }
+  if not has_last_newline { source = source.trim_suffix("\n").trim_suffix("\r") }
+
+  var cast = List<Name>(), written = List<(Int, Spoken)>()
+  for index, row in rows {
+    :spoken(spoken) = row.content else continue
+    written.push((index + 1, spoken))
+    for name in spoken.names {
+      if not cast.any(member => member.performer == name.performer) { cast.push(name) }
+    }
+  }
+
+  if cast.is_empty() {
+    expect parse(source) fails Invalid { problem: :nobody, .. }
+    return
+  }
+
+  script = parse(source)
+  expect script.cast == cast.map(name => "{name.spelling}")
+  expect script.lines.size == written.size
+  for index, (number, spoken) in written {
+    line = script.lines[index]
+    expect line.number == number and script.find_line(number) == index
+    expect line.text == spoken.words()
+    expect line.voices == List.filled_by(cast.size, voice => voice).filter(voice => {
+      spoken.names.is_empty() or spoken.names.any(name => name.performer == cast[voice].performer)
+    })
+  }
+}
