@@ -39,10 +39,41 @@ pub Invalid is Shown {
   fn text(self) -> LogLine { "line {@number} of the script: {@problem.message}" }
 }
 
+// Whether the line's text is all that follows the first colon on its own row of the file, apart
+// from the space at either end.
+spec fn is_as_written(line: Line, rows: [Str]) -> Bool {
+  row = rows.get(line.number - 1) else return false
+  words = unicode.trim(row).cut(':').1 else return false
+  is_to_be_said(row) and line.text == unicode.trim(words)
+}
+
+spec fn is_to_be_said(row: Str) -> Bool {
+  unicode.trim(row).size > 0 and not unicode.trim(row).starts_with("#")
+}
+
+fn rows_of(source: Str) -> List<Str> { source.trim_prefix("\u{feff}").lines() }
+
 pub fn parse(source: Str) -> Script fails Invalid {
+  claim if succeeds {
+    every line in result.lines { is_as_written(line, rows_of(source)) }
+  }
+
+  // No line is left out or comes twice, and they're in the file's order.
+  claim if succeeds {
+    result.lines.size == rows_of(source).count(row => is_to_be_said(row))
+  }
+
+  claim if succeeds {
+    every i in 1..result.lines.size { result.lines[i - 1].number < result.lines[i].number }
+  }
+
   var cast = List<Text>(), lines = List<Line>()
-  rows = source.trim_prefix("\u{feff}").lines()
+  rows = rows_of(source)
   for index, row in rows {
+    invariant every line in lines { is_as_written(line, rows) and line.number <= index }
+    invariant lines.size == rows[..index].count(done => is_to_be_said(done))
+    invariant every i in 1..lines.size { lines[i - 1].number < lines[i].number }
+
     content = unicode.trim(row)
     if content.is_empty() or content.starts_with("#") { continue }
     number = index + 1
