@@ -1,0 +1,69 @@
+// Generated poems, for the tests of several modules. They have so few different lines that most
+// are refrains, or differ from another line by one word.
+import tasks
+import ./pace { Paces }
+import ./pass { Output }
+import ./rehearsal { Input, Rehearsal }
+import ./script
+
+pub type Member = ana | ben | cy
+
+pub table Part | speakers: Str {
+  ana          | "ana"
+  ben          | "ben"
+  cy           | "cy"
+  ana_and_ben  | "ana+ben"
+  ana_and_cy   | "ana+cy"
+  ben_and_cy   | "ben+cy"
+  everyone     | "ana+ben+cy"
+}
+
+// Lines of one family differ only in their last word.
+pub table Words | family: Size | text: Str {
+  from_river    | 0            | "I am from the river"
+  from_fire     | 0            | "I am from the fire"
+  rise          | 1            | "and still the water rises"
+  smoke         | 2            | "we go up like smoke"
+  stone         | 2            | "we go up like stone"
+  naming        | 3            | "nobody names a river twice"
+  silence       | 4            | "hush"
+}
+
+pub data Verse { part: Part, words: Words }
+pub type Verses = List<Verse> where 1 <= it.size <= 12
+
+pub fn Part.has(self, member: Member) -> Bool { @speakers.split('+').has(member.name) }
+
+pub fn Verse.has(self, member: Member) -> Bool { @part.has(member) }
+
+// Three lines that only fix the cast's order, so a pass starts at `first_number`.
+pub const cast_lines = "ana: 1\nben: 2\ncy: 3\n"
+pub const first_number = 4
+pub const first_line = 3
+
+pub fn source_of(verses: [Verse]) -> Text {
+  "{cast_lines}{verses.map(verse => "{verse.part.speakers}: {verse.words.text}\n").join("")}"
+}
+
+// Returns a rehearsal whose pass has just begun.
+pub fn rehearsal_of(source: Str, present: [Member]) -> Rehearsal {
+  var rehearsal = Rehearsal(Frozen.of(script.parse(source)), Paces())
+  for member in present { _ = act(edit rehearsal, :join(Int(member))) }
+  _ = act(edit rehearsal, :start(first_number))
+  rehearsal
+}
+
+pub fn act(edit rehearsal: Rehearsal, input: Input) -> Output {
+  rehearsal.apply(input, Clock.monotonic())
+}
+
+// Lets the relay speak for as long as it will, and returns the lines that it spoke.
+pub fn listen(edit rehearsal: Rehearsal) -> List<Size> {
+  var lines = List<Size>()
+  while rehearsal.supply_time() is some(time) {
+    _ = tasks.sleep(time - Clock.monotonic())
+    if act(edit rehearsal, :tick).speech is some(speech) { lines.push(speech.line) }
+  }
+
+  lines
+}
