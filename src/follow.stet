@@ -40,10 +40,14 @@ pub fn Follower.lines(self) -> List<Size> { @places.map(place => place.line) }
 
 pub fn Follower.hear(edit self, stage: Stage, voice: Voice, text: Str) -> Heard {
   readings = unbeaten(@find_readings(stage, voice, stage.script.find_fits(text)))
-  best = readings.first() else return :off_script
-  @places = distinct_places(readings.map(reading => @follow(stage, voice, reading)))
+  best = readings.first_where(reading => reading.timing is not :borrowed) else return :off_script
+  var places = readings.map(reading => @follow(stage, voice, reading))
+
+  // Anyone may quote someone else's line, wherever the poem is, so that rules out no place.
+  if readings.any(reading => reading.timing is :borrowed) { places.extend(@places) }
+  @places = distinct_places(places)
   if readings.any(reading => reading.fit.line != best.fit.line) { return :unsure }
-  if best.timing is :borrowed { :off_script } else { :line(best.fit.line, best.timing) }
+  :line(best.fit.line, best.timing)
 }
 
 // Call this when someone has left, since a shared line may have been waiting only for them.

@@ -77,6 +77,24 @@ test "a refrain that's due from someone else could be borrowed or a jump" {
   expect run.say(ben, "we rise") == [0, 2]
 }
 
+test "someone else's line doesn't settle a refrain, even if it's due at one of the places" {
+  verse = "Ana: we rise\nBen: like smoke\n"
+  source = "Ana: first\n{verse}Ana: we rise\nBen: down we go\n{verse}Cy: last"
+  var run = Run(stage_with([ana, cy], source), 0)
+  expect run.say(ana, "we rise") == [2, 4, 6]
+  speaker = each(ana, cy)
+  expect run.follower.hear(run.stage, speaker, each("down we go", "like smoke")) == :off_script
+  expect run.follower.lines() == [2, 4, 6]
+}
+
+test "a line that may be someone else's or the speaker's own rules out no place" {
+  source =
+    "Ana: first\nAna: we rise\nBen: up\nAna: we rise\nBen: down\nAna: and so\nCy: up\nAna: last"
+  var run = Run(stage_with([ana, cy], source), 0)
+  expect run.say(ana, "we rise") == [2, 4]
+  expect run.say(cy, "up") == [2, 4, 7]
+}
+
 test "lines that cross, and a line that's typed again, don't move the place back" {
   var run = Run(stage_with([ana, ben, cy]), 3)
   expect run.say(ana, "my father kept his silence in a boot") == [5]
