@@ -27,6 +27,7 @@
 - A line from the last three that arrives late, or is typed again, doesn't move the place back. But a refrain makes the place uncertain if it could as well be the speaker's next line, or if they repeat it after the poem has gone on.
 - Any other line of the speaker's moves the place there. If they have it more than once, the place is uncertain among all of those, however near one is.
 - In a run of lines that the same voices share, a quick typist may be ahead, and the relay still waits for the others. But if someone goes on to a different line, the relay follows, and those who were left behind have missed their cue.
+- If a typed line could be either of two, and both leave the same shared line due, the relay waits for that performer's share unless they've said it either way. So after `SAID ?` they may have to say it again.
 - A pass stands still while nobody is connected, and goes on when someone returns.
 
 **Pace**

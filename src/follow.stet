@@ -93,11 +93,20 @@ fn Follower.follow(self, stage: Stage, voice: Voice, reading: Reading) -> Place 
   place
 }
 
-// Of the places that are at one line, this keeps the first.
+// Of the places that are at one line, this keeps the first, and has it wait for anyone whom the
+// others would. To keep them all could double their number with each voice in a shared line.
 fn distinct_places(take places: List<Place>) -> List<Place> {
   places.sort_by(place => place.line)
-  places.dedup_by(place => place.line)
-  places
+  var kept = List<Place>()
+  for place in take places {
+    if kept.last()?.line == place.line {
+      kept[kept.size - 1].keep_common_ground(place)
+    } else {
+      kept.push(place)
+    }
+  }
+
+  kept
 }
 
 // ## Missed cues

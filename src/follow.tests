@@ -120,6 +120,25 @@ test "a quick typist doesn't finish a repeated shared line for a slow one" {
   expect run.say(ben, "we rise") == [2]
 }
 
+test "a shared line that's typed again isn't counted as its next verse" {
+  source = "Ana+Ben: I am from the river\nAna+Ben: I am from the fire\nCy: and so on"
+  var run = Run(stage_with([ana, ben], source), 0)
+  _ = run.say(ana, "I am from the river")
+  expect run.follower.hear(run.stage, ana, "I am from the river") == :unsure
+  expect run.say(ben, "I am from the river") == [1]
+  expect run.say(ben, "I am from the fire") == [1]
+  expect run.say(ana, "I am from the fire") == [2]
+}
+
+test "a shared line waits again for someone who may have gone back to the verse before" {
+  source = "Ana: I am from the river\nAna+Ben: I am from the fire\nCy: and so on"
+  var run = Run(stage_with([ana, ben], source), 1)
+  _ = run.say(ana, "I am from the fire")
+  expect run.say(ana, "I am from the river") == [1]
+  expect run.say(ben, "I am from the fire") == [1]
+  expect run.say(ana, "I am from the fire") == [2]
+}
+
 test "a refrain that only comes ahead of an absent member's line is in its place" {
   var run = Run(stage_with([ana]), 5)
   expect run.follower.hear(run.stage, ana, refrain) == :line(6, :ahead)

@@ -74,6 +74,15 @@ pub fn Place.say(edit self, line: Size, voice: Voice) {
   }
 }
 
+// Takes back each share of a line that's due or to come, if another account has it unsaid.
+pub fn Place.keep_common_ground(edit self, other: Place) {
+  for voice in 0..@latest.size {
+    if @latest[voice] is some(said) and said >= @line and not other.has_said(said, voice) {
+      @latest[voice] = other.latest[voice]
+    }
+  }
+}
+
 // Moves to a line that wasn't due, because this voice has just said it.
 pub fn Place.jump_and_say(edit self, stage: Stage, line: Size, voice: Voice) {
   @say(line, voice)  // This comes first, so that going back for a skipped line counts as late.
