@@ -181,15 +181,16 @@ fn Turn.timing_of(self, line: Size) -> Timing? { (try @lines.first_where(it => i
 fn Turn.new(stage: Stage, place: Place, voice: Voice, fits: [Fit]) -> Turn {
   next_line = place.next_line_of(stage, voice)
   is_up_next = next_line is some(line) and is_clear_until(stage, place, line)
-  may_be_early = is_up_next and fits.any(fit => fit.line == next_line)
 
   // A repeat grows less likely as the poem goes on, but never less so than cutting in early.
   var lines = recent_lines(stage, place, voice).map(line => {
+    may_be_early = is_up_next and next_line is some(next) and fits_as_well(fits, next, line)
     is_stale = line == place.latest_line(voice) and line + 1 < place.line and not may_be_early
     (line, if is_stale { Timing.repeated } else { :recent })
   })
 
-  fits_recent = fits.any(fit => lines.has((fit.line, :recent)))
+  may_be_recent = next_line is some(next)
+    and lines.any(((line, timing)) => timing is :recent and fits_as_well(fits, line, next))
 
   if not place.is_over(stage) and not stage.voices(place.line).has(voice) {
     lines.push((place.line, :borrowed))
@@ -200,12 +201,18 @@ fn Turn.new(stage: Stage, place: Place, voice: Voice, fits: [Fit]) -> Turn {
       lines.push((next, :due))
     } else if is_up_next {
       lines.push((next, :ahead))
-    } else if fits_recent and next <= place.line + nearby {
+    } else if may_be_recent and next <= place.line + nearby {
       lines.push((next, :in_doubt))
     }
   }
 
   Turn { lines }
+}
+
+// A line that fits less well mustn't make another more expected, which would rule out its refrains.
+fn fits_as_well(fits: [Fit], line: Size, other: Size) -> Bool {
+  fit = fits.first_where(it => it.line == line) else return false
+  fits.all(it => it.line != other or fit.slips <= it.slips)
 }
 
 // In a run of lines that the same voices share, a quick typist may be ahead of the others.

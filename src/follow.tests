@@ -181,6 +181,21 @@ test "a refrain that's typed again during the relay's lines could be a correctio
   expect run.say(ana, "we rise") == [2, 4]
 }
 
+test "a recent line that fits less well doesn't single out the nearest verse of a refrain" {
+  verse = "Ana: I am from the river\nBen: up\n"
+  var run = Run(stage_with([ana, ben], "Ana: I am from the fire\nBen: so\n{verse}{verse}"), 0)
+  expect run.say(ana, "I am from the fire") == [1]
+  expect run.say(ana, "I am from the river") == [1, 3, 5]
+}
+
+test "a next line that fits less well doesn't rule out the other verses of a repeated refrain" {
+  verse = "Ana: I am from the river\nBen: up\n"
+  var run = Run(stage_with([ana, ben], "{verse}Ana: I am from the fire\nBen: so\n{verse}"), 0)
+  _ = run.say(ana, "I am from the river")
+  expect run.say(ben, "up") == [2]
+  expect run.say(ana, "I am from the river") == [2, 3, 5]
+}
+
 test "the cues that were missed depend on how a refrain is settled" {
   var run = Run(stage_with([ana, ben]), 1)
   _ = run.say(ana, refrain)
