@@ -120,6 +120,13 @@ test "a quick typist doesn't finish a repeated shared line for a slow one" {
   expect run.say(ben, "we rise") == [2]
 }
 
+test "a quick typist who goes back a line doesn't take the place past a slow one" {
+  source = "Ana+Ben: first\nAna+Ben: second\nAna+Ben: third\nCy: last"
+  var run = Run(stage_with([ana, ben], source), 0)
+  for text in ["first", "second", "third", "second"] { expect run.say(ana, text) == [0] }
+  expect run.follower.misses(run.stage).is_empty()
+}
+
 test "a shared line that's typed again isn't counted as its next verse" {
   source = "Ana+Ben: I am from the river\nAna+Ben: I am from the fire\nCy: and so on"
   var run = Run(stage_with([ana, ben], source), 0)

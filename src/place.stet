@@ -85,8 +85,10 @@ pub fn Place.keep_common_ground(edit self, other: Place) {
 
 // Moves to a line that wasn't due, because this voice has just said it.
 pub fn Place.jump_and_say(edit self, stage: Stage, line: Size, voice: Voice) {
+  // A quick typist who goes back is still ahead of the others, and doesn't take them along.
+  is_still_ahead = line >= @line and @has_said(line, voice)
   @say(line, voice)  // This comes first, so that going back for a skipped line counts as late.
-  @skip_to(stage, line)
+  if not is_still_ahead { @skip_to(stage, line) }
   @latest[voice] = line
 }
 
