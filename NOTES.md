@@ -4,6 +4,7 @@
 - **Should the relay speak an absent member's half of a shared line?** The spec has it speak for absent members, and never speak a connected performer's line. On a line that's both, the second rule wins: the relay waits for those who are connected, and then counts the absent voices in without the words.
 - **Does "once per pass" hold when the group goes back?** It's taken to. A line that the relay has already given, even as a prompt, is marked by its number the second time, without its words.
 - **Does "once per pass" mean that every absent line has to be sent?** It's taken to mean at most once. A line that the performers jump over isn't supplied afterward, since its cue has gone.
+- **Is every line that has a refrain's words a reason to be uncertain?** It's taken not to be, or the relay would stop at each one. Words that fit the speaker's next line, or one that has just gone by, are taken for it. So if someone jumps to another verse and it reads just like that, the relay is in the wrong place until a later line shows it.
 - **Who may ask for a prompt?** Anyone who has joined, so that the team can help someone who's stuck.
 
 ## Rules that must always hold
@@ -24,8 +25,9 @@
 **Finding the place**
 - A line that's due is taken as that line, unless another fits with fewer slips. Then the place is uncertain between them.
 - A performer's next line is taken as that line even if it cuts into lines that the relay was about to supply. Those are dropped.
-- A line from the last three that arrives late, or is typed again, doesn't move the place back. But a refrain makes the place uncertain if it could as well be the speaker's next line, or if they repeat it after the poem has gone on.
+- A line from the last three that arrives late, or is typed again, doesn't move the place back. But a refrain makes the place uncertain if it could as well be the speaker's next line and that's at most three lines on, or if they repeat it after the poem has gone on. To say a line from before one's own latest, or from before one that was never heard, is to go back.
 - Any other line of the speaker's moves the place there. If they have it more than once, the place is uncertain among all of those, however near one is.
+- While the place is uncertain, a line that's due at some of the places keeps just those where it fits with the fewest slips.
 - In a run of lines that the same voices share, a quick typist may be ahead, and the relay still waits for the others. But if someone goes on to a different line, the relay follows, and those who were left behind have missed their cue.
 - If a typed line could be either of two, and both leave the same shared line due, the relay waits for that performer's share unless they've said it either way. So after `SAID ?` they may have to say it again.
 - A pass stands still while nobody is connected, and goes on when someone returns.
