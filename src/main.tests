@@ -495,6 +495,19 @@ test "a report lists each kind of missed cue, and can be asked for again" {
   })
 }
 
+test "a share of a line that someone jumped to can be overdue, but sets no pace" {
+  (delay, misses) = each((10s, ""), (2m, "MISSED 7 Ben late\n"))
+  with_server(() => {
+    join(["Ana", "Ben"])
+    _ = send("Ana", "/start 6\n{refrain}\n/goto 7")
+    wait(delay)
+    _ = send("Ben", refrain)
+    report = send("Ben", "/stop")
+    expect report.starts_with("END stopped\nMISSED 6 Ben skipped\n{misses}TOOK ")
+    expect report.ends_with("LIKELY 0:22\n")
+  })
+}
+
 test "a clean pass has no missed cues, and sets the likely running time" {
   with_server(() => {
     join(["Ana", "Ben", "Cy"])

@@ -20,6 +20,10 @@ pub type Pass {
   // Those whose time for the line that's due would be a fair one: they've been here since its cue,
   // and haven't yet said it or been prompted.
   timed: Set<Voice>,
+
+  // If someone had already begun a shared line, the others' cue came at some earlier time. They can
+  // still be overdue, but nothing can be learned of their pace.
+  is_cue_exact: Bool = true,
 }
 
 pub fn Pass.new(stage: Stage, line: Size, now: MonotonicTime) -> Pass {
@@ -42,10 +46,8 @@ fn Pass.due_line(self, stage: Stage) -> Size? {
 // Call this when the place has moved.
 fn Pass.cue(edit self, stage: Stage, now: MonotonicTime) {
   @cued_at = now
-
-  // If someone has already begun a shared line, the others' cue came at some earlier time.
-  is_fresh = @due_line(stage) is some(line) and not @follower.places[0].is_begun(stage, line)
-  @timed = if is_fresh { stage.present } else { Set() }
+  @timed = stage.present
+  @is_cue_exact = @due_line(stage) is some(line) and not @follower.places[0].is_begun(stage, line)
 }
 
 // ## Performers
@@ -92,7 +94,7 @@ fn Pass.time_line(
   scripted = stage.script.lines[line]
   time = now - @cued_at
   if pace.is_overdue(scripted, time) { return @follower.mark_late(line, voice) }
-  paces.learn(stage.script.value, voice, scripted, time)
+  if @is_cue_exact { paces.learn(stage.script.value, voice, scripted, time) }
 }
 
 // Call this once the stage has the performer.
