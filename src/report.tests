@@ -1,0 +1,172 @@
+// The report's missed cues, against those that a listener with a pencil would have written down.
+// No two lines are alike here, so the listener can take the relay's word for the place.
+import tasks
+import ./drawn { Member, Part, act, first_line, first_number }
+import ./notice { Notice }
+import ./rehearsal { Input, Rehearsal }
+
+const words: List<Text> = ["alpha", "bravo", "charlie", "delta", "echo", "foxtrot", "golf", "hotel"]
+
+type Parts = List<Part> where 1 <= it.size <= 8
+
+// A line's position in `parts`, and one of its performers.
+type Share = (Size, Member)
+
+type Listener {
+  parts: List<Part>,
+  relay: Rehearsal,
+  present: Set<Member>,
+  waiting: Set<Member>,  // They've been here since the cue, and had no prompt.
+  is_overdue: Bool = false,
+  said: Set<Share> = Set(),   // What doesn't have to be said again, unless they go back.
+  heard: Set<Share> = Set(),  // All that anyone has spoken in this pass, the relay too.
+  misses: Map<Share, Text> = Map(),
+}
+
+fn Listener.line(self) -> Size {
+  current = @relay.pass else return @parts.size
+  [line] = current.follower.lines() else panic("there are no refrains")
+  line - first_line
+}
+
+fn Listener.shares(self, line: Size) -> List<Share> {
+  Member.all.filter(member => @parts[line].has(member)).map(member => (line, member))
+}
+
+fn Listener.connected_shares(self, line: Size) -> List<Share> {
+  @shares(line).filter(share => @present.has(share.1))
+}
+
+fn Listener.awaited(self) -> List<Share> {
+  @connected_shares(@line()).filter(share => not @said.has(share))
+}
+
+// Passes an input on, and writes down whoever is left behind by it.
+fn Listener.send(edit self, input: Input) -> List<Notice> {
+  before = @line()
+  notices = act(edit @relay, input).notices
+  if @line() != before or input is :go_to(_) { (@waiting, @is_overdue) = (@present, false) }
+  if input is :go_to(_) { return notices }
+  for line in before..@line() {
+    for share in @connected_shares(line) {
+      if not @heard.has(share) { @misses[share] = "skipped" }
+    }
+  }
+
+  notices
+}
+
+fn Listener.go_back_to(edit self, line: Size) {
+  @said.retain(share => share.0 < line)
+  @misses.retain((share, miss) => share.0 < line or miss != "skipped")
+}
+
+// Whether this would cut into a line that the relay was about to supply.
+fn Listener.is_early(self, share: Share) -> Bool {
+  place = @line()
+  (any line in place..share.0 { not @heard.has_any(Set.of(@shares(line))) })
+    and every line in place..share.0 {
+      is_begun = @said.has_any(Set.of(@shares(line)))
+      if @parts[line].has(share.1) {
+        @said.has((line, share.1))
+      } else {
+        is_begun or @connected_shares(line).is_empty()
+      }
+    }
+}
+
+fn Listener.say(edit self, share: Share) {
+  (line, member) = share
+  before = @line()
+  if @misses.get(share) == "skipped" { @misses[share] = "late" }
+  if @is_early(share) { @misses[share] = "early" }
+  if @awaited().has(share) and @waiting.has(member) {
+    if @is_overdue { @misses[share] = "late" }
+    @waiting.swap_remove(member)
+  }
+
+  @heard.add(share)
+  notices = @send(:say(Int(member), words[line]))
+  has_jumped = notices.any(notice => notice is :said(_, :line(_, :elsewhere), _))
+  if has_jumped and line < before { @go_back_to(line) }
+  @said.retain(other => other.1 != member or other.0 < line)
+  @said.add(share)
+}
+
+type Choice = Size where it < 24
+
+type Step =
+  | say_due_line(Choice)
+  | say_any_line(Choice, Choice)
+  | come_or_go(Member)
+  | wait_for_relay
+  | dawdle
+  | prompt
+  | skip
+  | go_to(Choice)
+
+fn Listener.take_step(edit self, step: Step) {
+  line = @line()
+  match step {
+    :say_due_line(choice) => @say_one_of(@awaited(), choice)
+    :say_any_line(other, choice) => @say_one_of(@connected_shares(other % @parts.size), choice)
+    :come_or_go(:ana) => _ = @send(:join(Int(Member.ana)))  // She only changes her connection.
+    :come_or_go(member) => if @present.add(member) {
+      _ = @send(:join(Int(member)))
+    } else {
+      @present.swap_remove(member)
+      @waiting.swap_remove(member)
+      _ = @send(:leave(Int(member)))
+    }
+    :wait_for_relay => if @connected_shares(line).is_empty() {
+      _ = tasks.sleep(1m)
+      @heard.extend(@shares(line))
+      _ = @send(:tick)
+    }
+    :dawdle => {
+      _ = tasks.sleep(1m)
+      @is_overdue = true
+    }
+    :prompt => {
+      _ = @send(:prompt) catch _ { return }
+      @waiting = Set()
+      for share in @awaited() {
+        @heard.add(share)
+        @misses[share] = "prompted"
+      }
+    }
+    :skip => _ = @send(:skip)
+    :go_to(other) => {
+      target = other % @parts.size
+      if target < line { @go_back_to(target) }
+      _ = @send(:go_to(first_number + target))
+    }
+  }
+}
+
+fn Listener.say_one_of(edit self, shares: [Share], choice: Choice) {
+  if not shares.is_empty() { @say(shares[choice % shares.size]) }
+}
+
+test "the report blames just those who missed a cue, for just the lines that they missed" (
+  parts: Parts,
+  guests: List<Member>,
+  steps: List<Step>,
+) {
+  lines = List.filled_by(parts.size, line => "{parts[line].speakers}: {words[line]}\n")
+  present = Set.of([Member.ana] + guests)
+  relay = drawn.rehearsal_of("{drawn.cast_lines}{lines.join("")}", present.keys())
+  var listener = Listener { parts, relay, present, waiting: present }
+  for step in steps {
+    if listener.relay.pass is not none { listener.take_step(step) }
+  }
+
+  if listener.relay.pass is not none { _ = act(edit listener.relay, :stop) }
+  report = listener.relay.last_report else panic("the pass has ended")
+  reported = Map.of(report.misses, miss => {
+    ((Size(miss.line - first_line), Member.all[miss.voice]), "{miss.mark.name}")
+  })
+
+  expect reported == listener.misses
+  expect reported.size == report.misses.size
+}
