@@ -43,7 +43,7 @@
 - Only a connected performer can miss a cue. It's `skipped` if the pass went by without it, and `early` if it cut into a line that the relay was about to supply.
 - It's `late` if it came after the pass had gone by, or was overdue, which is more than 30 seconds plus half a second a letter after its cue. A performer who wasn't connected from the cue on, or who was prompted, isn't overdue.
 - Going back takes back the `skipped` cues from there on, since those lines are to come again. A share that was heard once in the pass, even from the relay, isn't `skipped` the second time.
-- If a pass is stopped while the place is uncertain, the report lists only the cues that were missed whichever place is right.
+- If a pass is stopped while the place is uncertain, or a line fits several of the places and brings them together, the report lists only the cues that were missed whichever place was right. After a jump or a `/goto`, it goes by the last of those places before the new one, so it may name the wrong verse of a refrain.
 
 **Connections**
 - A client that falls more than 256 KB behind is disconnected, and its part is then supplied.

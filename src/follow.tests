@@ -215,6 +215,16 @@ test "the cues that were missed depend on how a refrain is settled" {
   expect run.follower.misses(run.stage).size == skipped
 }
 
+test "when two accounts come to one place, nobody is blamed for what only one of them has missed" {
+  source = "Ana: I am from the fire\nAna+Ben: I am from the river\nBen: up"
+  var run = Run(stage_with([ana, ben], source), 0)
+  _ = run.say(ana, "I am from the fire")
+  _ = run.say(ben, "I am from the river")
+  expect run.say(ana, "I am from the fire") == [1, 2]
+  expect run.say(ben, "up") == [3]
+  expect run.follower.misses(run.stage).is_empty()
+}
+
 test "cutting into an absent member's line is early, unless the relay was holding it back" {
   var run = Run(stage_with([ana]), 3)
   _ = run.say(ana, "my father kept his silence in a boat")

@@ -74,12 +74,18 @@ pub fn Place.say(edit self, line: Size, voice: Voice) {
   }
 }
 
-// Takes back each share of a line that's due or to come, if another account has it unsaid.
+// Merges in another account of the same place. A part that's due or to come is unsaid if either has
+// it so, and a cue is missed only if both have it so.
 pub fn Place.keep_common_ground(edit self, other: Place) {
   for voice in 0..@latest.size {
     if @latest[voice] is some(said) and said >= @line and not other.has_said(said, voice) {
       @latest[voice] = other.latest[voice]
     }
+  }
+
+  for part, theirs in other.marks {
+    ours = @marks[part]
+    if ours is :skipped or (ours.is_miss and not theirs.is_miss) { @marks[part] = theirs }
   }
 }
 
