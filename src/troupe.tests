@@ -42,6 +42,11 @@ type Troupe {
   present: List<Member>,
   line: Size = 0,                     // The line that's really due.
   latest: Map<Member, Size> = Map(),  // The last line that each has said.
+
+  // The rest is about this pass alone.
+  said: Set<(Size, Member)> = Set(),
+  came: Set<Member>,
+  is_history_known: Bool = true,  // No mistake has hidden from the relay which verses were said.
 }
 
 fn Troupe.has_said(self, member: Member, line: Size) -> Bool {
@@ -90,7 +95,7 @@ fn Troupe.grip(self) -> Grip {
 fn Troupe.start_again(edit self) {
   if @relay.pass is not none { _ = act(edit @relay, :stop) }
   if @line == @verses.size { @line = 0 }
-  @latest = Map()
+  (@latest, @said, @came, @is_history_known) = (Map(), Set(), Set.of(@present), true)
   _ = act(edit @relay, :start(first_number + @line))
 }
 
@@ -173,6 +178,7 @@ fn Troupe.say(edit self, member: Member, typed: Typed) {
 fn Troupe.say_line(edit self, member: Member, line: Size, typed: Typed) {
   @say(member, typed)
   @latest[member] = line
+  @said.add((line, member))
   @pass_complete_lines()
 }
 
@@ -215,6 +221,7 @@ fn Troupe.skip_to(edit self, line: Size, choice: Choice, delivery: Delivery) -> 
   member = members[choice % members.size]
   typed = Typed(@verses[line].words, delivery)
   is_hidden = typed.words != @verses[line].words or @passes_for_another(member, typed, line)
+  if @held().size > 1 { @is_history_known = false }  // They may have come from any of the places.
 
   // In a run of lines that the same voices share, a quick typist doesn't take the others along.
   is_quick = line > @line and every earlier in @line..line {
@@ -248,17 +255,30 @@ fn Troupe.come_or_go(edit self, member: Member) {
     @pass_complete_lines()
   } else {
     @present.push(member)
+    @came.add(member)
     _ = act(edit @relay, :join(Int(member)))
+  }
+}
+
+// If the pass were stopped now, nobody would be blamed for a line that they said, or weren't at.
+fn Troupe.check_blame(self) {
+  misses = @relay.pass?.follower.misses(@relay.stage) else @relay.last_report?.misses else []
+  for miss in misses {
+    (line, member) = (Size(miss.line - first_line), Member.all[miss.voice])
+    expect @verses[line].has(member) and @came.has(member)
+    if miss.mark is :skipped and @is_history_known { expect not @said.has((line, member)) }
   }
 }
 
 fn rehearse(verses: Verses, guests: [Member], steps: [Step]) {
   present = Set.of([Member.ana] + guests).keys()
   relay = drawn.rehearsal_of(drawn.source_of(verses), present)
-  var troupe = Troupe { verses, relay, present }
+  var troupe = Troupe { verses, relay, present, came: Set.of(present) }
   for step in steps {
     is_forgiven = troupe.take_step(step)
     expect troupe.grip() is not :lost or is_forgiven
+    if is_forgiven { troupe.is_history_known = false }
+    troupe.check_blame()
     if troupe.grip() is not :exact or troupe.line == verses.size { troupe.start_again() }
   }
 }
