@@ -3,16 +3,19 @@ import tasks
 import server/scenarios {
   checkpoint, close, power_loss, send_sigterm, set_disk_fault, start, wait, write_bytes,
 }
+import ./drawn { Member, Verses }
 import ./helpers { poem }
 import ./script
 
 with scenarios
 
-fn with_server(scenario: fn()) {
+fn with_server(scenario: fn()) { with_script(poem, scenario) }
+
+fn with_script(source: Str, scenario: fn()) {
   scenarios.run(
     main,
     settings: ["--listen", "127.0.0.1:8090", "--script", "poem.txt"],
-    files: [("poem.txt", poem)],
+    files: [("poem.txt", source)],
     scenario,
   )
 }
@@ -526,81 +529,186 @@ test "a clean pass has no missed cues, and sets the likely running time" {
 
 // ## The rules, as a listener sees them
 
-type Member = ana | ben | cy
-type LineIndex = Size where it < 9
+type Choice = Size where it < 15
 
 type Action =
   | come_or_go(Member)
-  | say_own_line(LineIndex)
-  | say(Member, LineIndex)
+  | join_again(Member)  // They take their part on a second connection, with the first still open.
+  | say_own_line(Choice)
+  | say(Member, Choice)
+  | go_to(Member, Choice)
+  | skip(Member)
   | ask_for_prompt
   | restart
   | pause
 
 type Actions = List<Action> where it.size <= 24
 
-// Checks the first four rules in NOTES.md against everything that one performer was sent.
-fn check_transcript(transcript: Str, prompts_asked: Int) {
-  var present = Set.of(["Ana", "Ben", "Cy"].map(name => "{name}")), spoken = Set<Text>()
+// The script as the test reads it, so that nothing here depends on the relay's parser.
+type Poem { rows: List<Text>, cast: List<Text> }
+
+fn Poem.speakers(self, row: Size) -> List<Text> {
+  heading = @rows[row].cut(':').0
+  if heading == "All" { @cast } else { heading.split('+').map(name => "{name}") }
+}
+
+fn Poem.words(self, row: Size) -> Text { (@rows[row].cut(':').1 else panic("no colon")).trim() }
+
+fn row_of(number: Str) -> Size { (number.to_int() else panic("no line number")) - 1 }
+
+// One connection, and all that it has been sent.
+type Client { connection: Text, received: Text = "" }
+
+fn Client.send(edit self, line: Str) -> Text {
+  reply = send(@connection, line)
+  @received.add(reply)
+  reply
+}
+
+// Returns what it was sent that everyone else should have been too.
+fn Client.finish(edit self) -> Text {
+  @received.add(receive(@connection))
+  close(@connection)
+  var shared = "", previous = ""
+  for line in @received.lines() {
+    is_status = previous.starts_with("ABSENT") and first_word(line) is "PLACE" | "UNSURE"
+    is_reply = first_word(line) is "HELLO" | "WELCOME" | "HERE" | "ABSENT" | "ERR" | "BYE"
+    if not is_status and not is_reply { shared.add("{line}\n") }
+    previous = line
+  }
+
+  shared
+}
+
+fn first_word(line: Str) -> Str { line.cut(' ').0 }
+
+// What the performers have really done. Ana never leaves, so she hears it all.
+type Evening {
+  poem: Poem,
+  clients: Map<Member, Client> = Map(),
+  connections_made: Size = 0,
+  events: List<Text> = [],  // Each join, leave and typed line, as it should be announced.
+  prompts: Size = 0,        // How many came in reply to `/prompt`.
+  heard_by_ana: Text = "",
+  heard_by_others: List<Text> = [],
+}
+
+fn Evening.name(self, member: Member) -> Text { @poem.cast[Int(member)] }
+
+fn Evening.connect(edit self, member: Member) {
+  @connections_made += 1
+  var client = Client { connection: "connection {@connections_made}" }
+  _ = client.send("/join {@name(member)}")
+  @events.push("JOINED {@name(member)}")
+  if edit @clients.get(member) is some(earlier) {
+    expect earlier.send("am I still on?").ends_with("BYE you joined on another connection\n")
+    @hang_up(member)
+  }
+
+  @clients[member] = client
+}
+
+fn Evening.hang_up(edit self, member: Member) {
+  var client = @clients.swap_remove(member) else return
+  heard = client.finish()
+  if member is :ana { @heard_by_ana.add(heard) } else { @heard_by_others.push(heard) }
+}
+
+// Returns the reply, or nothing if they aren't connected.
+fn Evening.send(edit self, member: Member, line: Str) -> Text {
+  if @clients.has(member) and not line.starts_with("/") { @events.push("{@name(member)}: {line}") }
+  edit client = @clients.get(member) else return ""
+  client.send(line)
+}
+
+fn Evening.act(edit self, action: Action, start: Str) {
+  rows = @poem.rows.size
+  match action {
+    :come_or_go(:ana) | :pause => wait(5s)
+    :come_or_go(member) if @clients.has(member) => {
+      @hang_up(member)
+      @events.push("LEFT {@name(member)}")
+    }
+    :come_or_go(member) | :join_again(member) => @connect(member)
+    :say_own_line(choice) => {
+      voice = @poem.cast.find(@poem.speakers(choice % rows)[0]) else panic("it's not in the cast")
+      _ = @send(Member.all[voice], @poem.words(choice % rows))
+    }
+    :say(member, choice) => _ = @send(member, @poem.words(choice % rows))
+    :go_to(member, choice) => _ = @send(member, "/goto {choice + 1}")
+    :skip(member) => _ = @send(member, "/skip")
+    :ask_for_prompt => @prompts += @send(:ana, "/prompt").count("PROMPT ")
+    :restart => _ = @send(:ana, "/stop\n{start}")
+  }
+}
+
+// Checks the first four rules in NOTES.md against everything that Ana was sent. She was also told
+// just what happened, so the relay's word for who's here can be taken.
+fn Evening.check_transcript(self) {
+  var present = Set<Text>(), spoken = Set<Text>(), events = List<Text>()
   var is_unsure = false, prompts = 0
-  for line in transcript.lines() {
+  for line in @heard_by_ana.lines() {
+    if first_word(line) is "JOINED" | "LEFT" { events.push(line) }
     match line.words().list() {
       ["JOINED", name] => present.add(name)
       ["LEFT", name] => present.swap_remove(name)
+      ["SAID", label, ..] => events.push(line.trim_prefix("SAID {label} "))
       ["START", _] => (spoken, is_unsure) = (Set(), false)
       ["UNSURE", ..] => is_unsure = true
       ["PLACE", _] => is_unsure = false
       [kind, number, ..] if kind == "FOR" or kind == "PROMPT" => {
-        row = poem.lines()[(number.to_int() else panic("no line number")) - 1]
-        expect line == "{kind} {number} {row.replace("All:", "Ana+Ben+Cy:")}"
+        speakers = @poem.speakers(row_of(number))
+        expect line == "{kind} {number} {speakers.join("+")}: {@poem.words(row_of(number))}"
         expect not is_unsure
         expect spoken.add(number)
-        owner = row.cut(':').0
-        if kind == "PROMPT" {
-          prompts += 1
-        } else {
-          expect owner != "All" and not present.has(owner)
-        }
+        if kind == "PROMPT" { prompts += 1 } else { expect not present.has_any(Set.of(speakers)) }
       }
       else => {}
     }
   }
 
-  expect prompts <= prompts_asked
+  expect events == @events
+  expect prompts == @prompts
+}
+
+fn check_rules(source: Str, cast: [Text], start: Str, actions: Actions) {
+  with_script(source, () => {
+    var evening = Evening { poem: Poem { rows: source.lines().map(row => "{row}"), cast } }
+    for member in [Member.ana, :cy] { evening.connect(member) }
+    _ = evening.send(:ana, start)
+    for action in actions { evening.act(action, start) }
+
+    // Rule 5: given time, the pass never rests at a certain place where everyone is absent.
+    wait(15m)
+    if evening.send(:ana, "/who").lines().last()?.strip_prefix("PLACE ") is some(number) {
+      speakers = evening.poem.speakers(row_of(number))
+      expect evening.clients.any((member, _) => speakers.has(evening.name(member)))
+    }
+
+    // Rule 7: each connection was sent all that Ana was while it lasted, in the same order.
+    _ = evening.send(:ana, "good night")
+    for member in Member.all.reversed() {
+      if not evening.clients.has(member) { continue }
+      evening.hang_up(member)
+      if member is :ana { break }
+      evening.events.push("LEFT {evening.name(member)}")
+      expect evening.heard_by_others.last()?.contains(": good night\n") == true
+    }
+
+    for heard in evening.heard_by_others {
+      expect heard.starts_with("JOINED ") and evening.heard_by_ana.contains(heard)
+    }
+
+    evening.check_transcript()
+  })
 }
 
 test "whatever performers do, what Ana hears keeps the rules" (actions: Actions) {
   set_time_limit(120s)
-  with_server(() => {
-    names = ["Ana", "Ben", "Cy"]
-    parsed = script.parse(poem)
-    join(names)
-    close("Ben")
-    var is_connected = [true, false, true], transcript = send("Ana", "/start")
-    for action in actions {
-      (voice, line): (Int, Text) = match action {
-        :come_or_go(:ana) | :pause => {
-          wait(5s)
-          continue
-        }
-        :come_or_go(member) => {
-          name = names[Int(member)]
-          if is_connected[Int(member)] { close(name) } else { join([name]) }
-          is_connected[Int(member)] = not is_connected[Int(member)]
-          continue
-        }
-        :say_own_line(index) => (parsed.lines[index].voices[0], parsed.lines[index].text)
-        :say(member, index) => (Int(member), parsed.lines[index].text)
-        :ask_for_prompt => (0, "/prompt")
-        :restart => (0, "/stop\n/start")
-      }
+  check_rules(poem, ["Ana", "Ben", "Cy"], "/start", actions)
+}
 
-      if not is_connected[voice] { continue }
-      reply = send(names[voice], line)
-      if voice == 0 { transcript.add(reply) }
-    }
-
-    wait(10s)
-    check_transcript(transcript + receive("Ana"), actions.count(it => it is :ask_for_prompt))
-  })
+test "whatever the poem, what Ana hears keeps the rules" (verses: Verses, actions: Actions) {
+  set_time_limit(120s)
+  check_rules(drawn.source_of(verses), ["ana", "ben", "cy"], "/start {drawn.first_number}", actions)
 }
