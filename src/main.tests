@@ -50,29 +50,51 @@ test "any other first line closes the connection" {
   })
 }
 
-test "with tokens, only a performer's own token gets their part" {
-  (own, other) = ("3f9c1d7a5be04862a1c3", "8d20e6b4f7a9135c0e7d")
+const ana_token = "3f9c1d7a5be04862a1c3"
+const ben_token = "8d20e6b4f7a9135c0e7d"
+
+fn with_tokens(tokens: Str, scenario: fn()) {
   scenarios.run(
     main,
-    settings: [
-      "--listen",
-      "127.0.0.1:8090",
-      "--script",
-      "poem.txt",
-      "TOKENS=ana:{own},Ben:{other}",
-    ],
+    settings: ["--listen", "127.0.0.1:8090", "--script", "poem.txt", "TOKENS={tokens}"],
     files: [("poem.txt", poem)],
-    () => {
-      expect send("Ana", "/join Ana {own}")
-        .starts_with("HELLO type /join NAME TOKEN\nWELCOME Ana\n")
-      attempt = each("Ana", "Ana guess", "Ana {other}", "Cy", "Dee guess")
-      reply = write_bytes("stranger", "/join {attempt}\nhello\n", 1s)
-      expect reply.bytes()
-        == "HELLO type /join NAME TOKEN\nBYE that isn't the token for that name\n"
-      expect reply.is_closed()
-      expect receive("Ana") == ""
-    },
+    scenario,
   )
+}
+
+test "with tokens, only a performer's own token gets their part" {
+  with_tokens("ana:{ana_token},Ben:{ben_token}", () => {
+    expect send("Ana", "/join Ana {ana_token}")
+      .starts_with("HELLO type /join NAME TOKEN\nWELCOME Ana\n")
+    attempt = each("Ana", "Ana guess", "Ana {ben_token}", "Cy", "Dee guess")
+    reply = write_bytes("stranger", "/join {attempt}\nhello\n", 1s)
+    expect reply.bytes() == "HELLO type /join NAME TOKEN\nBYE that isn't the token for that name\n"
+    expect reply.is_closed()
+    expect receive("Ana") == ""
+  })
+}
+
+// Returns all that Ben and a stranger are sent while Ana rehearses with this token.
+fn overhear(token: Str) -> Text {
+  var heard = ""
+  with_tokens("Ana:{token},Ben:{ben_token}", () => {
+    heard.add(send("Ben", "/join Ben {ben_token}"))
+
+    // She also types it a second time by mistake, and then comes back on another connection.
+    expect send("Ana", "/join Ana {token}\n/join Ana {token}\n/start").contains("START 1")
+    expect send("phone", "/join Ana {token}\n{first_line}").contains("SAID 1 Ana")
+    heard.add(send("Ben", "/who\n/help\n/prompt\n/stop\n/report"))
+    for guess in ["", ben_token, ana_token[..19], "{ana_token[..19]}0", "{ana_token}0"] {
+      heard.add(send("stranger", "/join Ana {guess}"))
+      close("stranger")
+    }
+  })
+
+  heard
+}
+
+test "nothing that the others are sent depends on a performer's token" {
+  expect overhear(ana_token) == overhear("c41e7a0b95d2f6380a7e55b1")
 }
 
 test "a bad script is reported by its line, and the relay doesn't start" {
@@ -190,7 +212,8 @@ test "a pass is followed from its start to its end" {
 test "a pass can start partway and be stopped, and a newcomer is told its place" {
   with_server(() => {
     join(["Ana"])
-    expect send("Ana", "/stop") == "ERR no pass is under way; /start begins one\n"
+    expect send("Ana", each("/stop", "/skip", "/goto 2"))
+      == "ERR no pass is under way; /start begins one\n"
     expect send("Ana", "/start 10") == "ERR the script ends before that line\n"
     expect send("Ana", "/start 0") == "ERR that isn't a command; try /help\n"
     expect send("Ana", "/start 5") == "START 5\n"
