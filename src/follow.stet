@@ -38,10 +38,75 @@ pub fn Follower.is_sure(self) -> Bool { @places.size == 1 }
 
 pub fn Follower.lines(self) -> List<Size> { @places.map(place => place.line) }
 
+pub spec fn Follower.waits_for(self, stage: Stage, line: Size, voice: Voice) -> Bool {
+  any place in @places { place.waits_for(stage, line, voice) }
+}
+
+pub spec fn Follower.waits_for_both(
+  self,
+  stage: Stage,
+  line: Size,
+  one: Voice,
+  other: Voice,
+) -> Bool {
+  any place in @places {
+    place.waits_for(stage, line, one) and place.waits_for(stage, line, other)
+  }
+}
+
 pub fn Follower.hear(edit self, stage: Stage, voice: Voice, text: Str) -> Heard {
-  readings = unbeaten(@find_readings(stage, voice, stage.script.find_fits(text)))
+  claim every line: Size {
+    every other: Voice {
+      if other != voice
+          and script.is_best_fit(stage.script.find_fits(text), line)
+          and (old self).waits_for_both(stage, line, other, voice) {
+        @waits_for(stage, line, other)
+      }
+    }
+  }
+
+  claim every line: Size {
+    every other: Voice {
+      if (old self).is_sure()
+          and (old self).waits_for(stage, line, other)
+          and not @waits_for(stage, line, other) {
+        any fit in stage.script.find_fits(text) {
+          stage.has_part(fit.line, voice) and (voice == other or fit.line != line)
+        }
+      }
+    }
+  }
+
+  fits = stage.script.find_fits(text)
+  readings = unbeaten(@find_readings(stage, voice, fits))
+  prove every index, place in @places {
+    every fit in fits {
+      if place.waits_for(stage, fit.line, voice)
+          and every rival in fits { fit.slips <= rival.slips } {
+        readings.has(Reading { place: index, fit, timing: :due })
+      }
+    }
+  }
+
   best = readings.first_where(reading => reading.timing is not :borrowed) else return :off_script
   var places = readings.map(reading => @follow(stage, voice, reading))
+  prove every at, reading in readings {
+    every other: Voice {
+      if other != voice and @places[reading.place].waits_for(stage, reading.fit.line, other) {
+        places[at].waits_for(stage, reading.fit.line, other)
+      }
+    }
+  }
+
+  prove every line: Size {
+    every other: Voice {
+      if other != voice
+          and script.is_best_fit(fits, line)
+          and @waits_for_both(stage, line, other, voice) {
+        any place in places { place.waits_for(stage, line, other) }
+      }
+    }
+  }
 
   // Anyone may quote someone else's line, wherever the poem is, so that rules out no place.
   if readings.any(reading => reading.timing is :borrowed) { places.extend(@places) }
@@ -52,6 +117,12 @@ pub fn Follower.hear(edit self, stage: Stage, voice: Voice, text: Str) -> Heard 
 
 // Call this when someone has left, since a shared line may have been waiting only for them.
 pub fn Follower.advance(edit self, stage: Stage) {
+  claim every line: Size {
+    every voice: Voice {
+      if (old self).waits_for(stage, line, voice) { @waits_for(stage, line, voice) }
+    }
+  }
+
   var places = @places
   for edit place in places { place.advance(stage) }
   @places = distinct_places(places)
@@ -77,6 +148,22 @@ fn Follower.origin_of(self, line: Size) -> Size {
 }
 
 fn Follower.follow(self, stage: Stage, voice: Voice, reading: Reading) -> Place {
+  spec from = @places[reading.place]
+  claim every other: Voice {
+    if from.waits_for(stage, from.line, other)
+        and (reading.timing is :borrowed or (reading.timing is :recent and other != voice)) {
+      result.waits_for(stage, from.line, other)
+    }
+  }
+
+  claim every other: Voice {
+    if from.waits_for(stage, from.line, other)
+        and other != voice
+        and reading.fit.line == from.line {
+      result.waits_for(stage, from.line, other)
+    }
+  }
+
   var place = @places[reading.place]
   match reading.timing {
     :due | :recent | :repeated => place.say(reading.fit.line, voice)
@@ -96,6 +183,10 @@ fn Follower.follow(self, stage: Stage, voice: Voice, reading: Reading) -> Place 
 // Of the places that are at one line, this keeps the first, and has it wait for anyone whom the
 // others would. To keep them all could double their number with each voice in a shared line.
 fn distinct_places(take places: List<Place>) -> List<Place> {
+  claim every place in old places {
+    any kept in result { kept.covers(place) }
+  }
+
   places.sort_by(place => place.line)
   var kept = List<Place>()
   for place in take places {
@@ -134,7 +225,28 @@ pub fn Follower.misses(self, stage: Stage) -> List<Miss> {
 
 // ## Readings
 
+// A line is the speaker's own, unless it's borrowed, or the place has it as the one they just said.
+spec fn is_possible(stage: Stage, place: Place, voice: Voice, line: Size, timing: Timing) -> Bool {
+  stage.has_part(line, voice)
+    or timing is :borrowed
+    or (timing is :recent and not place.owes(place.line, voice))
+}
+
 fn Follower.find_readings(self, stage: Stage, voice: Voice, fits: [Fit]) -> List<Reading> {
+  claim every reading in result {
+    reading.place < @places.size
+      and fits.has(reading.fit)
+      and is_possible(stage, @places[reading.place], voice, reading.fit.line, reading.timing)
+  }
+
+  claim every index, place in @places {
+    every fit in fits {
+      if place.waits_for(stage, fit.line, voice) {
+        result.has(Reading { place: index, fit, timing: :due })
+      }
+    }
+  }
+
   var readings = List<Reading>()
   for index, place in @places {
     turn = Turn(stage, place, voice, fits)
@@ -159,10 +271,28 @@ fn Follower.find_readings(self, stage: Stage, voice: Voice, fits: [Fit]) -> List
   readings
 }
 
+spec fn beats(one: Reading, other: Reading) -> Bool {
+  one.timing.rank <= other.timing.rank
+    and one.fit.slips <= other.fit.slips
+    and (one.timing.rank < other.timing.rank or one.fit.slips < other.fit.slips)
+}
+
 // Returns the readings that no other beats, with the most expected first.
 fn unbeaten(readings: [Reading]) -> List<Reading> {
+  claim every reading in result { readings.has(reading) }
+  claim every reading in readings {
+    result.has(reading) or any other in readings { beats(other, reading) }
+  }
+
   var kept = List<Reading>()
   for rank in 0..=Timing.elsewhere.rank {
+    invariant every reading in kept { readings.has(reading) and reading.timing.rank < rank }
+    invariant every reading in readings {
+      reading.timing.rank >= rank
+        or kept.has(reading)
+        or any other in readings { beats(other, reading) }
+    }
+
     peers = readings.filter(reading => reading.timing.rank == rank)
     fewest = peers.map(reading => reading.fit.slips).min() else continue
     if kept.all(reading => fewest < reading.fit.slips) {
@@ -179,6 +309,9 @@ type Turn { lines: List<(Size, Timing)> }
 fn Turn.timing_of(self, line: Size) -> Timing? { (try @lines.first_where(it => it.0 == line)).1 }
 
 fn Turn.new(stage: Stage, place: Place, voice: Voice, fits: [Fit]) -> Turn {
+  claim every (line, timing) in result.lines { is_possible(stage, place, voice, line, timing) }
+  claim if place.waits_for(stage, place.line, voice) { result.timing_of(place.line) == :due }
+
   next_line = place.next_line_of(stage, voice)
   is_up_next = next_line is some(line) and is_clear_until(stage, place, line)
 

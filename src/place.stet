@@ -64,6 +64,22 @@ pub fn Place.has_said(self, line: Size, voice: Voice) -> Bool {
   @latest[voice] is some(latest) and latest >= line
 }
 
+// The line is due, and this voice is connected and has yet to say its part.
+pub spec fn Place.waits_for(self, stage: Stage, line: Size, voice: Voice) -> Bool {
+  @line == line and stage.has_part(line, voice) and stage.present.has(voice) and @owes(line, voice)
+}
+
+pub spec fn Place.owes(self, line: Size, voice: Voice) -> Bool {
+  not (voice < @latest.size and @latest[voice] is some(said) and said >= line)
+}
+
+// It's at the same line as the other, and counts no part of it as said that the other doesn't.
+pub spec fn Place.covers(self, other: Place) -> Bool {
+  @line == other.line and every voice: Voice {
+    if other.owes(@line, voice) { @owes(@line, voice) }
+  }
+}
+
 // Records a line without moving to it.
 pub fn Place.say(edit self, line: Size, voice: Voice) {
   @latest[voice] = line
@@ -77,6 +93,9 @@ pub fn Place.say(edit self, line: Size, voice: Voice) {
 // Merges in another account of the same place. A part that's due or to come is unsaid if either has
 // it so, and a cue is missed only if both have it so.
 pub fn Place.keep_common_ground(edit self, other: Place) {
+  require other.line == @line
+  claim @covers(old self) and @covers(other)
+
   for voice in 0..@latest.size {
     if @latest[voice] is some(said) and said >= @line and not other.has_said(said, voice) {
       @latest[voice] = other.latest[voice]
@@ -142,6 +161,10 @@ pub fn Place.advance(edit self, stage: Stage) {
     every voice in stage.script.lines[line].voices {
       if stage.present.has(voice) { @latest[voice] is some(said) and said >= line }
     }
+  }
+
+  claim every voice: Voice {
+    if (old self).waits_for(stage, old @line, voice) { identical(self, old self) }
   }
 
   while not @is_over(stage) and @is_line_complete(stage) { @line += 1 }

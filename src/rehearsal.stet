@@ -76,6 +76,43 @@ pub fn Rehearsal.apply(edit self, input: Input, now: MonotonicTime) -> Output fa
     }
   }
 
+  // It keeps waiting for a connected performer's part of the line that's due, at any of the places
+  // that it holds, whoever else comes or goes.
+  claim every line: Size {
+    every voice: Voice {
+      if old @waits_for(line, voice) and input != :leave(voice) {
+        input is :say(_, _) | :go_to(_) | :skip | :stop or @waits_for(line, voice)
+      }
+    }
+  }
+
+  // It also does when someone else says their part of that line, even if it's a refrain.
+  claim every line: Size {
+    every voice: Voice {
+      if input is :say(speaker, text) and speaker != voice and old @pass is some(before) {
+        if script.is_best_fit(@stage.script.find_fits(text), line)
+            and before.follower.waits_for_both(@stage, line, voice, speaker) {
+          @waits_for(line, voice)
+        }
+      }
+    }
+  }
+
+  // From a certain place, no typed line ends the wait unless it's the part that was awaited, or
+  // another line of its speaker's.
+  claim every line: Size {
+    every voice: Voice {
+      if input is :say(speaker, text)
+          and old @waits_for(line, voice)
+          and not @waits_for(line, voice) {
+        (old @pass is some(before) and not before.is_sure_of(line))
+          or any fit in @stage.script.find_fits(text) {
+            @stage.has_part(fit.line, speaker) and (speaker == voice or fit.line != line)
+          }
+      }
+    }
+  }
+
   // A performer counts as connected from when they join until they leave.
   claim every voice: Voice {
     @stage.present.has(voice)
@@ -108,6 +145,10 @@ pub fn Rehearsal.apply(edit self, input: Input, now: MonotonicTime) -> Output fa
   }
 
   output
+}
+
+spec fn Rehearsal.waits_for(self, line: Size, voice: Voice) -> Bool {
+  @pass is some(current) and current.follower.waits_for(@stage, line, voice)
 }
 
 // The place is certain, someone is listening, and the line that's due is new and wholly absent.

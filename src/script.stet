@@ -143,6 +143,13 @@ pub fn Script.find_line(self, number: Int) -> Size? {
 // A line, by its position in the script, that some typed words could be.
 pub data Fit { line: Size, slips: Size }
 
+// The words are this line, and no other has fewer slips.
+pub spec fn is_best_fit(fits: [Fit], line: Size) -> Bool {
+  any fit in fits {
+    fit.line == line and every other in fits { fit.slips <= other.slips }
+  }
+}
+
 pub fn Script.find_fits(self, text: Str) -> List<Fit> {
   typed = Phrase(text)
   var fits = List<Fit>()

@@ -7,6 +7,10 @@ pub fn Stage.line_count(self) -> Size { @script.lines.size }
 
 pub fn Stage.voices(self, line: Size) -> [Voice] { @script.lines[line].voices }
 
+pub spec fn Stage.has_part(self, line: Size, voice: Voice) -> Bool {
+  @script.lines.get(line) is some(found) and found.voices.has(voice)
+}
+
 // Whether a connected performer has a part in this line.
 pub fn Stage.is_attended(self, line: Size) -> Bool {
   @voices(line).any(voice => @present.has(voice))
