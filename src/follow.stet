@@ -54,7 +54,53 @@ pub spec fn Follower.waits_for_both(
   }
 }
 
+pub spec fn Follower.holds(self, line: Int) -> Bool {
+  any place in @places { place.line == line }
+}
+
+// The words fit this line better than they do the one that's due, or any of the last three.
+spec fn is_far(place: Place, fits: [Fit], fit: Fit) -> Bool {
+  every rival in fits {
+    if place.line - 3 <= rival.line <= place.line { rival.slips > fit.slips }
+  }
+}
+
+// It's a line of this voice's that's far from the place, and no line fits better.
+pub spec fn is_likeliest_jump(
+  stage: Stage,
+  place: Place,
+  voice: Voice,
+  fits: [Fit],
+  fit: Fit,
+) -> Bool {
+  stage.has_part(fit.line, voice)
+    and is_far(place, fits, fit)
+    and every rival in fits { fit.slips <= rival.slips }
+}
+
+// A connected performer's line is due, and hasn't been begun.
+pub spec fn is_cued(stage: Stage, place: Place) -> Bool {
+  place.is_fresh() and any voice: Voice { place.waits_for(stage, place.line, voice) }
+}
+
 pub fn Follower.hear(edit self, stage: Stage, voice: Voice, text: Str) -> Heard {
+  spec heard_fits = stage.script.find_fits(text)
+  claim every place in old @places {
+    if place.is_fresh()
+        and place.waits_for(stage, place.line, voice)
+        and script.is_best_fit(heard_fits, place.line) {
+      @holds(stage.line_after(place.line, voice))
+    }
+  }
+
+  claim if old @places is [place] and is_cued(stage, place) {
+    every fit in heard_fits {
+      if is_likeliest_jump(stage, place, voice, heard_fits, fit) {
+        @holds(stage.line_after(fit.line, voice))
+      }
+    }
+  }
+
   claim every line: Size {
     every other: Voice {
       if other != voice
@@ -88,6 +134,14 @@ pub fn Follower.hear(edit self, stage: Stage, voice: Voice, text: Str) -> Heard 
     }
   }
 
+  prove if @places is [place] and is_cued(stage, place) {
+    every fit in fits {
+      if is_likeliest_jump(stage, place, voice, fits, fit) {
+        readings.has(Reading { place: 0, fit, timing: :elsewhere })
+      }
+    }
+  }
+
   best = readings.first_where(reading => reading.timing is not :borrowed) else return :off_script
   var places = readings.map(reading => @follow(stage, voice, reading))
   prove every at, reading in readings {
@@ -105,6 +159,15 @@ pub fn Follower.hear(edit self, stage: Stage, voice: Voice, text: Str) -> Heard 
           and @waits_for_both(stage, line, other, voice) {
         any place in places { place.waits_for(stage, line, other) }
       }
+    }
+  }
+
+  prove every at, reading in readings {
+    if @places[reading.place].is_fresh()
+        and stage.has_part(reading.fit.line, voice)
+        and (reading.timing is :elsewhere
+          or (reading.timing is :due and reading.fit.line == @places[reading.place].line)) {
+      places[at].line == stage.line_after(reading.fit.line, voice)
     }
   }
 
@@ -162,6 +225,13 @@ fn Follower.follow(self, stage: Stage, voice: Voice, reading: Reading) -> Place 
         and reading.fit.line == from.line {
       result.waits_for(stage, from.line, other)
     }
+  }
+
+  claim if from.is_fresh()
+      and stage.has_part(reading.fit.line, voice)
+      and (reading.timing is :elsewhere
+        or (reading.timing is :due and reading.fit.line == from.line)) {
+    result.line == stage.line_after(reading.fit.line, voice)
   }
 
   var place = @places[reading.place]
@@ -247,6 +317,20 @@ fn Follower.find_readings(self, stage: Stage, voice: Voice, fits: [Fit]) -> List
     }
   }
 
+  claim if @places is [place] and is_cued(stage, place) {
+    every reading in result {
+      reading.timing is :elsewhere or not is_far(place, fits, reading.fit)
+    }
+  }
+
+  claim if @places is [place] and is_cued(stage, place) {
+    every fit in fits {
+      if stage.has_part(fit.line, voice) and is_far(place, fits, fit) {
+        result.has(Reading { place: 0, fit, timing: :elsewhere })
+      }
+    }
+  }
+
   var readings = List<Reading>()
   for index, place in @places {
     turn = Turn(stage, place, voice, fits)
@@ -311,6 +395,11 @@ fn Turn.timing_of(self, line: Size) -> Timing? { (try @lines.first_where(it => i
 fn Turn.new(stage: Stage, place: Place, voice: Voice, fits: [Fit]) -> Turn {
   claim every (line, timing) in result.lines { is_possible(stage, place, voice, line, timing) }
   claim if place.waits_for(stage, place.line, voice) { result.timing_of(place.line) == :due }
+  claim if is_cued(stage, place) {
+    every fit in fits {
+      if is_far(place, fits, fit) { result.timing_of(fit.line) is none }
+    }
+  }
 
   next_line = place.next_line_of(stage, voice)
   is_up_next = next_line is some(line) and is_clear_until(stage, place, line)
@@ -350,16 +439,32 @@ fn fits_as_well(fits: [Fit], line: Size, other: Size) -> Bool {
 
 // In a run of lines that the same voices share, a quick typist may be ahead of the others.
 fn is_due(stage: Stage, place: Place, next: Size) -> Bool {
+  claim every voice: Voice {
+    if result and place.line < next and stage.has_part(next, voice) {
+      stage.has_part(place.line, voice)
+    }
+  }
+
   every line in place.line..next { stage.voices(line) == stage.voices(next) }
 }
 
 fn is_clear_until(stage: Stage, place: Place, next: Size) -> Bool {
+  claim if is_cued(stage, place) and place.line < next { not result }
+
   every line in place.line..next { place.is_begun(stage, line) or not stage.is_attended(line) }
 }
 
 // To say a line from before the speaker's latest, or from before one that was never heard, is to
 // go back.
 fn recent_lines(stage: Stage, place: Place, voice: Voice) -> List<Size> {
+  claim every line in result {
+    if place.owes(place.line, voice) {
+      place.line - nearby <= line < place.line and stage.has_part(line, voice)
+    } else {
+      line >= place.line
+    }
+  }
+
   latest = place.latest_line(voice)
   if latest is some(line) and line >= place.line { return [line] }
   var lines = List<Size>()

@@ -51,6 +51,9 @@ pub fn Place.latest_line(self, voice: Voice) -> Size? { @latest[voice] }
 
 // The first line from here on that this voice has yet to say.
 pub fn Place.next_line_of(self, stage: Stage, voice: Voice) -> Size? {
+  claim if result is some(line) { line >= @line and stage.has_part(line, voice) }
+  claim if stage.has_part(@line, voice) and @owes(@line, voice) { result == @line }
+
   first = if @latest[voice] is some(said) { max(said + 1, @line) } else { @line }
   for line in first..stage.line_count() {
     if stage.voices(line).has(voice) { return line }
@@ -69,7 +72,7 @@ pub spec fn Place.waits_for(self, stage: Stage, line: Size, voice: Voice) -> Boo
   @line == line and stage.has_part(line, voice) and stage.present.has(voice) and @owes(line, voice)
 }
 
-pub spec fn Place.owes(self, line: Size, voice: Voice) -> Bool {
+pub spec fn Place.owes(self, line: Int, voice: Voice) -> Bool {
   not (voice < @latest.size and @latest[voice] is some(said) and said >= line)
 }
 
@@ -80,8 +83,23 @@ pub spec fn Place.covers(self, other: Place) -> Bool {
   }
 }
 
+// Nobody has said any of the line that's due, or of a later one.
+pub spec fn Place.is_fresh(self) -> Bool {
+  every voice: Voice { @owes(@line, voice) }
+}
+
+// This voice has said its part of the line that's due, and that's all that has been said from
+// there.
+spec fn Place.is_begun_only_by(self, voice: Voice) -> Bool {
+  not @owes(@line, voice)
+    and @owes(@line + 1, voice)
+    and every other: Voice { other == voice or @owes(@line, other) }
+}
+
 // Records a line without moving to it.
 pub fn Place.say(edit self, line: Size, voice: Voice) {
+  claim if (old self).is_fresh() and line == @line { @is_begun_only_by(voice) }
+
   @latest[voice] = line
   match @mark(line, voice) {
     :pending => @set_mark(line, voice, :said)
@@ -110,6 +128,8 @@ pub fn Place.keep_common_ground(edit self, other: Place) {
 
 // Moves to a line that wasn't due, because this voice has just said it.
 pub fn Place.jump_and_say(edit self, stage: Stage, line: Size, voice: Voice) {
+  claim if (old self).is_fresh() { @line == line and @is_begun_only_by(voice) }
+
   // A quick typist who goes back is still ahead of the others, and doesn't take them along.
   is_still_ahead = line >= @line and @has_said(line, voice)
   @say(line, voice)  // This comes first, so that going back for a skipped line counts as late.
@@ -165,6 +185,12 @@ pub fn Place.advance(edit self, stage: Stage) {
 
   claim every voice: Voice {
     if (old self).waits_for(stage, old @line, voice) { identical(self, old self) }
+  }
+
+  claim every voice: Voice {
+    if (old self).is_begun_only_by(voice) and stage.has_part(old @line, voice) {
+      @line == stage.line_after(old @line, voice)
+    }
   }
 
   while not @is_over(stage) and @is_line_complete(stage) { @line += 1 }

@@ -1,4 +1,5 @@
 // The rules of a rehearsal. Nothing here waits, or knows about connections.
+import ./follow
 import ./notice { Ending, Notice, Refusal, Report }
 import ./pace { Paces }
 import ./pass { Output, Pass }
@@ -44,6 +45,36 @@ pub fn Rehearsal.apply(edit self, input: Input, now: MonotonicTime) -> Output fa
   // It speaks only when there's just one place that the pass could be at, and only that line.
   claim if succeeds and result.speech is some(speech) {
     old @pass is some(before) and before.is_sure_of(speech.line)
+  }
+
+  // Only a typed line, a leave, `/goto` or `/stop` changes the places while there are several.
+  claim if old @pass is some(before) and before.follower.places.size > 1 {
+    input is :say(_, _) | :leave(_) | :go_to(_) | :stop
+      or (@pass is some(after) and identical(after.follower, before.follower))
+  }
+
+  // It never drops a place at which the typed words are what's due.
+  claim if input is :say(voice, text) and old @pass is some(before) {
+    every place in before.follower.places {
+      if place.is_fresh()
+          and place.waits_for(@stage, place.line, voice)
+          and script.is_best_fit(@stage.script.find_fits(text), place.line) {
+        @holds(@stage.line_after(place.line, voice))
+      }
+    }
+  }
+
+  // After a refrain out of turn, it holds a place for each verse that fits best.
+  claim if input is :say(voice, text)
+      and old @pass is some(before)
+      and before.follower.places is [place] {
+    spec fits = @stage.script.find_fits(text)
+    every fit in fits {
+      if follow.is_cued(@stage, place)
+          and follow.is_likeliest_jump(@stage, place, voice, fits, fit) {
+        @holds(@stage.line_after(fit.line, voice))
+      }
+    }
   }
 
   // It speaks a line once in a pass: never one that's on record, and the record only grows.
@@ -145,6 +176,12 @@ pub fn Rehearsal.apply(edit self, input: Input, now: MonotonicTime) -> Output fa
   }
 
   output
+}
+
+// This line may be due, as far as the relay knows. A pass that has finished is past the last one.
+spec fn Rehearsal.holds(self, line: Int) -> Bool {
+  current = @pass else return line >= @stage.script.lines.size
+  current.follower.holds(line)
 }
 
 spec fn Rehearsal.waits_for(self, line: Size, voice: Voice) -> Bool {
