@@ -38,64 +38,20 @@ pub fn Follower.is_sure(self) -> Bool { @places.size == 1 }
 
 pub fn Follower.lines(self) -> List<Size> { @places.map(place => place.line) }
 
-pub spec fn Follower.waits_for(self, stage: Stage, line: Size, voice: Voice) -> Bool {
-  any place in @places { place.waits_for(stage, line, voice) }
-}
-
-pub spec fn Follower.waits_for_both(
-  self,
-  stage: Stage,
-  line: Size,
-  one: Voice,
-  other: Voice,
-) -> Bool {
-  any place in @places {
-    place.waits_for(stage, line, one) and place.waits_for(stage, line, other)
-  }
-}
-
-pub spec fn Follower.holds(self, line: Int) -> Bool {
-  any place in @places { place.line == line }
-}
-
-// The words fit this line better than they do the one that's due, or any of the last three.
-spec fn is_far(place: Place, fits: [Fit], fit: Fit) -> Bool {
-  every rival in fits {
-    if place.line - 3 <= rival.line <= place.line { rival.slips > fit.slips }
-  }
-}
-
-// It's a line of this voice's that's far from the place, and no line fits better.
-pub spec fn is_likeliest_jump(
-  stage: Stage,
-  place: Place,
-  voice: Voice,
-  fits: [Fit],
-  fit: Fit,
-) -> Bool {
-  stage.has_part(fit.line, voice)
-    and is_far(place, fits, fit)
-    and every rival in fits { fit.slips <= rival.slips }
-}
-
-// A connected performer's line is due, and hasn't been begun.
-pub spec fn is_cued(stage: Stage, place: Place) -> Bool {
-  place.is_fresh() and any voice: Voice { place.waits_for(stage, place.line, voice) }
-}
-
+// Rehearsal.apply says what these claims come to.
 pub fn Follower.hear(edit self, stage: Stage, voice: Voice, text: Str) -> Heard {
-  spec heard_fits = stage.script.find_fits(text)
+  spec fits = stage.script.find_fits(text)
   claim every place in old @places {
     if place.is_fresh()
         and place.waits_for(stage, place.line, voice)
-        and script.is_best_fit(heard_fits, place.line) {
+        and script.is_best_fit(fits, place.line) {
       @holds(stage.line_after(place.line, voice))
     }
   }
 
   claim if old @places is [place] and is_cued(stage, place) {
-    every fit in heard_fits {
-      if is_likeliest_jump(stage, place, voice, heard_fits, fit) {
+    every fit in fits {
+      if is_likeliest_jump(stage, place, voice, fits, fit) {
         @holds(stage.line_after(fit.line, voice))
       }
     }
@@ -103,8 +59,14 @@ pub fn Follower.hear(edit self, stage: Stage, voice: Voice, text: Str) -> Heard 
 
   claim every line: Size {
     every other: Voice {
+      if other != voice and @counts_as_said(line, other) { (old self).counts_as_said(line, other) }
+    }
+  }
+
+  claim every line: Size {
+    every other: Voice {
       if other != voice
-          and script.is_best_fit(stage.script.find_fits(text), line)
+          and script.is_best_fit(fits, line)
           and (old self).waits_for_both(stage, line, other, voice) {
         @waits_for(stage, line, other)
       }
@@ -116,70 +78,28 @@ pub fn Follower.hear(edit self, stage: Stage, voice: Voice, text: Str) -> Heard 
       if (old self).is_sure()
           and (old self).waits_for(stage, line, other)
           and not @waits_for(stage, line, other) {
-        any fit in stage.script.find_fits(text) {
+        any fit in fits {
           stage.has_part(fit.line, voice) and (voice == other or fit.line != line)
         }
       }
     }
   }
 
-  fits = stage.script.find_fits(text)
-  readings = unbeaten(@find_readings(stage, voice, fits))
-  prove every index, place in @places {
-    every fit in fits {
-      if place.waits_for(stage, fit.line, voice)
-          and every rival in fits { fit.slips <= rival.slips } {
-        readings.has(Reading { place: index, fit, timing: :due })
-      }
-    }
-  }
-
-  prove if @places is [place] and is_cued(stage, place) {
-    every fit in fits {
-      if is_likeliest_jump(stage, place, voice, fits, fit) {
-        readings.has(Reading { place: 0, fit, timing: :elsewhere })
-      }
-    }
-  }
-
+  readings = @likeliest_readings(stage, voice, stage.script.find_fits(text))
   best = readings.first_where(reading => reading.timing is not :borrowed) else return :off_script
-  var places = readings.map(reading => @follow(stage, voice, reading))
-  prove every at, reading in readings {
-    every other: Voice {
-      if other != voice and @places[reading.place].waits_for(stage, reading.fit.line, other) {
-        places[at].waits_for(stage, reading.fit.line, other)
-      }
-    }
-  }
-
-  prove every line: Size {
-    every other: Voice {
-      if other != voice
-          and script.is_best_fit(fits, line)
-          and @waits_for_both(stage, line, other, voice) {
-        any place in places { place.waits_for(stage, line, other) }
-      }
-    }
-  }
-
-  prove every at, reading in readings {
-    if @places[reading.place].is_fresh()
-        and stage.has_part(reading.fit.line, voice)
-        and (reading.timing is :elsewhere
-          or (reading.timing is :due and reading.fit.line == @places[reading.place].line)) {
-      places[at].line == stage.line_after(reading.fit.line, voice)
-    }
-  }
-
-  // Anyone may quote someone else's line, wherever the poem is, so that rules out no place.
-  if readings.any(reading => reading.timing is :borrowed) { places.extend(@places) }
-  @places = distinct_places(places)
+  @follow_each(stage, voice, readings)
   if readings.any(reading => reading.fit.line != best.fit.line) { return :unsure }
   :line(best.fit.line, best.timing)
 }
 
 // Call this when someone has left, since a shared line may have been waiting only for them.
 pub fn Follower.advance(edit self, stage: Stage) {
+  claim every line: Size {
+    every voice: Voice {
+      if @counts_as_said(line, voice) { (old self).counts_as_said(line, voice) }
+    }
+  }
+
   claim every line: Size {
     every voice: Voice {
       if (old self).waits_for(stage, line, voice) { @waits_for(stage, line, voice) }
@@ -199,6 +119,12 @@ pub fn Follower.sure_place(edit self) -> edit Place {
 
 // Settles the place at a line that a performer has named.
 pub fn Follower.go_to(edit self, stage: Stage, line: Size) {
+  claim every said: Size {
+    every voice: Voice {
+      if @counts_as_said(said, voice) { (old self).counts_as_said(said, voice) }
+    }
+  }
+
   var place = @places[@origin_of(line)]
   place.go_to(line)
   place.advance(stage)
@@ -210,27 +136,50 @@ fn Follower.origin_of(self, line: Size) -> Size {
   @places.find_last_where(place => place.line <= line) else 0
 }
 
+// Replaces the places with those that the readings lead to.
+fn Follower.follow_each(edit self, stage: Stage, voice: Voice, readings: [Reading]) {
+  proved require every reading in readings { reading.place < @places.size }
+  claim every reading in readings {
+    if is_plain(stage, (old @places)[reading.place], voice, reading) {
+      @holds(stage.line_after(reading.fit.line, voice))
+    }
+  }
+
+  claim every reading in readings {
+    spec from = (old @places)[reading.place]
+    every other: Voice {
+      if leaves_waiting(stage, from, voice, reading, other) { @waits_for(stage, from.line, other) }
+    }
+  }
+
+  claim every line: Size {
+    every other: Voice {
+      if other != voice and @counts_as_said(line, other) { (old self).counts_as_said(line, other) }
+    }
+  }
+
+  var places = readings.map(reading => @follow(stage, voice, reading))
+
+  // Anyone may quote someone else's line, wherever the poem is, so that rules out no place.
+  if readings.any(reading => reading.timing is :borrowed) { places.extend(@places) }
+  @places = distinct_places(places)
+}
+
 fn Follower.follow(self, stage: Stage, voice: Voice, reading: Reading) -> Place {
   spec from = @places[reading.place]
-  claim every other: Voice {
-    if from.waits_for(stage, from.line, other)
-        and (reading.timing is :borrowed or (reading.timing is :recent and other != voice)) {
-      result.waits_for(stage, from.line, other)
+  claim every line: Size {
+    every other: Voice {
+      if other != voice and from.owes(line, other) { result.owes(line, other) }
     }
   }
 
   claim every other: Voice {
-    if from.waits_for(stage, from.line, other)
-        and other != voice
-        and reading.fit.line == from.line {
+    if leaves_waiting(stage, from, voice, reading, other) {
       result.waits_for(stage, from.line, other)
     }
   }
 
-  claim if from.is_fresh()
-      and stage.has_part(reading.fit.line, voice)
-      and (reading.timing is :elsewhere
-        or (reading.timing is :due and reading.fit.line == from.line)) {
+  claim if is_plain(stage, from, voice, reading) {
     result.line == stage.line_after(reading.fit.line, voice)
   }
 
@@ -255,6 +204,12 @@ fn Follower.follow(self, stage: Stage, voice: Voice, reading: Reading) -> Place 
 fn distinct_places(take places: List<Place>) -> List<Place> {
   claim every place in old places {
     any kept in result { kept.covers(place) }
+  }
+
+  claim every line: Size {
+    every voice: Voice {
+      if all_owe(old places, line, voice) { all_owe(result, line, voice) }
+    }
   }
 
   places.sort_by(place => place.line)
@@ -295,11 +250,31 @@ pub fn Follower.misses(self, stage: Stage) -> List<Miss> {
 
 // ## Readings
 
-// A line is the speaker's own, unless it's borrowed, or the place has it as the one they just said.
-spec fn is_possible(stage: Stage, place: Place, voice: Voice, line: Size, timing: Timing) -> Bool {
-  stage.has_part(line, voice)
-    or timing is :borrowed
-    or (timing is :recent and not place.owes(place.line, voice))
+fn Follower.likeliest_readings(self, stage: Stage, voice: Voice, fits: [Fit]) -> List<Reading> {
+  claim every reading in result {
+    reading.place < @places.size
+      and fits.has(reading.fit)
+      and is_possible(stage, @places[reading.place], voice, reading.fit.line, reading.timing)
+  }
+
+  claim every index, place in @places {
+    every fit in fits {
+      if place.waits_for(stage, fit.line, voice)
+          and every rival in fits { fit.slips <= rival.slips } {
+        result.has(Reading { place: index, fit, timing: :due })
+      }
+    }
+  }
+
+  claim if @places is [place] and is_cued(stage, place) {
+    every fit in fits {
+      if is_likeliest_jump(stage, place, voice, fits, fit) {
+        result.has(Reading { place: 0, fit, timing: :elsewhere })
+      }
+    }
+  }
+
+  unbeaten(@find_readings(stage, voice, fits))
 }
 
 fn Follower.find_readings(self, stage: Stage, voice: Voice, fits: [Fit]) -> List<Reading> {
@@ -353,12 +328,6 @@ fn Follower.find_readings(self, stage: Stage, voice: Voice, fits: [Fit]) -> List
   }
 
   readings
-}
-
-spec fn beats(one: Reading, other: Reading) -> Bool {
-  one.timing.rank <= other.timing.rank
-    and one.fit.slips <= other.fit.slips
-    and (one.timing.rank < other.timing.rank or one.fit.slips < other.fit.slips)
 }
 
 // Returns the readings that no other beats, with the most expected first.
@@ -474,4 +443,92 @@ fn recent_lines(stage: Stage, place: Place, voice: Voice) -> List<Size> {
   }
 
   lines
+}
+
+// ## Terms for the claims
+
+pub spec fn Follower.waits_for(self, stage: Stage, line: Size, voice: Voice) -> Bool {
+  any place in @places { place.waits_for(stage, line, voice) }
+}
+
+pub spec fn Follower.waits_for_both(
+  self,
+  stage: Stage,
+  line: Size,
+  one: Voice,
+  other: Voice,
+) -> Bool {
+  any place in @places {
+    place.waits_for(stage, line, one) and place.waits_for(stage, line, other)
+  }
+}
+
+pub spec fn Follower.counts_as_said(self, line: Size, voice: Voice) -> Bool {
+  not all_owe(@places, line, voice)
+}
+
+spec fn all_owe(places: [Place], line: Size, voice: Voice) -> Bool {
+  every place in places { place.owes(line, voice) }
+}
+
+pub spec fn Follower.holds(self, line: Int) -> Bool {
+  any place in @places { place.line == line }
+}
+
+// The words fit this line better than they do the one that's due, or any of the last three.
+spec fn is_far(place: Place, fits: [Fit], fit: Fit) -> Bool {
+  every rival in fits {
+    if place.line - 3 <= rival.line <= place.line { rival.slips > fit.slips }
+  }
+}
+
+// It's a line of this voice's that's far from the place, and no line fits better.
+pub spec fn is_likeliest_jump(
+  stage: Stage,
+  place: Place,
+  voice: Voice,
+  fits: [Fit],
+  fit: Fit,
+) -> Bool {
+  stage.has_part(fit.line, voice)
+    and is_far(place, fits, fit)
+    and every rival in fits { fit.slips <= rival.slips }
+}
+
+// A connected performer's line is due, and hasn't been begun.
+pub spec fn is_cued(stage: Stage, place: Place) -> Bool {
+  place.is_fresh() and any voice: Voice { place.waits_for(stage, place.line, voice) }
+}
+
+// A line is the speaker's own, unless it's borrowed, or the place has it as the one they just said.
+spec fn is_possible(stage: Stage, place: Place, voice: Voice, line: Size, timing: Timing) -> Bool {
+  stage.has_part(line, voice)
+    or timing is :borrowed
+    or (timing is :recent and not place.owes(place.line, voice))
+}
+
+spec fn beats(one: Reading, other: Reading) -> Bool {
+  one.timing.rank <= other.timing.rank
+    and one.fit.slips <= other.fit.slips
+    and (one.timing.rank < other.timing.rank or one.fit.slips < other.fit.slips)
+}
+
+// The speaker's line is due or is a jump, and nobody has begun the line that's due.
+spec fn is_plain(stage: Stage, from: Place, voice: Voice, reading: Reading) -> Bool {
+  from.is_fresh()
+    and stage.has_part(reading.fit.line, voice)
+    and (reading.timing is :elsewhere or (reading.timing is :due and reading.fit.line == from.line))
+}
+
+// The place is waiting for `other`, and this reading of someone else's words is no reason to stop.
+spec fn leaves_waiting(
+  stage: Stage,
+  from: Place,
+  voice: Voice,
+  reading: Reading,
+  other: Voice,
+) -> Bool {
+  other != voice
+    and from.waits_for(stage, from.line, other)
+    and (reading.timing is :recent or reading.fit.line == from.line)
 }

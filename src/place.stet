@@ -83,6 +83,14 @@ pub spec fn Place.covers(self, other: Place) -> Bool {
   }
 }
 
+pub spec fn Place.counts_no_more_than(self, other: Place) -> Bool {
+  every line: Size {
+    every voice: Voice {
+      if other.owes(line, voice) { @owes(line, voice) }
+    }
+  }
+}
+
 // Nobody has said any of the line that's due, or of a later one.
 pub spec fn Place.is_fresh(self) -> Bool {
   every voice: Voice { @owes(@line, voice) }
@@ -112,7 +120,7 @@ pub fn Place.say(edit self, line: Size, voice: Voice) {
 // it so, and a cue is missed only if both have it so.
 pub fn Place.keep_common_ground(edit self, other: Place) {
   require other.line == @line
-  claim @covers(old self) and @covers(other)
+  claim @covers(old self) and @covers(other) and @counts_no_more_than(old self)
 
   for voice in 0..@latest.size {
     if @latest[voice] is some(said) and said >= @line and not other.has_said(said, voice) {
@@ -139,6 +147,8 @@ pub fn Place.jump_and_say(edit self, stage: Stage, line: Size, voice: Voice) {
 
 // Like `go_to`, but the connected performers have missed whatever is passed over.
 pub fn Place.skip_to(edit self, stage: Stage, target: Size) {
+  claim @counts_no_more_than(old self)
+
   for line in @line..target {
     for voice in stage.voices(line) {
       if stage.present.has(voice) and @mark(line, voice) is :pending {
@@ -151,6 +161,8 @@ pub fn Place.skip_to(edit self, stage: Stage, target: Size) {
 }
 
 pub fn Place.go_to(edit self, target: Size) {
+  claim @counts_no_more_than(old self)
+
   if target < @line {
     // These lines are to come again, so nobody has said or skipped them yet.
     for edit latest in @latest {

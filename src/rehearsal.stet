@@ -107,6 +107,15 @@ pub fn Rehearsal.apply(edit self, input: Input, now: MonotonicTime) -> Output fa
     }
   }
 
+  // Nobody's part comes to count as said unless they type something themselves.
+  claim every line: Size {
+    every voice: Voice {
+      if @counts_as_said(line, voice) and not old @counts_as_said(line, voice) {
+        input is :say(speaker, _) and speaker == voice
+      }
+    }
+  }
+
   // It keeps waiting for a connected performer's part of the line that's due, at any of the places
   // that it holds, whoever else comes or goes.
   claim every line: Size {
@@ -182,6 +191,10 @@ pub fn Rehearsal.apply(edit self, input: Input, now: MonotonicTime) -> Output fa
 spec fn Rehearsal.holds(self, line: Int) -> Bool {
   current = @pass else return line >= @stage.script.lines.size
   current.follower.holds(line)
+}
+
+spec fn Rehearsal.counts_as_said(self, line: Size, voice: Voice) -> Bool {
+  @pass is some(current) and current.follower.counts_as_said(line, voice)
 }
 
 spec fn Rehearsal.waits_for(self, line: Size, voice: Voice) -> Bool {
