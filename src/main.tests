@@ -291,6 +291,13 @@ test "the relay is silent until a refrain is settled" {
   })
 }
 
+test "a jump is announced even if it could be to either of two lines that leave the same one due" {
+  with_script("Ben: first\nAna: we rise\nAna+Ben: we rise", () => {
+    join(["Ana", "Ben"])
+    expect send("Ana", "/start\nwe rise") == "START 1\nSAID ? Ana: we rise\nPLACE 3\n"
+  })
+}
+
 test "going back doesn't bring a line twice, but the next pass does" {
   with_server(() => {
     join(["Ana"])

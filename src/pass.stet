@@ -76,7 +76,7 @@ pub fn Pass.hear(
     if not absent.is_empty() { notices.push(:counted_in(line, absent)) }
   }
 
-  is_smooth = before.size == 1 and after.size == 1 and heard is not :line(_, :elsewhere)
+  is_smooth = before.size == 1 and after.size == 1 and heard is not :unsure | :line(_, :elsewhere)
   if not is_smooth { notices.push(:place(after)) }
   Output { notices }
 }
