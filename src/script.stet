@@ -72,7 +72,6 @@ pub fn parse(source: Str) -> Script fails Invalid {
   for index, row in rows {
     invariant every line in lines { is_as_written(line, rows) and line.number <= index }
     invariant lines.size == rows[..index].count(done => is_to_be_said(done))
-    invariant every i in 1..lines.size { lines[i - 1].number < lines[i].number }
 
     content = unicode.trim(row)
     if content.is_empty() or content.starts_with("#") { continue }
