@@ -67,43 +67,6 @@ pub fn Place.has_said(self, line: Size, voice: Voice) -> Bool {
   @latest[voice] is some(latest) and latest >= line
 }
 
-// The line is due, and this voice is connected and has yet to say its part.
-pub spec fn Place.waits_for(self, stage: Stage, line: Size, voice: Voice) -> Bool {
-  @line == line and stage.has_part(line, voice) and stage.present.has(voice) and @owes(line, voice)
-}
-
-pub spec fn Place.owes(self, line: Int, voice: Voice) -> Bool {
-  not (voice < @latest.size and @latest[voice] is some(said) and said >= line)
-}
-
-// It's at the same line as the other, and counts no part of it as said that the other doesn't.
-pub spec fn Place.covers(self, other: Place) -> Bool {
-  @line == other.line and every voice: Voice {
-    if other.owes(@line, voice) { @owes(@line, voice) }
-  }
-}
-
-pub spec fn Place.counts_no_more_than(self, other: Place) -> Bool {
-  every line: Size {
-    every voice: Voice {
-      if other.owes(line, voice) { @owes(line, voice) }
-    }
-  }
-}
-
-// Nobody has said any of the line that's due, or of a later one.
-pub spec fn Place.is_fresh(self) -> Bool {
-  every voice: Voice { @owes(@line, voice) }
-}
-
-// This voice has said its part of the line that's due, and that's all that has been said from
-// there.
-spec fn Place.is_begun_only_by(self, voice: Voice) -> Bool {
-  not @owes(@line, voice)
-    and @owes(@line + 1, voice)
-    and every other: Voice { other == voice or @owes(@line, other) }
-}
-
 // Records a line without moving to it.
 pub fn Place.say(edit self, line: Size, voice: Voice) {
   claim if (old self).is_fresh() and line == @line { @is_begun_only_by(voice) }
@@ -219,4 +182,44 @@ pub fn Place.is_begun(self, stage: Stage, line: Size) -> Bool {
 
 fn Place.is_line_complete(self, stage: Stage) -> Bool {
   @is_begun(stage, @line) and @awaited(stage).is_empty()
+}
+
+// ## Terms for the claims
+
+// The line is due, and this voice is connected and has yet to say its part.
+pub spec fn Place.waits_for(self, stage: Stage, line: Size, voice: Voice) -> Bool {
+  @line == line and stage.has_part(line, voice) and stage.present.has(voice) and @owes(line, voice)
+}
+
+// The claims' own version of `not has_said`, so that a slip in that can't change them too.
+pub spec fn Place.owes(self, line: Int, voice: Voice) -> Bool {
+  not (voice < @latest.size and @latest[voice] is some(said) and said >= line)
+}
+
+// It's at the same line as the other, and counts no part of it as said that the other doesn't.
+pub spec fn Place.covers(self, other: Place) -> Bool {
+  @line == other.line and every voice: Voice {
+    if other.owes(@line, voice) { @owes(@line, voice) }
+  }
+}
+
+pub spec fn Place.counts_no_more_than(self, other: Place) -> Bool {
+  every line: Size {
+    every voice: Voice {
+      if other.owes(line, voice) { @owes(line, voice) }
+    }
+  }
+}
+
+// Nobody has said any of the line that's due, or of a later one.
+pub spec fn Place.is_fresh(self) -> Bool {
+  every voice: Voice { @owes(@line, voice) }
+}
+
+// This voice has said its part of the line that's due, and that's all that has been said from
+// there.
+spec fn Place.is_begun_only_by(self, voice: Voice) -> Bool {
+  not @owes(@line, voice)
+    and @owes(@line + 1, voice)
+    and every other: Voice { other == voice or @owes(@line, other) }
 }
