@@ -20,7 +20,7 @@
 **Recognizing a line**
 - Case, accents and punctuation are ignored. A word of three letters or more may have a typo, and a long one may have one for every four letters.
 - Typed words are a scripted line if the words that the two share, in order, are at least three fifths of all their words. Each wrong, missing or extra word is a slip.
-- Only a performer's own lines move the pass on. Anything else is passed on as it is, with control characters turned into spaces.
+- Only a performer's own lines move the pass on, or settle its place. Anything else is passed on as it is, with control characters turned into spaces.
 
 **Finding the place**
 - A line that's due is taken as that line, unless another fits with fewer slips. Then the place is uncertain between them.
@@ -28,7 +28,7 @@
 - A line from the last three that arrives late, or is typed again, doesn't move the place back. But a refrain makes the place uncertain if it could as well be the speaker's next line and that's at most three lines on, or if they repeat it after the poem has gone on. To say a line from before one's own latest, or from before one that was never heard, is to go back.
 - Any other line of the speaker's moves the place there. If they have it more than once, the place is uncertain among all of those, however near one is.
 - While the place is uncertain, a line that's due at some of the places keeps just those where it fits with the fewest slips.
-- In a run of lines that the same voices share, a quick typist may be ahead, and the relay still waits for the others. But if someone goes on to a different line, the relay follows, and those who were left behind have missed their cue.
+- In a run of lines that the same voices share, a quick typist may be ahead, and the relay still waits for the others, even if that typist goes back a line. But if someone goes on to a different line, the relay follows, and those who were left behind have missed their cue.
 - If a typed line could be either of two, and both leave the same shared line due, the relay waits for that performer's share unless they've said it either way. So after `SAID ?` they may have to say it again.
 - A pass stands still while nobody is connected, and goes on when someone returns.
 

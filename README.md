@@ -73,18 +73,35 @@ NOTES.md has the finer rules, such as what counts as a slip.
 
 ## How sure it is
 
-**Proved,** for every script and every step of a rehearsal (`Rehearsal.apply`):
+**Proved,** for every script and every step of a rehearsal (`Rehearsal.apply`) that doesn't panic.
+
+What the relay speaks:
 - Unless it's asked to prompt, the relay never speaks a line in which someone who has joined and not left has a part.
-- What it speaks is exactly the text that was read from the script for that line.
+- What it speaks is exactly the text that was read from the script for that line. That text is what follows the first colon on the file's line of that number, less the space at either end, and no line of the file is left out but blanks and comments (`script.parse`).
 - It never speaks a line twice in one pass.
-- It speaks only the line that's due, and nothing while it holds more than one possible place.
 - When the line that's due is wholly absent members' and hasn't been spoken, and someone is listening, a tick of the clock supplies it once its time has come, and no sooner.
-- Time alone never takes a pass beyond a line in which a connected performer has a part.
+
+Refrains:
+- It speaks only the line that's due, and nothing while it holds more than one possible place. Only a typed line, someone leaving, `/goto` or `/stop` changes those places.
+- Say that it's sure of a connected performer's line, which nobody has begun, and someone types a line of their own that fits better than that one or the three before. Then it holds a place for every verse of theirs that fits as well as any line does, so it doesn't guess among them.
+- If a line that nobody has begun is due from the speaker at one of its places, and no line fits their words better, it goes on from that place, whatever else it holds.
+
+Shared lines:
+- It keeps waiting for a connected performer's part of the line that's due as time passes, as others join or leave, and as others say their own parts of it, so long as no other line fits their words better.
+- From a certain place, only these end the wait: words from that performer that fit the line, words from anyone that fit a different line of their own, that performer leaving, `/skip`, `/goto` and `/stop`.
+- A part never comes to count as said unless its own performer types something.
+
+Those proofs take the matcher's word for which lines some typed words fit, and with how many slips. They end at what `Rehearsal.apply` returns, before it's written out and sent.
 
 **Only tested:**
-- Reading the script, recognizing a line, and finding the place. That includes noticing that a refrain has made the place uncertain, and going on from a shared line once everyone has said it.
-- Working out a line's time, ticking the clock at that time, and the report.
-- That connections count as joining and leaving, that what the relay speaks is written out and sent to everyone in the same order, and tokens.
+- Recognizing a line, and finding the place in every other case, such as a line that's late, typed again, or said during the relay's own. Generated troupes skip, slip, correct themselves and come and go in poems of refrains and near refrains, and their true place has to be among those held (src/troupe.tests). That excuses a mistake which reads as a more expected line, as NOTES.md describes.
+- Reading who says each line of a script, and which scripts are accepted, on generated files.
+- The report. Where no two lines are alike, its missed cues have to be just those in a listener's notes (src/report.tests). With refrains, the generated tests only check that nobody is blamed in a pass that they weren't at, or for skipping a line that they said.
+- Going on from a shared line once everyone has said it, working out a line's time, and ticking the clock at that time.
+- That connections count as joining and leaving, and that what's typed and spoken is written out and sent to everyone in the same order. Generated sessions check that on the whole server, with generated poems, `/goto`, `/skip` and second connections.
+- That a part needs its token, and that what the others are sent doesn't depend on that token. The limit on wrong guesses isn't tested, and doesn't apply to local or private addresses.
 - That learned paces survive a restart, a power failure and a full disk. A pass that's under way doesn't survive a restart.
 
-On a script of 1,000 short lines that 32 performers all share, each typed line takes under 4 ms. When every line is also near the size limit, a typed line of that size can hold the relay up for 2.5 s.
+**Checked at run time:** indexes and arithmetic that the compiler couldn't prove safe. A step that fails such a check changes nothing.
+
+On a script of 1,000 different short lines that 32 performers all share, each typed line takes under 4 ms. If they're all one refrain, it takes from 20 to 140 ms. When every line is also near the size limit, a typed line of that size can hold the relay up for 2.5 s.
