@@ -74,6 +74,14 @@ test "with tokens, only a performer's own token gets their part" {
   })
 }
 
+test "an empty TOKENS is refused, and doesn't let everyone in" {
+  scenarios.run(main, autostart: false, files: [("poem.txt", poem)], () => {
+    result = scenarios.run_command("TOKENS= --listen 127.0.0.1:8090 --script poem.txt")
+    expect result.exit_code == 2
+    expect result.stderr.contains("TOKENS")
+  })
+}
+
 // Returns all that Ben and a stranger are sent while Ana rehearses with this token.
 fn overhear(token: Str) -> Text {
   var heard = ""
