@@ -34,7 +34,7 @@ Each performer then connects with `nc 127.0.0.1 9000`, or any client that sends 
 
 One relay serves one script. Learned paces are kept in ./data, or in the folder that `--data` names, and carry over when you edit the script or start the relay with another.
 
-Anyone who can reach the port can take any part. Before you listen on a network that you don't trust, give each performer a random token, as in `TOKENS=Ana:3f9c1d7a5be04862a1c3,Ben:8d20e6b4f7a9135c0e7d`, and have them type `/join NAME TOKEN`. Connections aren't encrypted, so use a tunnel across the Internet.
+Anyone who can reach the port can take any part. Before you listen on a network that you don't trust, give each performer a random token, as in `TOKENS=Ana:3f9c1d7a5be04862a1c3,Ben:8d20e6b4f7a9135c0e7d`, and have them type `/join NAME TOKEN`. If `TOKENS` is set but empty, the relay doesn't start. Connections aren't encrypted, so use a tunnel across the Internet.
 
 ## The script
 

@@ -30,12 +30,10 @@ fn main() {
   system.private_file_modes()  // so that this machine's other users can't read what it saves
   options = cli.read<Options>("relay")
   poem = Frozen.of(script.parse(io.read_text(options.script.path())))
-  tokens: config.Tokens? = if settings.has("TOKENS") {
-    config.tokens_from_env("TOKENS")
-  } else {
-    none
-  }
 
+  // `settings.has` alone takes an empty variable for a missing one, which would let anyone in.
+  wants_tokens = settings.has("TOKENS") or Env.names().has("TOKENS")
+  tokens: config.Tokens? = if wants_tokens { config.tokens_from_env("TOKENS") } else { none }
   door = Door { poem, tokens }
   data: Path = options.data?.path() else "data"
   with saved_state.Store = database.open_in(data) {
