@@ -82,6 +82,15 @@ test "an empty TOKENS is refused, and doesn't let everyone in" {
   })
 }
 
+test "a join that's pasted again with a space before it isn't said to everyone" {
+  with_tokens("Ana:{ana_token},Ben:{ben_token}", () => {
+    _ = send("Ben", "/join Ben {ben_token}")
+    expect send("Ana", " /join Ana {ana_token}").contains("WELCOME Ana\n")
+    _ = send("Ana", " /join Ana {ana_token}")
+    expect receive("Ben") == "JOINED Ana\n"
+  })
+}
+
 // Returns all that Ben and a stranger are sent while Ana rehearses with this token.
 fn overhear(token: Str) -> Text {
   var heard = ""
