@@ -91,15 +91,17 @@ test "a join that's pasted again with a space before it isn't said to everyone" 
   })
 }
 
-// Returns all that Ben and a stranger are sent while Ana rehearses with this token.
-fn overhear(token: Str) -> Text {
+// Returns all that Ben and a stranger are sent while Ana rehearses with this token. Her join has
+// the given gaps before, between and after its words.
+fn overhear(token: Str, gaps: [Text]) -> Text {
   var heard = ""
+  join_line = "{gaps[0]}/join{gaps[1]}Ana{gaps[1]}{token}{gaps[2]}"
   with_tokens("Ana:{token},Ben:{ben_token}", () => {
     heard.add(send("Ben", "/join Ben {ben_token}"))
 
     // She also types it a second time by mistake, and then comes back on another connection.
-    expect send("Ana", "/join Ana {token}\n/join Ana {token}\n/start").contains("START 1")
-    expect send("phone", "/join Ana {token}\n{first_line}").contains("SAID 1 Ana")
+    expect send("Ana", "{join_line}\n{join_line}\n/start").contains("START 1")
+    expect send("phone", "{join_line}\n{first_line}").contains("SAID 1 Ana")
     heard.add(send("Ben", "/who\n/help\n/prompt\n/stop\n/report"))
     for guess in ["", ben_token, ana_token[..19], "{ana_token[..19]}0", "{ana_token}0"] {
       heard.add(send("stranger", "/join Ana {guess}"))
@@ -110,8 +112,13 @@ fn overhear(token: Str) -> Text {
   heard
 }
 
-test "nothing that the others are sent depends on a performer's token" {
-  expect overhear(ana_token) == overhear("c41e7a0b95d2f6380a7e55b1")
+// One of each kind of character that the door takes for a space.
+const spaces: List<Text> = [" ", "\t", "\r", "\u{b}", "\u{85}", "\u{a0}", "\u{2028}", "\u{3000}"]
+
+test "nothing that the others are sent depends on a performer's token, however her join is spaced" {
+  space = each(spaces)
+  gaps: List<Text> = [each("", space[..]), space, each("", space[..])]
+  expect overhear(ana_token, gaps) == overhear("c41e7a0b95d2f6380a7e55b1", gaps)
 }
 
 test "a bad script is reported by its line, and the relay doesn't start" {
