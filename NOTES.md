@@ -46,4 +46,5 @@
 - If a pass is stopped while the place is uncertain, or a line fits several of the places and brings them together, the report lists only the cues that were missed whichever place was right. After a jump or a `/goto`, it goes by the last of those places before the new one, so it may name the wrong verse of a refrain.
 
 **Connections**
+- A line with a space before its `/` is said to everyone, which is how to type a scripted line that begins with one. But `/join` never is, since it may hold a token.
 - A client that falls more than 256 KB behind is disconnected, and its part is then supplied.

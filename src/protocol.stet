@@ -23,8 +23,11 @@ pub const help = """
 pub fn parse(voice: Voice, line: [u8]) -> Request {
   text = printable(line)
   if text.is_empty() { return :blank }
-  if not line.starts_with("/") { return :act(:say(voice, text)) }
-  match unicode.words(text) {
+  words = unicode.words(text)
+
+  // The door allows space before a join, and one that's sent again mustn't give its token away.
+  if not line.starts_with("/") and words is not ["/join", ..] { return :act(:say(voice, text)) }
+  match words {
     ["/start"] => :act(:start(1))
     ["/start", word] if parse_number(word) is some(number) => :act(:start(number))
     ["/goto", word] if parse_number(word) is some(number) => :act(:go_to(number))
