@@ -95,6 +95,21 @@ test "a line that may be someone else's or the speaker's own rules out no place"
   expect run.say(cy, "up") == [2, 4, 7]
 }
 
+test "someone else's line that has just gone by isn't a sure jump to one like it" {
+  (own, places) = each(("I am from the river", [2][..]), ("I am from the fire", [2, 4][..]))
+  source = "Ana: so\nBen: I am from the fire\nAna: and then\nAna: {own}\nBen: down"
+  var run = Run(stage_with([ana], source), 1)
+  run.follower.sure_place().supply(run.stage)
+  expect run.say(ana, "I am from the fire") == places
+}
+
+test "someone else's line doesn't cut the relay off because the speaker's next one is like it" {
+  source = "Ana: so\nBen: I am from the fire\nBen: up\nAna: I am from the river\nBen: down"
+  var run = Run(stage_with([ana], source), 1)
+  run.follower.sure_place().supply(run.stage)
+  expect run.say(ana, "I am from the fire") == [2, 4]
+}
+
 test "lines that cross, and a line that's typed again, don't move the place back" {
   var run = Run(stage_with([ana, ben, cy]), 3)
   expect run.say(ana, "my father kept his silence in a boot") == [5]
