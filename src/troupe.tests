@@ -53,6 +53,13 @@ fn Troupe.has_said(self, member: Member, line: Size) -> Bool {
   @verses[line].has(member) and @latest.get(member) is some(latest) and latest >= line
 }
 
+// The line is due, or is further on in a run that the same voices share, and they've said the rest.
+fn Troupe.has_reached(self, member: Member, line: Size) -> Bool {
+  line >= @line and every earlier in @line..line {
+    @verses[earlier].part == @verses[line].part and @has_said(member, earlier)
+  }
+}
+
 fn Troupe.performers(self, line: Size) -> List<Member> {
   @present.filter(member => @verses[line].has(member))
 }
@@ -113,6 +120,18 @@ fn Troupe.passes_for_another(self, member: Member, typed: Typed, meant: Size) ->
   }
 }
 
+// Whether someone else's words are just those of a line that the member was about to say, or that
+// has just gone by. When it's surely their turn, a slip from that line is enough.
+fn Troupe.passes_for_own(self, member: Member, words: Words) -> Bool {
+  any line, verse in @verses {
+    is_near = @is_up_next(member, line) or @is_recent(member, line, line)
+    is_turn = @has_reached(member, line) and not @has_said(member, line)
+    verse.has(member)
+      and verse.words.family == words.family
+      and ((verse.words == words and is_near) or (@held().size == 1 and is_turn))
+  }
+}
+
 // Whether nobody who's connected has yet to begin a line before this one.
 fn Troupe.is_up_next(self, member: Member, line: Size) -> Bool {
   if @held().size == 1 and @has_said(member, line) { return false }
@@ -143,7 +162,7 @@ type Step =
   | go_on(Choice, Delivery)            // One of those who are awaited says the line that's due.
   | skip_to(Choice, Choice, Delivery)  // One of a line's performers says it out of turn.
   | correct(Member)                    // They type the line that they've just said again.
-  | quote(Member, Words)               // They type a line that isn't theirs anywhere in the poem.
+  | quote(Member, Words)               // They type someone else's line, or one that's like none.
   | come_or_go(Member)
   | listen
 
@@ -153,13 +172,7 @@ fn Troupe.take_step(edit self, step: Step) -> Bool {
     :go_on(choice, delivery) => @go_on(choice, delivery)
     :skip_to(line, choice, delivery) => @skip_to(line % @verses.size, choice, delivery)
     :correct(member) => @correct(member)
-    :quote(member, words) => {
-      is_own = @verses.any(verse => verse.has(member) and verse.words.family == words.family)
-      before = @held()
-      if @present.has(member) and not is_own { @say(member, Typed { words }) }
-      expect @held() == before
-      false
-    }
+    :quote(member, words) => @quote(member, words)
     :come_or_go(member) => {
       @come_or_go(member)
       false
@@ -223,11 +236,8 @@ fn Troupe.skip_to(edit self, line: Size, choice: Choice, delivery: Delivery) -> 
   is_hidden = typed.words != @verses[line].words or @passes_for_another(member, typed, line)
   if @held().size > 1 { @is_history_known = false }  // They may have come from any of the places.
 
-  // In a run of lines that the same voices share, a quick typist doesn't take the others along.
-  is_quick = line > @line and every earlier in @line..line {
-    @verses[earlier].part == @verses[line].part and @has_said(member, earlier)
-  }
-
+  // A quick typist doesn't take the others along.
+  is_quick = line > @line and @has_reached(member, line)
   if line < @line { @latest.retain((_, said) => said < line) }
   if not is_quick { @line = line }
   @say_line(member, line, typed)
@@ -243,6 +253,18 @@ fn Troupe.correct(edit self, member: Member) -> Bool {
   }
 
   @say(member, Typed { words })
+  is_hidden
+}
+
+// The poem stays where it was, however like one of their own the line is.
+fn Troupe.quote(edit self, member: Member, words: Words) -> Bool {
+  is_like_own = @verses.any(verse => verse.has(member) and verse.words.family == words.family)
+  is_borrowed = @verses.any(verse => not verse.has(member) and verse.words == words)
+  if not @present.has(member) or (is_like_own and not is_borrowed) { return false }
+  is_hidden = @passes_for_own(member, words)
+  before = @held()
+  @say(member, Typed { words })
+  if not is_like_own { expect @held() == before }
   is_hidden
 }
 
