@@ -23,11 +23,12 @@
 - Only a performer's own lines move the pass on, or settle its place. Anything else is passed on as it is, with control characters turned into spaces.
 
 **Finding the place**
-- A line that's due is taken as that line, unless another fits with fewer slips. Then the place is uncertain between them.
+- A line that's due is taken as that line, unless another of the speaker's fits with fewer slips. Then the place is uncertain between them.
 - A performer's next line is taken as that line even if it cuts into lines that the relay was about to supply. Those are dropped.
 - A line from the last three that arrives late, or is typed again, doesn't move the place back. But a refrain makes the place uncertain if it could as well be the speaker's next line and that's at most three lines on, or if they repeat it after the poem has gone on. To say a line from before one's own latest, or from before one that was never heard, is to go back.
 - Any other line of the speaker's moves the place there. If they have it more than once, the place is uncertain among all of those, however near one is.
-- While the place is uncertain, a line that's due at some of the places keeps just those where it fits with the fewest slips.
+- Anyone may quote someone else's line, from anywhere in the poem. So words that fit one better than they fit a jump aren't a jump, and if they fit both as well, the place is uncertain between staying and jumping. It's also uncertain if they fit it better than the speaker's next line, unless that's surely due.
+- While the place is uncertain, a line that's due at some of the places keeps just those where it fits with the fewest slips, unless someone else's line fits better still.
 - In a run of lines that the same voices share, a quick typist may be ahead, and the relay still waits for the others, even if that typist goes back a line. But if someone goes on to a different line, the relay follows, and those who were left behind have missed their cue.
 - If a typed line could be either of two, and both leave the same shared line due, the relay waits for that performer's share unless they've said it either way. So after `SAID ?` they may have to say it again.
 - A pass stands still while nobody is connected, and goes on when someone returns.

@@ -18,7 +18,7 @@ pub table Timing | rank: Size {
   recent         | 1  // It has just gone by, so it's a late arrival or a correction.
   in_doubt       | 1  // It's the speaker's next line, but has the words of a recent one too.
   repeated       | 2  // It's the speaker's last line over again, after the poem has gone on.
-  borrowed       | 2  // It's due, but from someone else.
+  borrowed       | 2  // It's someone else's line.
   elsewhere      | 2
 }
 
@@ -294,7 +294,7 @@ fn Follower.find_readings(self, stage: Stage, voice: Voice, fits: [Fit]) -> List
 
   claim if @places is [place] and is_cued(stage, place) {
     every reading in result {
-      reading.timing is :elsewhere or not is_far(place, fits, reading.fit)
+      reading.timing is :elsewhere | :borrowed or not is_far(place, fits, reading.fit)
     }
   }
 
@@ -321,10 +321,14 @@ fn Follower.find_readings(self, stage: Stage, voice: Voice, fits: [Fit]) -> List
     }
   }
 
+  // When it's surely the speaker's turn, words that stray toward someone else's are just a slip.
+  is_in_turn = @is_sure() and readings.any(reading => reading.timing is :due)
   for fit in fits {
-    is_repeated = readings.any(reading => reading.timing is :repeated and reading.fit == fit)
-    if is_repeated or not stage.voices(fit.line).has(voice) { continue }
-    readings.push(Reading { place: @origin_of(fit.line), fit, timing: :elsewhere })
+    if not stage.voices(fit.line).has(voice) {
+      if not is_in_turn { readings.push(Reading { place: 0, fit, timing: :borrowed }) }
+    } else if not readings.any(reading => reading.timing is :repeated and reading.fit == fit) {
+      readings.push(Reading { place: @origin_of(fit.line), fit, timing: :elsewhere })
+    }
   }
 
   readings
@@ -382,10 +386,6 @@ fn Turn.new(stage: Stage, place: Place, voice: Voice, fits: [Fit]) -> Turn {
 
   may_be_recent = next_line is some(next)
     and lines.any(((line, timing)) => timing is :recent and fits_as_well(fits, line, next))
-
-  if not place.is_over(stage) and not stage.voices(place.line).has(voice) {
-    lines.push((place.line, :borrowed))
-  }
 
   if next_line is some(next) {
     if is_due(stage, place, next) {
