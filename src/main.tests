@@ -565,6 +565,14 @@ test "a share of a line that someone jumped to can be overdue, but sets no pace"
   })
 }
 
+test "a cut from an uncertain place blames nobody for a jump that may never have been made" {
+  with_script("Ana: we rise\nBen: up\nAna: we rise\nBen: down\nAna: last", () => {
+    join(["Ana", "Ben"])
+    expect send("Ana", "/start\nwe rise\nwe rise").ends_with("UNSURE 2 or 4\n")
+    expect send("Ana", "/goto 5\n/stop").starts_with("PLACE 5\nEND stopped\nTOOK ")
+  })
+}
+
 test "a clean pass has no missed cues, and sets the likely running time" {
   with_server(() => {
     join(["Ana", "Ben", "Cy"])
