@@ -56,35 +56,68 @@ type Step =
   | prompt
   | listen
 
+fn take_step(edit rehearsal: Rehearsal, step: Step) {
+  if rehearsal.pass is none { _ = act(edit rehearsal, :start(first_number)) }
+  input: Input = match step {
+    :join(member) => :join(Int(member))
+    :leave(member) => :leave(Int(member))
+    :say(member, words) => :say(Int(member), words.text)
+    :go_to(number) => :go_to(number)
+    :skip => :skip
+    :prompt => :prompt
+    :listen => {
+      _ = listen(edit rehearsal)
+      return
+    }
+  }
+
+  _ = act(edit rehearsal, input) catch refusal { expect refusal is not :no_pass | :under_way }
+}
+
 test "whatever performers do, the places stay in order and the pass can be reported" (
   verses: Verses,
   steps: List<Step>,
 ) {
   var rehearsal = rehearsal_of(drawn.source_of(verses), [:ana, :ben])
   for step in steps {
-    if rehearsal.pass is none { _ = act(edit rehearsal, :start(first_number)) }
-    input: Input = match step {
-      :join(member) => :join(Int(member))
-      :leave(member) => :leave(Int(member))
-      :say(member, words) => :say(Int(member), words.text)
-      :go_to(number) => :go_to(number)
-      :skip => :skip
-      :prompt => :prompt
-      :listen => {
-        _ = listen(edit rehearsal)
-        continue
-      }
-    }
-
-    _ = act(edit rehearsal, input) catch refusal {
-      expect refusal is not :no_pass | :under_way
-      continue
-    }
-
+    take_step(edit rehearsal, step)
     lines = rehearsal.pass?.follower.lines() else []
     expect every i in 1..lines.size { lines[i - 1] < lines[i] }
   }
 
   if rehearsal.pass is not none { _ = act(edit rehearsal, :stop) }
   expect rehearsal.last_report is not none
+}
+
+// The missed cues that would be reported if the pass ended now.
+fn misses_of(rehearsal: Rehearsal) -> List<(Size, Size)> {
+  misses =
+    rehearsal.pass?.follower.misses(rehearsal.stage) else rehearsal.last_report?.misses else []
+  misses.map(miss => (miss.line, miss.voice))
+}
+
+test "a cut keeps the missed cues before it, and adds none that one of the places doesn't have" (
+  verses: Verses,
+  steps: List<Step>,
+) {
+  var rehearsal = rehearsal_of(drawn.source_of(verses), [:ana, :ben])
+  for step in steps {
+    take_step(edit rehearsal, step)
+    places = rehearsal.pass?.follower.places else continue
+    for line in first_line..first_line + verses.size {
+      var cut = copy rehearsal
+      _ = act(edit cut, :go_to(line + 1))
+
+      // To name one of the places is to say that it was the right one.
+      is_named = places.any(place => place.line == line)
+      origins = places.filter(place => place.line == line or not is_named)
+      for (missed, voice) in misses_of(cut) {
+        expect origins.all(place => place.mark(missed, voice).is_miss)
+      }
+
+      for (missed, voice) in misses_of(rehearsal) {
+        if missed < line { expect misses_of(cut).has((missed, voice)) }
+      }
+    }
+  }
 }
