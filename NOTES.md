@@ -44,7 +44,7 @@
 - Only a connected performer can miss a cue. It's `skipped` if the pass went by without it, and `early` if it cut into a line that the relay was about to supply.
 - It's `late` if it came after the pass had gone by, or was overdue, which is more than 30 seconds plus half a second a letter after its cue. A performer who wasn't connected from the cue on, or who was prompted, isn't overdue.
 - Going back takes back the `skipped` cues from there on, since those lines are to come again. A share that was heard once in the pass, even from the relay, isn't `skipped` the second time.
-- If a pass is stopped while the place is uncertain, or a line fits several of the places and brings them together, the report lists only the cues that were missed whichever place was right. After a jump or a `/goto`, it goes by the last of those places before the new one, so it may name the wrong verse of a refrain.
+- If a pass is stopped while the place is uncertain, or a line or a `/goto` brings several of the places together, the report lists only the cues that were missed whichever place was right. A `/goto` to one of the places says that it was the right one. After a jump, the report goes by the last of those places before the new one, so it may name the wrong verse of a refrain.
 
 **Connections**
 - A line with a space before its `/` is said to everyone, which is how to type a scripted line that begins with one. But `/join` never is, since it may hold a token.

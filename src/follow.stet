@@ -125,13 +125,15 @@ pub fn Follower.go_to(edit self, stage: Stage, line: Size) {
     }
   }
 
-  var place = @places[@origin_of(line)]
-  place.go_to(line)
-  place.advance(stage)
-  @places = [place]
+  // Unless it names one of the places, this says nothing about which of them was right.
+  is_named = @places.any(place => place.line == line)
+  var places = @places.filter(place => place.line == line or not is_named)
+  for edit place in places { place.go_to(line) }
+  @places = distinct_places(places)
+  @advance(stage)
 }
 
-// A jump comes from the last place before it, which blames the fewest skipped cues.
+// A jump is taken to come from the last place before it, which makes it the shortest.
 fn Follower.origin_of(self, line: Size) -> Size {
   @places.find_last_where(place => place.line <= line) else 0
 }
