@@ -7,6 +7,14 @@ test "case, accents, punctuation and typos aren't slips" {
   expect slips("...", "...") == 0
 }
 
+test "a line is known without the punctuation inside its words, or with more of it" {
+  expect slips("Good-bye", "goodbye") == 0
+  expect slips("Goodbye", "good-bye") == 0
+  expect slips("R.I.P.", "rip") == 0
+  expect slips("Tick-tock—tick-tock", "ticktock tick tock") == 0
+  expect slips("…", "...") == 0
+}
+
 test "each wrong, missing or extra word is a slip" {
   expect slips("My mother kept her papers in a jar", "my mother hid her papers in a jar") == 1
   expect slips("My mother kept her papers in a jar", "my mother kept her papers") == 3
