@@ -35,6 +35,42 @@ test "any line is itself" (text: Text) { expect slips(text, text) == 0 }
 type Letter = a | b | c
 type Word = List<Letter> where it.size <= 5
 
+fn spell(word: Word) -> Text { word.map(letter => letter.name).join("") }
+
+table Sign   | text: Str {
+  hyphen     | "-"
+  dash       | "—"
+  stop       | "."
+  comma      | ", "
+  ellipsis   | "…"
+  slash      | "/"
+  apostrophe | "’"
+  quote      | "‘"
+  wide_comma | "、"
+}
+
+type Rendering = kept | spaced | dropped
+
+fn punctuate(sign: Sign, rendering: Rendering) -> Str {
+  match rendering {
+    :kept => sign.text
+    :spaced => " "
+    :dropped => ""
+  }
+}
+
+test "two ways to punctuate the same letters are the same line" (
+  pieces: List<(Sign, Rendering, Rendering, Word)>,
+) {
+  var scripted = "o", typed = "o"
+  for (sign, in_script, as_typed, word) in pieces {
+    scripted.add("{punctuate(sign, in_script)}{spell(word)}")
+    typed.add("{punctuate(sign, as_typed)}{spell(word)}")
+  }
+
+  expect slips(scripted, typed) == 0
+}
+
 fn plain_typos(first: [Char], second: [Char]) -> Int {
   if first.is_empty() or second.is_empty() { return first.size + second.size }
   var costs: List<Int> = [
@@ -50,7 +86,7 @@ fn plain_typos(first: [Char], second: [Char]) -> Int {
 }
 
 test "typos are counted as a plain search would" (first: Word, second: Word) {
-  one = first.map(letter => letter.name).join("").char_list()
-  other = second.map(letter => letter.name).join("").char_list()
+  one = spell(first).char_list()
+  other = spell(second).char_list()
   expect count_typos(one, other) == plain_typos(one, other)
 }
