@@ -3,7 +3,10 @@ import text_search
 import unicode
 
 // A line with only what matters for telling it from another: no case, accents or punctuation.
-pub type Phrase { words: List<List<Char>> }
+pub type Phrase {
+  words: List<List<Char>>,
+  unspaced: Text,  // The words run together, since "good-bye" may be typed as one or two.
+}
 
 pub fn Phrase.new(text: Str) -> Phrase {
   var letters = ""
@@ -14,7 +17,11 @@ pub fn Phrase.new(text: Str) -> Phrase {
 
   // A line such as "..." has nothing else to be known by.
   spelling = if unicode.trim(letters).is_empty() { text } else { letters[..] }
-  Phrase { words: unicode.words(spelling).map(word => word.char_list()) }
+  words = unicode.words(spelling)
+  Phrase {
+    words: words.map(word => word.char_list()),
+    unspaced: unicode.nfkc(words.join("")),  // So that "…" is "...".
+  }
 }
 
 pub fn Phrase.spelling(self) -> Text {
@@ -27,6 +34,7 @@ pub fn Phrase.count_letters(self) -> Int { @words.sum(word => word.size) }
 // It's this line if the words that they have in common, in order, are three fifths of all their
 // words.
 pub fn Phrase.count_slips(self, typed: Phrase) -> Size? {
+  if @unspaced == typed.unspaced { return 0 }
   total = @words.size + typed.words.size
   if not is_enough(min(@words.size, typed.words.size), total) { return none }
   common = count_common(@words, typed.words)
