@@ -72,6 +72,12 @@ test "the wrong verse of a refrain could be a slip or a jump" {
   expect run.say(ben, "up") == [2]
 }
 
+test "a missing word and an extra one are two slips, so a closer verse makes the place uncertain" {
+  source = "Ana: still we rise like smoke\nBen: up\nAna: we rise like smoke again\nBen: down"
+  var run = Run(stage_with([ana, ben], source), 0)
+  expect run.say(ana, "we rise like smoke tonight") == [1, 3]
+}
+
 test "a refrain that's due from someone else could be borrowed or a jump" {
   var run = Run(stage_with([ana, ben], "Ana: we rise\nBen: we rise\nAna: up\nBen: down"), 0)
   expect run.say(ben, "we rise") == [0, 2]
