@@ -90,3 +90,26 @@ test "typos are counted as a plain search would" (first: Word, second: Word) {
   other = spell(second).char_list()
   expect count_typos(one, other) == plain_typos(one, other)
 }
+
+// No two of these are within a typo of each other.
+type PlainWord = river | smoke | up
+type Line = List<PlainWord> where 1 <= it.size <= 5
+
+// Every way to pair off the words of two lines in order, as how many agree and how many don't.
+fn pairings(first: [PlainWord], second: [PlainWord]) -> List<(Int, Int)> {
+  if first.is_empty() or second.is_empty() { return [(0, first.size + second.size)] }
+  agree = Int(first[0] == second[0])
+  paired = pairings(first[1..], second[1..]).map(it => (it.0 + agree, it.1 + 1 - agree))
+  unpaired = pairings(first[1..], second) + pairings(first, second[1..])
+  paired + unpaired.map(it => (it.0, it.1 + 1))
+}
+
+test "a line is known by three fifths of the words, and each wrong, missing or extra one is a slip" (
+  scripted: Line,
+  typed: Line,
+) {
+  ways = pairings(scripted, typed)
+  is_known = ways.any(way => 5 * 2 * way.0 >= 3 * (scripted.size + typed.size))
+  expect slips(scripted.map(word => word.name).join(" "), typed.map(word => word.name).join(" "))
+    == if is_known { ways.map(way => way.1).min() } else { none }
+}
