@@ -20,7 +20,7 @@
 **Recognizing a line**
 - Case, accents and punctuation are ignored, and so are spaces if every letter is right. Otherwise any mark but an apostrophe ends a word, so "good-bye" is two.
 - A word of three letters or more may have a typo, and a long one may have one for every four letters.
-- Typed words are a scripted line if the words that the two share, in order, are at least three fifths of all their words. Each wrong, missing or extra word is a slip.
+- Typed words are a scripted line if the words that the two share, in order, are at least three fifths of all their words. Each wrong, missing or extra word is a slip, so a word that's out of its order is two.
 - Only a performer's own lines move the pass on, or settle its place. Anything else is passed on as it is, with control characters turned into spaces.
 
 **Finding the place**

@@ -37,21 +37,32 @@ pub fn Phrase.count_slips(self, typed: Phrase) -> Size? {
   if @unspaced == typed.unspaced { return 0 }
   total = @words.size + typed.words.size
   if not is_enough(min(@words.size, typed.words.size), total) { return none }
-  common = count_common(@words, typed.words)
-  if not is_enough(common, total) { return none }
-  max(@words.size, typed.words.size) - common
+  likeness = compare(@words, typed.words)
+  if is_enough(likeness.common, total) { likeness.slips } else { none }
 }
 
 fn is_enough(common: Int, total: Int) -> Bool { 5 * (2 * common) >= 3 * total }
 
-// The length of the longest common subsequence.
-fn count_common(first: [List<Char>], second: [List<Char>]) -> Int {
-  var row = List.filled(second.size + 1, 0)
+// The most words that two lines have in common in order, and the fewest that are wrong, missing or
+// extra. Each is the best on its own, so they may pair off the words differently.
+data Likeness { common: Size, slips: Size }
+
+fn compare(first: [List<Char>], second: [List<Char>]) -> Likeness {
+  var row = List.filled_by(second.size + 1, at => Likeness { common: 0, slips: at })
   for word in first {
-    var diagonal = 0
+    var diagonal = row[0]
+    row[0].slips += 1
     for at, other in second {
-      above = row[at + 1]
-      row[at + 1] = if is_same_word(word, other) { diagonal + 1 } else { max(above, row[at]) }
+      (left, above) = (row[at], row[at + 1])
+      row[at + 1] = if is_same_word(word, other) {
+        Likeness { common: diagonal.common + 1, slips: diagonal.slips }
+      } else {
+        Likeness {
+          common: max(left.common, above.common),
+          slips: min(diagonal.slips, min(left.slips, above.slips)) + 1,
+        }
+      }
+
       diagonal = above
     }
   }
