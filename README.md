@@ -99,8 +99,8 @@ Those proofs take the matcher's word for which lines some typed words fit, and w
 - The report. Where no two lines are alike, its missed cues have to be just those in a listener's notes (src/report.tests). With refrains, the generated tests only check that nobody is blamed in a pass that they weren't at, or for skipping a line that they said.
 - Going on from a shared line once everyone has said it, working out a line's time, and ticking the clock at that time.
 - That connections count as joining and leaving, and that what's typed and spoken is written out and sent to everyone in the same order. Generated sessions check that on the whole server, with generated poems, `/goto`, `/skip` and second connections.
-- That a part needs its token, and that what the others are sent doesn't depend on that token. The limit on wrong guesses isn't tested, and doesn't apply to local or private addresses.
-- That learned paces survive a restart, a power failure and a full disk. A pass that's under way doesn't survive a restart.
+- That a part needs its token, and that what the others are sent doesn't depend on that token. That a public address is held off after 30 wrong guesses. That limit doesn't apply to local or private addresses, or to a guess of 16 bytes or more, so a long token has to be random.
+- That learned paces survive a restart, a power failure and a full or failing disk. A pass that's under way doesn't survive a restart.
 
 **Checked at run time:** indexes and arithmetic that the compiler couldn't prove safe. A step that fails such a check changes nothing.
 

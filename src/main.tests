@@ -1,4 +1,6 @@
 // These tests run the real main on a simulated network, disk and clock.
+import fake_net
+import net
 import tasks
 import server/scenarios {
   checkpoint, close, power_loss, send_sigterm, set_disk_fault, start, wait, write_bytes,
@@ -71,6 +73,29 @@ test "with tokens, only a performer's own token gets their part" {
     expect reply.bytes() == "HELLO type /join NAME TOKEN\nBYE that isn't the token for that name\n"
     expect reply.is_closed()
     expect receive("Ana") == ""
+  })
+}
+
+// Returns the first line of the reply to a join from a public address, which `send` can't give.
+fn join_from_afar(name: Str, token: Str) -> Text {
+  fake_net.at(fake_net.nth_address(1))
+  socket = net.connect("127.0.0.1", 8090)
+  socket.add("/join {name} {token}\n/quit\n".bytes)
+  var reply = List<u8>()
+  while tasks.limit_waits(5s, () => socket.next()) is some(piece) { reply.append(piece) }
+  reply.utf8_lossy().lines()[1]
+}
+
+test "a public address that keeps guessing is held off, and a performer with a long token isn't" {
+  with_tokens("Ana:short,Ben:{ben_token}", () => {
+    for _ in 0..30 {
+      expect join_from_afar("Ana", "guess") == "BYE that isn't the token for that name"
+    }
+
+    expect join_from_afar("Ana", "short") == "BYE too many wrong tokens; try later"
+    expect join_from_afar("Ben", ben_token) == "WELCOME Ben"
+    wait(1m)
+    expect join_from_afar("Ana", "short") == "WELCOME Ana"
   })
 }
 
@@ -489,7 +514,7 @@ test "a learned pace survives a power failure" {
 
 test "a bad disk doesn't hold up the rehearsal, and the pace is saved once it's mended" {
   with_server(() => {
-    set_disk_fault(each(:full, :slow(3s)))
+    set_disk_fault(each(:full, :error, :slow(3s)))
     rehearse_with_ben(() => say_second_line_after(12s))
     expect seconds_to_supply() == 12
     set_disk_fault(:ok)
