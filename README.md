@@ -81,7 +81,8 @@ What the relay speaks:
 - It never speaks a line twice in one pass.
 - When the line that's due is wholly absent members' and hasn't been spoken, and someone is listening, a tick of the clock supplies it once its time has come, and no sooner.
 
-Refrains:
+Refrains and chatter:
+- Words that fit no line change nothing about the pass, the missed cues or the learned paces.
 - It speaks only the line that's due, and nothing while it holds more than one possible place. Only a typed line, someone leaving, `/goto` or `/stop` changes those places.
 - Say that it's sure of a connected performer's line, which nobody has begun, and someone types a line of their own that fits better than that one or the three before. Then it holds a place for every verse of theirs that fits as well as any line does, so it doesn't guess among them.
 - If a line that nobody has begun is due from the speaker at one of its places, and no line fits their words better, it goes on from that place, whatever else it holds.

@@ -41,6 +41,8 @@ pub fn Follower.lines(self) -> List<Size> { @places.map(place => place.line) }
 // Rehearsal.apply says what these claims come to.
 pub fn Follower.hear(edit self, stage: Stage, voice: Voice, text: Str) -> Heard {
   spec fits = stage.script.find_fits(text)
+  claim if fits.is_empty() { result is :off_script and identical(self, old self) }
+
   claim every place in old @places {
     if place.is_fresh()
         and place.waits_for(stage, place.line, voice)

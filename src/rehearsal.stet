@@ -53,6 +53,13 @@ pub fn Rehearsal.apply(edit self, input: Input, now: MonotonicTime) -> Output fa
       or (@pass is some(after) and identical(after.follower, before.follower))
   }
 
+  // Words that fit no line change nothing about the pass: its places, its cue or its missed cues.
+  claim if input is :say(_, text) and @stage.script.find_fits(text).is_empty() {
+    if old @pass is some(before) and not before.is_over(@stage) {
+      @pass is some(after) and identical(after, before) and identical(@paces, old @paces)
+    }
+  }
+
   // It never drops a place at which the typed words are what's due.
   claim if input is :say(voice, text) and old @pass is some(before) {
     every place in before.follower.places {
