@@ -4,7 +4,12 @@
 - **Should the relay speak an absent member's half of a shared line?** The spec has it speak for absent members, and never speak a connected performer's line. On a line that's both, the second rule wins: the relay waits for those who are connected, and then counts the absent voices in without the words.
 - **Does "once per pass" hold when the group goes back?** It's taken to. A line that the relay has already given, even as a prompt, is marked by its number the second time, without its words.
 - **Does "once per pass" mean that every absent line has to be sent?** It's taken to mean at most once. A line that the performers jump over isn't supplied afterward, since its cue has gone.
-- **Is every line that has a refrain's words a reason to be uncertain?** It's taken not to be, or the relay would stop at each one. Words that fit the speaker's next line, or one that has just gone by, are taken for it. So if someone jumps to another verse and it reads just like that, the relay is in the wrong place until a later line shows it.
+- **Is every line that has a refrain's words a reason to be uncertain?** It's taken not to be, or the relay would stop at each one. Words that fit the speaker's next line, or one that has just gone by, are taken for it. So if someone jumps to another verse and it reads just like that, the relay is in the wrong place until a later line shows it. Lines that differ only by a typo, such as "we live" and "we love", read alike.
+- **Which verse was missed, when someone jumps from an uncertain place?** The report goes by the last of the places before the jump, so it may name the wrong verse of a refrain. It could name neither, and then it would leave out a cue that was missed.
+- **Is a cue missed if the pass is stopped while it's overdue?** It's taken not to be, since the team may have broken off. So the line that someone froze on is only reported if they say it late, or it's prompted or skipped.
+- **Should two `/skip`s at once skip one line?** Each skips whatever is due when it arrives, so they skip two, and both count as missed. `/skip N` could name the line.
+- **How long may a script be?** The limits allow a megabyte, far more than a slam poem. At that size one long typed line holds everyone up for seconds (README.md). Lower limits would rule that out.
+- **How soon should a silent connection count as absent, and should a pass survive a restart?** The first is left to TCP, which takes minutes, and a restart loses the pass. A heartbeat would be quicker, but `nc` can't send one.
 - **Who may ask for a prompt?** Anyone who has joined, so that the team can help someone who's stuck.
 
 ## Rules that must always hold
@@ -17,6 +22,9 @@
 7. What I type reaches everyone who's connected, in the same order for all.
 
 ## Other rules
+**The script**
+- A line with an ASCII control character below the space is refused, unless that's a tab. `All` means those who are named somewhere, so nobody can be only in `All` lines.
+
 **Recognizing a line**
 - Case, accents and punctuation are ignored, and so are spaces if every letter is right. Otherwise any mark but an apostrophe ends a word, so "good-bye" is two.
 - A word of three letters or more may have a typo, and a long one may have one for every four letters.
@@ -32,7 +40,7 @@
 - While the place is uncertain, a line that's due at some of the places keeps just those where it fits with the fewest slips, unless someone else's line fits better still.
 - In a run of lines that the same voices share, a quick typist may be ahead, and the relay still waits for the others, even if that typist goes back a line. But if someone goes on to a different line, the relay follows, and those who were left behind have missed their cue.
 - If a typed line could be either of two, and both leave the same shared line due, the relay waits for that performer's share unless they've said it either way. So after `SAID ?` they may have to say it again.
-- A pass stands still while nobody is connected, and goes on when someone returns.
+- A pass stands still while nobody is connected, and goes on when someone returns. `TOOK` includes that time.
 
 **Pace**
 - A line's time runs from its cue, which is the end of the line before or the start of the pass, until it has arrived. So paces and running times are those of typing.
@@ -45,8 +53,9 @@
 - Only a connected performer can miss a cue. It's `skipped` if the pass went by without it, and `early` if it cut into a line that the relay was about to supply.
 - It's `late` if it came after the pass had gone by, or was overdue, which is more than 30 seconds plus half a second a letter after its cue. A performer who wasn't connected from the cue on, or who was prompted, isn't overdue.
 - Going back takes back the `skipped` cues from there on, since those lines are to come again. A share that was heard once in the pass, even from the relay, isn't `skipped` the second time.
-- If a pass is stopped while the place is uncertain, or a line or a `/goto` brings several of the places together, the report lists only the cues that were missed whichever place was right. A `/goto` to one of the places says that it was the right one. After a jump, the report goes by the last of those places before the new one, so it may name the wrong verse of a refrain.
+- If a pass is stopped while the place is uncertain, or a line or a `/goto` brings several of the places together, the report lists only the cues that were missed whichever place was right. A `/goto` to one of the places says that it was the right one.
 
 **Connections**
 - A line with a space before its `/` is said to everyone, which is how to type a scripted line that begins with one. But `/join` never is, since it may hold a token.
-- A client that falls more than 256 KB behind is disconnected, and its part is then supplied.
+- A client that falls more than 256 KB behind is disconnected, and its part is then supplied. If it has stopped reading, that takes up to a minute.
+- A connection is closed without a `BYE` if it sends nothing in its first minute, or leaves part of a line unfinished for five.

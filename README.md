@@ -95,14 +95,14 @@ Shared lines:
 Those proofs take the matcher's word for which lines some typed words fit, and with how many slips. They end at what `Rehearsal.apply` returns, before it's written out and sent.
 
 **Only tested:**
-- Recognizing a line, and finding the place in every other case, such as a line that's late, typed again, or said during the relay's own. Generated troupes skip, slip, correct themselves and come and go in poems of refrains and near refrains, and their true place has to be among those held (src/troupe.tests). That excuses a mistake which reads as a more expected line, as NOTES.md describes.
+- Recognizing a line, and finding the place in every other case, such as a line that's late, typed again, or said during the relay's own. Slips are counted against a plain search on generated lines. Generated troupes skip, slip, correct themselves, quote each other and come and go in poems of refrains and near refrains, and their true place has to be among those held (src/troupe.tests). That excuses a mistake which reads as a more expected line, as NOTES.md describes.
 - Reading who says each line of a script, and which scripts are accepted, on generated files.
-- The report. Where no two lines are alike, its missed cues have to be just those in a listener's notes (src/report.tests). With refrains, the generated tests only check that nobody is blamed in a pass that they weren't at, or for skipping a line that they said.
+- The report. Where no two lines are alike, its missed cues have to be just those in a listener's notes (src/report.tests). With refrains, the generated tests only check that nobody is blamed in a pass that they weren't at, or for skipping a line that they said, and that `/goto` adds no blame that's in doubt.
 - Going on from a shared line once everyone has said it, working out a line's time, and ticking the clock at that time.
 - That connections count as joining and leaving, and that what's typed and spoken is written out and sent to everyone in the same order. Generated sessions check that on the whole server, with generated poems, `/goto`, `/skip` and second connections.
 - That a part needs its token, and that what the others are sent doesn't depend on that token. That a public address is held off after 30 wrong guesses. That limit doesn't apply to local or private addresses, or to a guess of 16 bytes or more, so a long token has to be random.
 - That learned paces survive a restart, a power failure and a full or failing disk. A pass that's under way doesn't survive a restart.
 
-**Checked at run time:** indexes and arithmetic that the compiler couldn't prove safe. A step that fails such a check changes nothing.
+**Checked at run time:** indexes and arithmetic that the compiler couldn't prove safe. A step that fails such a check changes nothing, and ends the connection that asked for it.
 
-On a script of 1,000 different short lines that 32 performers all share, each typed line takes under 4 ms. If they're all one refrain, it takes from 20 to 140 ms. When every line is also near the size limit, a typed line of that size can hold the relay up for 2.5 s.
+On a script of 1,000 different short lines that 32 performers all share, each typed line takes about 2 ms, rising to 7 ms once all their paces are learned. If they're all one refrain, it takes up to 140 ms. When every line is near the size limit, the longest typed line can hold the relay up for 6 s. If those lines are made of ligatures that stand for several words, such as ﷺ, it's 40 s or more, and the typist is then disconnected. A hung disk holds it up too, though a slow or full one doesn't.
