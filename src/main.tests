@@ -391,6 +391,73 @@ test "when a performer returns just as their line is due, it comes before they j
   })
 }
 
+// ## Verses that differ by a letter
+
+const harbor = """
+  Ana: Listen to the harbor
+  Ana: We live
+  Ben: In the cracks of the city
+  Ana: Sirens calling out tonight
+  Ana: We love
+  Ben: With the doors unlocked
+  Ana: Good night
+  """
+
+test "a verse that's typed to the letter isn't taken for a typo in the one that's due" {
+  with_script(harbor, () => {
+    join(["Ana"])
+    _ = send("Ana", "/start\nlisten to the harbor")
+    expect send("Ana", "we love") == "SAID ? Ana: we love\nUNSURE 3 or 6\n"
+    wait(1h)
+    expect receive("Ana") == ""
+    expect send("Ana", "good night").starts_with("""
+      SAID 7 Ana: good night
+      PLACE end
+      END finished
+      MISSED 2 Ana skipped
+      MISSED 4 Ana skipped
+      TOOK
+      """)
+  })
+}
+
+test "the other verse's letters may still turn out to be a typo, which is no missed cue" {
+  with_script(harbor, () => {
+    join(["Ana", "Ben"])
+    expect send("Ana", "/start\nlisten to the harbor\nwe love").ends_with("UNSURE 3 or 6\n")
+    _ = receive("Ben")
+    expect send("Ben", "in the cracks of the city")
+      == "SAID 3 Ben: in the cracks of the city\nPLACE 4\n"
+    expect send("Ben", "/stop").starts_with("END stopped\nTOOK ")
+  })
+}
+
+test "the verse that's due leaves no doubt, nor does a typo in it that spells no other" {
+  second = each("we lave", "we live")
+  with_script(harbor, () => {
+    join(["Ana"])
+    _ = send("Ana", "/start")
+    expect send("Ana", "listen to the harbor") == "SAID 1 Ana: listen to the harbor\n"
+    expect send("Ana", second) == "SAID 2 Ana: {second}\n"
+    wait(10s)
+    expect receive("Ana") == "FOR 3 Ben: In the cracks of the city\n"
+    expect send("Ana", "sirens calling out tonight") == "SAID 4 Ana: sirens calling out tonight\n"
+    expect send("Ana", "we love") == "SAID 5 Ana: we love\n"
+    wait(10s)
+    expect receive("Ana") == "FOR 6 Ben: With the doors unlocked\n"
+    expect send("Ana", "good night").starts_with("SAID 7 Ana: good night\nEND finished\nTOOK ")
+  })
+}
+
+test "a jump to the letter of one verse doesn't rule out another that's a typo away" {
+  with_script(harbor, () => {
+    join(["Ana"])
+    expect send("Ana", "/start\nwe love").ends_with("UNSURE 3 or 6\n")
+    wait(45s)
+    expect send("Ana", "/stop").starts_with("END stopped\nMISSED 1 Ana skipped\nTOOK ")
+  })
+}
+
 // ## Help for a performer who's stuck
 
 test "a prompt gives the line once, and still waits for its performer" {
