@@ -1,5 +1,6 @@
 // Generated poems, for the tests of several modules. They have so few different lines that most
-// are refrains, or differ from another line by one word.
+// are refrains, or differ from another line by one word or one letter.
+import random
 import tasks
 import ./pace { Paces }
 import ./pass { Output }
@@ -18,15 +19,21 @@ pub table Part | speakers: Str {
   everyone     | "ana+ben+cy"
 }
 
-// Lines of one family differ only in their last word.
+// Lines of one family differ only in their last word, and by a typo before it.
 pub table Words | family: Size | text: Str {
   from_river    | 0            | "I am from the river"
   from_fire     | 0            | "I am from the fire"
+  thy_fire      | 0            | "I am from thy fire"
   rise          | 1            | "and still the water rises"
   smoke         | 2            | "we go up like smoke"
   stone         | 2            | "we go up like stone"
   naming        | 3            | "nobody names a river twice"
   silence       | 4            | "hush"
+}
+
+// They're the same line, or would be but for a typo.
+pub fn Words.reads_like(self, other: Words) -> Bool {
+  @family == other.family and @text.cut_last(' ').1 == other.text.cut_last(' ').1
 }
 
 pub data Verse { part: Part, words: Words }
@@ -67,3 +74,5 @@ pub fn listen(edit rehearsal: Rehearsal) -> List<Size> {
 
   lines
 }
+
+pub fn pick<T: Copy>(edit rng: random.Rng, choices: [T]) -> T { choices[rng.below(choices.size)] }

@@ -1,3 +1,5 @@
+import random
+import ./drawn { Member, Verse, Words, first_line, pick }
 import ./helpers { ana, ben, cy, stage_with }
 
 const refrain = "and still the water rises"
@@ -276,4 +278,57 @@ test "the readings that are kept are just those that no other beats" (
   }))
 
   expect unbeaten(readings).sorted_by(reading => reading.place) == plain
+}
+
+// ## Lines that differ by a letter
+
+// Returns the lines that may be due if these words are said, and the verses were worded otherwise.
+fn Run.try_reworded(
+  self,
+  verses: [Verse],
+  member: Member,
+  typed: Words,
+  reword: fn(Words) -> Text,
+) -> Set<Size> {
+  rows = verses.map(verse => "{verse.part.speakers}: {reword(verse.words)}\n")
+  stage = stage_with(@stage.present.keys(), "{drawn.cast_lines}{rows.join("")}")
+  var run = Run { stage, follower: @follower }
+  Set.of(run.say(Int(member), typed.text))
+}
+
+// The relay has to hold the places that it would if a typo made no difference. If the words spell a
+// line of the speaker's, it also has to hold those that it would if every other line had a slip
+// more.
+fn Run.check_places(edit self, verses: [Verse], member: Member, typed: Words) {
+  var expected = @try_reworded(verses, member, typed, words => {
+    if words.reads_like(typed) { typed.text } else { words.text }
+  })
+
+  if verses.any(verse => verse.has(member) and verse.words == typed) {
+    expected.add_all(@try_reworded(verses, member, typed, words => {
+      if words == typed { words.text } else { "{words.text} umbrella" }
+    }))
+  }
+
+  expect Set.of(@say(Int(member), typed.text)) == expected
+}
+
+test "a line's own letters add the places that fewer slips would, and take none away" (seed: Int) {
+  var rng = random.new(seed)
+  few_words = [Words.from_fire, :thy_fire, :from_river, :silence]
+  verses = List.filled_by(2 + rng.below(10), _ => Verse {
+    part: pick(edit rng, [drawn.Part.ana, :ana, :ben, :ana_and_ben, :cy]),
+    words: pick(edit rng, few_words),
+  })
+
+  present = [Member.ana, :ben][..1 + rng.below(2)]
+  stage = stage_with(present.map(member => Size(Int(member))), drawn.source_of(verses))
+  var run = Run(stage, first_line)
+  for _ in 0..20 {
+    if rng.below(5) == 0 {
+      run.follower.go_to(stage, first_line + rng.below(verses.size))
+    }
+
+    run.check_places(verses, pick(edit rng, present), pick(edit rng, few_words))
+  }
 }

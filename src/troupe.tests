@@ -1,7 +1,7 @@
 // Rule 4, against the truth. A troupe that knows where it is rehearses a generated poem with skips,
 // slips and corrections, and the relay has to keep that place among those that it holds.
 import random
-import ./drawn { Member, Part, Verse, Verses, Words, act, first_line, first_number, listen }
+import ./drawn { Member, Part, Verse, Verses, Words, act, first_line, first_number, listen, pick }
 import ./rehearsal { Rehearsal }
 
 // ## What gets typed
@@ -30,8 +30,10 @@ fn Typed.text(self) -> Text {
 // How many words are wrong, taking this for the given line. It doesn't ask the relay's matcher.
 fn Typed.slips(self, words: Words) -> Size? {
   if @words.family != words.family { return none }
-  if @has_slip or @words != words { 1 } else { 0 }
+  if @has_slip or not @words.reads_like(words) { 1 } else { 0 }
 }
+
+fn Typed.spells(self, words: Words) -> Bool { @text() == words.text }
 
 // ## The troupe
 
@@ -109,26 +111,28 @@ fn Troupe.start_again(edit self) {
 // ## Mistakes that can't be heard
 
 // Whether the words fit as well as a line that the member was about to say, or that has just gone
-// by. The relay is meant to take them for that one. Call this before the words are typed.
+// by. The relay is meant to take them for that one, unless they spell the line that was meant and
+// not that one. Call this before the words are typed.
 fn Troupe.passes_for_another(self, member: Member, typed: Typed, meant: Size) -> Bool {
   slips = typed.slips(@verses[meant].words) else panic("a delivery keeps to the family")
   any line, verse in @verses {
     verse.has(member)
       and typed.slips(verse.words) is some(other)
       and other <= slips
+      and (typed.spells(verse.words) or not typed.spells(@verses[meant].words))
       and ((line != meant and @is_up_next(member, line)) or @is_recent(member, line, meant))
   }
 }
 
 // Whether someone else's words are just those of a line that the member was about to say, or that
-// has just gone by. When it's surely their turn, a slip from that line is enough.
+// has just gone by, typos aside. When it's surely their turn, a slip from that line is enough.
 fn Troupe.passes_for_own(self, member: Member, words: Words) -> Bool {
   any line, verse in @verses {
     is_near = @is_up_next(member, line) or @is_recent(member, line, line)
     is_turn = @has_reached(member, line) and not @has_said(member, line)
     verse.has(member)
       and verse.words.family == words.family
-      and ((verse.words == words and is_near) or (@held().size == 1 and is_turn))
+      and ((verse.words.reads_like(words) and is_near) or (@held().size == 1 and is_turn))
   }
 }
 
@@ -337,5 +341,3 @@ fn draw_step(edit rng: random.Rng) -> Step {
     else => :listen
   }
 }
-
-fn pick<T: Copy>(edit rng: random.Rng, choices: [T]) -> T { choices[rng.below(choices.size)] }
