@@ -4,7 +4,7 @@
 - **Should the relay speak an absent member's half of a shared line?** The spec has it speak for absent members, and never speak a connected performer's line. On a line that's both, the second rule wins: the relay waits for those who are connected, and then counts the absent voices in without the words.
 - **Does "once per pass" hold when the group goes back?** It's taken to. A line that the relay has already given, even as a prompt, is marked by its number the second time, without its words.
 - **Does "once per pass" mean that every absent line has to be sent?** It's taken to mean at most once. A line that the performers jump over isn't supplied afterward, since its cue has gone.
-- **Is every line that has a refrain's words a reason to be uncertain?** It's taken not to be, or the relay would stop at each one. Words that fit the speaker's next line, or one that has just gone by, are taken for it. So if someone jumps to another verse and it reads just like that, the relay is in the wrong place until a later line shows it. Lines that differ only by a typo, such as "we live" and "we love", read alike.
+- **Is every line that has a refrain's words a reason to be uncertain?** It's taken not to be, or the relay would stop at each one. Words that fit the speaker's next line, or one that has just gone by, are taken for it. So if someone jumps to another verse and it reads just like that, the relay is in the wrong place until a later line shows it.
 - **Which verse was missed, when someone jumps from an uncertain place?** The report goes by the last of the places before the jump, so it may name the wrong verse of a refrain. It could name neither, and then it would leave out a cue that was missed.
 - **Is a cue missed if the pass is stopped while it's overdue?** It's taken not to be, since the team may have broken off. So the line that someone froze on is only reported if they say it late, or it's prompted or skipped.
 - **Should two `/skip`s at once skip one line?** Each skips whatever is due when it arrives, so they skip two, and both count as missed. `/skip N` could name the line.
@@ -20,6 +20,8 @@
 5. When the place is certain and everyone on the next line is absent, that line comes, at their pace.
 6. The relay doesn't go on from a shared line by itself until each of us who's connected has said it.
 7. What I type reaches everyone who's connected, in the same order for all.
+8. If I type one of my lines to the letter, the relay is never sure that I said a different one just because a typo would explain it.
+9. If we all say our lines right and in turn, the relay never stops in doubt, however alike they are.
 
 ## Other rules
 **The script**
@@ -33,6 +35,7 @@
 
 **Finding the place**
 - A line that's due is taken as that line, unless another of the speaker's fits with fewer slips. Then the place is uncertain between them.
+- Words that have just the letters of one of the speaker's lines may also fit a more expected one by a typo, as "we love" fits "We live". Then the place is uncertain between them, as if that typo were a slip. This only adds places: a typo isn't a slip, and never rules a verse out.
 - A performer's next line is taken as that line even if it cuts into lines that the relay was about to supply. Those are dropped.
 - A line from the last three that arrives late, or is typed again, doesn't move the place back. But a refrain makes the place uncertain if it could as well be the speaker's next line and that's at most three lines on, or if they repeat it after the poem has gone on. To say a line from before one's own latest, or from before one that was never heard, is to go back.
 - Any other line of the speaker's moves the place there. If they have it more than once, the place is uncertain among all of those, however near one is.

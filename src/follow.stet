@@ -3,6 +3,9 @@
 // Each way to explain a typed line is a reading. One is dropped only if another beats it, being at
 // least as expected and at least as close in its words. If several are left, as when a refrain
 // comes out of turn, the follower keeps a place for each until a later line rules out the rest.
+//
+// A typo isn't a slip, so it never rules a reading out. But to forgive one mustn't rule out a line
+// that was typed to the letter either, so such words are read both ways.
 import ./place { Mark, Place }
 import ./script { Fit, Voice }
 import ./stage { Stage }
@@ -278,7 +281,19 @@ fn Follower.likeliest_readings(self, stage: Stage, voice: Voice, fits: [Fit]) ->
     }
   }
 
-  unbeaten(@find_readings(stage, voice, fits))
+  var readings = unbeaten(@find_readings(stage, voice, fits))
+  spells_own_line = fits.any(fit => fit.is_exact and stage.voices(fit.line).has(voice))
+  if spells_own_line and readings.any(reading => not reading.fit.is_exact) {
+    for reading in @exact_readings(stage, voice, fits) { readings.push_unique(reading) }
+  }
+
+  readings
+}
+
+// The readings of lines that the words spell, as they'd stand if every other line had a slip more.
+fn Follower.exact_readings(self, stage: Stage, voice: Voice, fits: [Fit]) -> List<Reading> {
+  strict = fits.map(fit => if fit.is_exact { fit } else { Fit { ..fit, slips: fit.slips + 1 } })
+  unbeaten(@find_readings(stage, voice, strict)).filter(reading => reading.fit.is_exact)
 }
 
 fn Follower.find_readings(self, stage: Stage, voice: Voice, fits: [Fit]) -> List<Reading> {

@@ -267,7 +267,7 @@ test "the readings that are kept are just those that no other beats" (
 ) {
   readings = List.filled_by(drawn.size, place => Reading {
     place,
-    fit: Fit { line: 0, slips: drawn[place].1 },
+    fit: Fit { line: 0, slips: drawn[place].1, is_exact: false },
     timing: Timing.all[drawn[place].0],
   })
 
@@ -281,6 +281,36 @@ test "the readings that are kept are just those that no other beats" (
 }
 
 // ## Lines that differ by a letter
+
+test "a line's letters count without their case, accents, punctuation and spaces" {
+  source = "Ana: He said goodbye\nBen: up\nAna: She said good-bye\nBen: down"
+  var run = Run(stage_with([ana, ben], source), 0)
+  expect run.say(ana, each("she said goodbye", "SHÉ said: goodbye!")) == [1, 3]
+}
+
+test "a verse that's neither expected nor spelled isn't added" {
+  source = "Ana: we live\nBen: up\nAna: we love\nBen: down\nAna: we lave\nBen: out"
+  var run = Run(stage_with([ana, ben], source), 0)
+  expect run.say(ana, "we love") == [1, 3]
+}
+
+test "the letters of someone else's line are only a typo in the one that's due" {
+  var run = Run(stage_with([ana, ben], "Ana: we live\nBen: up\nBen: we love"), 0)
+  expect run.say(ana, "we love") == [1]
+}
+
+test "a line that's typed again may be a correction, though the next is a typo away" {
+  var run = Run(stage_with([ana, ben], "Ana: we live\nAna: we love\nBen: up"), 0)
+  expect run.say(ana, "we live") == [1]
+  expect run.say(ana, "we live") == [1, 2]
+}
+
+test "a recent line that's a typo away doesn't single out the nearest verse of a refrain" {
+  verse = "Ana: we love\nBen: up\n"
+  var run = Run(stage_with([ana, ben], "Ana: we live\nBen: so\n{verse}{verse}"), 0)
+  expect run.say(ana, "we live") == [1]
+  expect run.say(ana, "we love") == [1, 3, 5]
+}
 
 // Returns the lines that may be due if these words are said, and the verses were worded otherwise.
 fn Run.try_reworded(

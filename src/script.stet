@@ -139,8 +139,9 @@ pub fn Script.find_line(self, number: Int) -> Size? {
   @lines.find_where(line => line.number >= number)
 }
 
-// A line, by its position in the script, that some typed words could be.
-pub data Fit { line: Size, slips: Size }
+// A line, by its position in the script, that some typed words could be. It's exact if they have
+// just its letters, so that not even a typo has to be forgiven.
+pub data Fit { line: Size, slips: Size, is_exact: Bool }
 
 // The words are this line, and no other has fewer slips.
 pub spec fn is_best_fit(fits: [Fit], line: Size) -> Bool {
@@ -153,7 +154,8 @@ pub fn Script.find_fits(self, text: Str) -> List<Fit> {
   typed = Phrase(text)
   var fits = List<Fit>()
   for line, scripted in @lines {
-    if scripted.phrase.count_slips(typed) is some(slips) { fits.push(Fit { line, slips }) }
+    slips = scripted.phrase.count_slips(typed) else continue
+    fits.push(Fit { line, slips, is_exact: scripted.phrase.has_same_letters(typed) })
   }
 
   fits

@@ -30,11 +30,13 @@ pub fn Phrase.spelling(self) -> Text {
 
 pub fn Phrase.count_letters(self) -> Int { @words.sum(word => word.size) }
 
+pub fn Phrase.has_same_letters(self, other: Phrase) -> Bool { @unspaced == other.unspaced }
+
 // Returns how many words are wrong, missing or extra, or none if `typed` isn't this line at all.
 // It's this line if the words that they have in common, in order, are three fifths of all their
 // words.
 pub fn Phrase.count_slips(self, typed: Phrase) -> Size? {
-  if @unspaced == typed.unspaced { return 0 }
+  if @has_same_letters(typed) { return 0 }
   total = @words.size + typed.words.size
   if not is_enough(min(@words.size, typed.words.size), total) { return none }
   likeness = compare(@words, typed.words)
