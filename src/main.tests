@@ -681,6 +681,84 @@ test "a clean pass has no missed cues, and sets the likely running time" {
   })
 }
 
+// ## The cue that a pass was stopped on
+
+const rise_and_fall = """
+  Ana: We rise
+  Ben: We fall down
+  Ana+Ben+Cy: All together now
+  Ana: Good night
+  """
+
+// Ben's line has 10 letters, so he has 35 seconds.
+test "the cue that a pass is stopped on is missed if it's overdue" {
+  (delay, misses) =
+    each((20s, ""), (34s, ""), (36s, "MISSED 2 Ben late\n"), (45s, "MISSED 2 Ben late\n"))
+  with_script(rise_and_fall, () => {
+    join(["Ana", "Ben"])
+    _ = send("Ana", "/start\nwe rise")
+    wait(delay)
+    ending = send("Ana", "/stop")
+    expect ending.starts_with("END stopped\n{misses}TOOK ")
+    expect "END stopped\n{send("Ana", "/report")}" == ending
+  })
+}
+
+test "only those who are here and still owe a shared line miss it when the pass is stopped" {
+  with_script(rise_and_fall, () => {
+    join(["Ana", "Ben"])
+    _ = send("Ana", "/start 3\nall together now")
+    wait(45s)
+    expect send("Ana", "/stop").starts_with("END stopped\nMISSED 3 Ben late\nTOOK ")
+  })
+}
+
+test "a cue that was prompted or cut isn't late when the pass is stopped" {
+  (before, after, misses) = each(("/prompt", "", "MISSED 2 Ben prompted\n"), ("", "/goto 4", ""))
+  with_script(rise_and_fall, () => {
+    join(["Ana", "Ben"])
+    _ = send("Ana", "/start\nwe rise\n{before}")
+    wait(45s)
+    _ = send("Ana", after)
+    expect send("Ana", "/stop").starts_with("END stopped\n{misses}TOOK ")
+  })
+}
+
+test "someone who joined after their cue isn't late when the pass is stopped" {
+  with_script(rise_and_fall, () => {
+    join(["Ana"])
+    _ = send("Ana", "/start\nwe rise")
+    join(["Ben"])
+    wait(45s)
+    expect send("Ana", "/stop").starts_with("JOINED Ben\nEND stopped\nTOOK ")
+  })
+}
+
+test "no pace is learned from the cue that a pass is stopped on" {
+  with_server(() => {
+    rehearse_with_ben(() => wait(each(12s, 2m)))
+    expect seconds_to_supply() == 3
+  })
+}
+
+test "an overdue cue is still missed if it takes another line to show that it was said" {
+  with_script(harbor, () => {
+    join(["Ana", "Ben"])
+    _ = send("Ana", "/start\nlisten to the harbor")
+    wait(45s)
+    expect send("Ana", "we love").ends_with("UNSURE 3 or 6\n")
+    (line, misses) = each(
+      ("in the cracks of the city", "MISSED 2 Ana late\n"),
+      (
+        "with the doors unlocked",
+        "MISSED 2 Ana skipped\nMISSED 3 Ben skipped\nMISSED 4 Ana skipped\n",
+      ),
+    )
+    _ = send("Ben", line)
+    expect send("Ben", "/stop").starts_with("END stopped\n{misses}TOOK ")
+  })
+}
+
 // ## The rules, as a listener sees them
 
 type Choice = Size where it < 15
