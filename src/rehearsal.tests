@@ -1,4 +1,5 @@
 // These tests rehearse generated poems, which have so few different lines that most are refrains.
+import tasks
 import ./drawn { Member, Verse, Verses, Words, act, first_line, first_number, listen, rehearsal_of }
 
 test "when those present make no mistake, the relay fills in just the rest, in order" (
@@ -117,6 +118,46 @@ test "a cut keeps the missed cues before it, and adds none that one of the place
 
       for (missed, voice) in misses_of(rehearsal) {
         if missed < line { expect misses_of(cut).has((missed, voice)) }
+      }
+    }
+  }
+}
+
+// Whether a cue is late once this input has come, in each account that has it as just said. If the
+// input ends the pass, there's only the report's.
+fn lateness_after(take rehearsal: Rehearsal, input: Input, line: Size, voice: Voice) -> List<Bool> {
+  _ = act(edit rehearsal, input)
+  if rehearsal.pass is some(current) {
+    accounts = current.follower.places.filter(place => place.latest_line(voice) == line)
+    return accounts.map(place => place.mark(line, voice) is :late)
+  }
+
+  report = rehearsal.last_report else panic("the pass has ended")
+  [report.misses.has(follow.Miss { line, voice, mark: :late })]
+}
+
+fn fits_line(rehearsal: Rehearsal, words: Words, line: Size) -> Bool {
+  rehearsal.stage.script.find_fits(words.text).any(fit => fit.line == line)
+}
+
+test "a cue is as late if the pass is stopped as if its line is said, in whatever words" (
+  verses: Verses,
+  steps: List<(Step, Bool)>,
+) {
+  var rehearsal = rehearsal_of(drawn.source_of(verses), [:ana, :ben])
+  for (step, is_slow) in steps {
+    take_step(edit rehearsal, step)
+    if is_slow { _ = tasks.sleep(1m) }
+    places = rehearsal.pass?.follower.places else continue
+    [place] = places else continue
+    for voice in place.awaited(rehearsal.stage) {
+      due = rehearsal.stage.script.lines[place.line].text
+      stopped = lateness_after(rehearsal, :stop, place.line, voice)
+      expect lateness_after(rehearsal, :say(voice, due), place.line, voice) == stopped
+      for words in Words.all {
+        if not fits_line(rehearsal, words, place.line) { continue }
+        said = lateness_after(rehearsal, :say(voice, words.text), place.line, voice)
+        expect said.all(is_late => [is_late] == stopped)
       }
     }
   }

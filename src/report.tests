@@ -144,6 +144,14 @@ fn Listener.take_step(edit self, step: Step) {
   }
 }
 
+fn Listener.stop(edit self) {
+  for share in @awaited() {
+    if @is_overdue and @waiting.has(share.1) { @misses[share] = "late" }
+  }
+
+  _ = act(edit @relay, :stop)
+}
+
 fn Listener.say_one_of(edit self, shares: [Share], choice: Choice) {
   if not shares.is_empty() { @say(shares[choice % shares.size]) }
 }
@@ -161,7 +169,7 @@ test "the report blames just those who missed a cue, for just the lines that the
     if listener.relay.pass is not none { listener.take_step(step) }
   }
 
-  if listener.relay.pass is not none { _ = act(edit listener.relay, :stop) }
+  if listener.relay.pass is not none { listener.stop() }
   report = listener.relay.last_report else panic("the pass has ended")
   reported = Map.of(report.misses, miss => {
     ((Size(miss.line - first_line), Member.all[miss.voice]), "{miss.mark.name}")
