@@ -6,7 +6,6 @@
 - **Does "once per pass" mean that every absent line has to be sent?** It's taken to mean at most once. A line that the performers jump over isn't supplied afterward, since its cue has gone.
 - **Is every line that has a refrain's words a reason to be uncertain?** It's taken not to be, or the relay would stop at each one. Words that fit the speaker's next line, or one that has just gone by, are taken for it. So if someone jumps to another verse and it reads just like that, the relay is in the wrong place until a later line shows it.
 - **Which verse was missed, when someone jumps from an uncertain place?** The report goes by the last of the places before the jump, so it may name the wrong verse of a refrain. It could name neither, and then it would leave out a cue that was missed.
-- **Is a cue missed if the pass is stopped while it's overdue?** It's taken not to be, since the team may have broken off. So the line that someone froze on is only reported if they say it late, or it's prompted or skipped.
 - **Should two `/skip`s at once skip one line?** Each skips whatever is due when it arrives, so they skip two, and both count as missed. `/skip N` could name the line.
 - **How long may a script be?** The limits allow a megabyte, far more than a slam poem. At that size one long typed line holds everyone up for seconds (README.md). Lower limits would rule that out.
 - **How soon should a silent connection count as absent, and should a pass survive a restart?** The first is left to TCP, which takes minutes, and a restart loses the pass. A heartbeat would be quicker, but `nc` can't send one.
@@ -22,6 +21,7 @@
 7. What I type reaches everyone who's connected, in the same order for all.
 8. If I type one of my lines to the letter, the relay is never sure that I said a different one just because a typo would explain it.
 9. If we all say our lines right and in turn, the relay never stops in doubt, however alike they are.
+10. A cue that's overdue is in the report, whether I finally say it or we stop there.
 
 ## Other rules
 **The script**
@@ -54,7 +54,9 @@
 
 **Missed cues**
 - Only a connected performer can miss a cue. It's `skipped` if the pass went by without it, and `early` if it cut into a line that the relay was about to supply.
-- It's `late` if it came after the pass had gone by, or was overdue, which is more than 30 seconds plus half a second a letter after its cue. A performer who wasn't connected from the cue on, or who was prompted, isn't overdue.
+- It's `late` if it came after the pass had gone by, or was overdue, which is more than 30 seconds plus half a second a letter after its cue. A performer who wasn't connected from the cue on, or who was prompted, isn't overdue, and nobody is while the place is uncertain.
+- At `/stop`, each connected performer who still owes the line that's due is `late` if it's overdue for them. No pace is learned from that, and `/goto` adds no missed cue.
+- If an overdue line comes in words that could also be another verse, it's `late` once the place is settled in its favor.
 - Going back takes back the `skipped` cues from there on, since those lines are to come again. A share that was heard once in the pass, even from the relay, isn't `skipped` the second time.
 - If a pass is stopped while the place is uncertain, or a line or a `/goto` brings several of the places together, the report lists only the cues that were missed whichever place was right. A `/goto` to one of the places says that it was the right one.
 

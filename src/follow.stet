@@ -236,8 +236,11 @@ fn distinct_places(take places: List<Place>) -> List<Place> {
 
 pub data Miss { line: Size, voice: Voice, mark: Mark }
 
+// Marks the cue in each account that takes the voice's latest words for this line.
 pub fn Follower.mark_late(edit self, line: Size, voice: Voice) {
-  for edit place in @places { place.set_mark(line, voice, :late) }
+  for edit place in @places {
+    if place.latest_line(voice) == line { place.set_mark(line, voice, :late) }
+  }
 }
 
 // While the place is uncertain, a cue counts as missed only if every account agrees.

@@ -1,5 +1,5 @@
 // One run through the poem. Only this module can make a Speech.
-import ./follow { Follower }
+import ./follow { Follower, Miss }
 import ./notice { Notice, Refusal }
 import ./pace { Paces }
 import ./script { Voice }
@@ -50,6 +50,13 @@ fn Pass.cue(edit self, stage: Stage, now: MonotonicTime) {
   @is_cue_exact = @due_line(stage) is some(line) and not @follower.places[0].is_begun(stage, line)
 }
 
+// Those who have yet to say the line that's due, and have run out of time for it.
+fn Pass.overdue_voices(self, stage: Stage, now: MonotonicTime) -> List<Voice> {
+  line = @due_line(stage) else return []
+  if not pace.is_overdue(stage.script.lines[line], now - @cued_at) { return [] }
+  @follower.places[0].awaited(stage).filter(voice => @timed.has(voice))
+}
+
 // ## Performers
 
 pub fn Pass.hear(
@@ -61,8 +68,10 @@ pub fn Pass.hear(
   now: MonotonicTime,
 ) -> Output {
   before = @follower.lines()
+  is_overdue = @overdue_voices(stage, now).has(voice)
   heard = @follower.hear(stage, voice, text)
   after = @follower.lines()
+  if is_overdue and heard is not :off_script { @follower.mark_late(before[0], voice) }
   if heard is :line(line, :due) and before == [line] {
     @time_line(stage, edit paces, voice, line, now)
   }
@@ -93,8 +102,9 @@ fn Pass.time_line(
   @timed.swap_remove(voice)
   scripted = stage.script.lines[line]
   time = now - @cued_at
-  if pace.is_overdue(scripted, time) { return @follower.mark_late(line, voice) }
-  if @is_cue_exact { paces.learn(stage.script.value, voice, scripted, time) }
+  if @is_cue_exact and not pace.is_overdue(scripted, time) {
+    paces.learn(stage.script.value, voice, scripted, time)
+  }
 }
 
 // Call this once the stage has the performer.
@@ -126,6 +136,16 @@ pub fn Pass.go_to(edit self, stage: Stage, line: Size, now: MonotonicTime) -> Ou
   @follower.go_to(stage, line)
   @cue(stage, now)
   Output { notices: [:place(@follower.lines())] }
+}
+
+// Returns the cues that were missed, including one that's overdue as the pass ends.
+pub fn Pass.end(take self, stage: Stage, now: MonotonicTime) -> List<Miss> {
+  for voice in @overdue_voices(stage, now) {
+    edit place = @follower.sure_place()
+    place.set_mark(place.line, voice, :late)
+  }
+
+  @follower.misses(stage)
 }
 
 // ## The relay's own voice

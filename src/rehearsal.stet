@@ -262,8 +262,8 @@ fn Rehearsal.end_pass(edit self, ending: Ending, now: MonotonicTime) -> List<Not
   current = @pass.take() else fail Refusal.no_pass
   report = Report {
     ending,
-    misses: current.follower.misses(@stage),
     took: now - current.began_at,
+    misses: current.end(@stage, now),
     likely: @paces.running_time(@stage.script.value),
   }
 
