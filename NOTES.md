@@ -1,15 +1,7 @@
 # Notes
 
 ## Open questions
-- **Should the relay speak an absent member's half of a shared line?** The spec has it speak for absent members, and never speak a connected performer's line. On a line that's both, the second rule wins: the relay waits for those who are connected, and then counts the absent voices in without the words.
-- **Does "once per pass" hold when the group goes back?** It's taken to. A line that the relay has already given, even as a prompt, is marked by its number the second time, without its words.
-- **Does "once per pass" mean that every absent line has to be sent?** It's taken to mean at most once. A line that the performers jump over isn't supplied afterward, since its cue has gone.
-- **Is every line that has a refrain's words a reason to be uncertain?** It's taken not to be, or the relay would stop at each one. Words that fit the speaker's next line, or one that has just gone by, are taken for it. So if someone jumps to another verse and it reads just like that, the relay is in the wrong place until a later line shows it.
-- **Which verse was missed, when someone jumps from an uncertain place?** The report goes by the last of the places before the jump, so it may name the wrong verse of a refrain. It could name neither, and then it would leave out a cue that was missed.
-- **Should two `/skip`s at once skip one line?** Each skips whatever is due when it arrives, so they skip two, and both count as missed. `/skip N` could name the line.
-- **How long may a script be?** The limits allow a megabyte, far more than a slam poem. At that size one long typed line holds everyone up for seconds (README.md). Lower limits would rule that out.
-- **How soon should a silent connection count as absent, and should a pass survive a restart?** The first is left to TCP, which takes minutes, and a restart loses the pass. A heartbeat would be quicker, but `nc` can't send one.
-- **Who may ask for a prompt?** Anyone who has joined, so that the team can help someone who's stuck.
+None.
 
 ## Rules that must always hold
 1. While I'm connected, the relay never speaks my line, unless someone asks it to prompt.
@@ -26,6 +18,12 @@
 ## Other rules
 **The script**
 - A line with an ASCII control character below the space is refused, unless that's a tab. `All` means those who are named somewhere, so nobody can be only in `All` lines.
+- The limits on a script allow a megabyte, though at that size one long typed line holds everyone up for seconds (README.md).
+
+**What the relay speaks**
+- An absent voice's half of a shared line is counted in without words, once those who are connected have said it.
+- "Once per pass" means at most once, so a line that the performers jump over isn't supplied afterward. It holds on going back: a line that the relay has already given, even as a prompt, is marked by its number, without its words.
+- Anyone who has joined may ask for a prompt.
 
 **Recognizing a line**
 - Case, accents and punctuation are ignored, and so are spaces if every letter is right. Otherwise any mark but an apostrophe ends a word, so "good-bye" is two.
@@ -36,6 +34,7 @@
 **Finding the place**
 - A line that's due is taken as that line, unless another of the speaker's fits with fewer slips. Then the place is uncertain between them.
 - Words that have just the letters of one of the speaker's lines may also fit a more expected one by a typo, as "we love" fits "We live". Then the place is uncertain between them, as if that typo were a slip. This only adds places: a typo isn't a slip, and never rules a verse out.
+- Apart from that, words that fit the expected line are taken for it though they're a refrain. So after a jump to a verse that reads just like it, the relay is in the wrong place until a later line shows it.
 - A performer's next line is taken as that line even if it cuts into lines that the relay was about to supply. Those are dropped.
 - A line from the last three that arrives late, or is typed again, doesn't move the place back. But a refrain makes the place uncertain if it could as well be the speaker's next line and that's at most three lines on, or if they repeat it after the poem has gone on. To say a line from before one's own latest, or from before one that was never heard, is to go back.
 - Any other line of the speaker's moves the place there. If they have it more than once, the place is uncertain among all of those, however near one is.
@@ -43,6 +42,7 @@
 - While the place is uncertain, a line that's due at some of the places keeps just those where it fits with the fewest slips, unless someone else's line fits better still.
 - In a run of lines that the same voices share, a quick typist may be ahead, and the relay still waits for the others, even if that typist goes back a line. But if someone goes on to a different line, the relay follows, and those who were left behind have missed their cue.
 - If a typed line could be either of two, and both leave the same shared line due, the relay waits for that performer's share unless they've said it either way. So after `SAID ?` they may have to say it again.
+- Each `/skip` skips whatever is due when it arrives, so two at once skip two lines.
 - A pass stands still while nobody is connected, and goes on when someone returns. `TOOK` includes that time.
 
 **Pace**
@@ -50,7 +50,6 @@
 - A performer's pace for a line is the median of their last five times for it, and a new time counts at once. For a line that they've never been timed on, it's scaled from their other lines, and with none it's a tenth of a second a letter. A shared line takes as long as its slowest voice.
 - Nothing is learned from a line that was prompted, out of turn or overdue, or whose performer wasn't connected from its cue on.
 - If a performer drops out when their line is already past its time, it's supplied at once.
-- A connection that dies silently counts as connected until TCP notices, which takes a few minutes. The others can use `/prompt` and `/skip` meanwhile.
 
 **Missed cues**
 - Only a connected performer can miss a cue. It's `skipped` if the pass went by without it, and `early` if it cut into a line that the relay was about to supply.
@@ -58,9 +57,12 @@
 - At `/stop`, each connected performer who still owes the line that's due is `late` if it's overdue for them. No pace is learned from that, and `/goto` adds no missed cue.
 - If an overdue line comes in words that could also be another verse, it's `late` once the place is settled in its favor.
 - Going back takes back the `skipped` cues from there on, since those lines are to come again. A share that was heard once in the pass, even from the relay, isn't `skipped` the second time.
+- After a typed jump from an uncertain place, the report goes by the last place before the jump.
 - If a pass is stopped while the place is uncertain, or a line or a `/goto` brings several of the places together, the report lists only the cues that were missed whichever place was right. A `/goto` to one of the places says that it was the right one.
 
 **Connections**
 - A line with a space before its `/` is said to everyone, which is how to type a scripted line that begins with one. But `/join` never is, since it may hold a token.
+- A connection that dies silently is left to TCP, and counts as connected until that notices, which takes a few minutes. The others can use `/prompt` and `/skip` meanwhile.
+- A restart loses the pass that's under way.
 - A client that falls more than 256 KB behind is disconnected, and its part is then supplied. If it has stopped reading, that takes up to a minute.
 - A connection is closed without a `BYE` if it sends nothing in its first minute, or leaves part of a line unfinished for five.

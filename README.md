@@ -50,7 +50,7 @@ Each line is `Ana: words`, or for a shared line `Ana+Ben: words` or `All: words`
 | `/prompt` | Has the relay speak the line that's due. Its performer still has to say it |
 | `/skip` | Goes on without the line that's due |
 | `/goto N` | Moves the pass to line N, with no missed cues |
-| `/stop` | Ends the pass early |
+| `/stop` | Ends the pass early. A cue that's overdue by then is reported as `late` |
 | `/report` | Shows the last pass's report again |
 | `/who`, `/help`, `/quit` | Shows who's here and the place, lists the commands, or leaves |
 
@@ -68,6 +68,8 @@ Each line is `Ana: words`, or for a shared line `Ana+Ben: words` or `All: words`
 | `TOOK 0:17`, `LIKELY 0:30` | How long this pass took, and how long the whole poem takes at everyone's learned pace |
 | `JOINED Ben`, `LEFT Ben` | Someone came or went |
 | `HELLO`, `WELCOME`, `HERE`, `ABSENT`, `HELP`, `ERR`, `BYE` | Replies to you alone. The connection closes after `BYE` |
+
+If someone jumps to another line while the place is uncertain, the report goes by the last of the places before the jump, so it may name the wrong verse of a refrain.
 
 NOTES.md has the finer rules, such as what counts as a slip.
 
