@@ -86,7 +86,8 @@ What the relay speaks:
 Refrains and chatter:
 - Words that fit no line change nothing about the pass, the missed cues or the learned paces.
 - It speaks only the line that's due, and nothing while it holds more than one possible place. Only a typed line, someone leaving, `/goto` or `/stop` changes those places.
-- Say that it's sure of a connected performer's line, which nobody has begun, and someone types a line of their own that fits better than that one or the three before. Then it holds a place for every verse of theirs that fits as well as any line does, so it doesn't guess among them.
+- Say that it's sure of a connected performer's line, which nobody has begun, and someone types a line of their own that fits better than that one or the three before. Then it holds a place for every verse of theirs that fits as well as any line does, so it doesn't guess among them. For this, a line that's typed to the letter fits better than one that takes a typo.
+- Words that have just the letters of one of the speaker's lines are never taken for chatter during a pass, or announced as a line with other letters.
 - If a line that nobody has begun is due from the speaker at one of its places, and no line fits their words better, it goes on from that place, whatever else it holds.
 
 Shared lines:
@@ -94,12 +95,13 @@ Shared lines:
 - From a certain place, only these end the wait: words from that performer that fit the line, words from anyone that fit a different line of their own, that performer leaving, `/skip`, `/goto` and `/stop`.
 - A part never comes to count as said unless its own performer types something.
 
-Those proofs take the matcher's word for which lines some typed words fit, and with how many slips. They end at what `Rehearsal.apply` returns, before it's written out and sent.
+Those proofs take the matcher's word for which lines some typed words fit, with how many slips, and whether to the letter. They end at what `Rehearsal.apply` returns, before it's written out and sent.
 
 **Only tested:**
-- Recognizing a line, and finding the place in every other case, such as a line that's late, typed again, or said during the relay's own. Slips are counted against a plain search on generated lines. Generated troupes skip, slip, correct themselves, quote each other and come and go in poems of refrains and near refrains, and their true place has to be among those held (src/troupe.tests). That excuses a mistake which reads as a more expected line, as NOTES.md describes.
+- Recognizing a line, and finding the place in every other case, such as a line that's late, typed again, or said during the relay's own. Slips are counted against a plain search on generated lines. Generated troupes skip, slip, correct themselves, quote each other and come and go in poems of refrains and near refrains, and their true place has to be among those held (src/troupe.tests). That excuses a mistake which reads as a more expected line, as NOTES.md describes. Where lines differ by a letter, the places have to be just those that NOTES.md gives (src/follow.tests).
+- That the relay is never in doubt while everyone says their lines right and in turn, on those generated poems.
 - Reading who says each line of a script, and which scripts are accepted, on generated files.
-- The report. Where no two lines are alike, its missed cues have to be just those in a listener's notes (src/report.tests). With refrains, the generated tests only check that nobody is blamed in a pass that they weren't at, or for skipping a line that they said, and that `/goto` adds no blame that's in doubt.
+- The report. Where no two lines are alike, its missed cues have to be just those in a listener's notes (src/report.tests). With refrains, the generated tests only check that nobody is blamed in a pass that they weren't at, or for skipping a line that they said, that `/goto` adds no blame that's in doubt, and that a cue is as late at `/stop` as if its line had come then.
 - Going on from a shared line once everyone has said it, working out a line's time, and ticking the clock at that time.
 - That connections count as joining and leaving, and that what's typed and spoken is written out and sent to everyone in the same order. Generated sessions check that on the whole server, with generated poems, `/goto`, `/skip` and second connections.
 - That a part needs its token, and that what the others are sent doesn't depend on that token. That a public address is held off after 30 wrong guesses. That limit doesn't apply to local or private addresses, or to a guess of 16 bytes or more, so a long token has to be random.

@@ -62,6 +62,10 @@ pub fn Follower.hear(edit self, stage: Stage, voice: Voice, text: Str) -> Heard 
     }
   }
 
+  claim if has_exact_part(stage, voice, fits) {
+    result is :unsure or (result is :line(line, _) and script.spells(fits, line))
+  }
+
   claim every line: Size {
     every other: Voice {
       if other != voice and @counts_as_said(line, other) { (old self).counts_as_said(line, other) }
@@ -284,10 +288,15 @@ fn Follower.likeliest_readings(self, stage: Stage, voice: Voice, fits: [Fit]) ->
     }
   }
 
+  claim if has_exact_part(stage, voice, fits) {
+    any reading in result { reading.fit.is_exact and reading.timing is not :borrowed }
+  }
+
   var readings = unbeaten(@find_readings(stage, voice, fits))
   spells_own_line = fits.any(fit => fit.is_exact and stage.voices(fit.line).has(voice))
-  if spells_own_line and readings.any(reading => not reading.fit.is_exact) {
-    for reading in @exact_readings(stage, voice, fits) { readings.push_unique(reading) }
+  if spells_own_line and fits.any(fit => fit.slips == 0 and not fit.is_exact) {
+    added = @exact_readings(stage, voice, fits).filter(reading => not readings.has(reading))
+    readings.append(added)
   }
 
   readings
@@ -295,6 +304,24 @@ fn Follower.likeliest_readings(self, stage: Stage, voice: Voice, fits: [Fit]) ->
 
 // The readings of lines that the words spell, as they'd stand if every other line had a slip more.
 fn Follower.exact_readings(self, stage: Stage, voice: Voice, fits: [Fit]) -> List<Reading> {
+  claim every reading in result {
+    reading.place < @places.size
+      and fits.has(reading.fit)
+      and is_possible(stage, @places[reading.place], voice, reading.fit.line, reading.timing)
+  }
+
+  claim if has_exact_part(stage, voice, fits) {
+    any reading in result { reading.fit.is_exact and reading.timing is not :borrowed }
+  }
+
+  claim if @places is [place] and is_cued(stage, place) {
+    every fit in fits {
+      if stage.has_part(fit.line, voice) and is_spelled_afar(place, fits, fit) {
+        result.has(Reading { place: 0, fit, timing: :elsewhere })
+      }
+    }
+  }
+
   strict = fits.map(fit => if fit.is_exact { fit } else { Fit { ..fit, slips: fit.slips + 1 } })
   unbeaten(@find_readings(stage, voice, strict)).filter(reading => reading.fit.is_exact)
 }
@@ -325,6 +352,12 @@ fn Follower.find_readings(self, stage: Stage, voice: Voice, fits: [Fit]) -> List
       if stage.has_part(fit.line, voice) and is_far(place, fits, fit) {
         result.has(Reading { place: 0, fit, timing: :elsewhere })
       }
+    }
+  }
+
+  claim every fit in fits {
+    if stage.has_part(fit.line, voice) {
+      any reading in result { reading.fit == fit and reading.timing is not :borrowed }
     }
   }
 
@@ -360,7 +393,7 @@ fn Follower.find_readings(self, stage: Stage, voice: Voice, fits: [Fit]) -> List
 fn unbeaten(readings: [Reading]) -> List<Reading> {
   claim every reading in result { readings.has(reading) }
   claim every reading in readings {
-    result.has(reading) or any other in readings { beats(other, reading) }
+    result.has(reading) or any other in result { beats(other, reading) }
   }
 
   var kept = List<Reading>()
@@ -369,7 +402,7 @@ fn unbeaten(readings: [Reading]) -> List<Reading> {
     invariant every reading in readings {
       reading.timing.rank >= rank
         or kept.has(reading)
-        or any other in readings { beats(other, reading) }
+        or any other in kept { beats(other, reading) }
     }
 
     peers = readings.filter(reading => reading.timing.rank == rank)
@@ -504,6 +537,13 @@ spec fn is_far(place: Place, fits: [Fit], fit: Fit) -> Bool {
   }
 }
 
+// The words spell this line, and neither the one that's due nor any of the last three.
+spec fn is_spelled_afar(place: Place, fits: [Fit], fit: Fit) -> Bool {
+  fit.is_exact and every rival in fits {
+    if place.line - 3 <= rival.line <= place.line { not rival.is_exact }
+  }
+}
+
 // It's a line of this voice's that's far from the place, and no line fits better.
 pub spec fn is_likeliest_jump(
   stage: Stage,
@@ -513,8 +553,13 @@ pub spec fn is_likeliest_jump(
   fit: Fit,
 ) -> Bool {
   stage.has_part(fit.line, voice)
-    and is_far(place, fits, fit)
+    and (is_far(place, fits, fit) or is_spelled_afar(place, fits, fit))
     and every rival in fits { fit.slips <= rival.slips }
+}
+
+// The words have just the letters of a line of this voice's.
+pub spec fn has_exact_part(stage: Stage, voice: Voice, fits: [Fit]) -> Bool {
+  any fit in fits { fit.is_exact and stage.has_part(fit.line, voice) }
 }
 
 // A connected performer's line is due, and hasn't been begun.

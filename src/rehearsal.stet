@@ -71,7 +71,8 @@ pub fn Rehearsal.apply(edit self, input: Input, now: MonotonicTime) -> Output fa
     }
   }
 
-  // After a refrain out of turn, it holds a place for each verse that fits best.
+  // After a refrain out of turn, it holds a place for each verse that fits best. A verse that
+  // the words spell isn't lost to a nearer line that they only fit by a typo.
   claim if input is :say(voice, text)
       and old @pass is some(before)
       and before.follower.places is [place] {
@@ -81,6 +82,16 @@ pub fn Rehearsal.apply(edit self, input: Input, now: MonotonicTime) -> Output fa
           and follow.is_likeliest_jump(@stage, place, voice, fits, fit) {
         @holds(@stage.line_after(fit.line, voice))
       }
+    }
+  }
+
+  // Words that spell one of the speaker's lines are never announced as a line that they don't
+  // spell.
+  claim if succeeds and input is :say(voice, text) and old @pass is not none {
+    spec fits = @stage.script.find_fits(text)
+    if follow.has_exact_part(@stage, voice, fits) {
+      result.notices.first() is some(:said(_, heard, _))
+        and (heard is :unsure or (heard is :line(line, _) and script.spells(fits, line)))
     }
   }
 

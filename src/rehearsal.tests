@@ -16,6 +16,7 @@ test "when those present make no mistake, the relay fills in just the rest, in o
     for member in speakers {
       expect spoken == expected
       _ = act(edit rehearsal, :say(Int(member), verse.words.text))
+      if rehearsal.pass is some(current) { expect current.follower.is_sure() }
       spoken.append(listen(edit rehearsal))
     }
   }

@@ -141,13 +141,18 @@ pub fn Script.find_line(self, number: Int) -> Size? {
 
 // A line, by its position in the script, that some typed words could be. It's exact if they have
 // just its letters, so that not even a typo has to be forgiven.
-pub data Fit { line: Size, slips: Size, is_exact: Bool }
+pub data Fit { line: Size, slips: Size, is_exact: Bool } where slips == 0 or not is_exact
 
 // The words are this line, and no other has fewer slips.
 pub spec fn is_best_fit(fits: [Fit], line: Size) -> Bool {
   any fit in fits {
     fit.line == line and every other in fits { fit.slips <= other.slips }
   }
+}
+
+// The words have just the letters of this line.
+pub spec fn spells(fits: [Fit], line: Size) -> Bool {
+  any fit in fits { fit.line == line and fit.is_exact }
 }
 
 pub fn Script.find_fits(self, text: Str) -> List<Fit> {

@@ -69,6 +69,12 @@ test "two ways to punctuate the same letters are the same line" (
   }
 
   expect slips(scripted, typed) == 0
+  expect Phrase(scripted).has_same_letters(Phrase(typed))
+}
+
+test "lines have the same letters only if not one differs" (first: Word, second: Word) {
+  expect Phrase("We o{spell(first)}").has_same_letters(Phrase("we o{spell(second)}"))
+    == (first == second)
 }
 
 fn plain_typos(first: [Char], second: [Char]) -> Int {
