@@ -34,7 +34,7 @@ None.
 **Finding the place**
 - A line that's due is taken as that line, unless another of the speaker's fits with fewer slips. Then the place is uncertain between them.
 - Words that have just the letters of one of the speaker's lines may also fit a more expected one by a typo, as "we love" fits "We live". Then the place is uncertain between them, as if that typo were a slip. This only adds places: a typo isn't a slip, and never rules a verse out.
-- Apart from that, words that fit the expected line are taken for it though they're a refrain. So after a jump to a verse that reads just like it, the relay is in the wrong place until a later line shows it.
+- Apart from that, words that fit the speaker's next line, or one that has just gone by, are taken for it though they're a refrain. So after a jump to a verse that reads just like it, the relay is in the wrong place until a later line shows it.
 - A performer's next line is taken as that line even if it cuts into lines that the relay was about to supply. Those are dropped.
 - A line from the last three that arrives late, or is typed again, doesn't move the place back. But a refrain makes the place uncertain if it could as well be the speaker's next line and that's at most three lines on, or if they repeat it after the poem has gone on. To say a line from before one's own latest, or from before one that was never heard, is to go back.
 - Any other line of the speaker's moves the place there. If they have it more than once, the place is uncertain among all of those, however near one is.
