@@ -1,7 +1,8 @@
 # Notes
 
 ## Open questions
-None.
+1. Does a `/goto` to the line that's already due spoil a drill's round? It does today, since it starts that cue's time again, and so could hide a late cue.
+2. Does taking one's part on a second connection count as joining, and so spoil a round? It does today, since everyone is told `JOINED`.
 
 ## Rules that must always hold
 1. While I'm connected, the relay never speaks my line, unless someone asks it to prompt.
@@ -14,6 +15,9 @@ None.
 8. If I type one of my lines to the letter, the relay is never sure that I said a different one just because a typo would explain it.
 9. If we all say our lines right and in turn, the relay never stops in doubt, however alike they are.
 10. A cue that's overdue is in the report, whether I finally say it or we stop there.
+11. A note shows only words that I typed, and there are none if we all say our lines right and in turn.
+12. A round is never clean unless each of us who was there said all our lines in it, unprompted and without a slip.
+13. In a drill, the relay never speaks a line outside the passage.
 
 ## Other rules
 **The script**
@@ -60,9 +64,20 @@ None.
 - After a typed jump from an uncertain place, the report goes by the last place before the jump.
 - If a pass is stopped while the place is uncertain, or a line or a `/goto` brings several of the places together, the report lists only the cues that were missed whichever place was right. A `/goto` to one of the places says that it was the right one.
 
+**Line notes**
+- A share's note is about the first words that were taken for it in the pass, even if they were prompted or late. Saying it again changes nothing, and nor does going back.
+- Words that got `SAID ?` are judged against the line that they prove to be. Doubt is treated as it is for missed cues, so where several places are left or come together, a note is listed only if it would read the same whichever was right.
+
+**Drills**
+- A round goes as if the script had only the passage's lines, so the place after its last is `end`. Paces are learned as ever, and `LIKELY` is the whole poem's.
+- Words that spell one of the speaker's lines outside the passage, and none of theirs inside, are chatter if they fit one of theirs inside with no slip. Chatter doesn't spoil a round.
+- A round's place has gone back if someone goes back by typing a line, as described above, even if that leaves the same line due.
+- A command that's refused doesn't spoil a round, and nor does coming or going in the pause before it.
+- The pause runs on while nobody is connected.
+
 **Connections**
 - A line with a space before its `/` is said to everyone, which is how to type a scripted line that begins with one. But `/join` never is, since it may hold a token.
 - A connection that dies silently is left to TCP, and counts as connected until that notices, which takes a few minutes. The others can use `/prompt` and `/skip` meanwhile.
-- A restart loses the pass that's under way.
+- A restart loses the pass that's under way, and any drill.
 - A client that falls more than 256 KB behind is disconnected, and its part is then supplied. If it has stopped reading, that takes up to a minute.
 - A connection is closed without a `BYE` if it sends nothing in its first minute, or leaves part of a line unfinished for five.
