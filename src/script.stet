@@ -141,7 +141,12 @@ pub fn Script.find_line(self, number: Int) -> Size? {
 
 // A line, by its position in the script, that some typed words could be. It's exact if they have
 // just its letters, so that not even a typo has to be forgiven.
-pub data Fit { line: Size, slips: Size, is_exact: Bool } where slips == 0 or not is_exact
+pub data Fit {
+  line: Size,
+  slips: Size,
+  is_exact: Bool,
+  note: Frozen<Text>? = none,  // The words with their slips marked, if they have any.
+} where slips == 0 or not is_exact
 
 // The words are this line, and no other has fewer slips.
 pub spec fn is_best_fit(fits: [Fit], line: Size) -> Bool {
@@ -159,8 +164,9 @@ pub fn Script.find_fits(self, text: Str) -> List<Fit> {
   typed = Phrase(text)
   var fits = List<Fit>()
   for line, scripted in @lines {
-    slips = scripted.phrase.count_slips(typed) else continue
-    fits.push(Fit { line, slips, is_exact: scripted.phrase.has_same_letters(typed) })
+    slips = scripted.phrase.find_slips(typed) else continue
+    is_exact = scripted.phrase.has_same_letters(typed)
+    fits.push(Fit { line, slips: slips.count, is_exact, note: slips.note })
   }
 
   fits

@@ -36,8 +36,10 @@ test "any text is either refused, or a script whose lines all have a voice" (sou
 
 test "typed words fit every verse of a refrain, whoever has it" {
   script = parse("Ana: we rise like smoke\nBen: and then\nBen: We rise like stone!")
-  expect script.find_fits("we rise like stone")
-    == [Fit { line: 0, slips: 1, is_exact: false }, Fit { line: 2, slips: 0, is_exact: true }]
+  expect script.find_fits("we rise like stone") == [
+    Fit { line: 0, slips: 1, is_exact: false, note: Frozen<Text>.of("we rise like [stone]") },
+    Fit { line: 2, slips: 0, is_exact: true },
+  ]
   expect script.find_fits("whose turn is it").is_empty()
 }
 

@@ -32,15 +32,21 @@ pub fn Phrase.count_letters(self) -> Int { @words.sum(word => word.size) }
 
 pub fn Phrase.has_same_letters(self, other: Phrase) -> Bool { @unspaced == other.unspaced }
 
-// Returns how many words are wrong, missing or extra, or none if `typed` isn't this line at all.
-// It's this line if the words that they have in common, in order, are three fifths of all their
-// words.
-pub fn Phrase.count_slips(self, typed: Phrase) -> Size? {
-  if @has_same_letters(typed) { return 0 }
+// How many words are wrong, missing or extra. If any are, `note` has the typed words with each slip
+// marked, as in "my [mother] kept [] silence".
+pub data Slips { count: Size, note: Frozen<Text>? = none }
+
+// Returns none if `typed` isn't this line at all. It's this line if the words that they have in
+// common, in order, are three fifths of all their words.
+pub fn Phrase.find_slips(self, typed: Phrase) -> Slips? {
+  if @has_same_letters(typed) { return Slips { count: 0 } }
   total = @words.size + typed.words.size
   if not is_enough(min(@words.size, typed.words.size), total) { return none }
-  likeness = compare(@words, typed.words)
-  if is_enough(likeness.common, total) { likeness.slips } else { none }
+  (likeness, steps) = compare(@words, typed.words)
+  if not is_enough(likeness.common, total) { return none }
+  if likeness.slips == 0 { return Slips { count: 0 } }
+  path = trace_back(steps, @words.size, typed.words.size)
+  Slips { count: likeness.slips, note: Frozen.of(mark_slips(typed.words, path)) }
 }
 
 fn is_enough(common: Int, total: Int) -> Bool { 5 * (2 * common) >= 3 * total }
@@ -49,27 +55,72 @@ fn is_enough(common: Int, total: Int) -> Bool { 5 * (2 * common) >= 3 * total }
 // extra. Each is the best on its own, so they may pair off the words differently.
 data Likeness { common: Size, slips: Size }
 
-fn compare(first: [List<Char>], second: [List<Char>]) -> Likeness {
-  var row = List.filled_by(second.size + 1, at => Likeness { common: 0, slips: at })
-  for word in first {
+// One step through both lines, as their words are paired off.
+type Step = right | wrong | missing | extra
+
+// For each scripted word in turn, and each typed one, this also returns the last step of a way to
+// get that far with the fewest slips. To find those later would take as long again.
+fn compare(scripted: [List<Char>], typed: [List<Char>]) -> (Likeness, List<Step>) {
+  var row = List.filled_by(typed.size + 1, at => Likeness { common: 0, slips: at })
+  var steps = List.filled(scripted.size * typed.size, Step.right)
+  for index, word in scripted {
     var diagonal = row[0]
     row[0].slips += 1
-    for at, other in second {
+    for at, other in typed {
       (left, above) = (row[at], row[at + 1])
       row[at + 1] = if is_same_word(word, other) {
         Likeness { common: diagonal.common + 1, slips: diagonal.slips }
       } else {
-        Likeness {
-          common: max(left.common, above.common),
-          slips: min(diagonal.slips, min(left.slips, above.slips)) + 1,
+        fewest = min(diagonal.slips, min(left.slips, above.slips))
+        steps[index * typed.size + at] = if fewest == diagonal.slips {
+          :wrong
+        } else if fewest == left.slips {
+          :extra
+        } else {
+          :missing
         }
+
+        Likeness { common: max(left.common, above.common), slips: fewest + 1 }
       }
 
       diagonal = above
     }
   }
 
-  row[second.size]
+  (row[typed.size], steps)
+}
+
+// Returns the steps that lead from the start of both lines to their ends.
+fn trace_back(steps: [Step], scripted_size: Size, typed_size: Size) -> List<Step> {
+  var path = List<Step>(), scripted = scripted_size, typed = typed_size
+  while scripted > 0 and typed > 0 {
+    step = steps[(scripted - 1) * typed_size + typed - 1]
+    path.push(step)
+    if step is not :extra { scripted -= 1 }
+    if step is not :missing { typed -= 1 }
+  }
+
+  path.grow_by(scripted, :missing)
+  path.grow_by(typed, :extra)
+  path.reverse()
+  path
+}
+
+// This isn't given the scripted words, so a note can't give one away.
+fn mark_slips(typed: [List<Char>], path: [Step]) -> Text {
+  var note = "", next = 0
+  for step in path {
+    if not note.is_empty() { note.push(' ') }
+    if step is not :right { note.push('[') }
+    if step is not :missing {
+      for letter in typed[next] { note.push_char(letter) }
+      next += 1
+    }
+
+    if step is not :right { note.push(']') }
+  }
+
+  note
 }
 
 // A typo isn't a slip. Otherwise one stray key could decide between two verses of a refrain.

@@ -1,4 +1,4 @@
-fn slips(scripted: Str, typed: Str) -> Size? { Phrase(scripted).count_slips(Phrase(typed)) }
+fn slips(scripted: Str, typed: Str) -> Size? { Phrase(scripted).find_slips(Phrase(typed))?.count }
 
 test "case, accents, punctuation and typos aren't slips" {
   expect slips("Don’t stop—the café’s open!", "dont stop the cafes open") == 0
@@ -118,4 +118,52 @@ test "a line is known by three fifths of the words, and each wrong, missing or e
   is_known = ways.any(way => 5 * 2 * way.0 >= 3 * (scripted.size + typed.size))
   expect slips(scripted.map(word => word.name).join(" "), typed.map(word => word.name).join(" "))
     == if is_known { ways.map(way => way.1).min() } else { none }
+}
+
+// ## Marking slips
+
+fn note(scripted: Str, typed: Str) -> Text? {
+  (try (try Phrase(scripted).find_slips(Phrase(typed))).note).value
+}
+
+test "a note has the words as they're compared, with each slip in brackets and no typo marked" {
+  expect note("My father kept his silence in a boat", "My MÖTHER kept her [silence], in boat!")
+    == "my [mother] kept [her] silence in [] boat"
+  expect note("So we grew gills", "um so we all grwe gills") == "[um] so we [all] grwe gills"
+  expect note("And still the water rises", "the water rises") == "[] [] the water rises"
+  expect note("Don’t stop the water", "don't stop the") == "dont stop the []"
+  expect note("* * *", "* ? *") == "* [?] *"
+}
+
+test "words without a slip have no note" {
+  expect note("And still the water rises", "adn stil teh watter risez") is none
+  expect note("Say good-bye to the river", "say goodbye to the river") is none
+}
+
+// Whether the scripted line is left once each marked word is changed or dropped, and each gap
+// filled.
+fn can_be_mended(marked: [Str], scripted: [PlainWord]) -> Bool {
+  word = marked.first() else return scripted.is_empty()
+  is_typed_slip = word.starts_with("[") and word != "[]"
+  if is_typed_slip and can_be_mended(marked[1..], scripted) { return true }
+  due = scripted.first() else return false
+  (word.starts_with("[") or word == due.name) and can_be_mended(marked[1..], scripted[1..])
+}
+
+test "a note has just the typed words, and marks the fewest slips that explain them" (
+  scripted: Line,
+  typed: Line,
+) {
+  (line, text) = (scripted.map(word => word.name).join(" "), typed.map(word => word.name).join(" "))
+  expect (note(line, text) is none) == (scripted == typed or slips(line, text) is none)
+  marked = note(line, text) else return
+  words = marked.split(' ').list()
+  expect words
+      .filter(word => word != "[]")
+      .map(word => word.trim_prefix("[").trim_suffix("]"))
+      .join(" ")
+    == text
+  expect words.count(word => word.starts_with("["))
+    == pairings(scripted, typed).map(way => way.1).min()
+  expect can_be_mended(words, scripted)
 }
