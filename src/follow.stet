@@ -195,6 +195,7 @@ fn Follower.follow(self, stage: Stage, voice: Voice, reading: Reading) -> Place 
   }
 
   var place = @places[reading.place]
+  if reading.timing is not :borrowed { place.record_words(voice, reading.fit) }
   match reading.timing {
     :due | :recent | :repeated => place.say(reading.fit.line, voice)
     :ahead => {
@@ -260,6 +261,26 @@ pub fn Follower.misses(self, stage: Stage) -> List<Miss> {
   }
 
   misses
+}
+
+// ## Line notes
+
+// A share of a line that was said with slips, and the typed words with those marked.
+pub data Note { line: Size, voice: Voice, words: Frozen<Text> }
+
+// Like a missed cue, a note counts only if every account agrees.
+pub fn Follower.notes(self, stage: Stage) -> List<Note> {
+  var notes = List<Note>()
+  for line in 0..stage.line_count() {
+    for voice in stage.voices(line) {
+      words = @places[0].note(line, voice) else continue
+      if @places.all(place => place.note(line, voice) == words) {
+        notes.push(Note { line, voice, words })
+      }
+    }
+  }
+
+  notes
 }
 
 // ## Readings

@@ -759,6 +759,127 @@ test "an overdue cue is still missed if it takes another line to show that it wa
   })
 }
 
+// ## Line notes
+
+const flood = """
+  # The Year of the Flood
+  Ana: We were born in the year of the flood
+  Ben: Our cradles knocked against the ceiling
+  All: And still the water rises
+  Cy: My mother kept her papers in a jar
+  Ana: My father kept his silence in a boat
+  Ben+Cy: Somebody kept the score
+  All: And still the water rises
+  Ben: So we grew gills
+  Ana: So here is how a drowned town sings
+  """
+
+const origins = """
+  Ana: I am from the river
+  Ben: Carry me home
+  Ana: I am from the fire
+  Ben: Burn it all down
+  Ana: We live
+  Ben: In the cracks of the city
+  Ana: We love
+  """
+
+// Returns the text with each report's two times replaced by one line, `(times)`.
+fn hide_times(text: Str) -> Text {
+  var rest = text, shown = ""
+  while rest.cut_text("TOOK ") is (before, some(after)) {
+    likely = after.cut('\n').1 else panic("the line has no end")
+    expect likely.starts_with("LIKELY ")
+    shown.add("{before}(times)\n")
+    rest = likely.cut('\n').1 else panic("the line has no end")
+  }
+
+  shown + rest
+}
+
+test "a report has a note for each line that was said with slips" {
+  with_script(flood, () => {
+    join(["Ana"])
+    _ = send("Ana", "/start\nWe were RAISED in the yaer of the flood!")
+    wait(10s)
+    _ = send("Ana", "and the water rises")
+    wait(10s)
+    _ = send("Ana", "my mother kept her silence in a boat")
+    report = """
+      WORDS 2 Ana: we were [raised] in the yaer of the flood
+      WORDS 4 Ana: and [] the water rises
+      WORDS 6 Ana: my [mother] kept [her] silence in a boat
+      (times)
+
+      """
+    expect hide_times(send("Ana", "/stop")) == "END stopped\n{report}"
+    expect hide_times(send("Ana", "/report")) == report
+  })
+}
+
+test "the first words for a line count, even after a prompt" {
+  (lines, note) = each(
+    ("so we all grew gills\nso we grew gills", "WORDS 9 Ben: so we [all] grew gills\n"),
+    ("so we grew gills\nso we all grew gills", ""),
+  )
+  with_script(flood, () => {
+    join(["Ana", "Ben"])
+    _ = send("Ben", "/start 9\n/prompt\n{lines}")
+    expect hide_times(send("Ana", "so here is how a drowned town sings"))
+      .ends_with("END finished\nMISSED 9 Ben prompted\n{note}(times)\n")
+  })
+}
+
+test "the notes on a shared line are in the cast's order, and a late line has one too" {
+  with_script(flood, () => {
+    join(["Ana", "Ben", "Cy"])
+    _ = send("Cy", "/start 4\nand still the river rises\nmy mother kept her papers in a tin")
+    _ = send("Ben", "and still the water")
+    _ = receive("Ana")
+    expect hide_times(send("Ana", "/stop")) == """
+      END stopped
+      MISSED 4 Ana skipped
+      MISSED 4 Ben late
+      WORDS 4 Ben: and still the water []
+      WORDS 4 Cy: and still the [river] rises
+      WORDS 5 Cy: my mother kept her papers in a [tin]
+      (times)
+
+      """
+  })
+}
+
+test "words that could be either verse are judged against the one that they prove to be" {
+  note = "WORDS 1 Ana: i am from the [fire]\n"
+  (next, listed) = each(
+    ("carry me home", note[..]),
+    ("burn it all down", "MISSED 1 Ana skipped\nMISSED 2 Ben skipped\n"),
+    ("", ""),
+    ("/goto 2", note[..]),
+    ("/goto 6", ""),
+  )
+  with_script(origins, () => {
+    join(["Ana", "Ben"])
+    expect send("Ana", "/start\ni am from the fire")
+      == "START 1\nSAID ? Ana: i am from the fire\nUNSURE 2 or 4\n"
+    _ = send("Ben", next)
+    expect hide_times(send("Ben", "/stop")) == "END stopped\n{listed}(times)\n"
+  })
+}
+
+test "a share that has to be said again after doubt has a note only if that's so either way" {
+  (again, note) = each(
+    ("we rise like stone", "WORDS 3 Ana: we rise like [stone]\n"),
+    ("we rise like steam", ""),
+    ("we rise like smoke", ""),
+  )
+  with_script("Ben: first\nAna: we rise like smoke\nAna+Ben: we rise like smoke", () => {
+    join(["Ana", "Ben"])
+    expect send("Ana", "/start\nwe rise like stone\n{again}").contains("SAID ? Ana: ")
+    expect hide_times(send("Ana", "/stop")) == "END stopped\nMISSED 1 Ben skipped\n{note}(times)\n"
+  })
+}
+
 // ## The rules, as a listener sees them
 
 type Choice = Size where it < 15

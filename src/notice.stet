@@ -1,5 +1,5 @@
 // What the rehearsal tells its performers. A line is a position in the script's list.
-import ./follow { Heard, Miss }
+import ./follow { Heard, Miss, Note }
 import ./script { Voice }
 
 // Something that everyone is told.
@@ -16,7 +16,13 @@ pub type Notice =
 pub type Ending = finished | stopped
 
 // `likely` is the running time of the whole poem, however much of it this pass covered.
-pub data Report { ending: Ending, misses: List<Miss>, took: Duration, likely: Duration }
+pub data Report {
+  ending: Ending,
+  misses: List<Miss>,
+  notes: List<Note>,
+  took: Duration,
+  likely: Duration,
+}
 
 // Why a command was refused. Only the one who sent it is told.
 pub table Refusal | message: Str {

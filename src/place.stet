@@ -1,6 +1,7 @@
 // One account of how far a pass has got, and of what became of each cue on the way. A line is a
 // position in the script's list, and a part is one voice's share of a line.
-import ./script { Voice }
+import ./notebook { Notebook }
+import ./script { Fit, Voice }
 import ./stage { Stage }
 
 // What became of a part.
@@ -18,6 +19,9 @@ pub type Place {
   pub readonly line: Size,  // The line that's due, or the number of lines once the poem is over.
   latest: List<Size?>,      // For each voice, the last line that it said.
   marks: List<Mark>,        // For each line in turn, a mark for each member of the cast.
+
+  // One for each voice. They're frozen so that a typed line only copies its speaker's.
+  notebooks: List<Frozen<Notebook>>,
 }
 
 pub fn Place.new(stage: Stage, line: Size) -> Place {
@@ -26,6 +30,7 @@ pub fn Place.new(stage: Stage, line: Size) -> Place {
     line,
     latest: List<Size?>.filled(cast_size, none),
     marks: List.filled(stage.line_count() * cast_size, Mark.pending),
+    notebooks: List.filled(cast_size, Frozen.of(Notebook(stage.line_count()))),
   }
 }
 
@@ -43,6 +48,14 @@ pub fn Place.set_mark(edit self, line: Size, voice: Voice, mark: Mark) {
 
 pub fn Place.was_heard(self, stage: Stage, line: Size) -> Bool {
   stage.voices(line).any(voice => @mark(line, voice).was_heard)
+}
+
+// ## Notes
+
+pub fn Place.note(self, line: Size, voice: Voice) -> Frozen<Text>? { @notebooks[voice].note(line) }
+
+pub fn Place.record_words(edit self, voice: Voice, fit: Fit) {
+  @notebooks[voice].edit_value(notebook => notebook.record(fit.line, fit.note))
 }
 
 // ## Moving
@@ -80,7 +93,7 @@ pub fn Place.say(edit self, line: Size, voice: Voice) {
 }
 
 // Merges in another account of the same place. A part that's due or to come is unsaid if either has
-// it so, and a cue is missed only if both have it so.
+// it so, and a cue is missed or a note kept only if both have it so.
 pub fn Place.keep_common_ground(edit self, other: Place) {
   require other.line == @line
   claim @covers(old self) and @covers(other) and @counts_no_more_than(old self)
@@ -94,6 +107,10 @@ pub fn Place.keep_common_ground(edit self, other: Place) {
   for part, theirs in other.marks {
     ours = @marks[part]
     if ours is :skipped or (ours.is_miss and not theirs.is_miss) { @marks[part] = theirs }
+  }
+
+  for voice, theirs in other.notebooks {
+    @notebooks[voice].edit_value(ours => ours.keep_common_ground(theirs.value))
   }
 }
 

@@ -92,6 +92,10 @@ fn report_text(poem: Script, report: Report) -> Text {
     text.add("MISSED {label(poem, miss.line)} {poem.cast[miss.voice]} {miss.mark.name}\n")
   }
 
+  for note in report.notes {
+    text.add("WORDS {label(poem, note.line)} {poem.cast[note.voice]}: {note.words}\n")
+  }
+
   "{text}TOOK {minutes_and_seconds(report.took)}\nLIKELY {minutes_and_seconds(report.likely)}\n"
 }
 

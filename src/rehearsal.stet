@@ -274,6 +274,7 @@ fn Rehearsal.end_pass(edit self, ending: Ending, now: MonotonicTime) -> List<Not
   report = Report {
     ending,
     took: now - current.began_at,
+    notes: current.follower.notes(@stage),
     misses: current.end(@stage, now),
     likely: @paces.running_time(@stage.script.value),
   }
