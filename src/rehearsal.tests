@@ -25,6 +25,7 @@ test "when those present make no mistake, the relay fills in just the rest, in o
   expect rehearsal.last_report is some(report)
     and report.ending is :finished
     and report.misses.is_empty()
+    and report.notes.is_empty()
 }
 
 test "a refrain that's said out of turn never sets the relay speaking" (

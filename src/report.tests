@@ -1,11 +1,18 @@
-// The report's missed cues, against those that a listener with a pencil would have written down.
-// No two lines are alike here, so the listener can take the relay's word for the place.
+// The report's missed cues and notes, against what a listener with a pencil would have written
+// down. No two lines are alike here, so the listener can take the relay's word for the place.
 import tasks
 import ./drawn { Member, Part, act, first_line, first_number }
 import ./notice { Notice }
 import ./rehearsal { Input, Rehearsal }
 
 const words: List<Text> = ["alpha", "bravo", "charlie", "delta", "echo", "foxtrot", "golf", "hotel"]
+
+// A line is one word three times over, and its last may come out wrong.
+type Delivery = right | umbrella | teapot
+
+fn line_text(line: Size, delivery: Delivery = :right) -> Text {
+  "{words[line]} {words[line]} {if delivery is :right { words[line][..] } else { delivery.name }}"
+}
 
 type Parts = List<Part> where 1 <= it.size <= 8
 
@@ -21,6 +28,7 @@ type Listener {
   said: Set<Share> = Set(),   // What doesn't have to be said again, unless they go back.
   heard: Set<Share> = Set(),  // All that anyone has spoken in this pass, the relay too.
   misses: Map<Share, Text> = Map(),
+  first_tries: Map<Share, Delivery> = Map(),
 }
 
 fn Listener.line(self) -> Size {
@@ -75,7 +83,7 @@ fn Listener.is_early(self, share: Share) -> Bool {
     }
 }
 
-fn Listener.say(edit self, share: Share) {
+fn Listener.say(edit self, share: Share, delivery: Delivery) {
   (line, member) = share
   before = @line()
   if @misses.get(share) == "skipped" { @misses[share] = "late" }
@@ -86,7 +94,8 @@ fn Listener.say(edit self, share: Share) {
   }
 
   @heard.add(share)
-  notices = @send(:say(Int(member), words[line]))
+  if not @first_tries.has(share) { @first_tries[share] = delivery }
+  notices = @send(:say(Int(member), line_text(line, delivery)))
   has_jumped = notices.any(notice => notice is :said(_, :line(_, :elsewhere), _))
   if has_jumped and line < before { @go_back_to(line) }
   @said.retain(other => other.1 != member or other.0 < line)
@@ -96,8 +105,8 @@ fn Listener.say(edit self, share: Share) {
 type Choice = Size where it < 24
 
 type Step =
-  | say_due_line(Choice)
-  | say_any_line(Choice, Choice)
+  | say_due_line(Choice, Delivery)
+  | say_any_line(Choice, Choice, Delivery)
   | come_or_go(Member)
   | wait_for_relay
   | dawdle
@@ -108,8 +117,9 @@ type Step =
 fn Listener.take_step(edit self, step: Step) {
   line = @line()
   match step {
-    :say_due_line(choice) => @say_one_of(@awaited(), choice)
-    :say_any_line(other, choice) => @say_one_of(@connected_shares(other % @parts.size), choice)
+    :say_due_line(choice, delivery) => @say_one_of(@awaited(), choice, delivery)
+    :say_any_line(other, choice, delivery) =>
+      @say_one_of(@connected_shares(other % @parts.size), choice, delivery)
     :come_or_go(:ana) => _ = @send(:join(Int(Member.ana)))  // She only changes her connection.
     :come_or_go(member) => if @present.add(member) {
       _ = @send(:join(Int(member)))
@@ -152,16 +162,30 @@ fn Listener.stop(edit self) {
   _ = act(edit @relay, :stop)
 }
 
-fn Listener.say_one_of(edit self, shares: [Share], choice: Choice) {
-  if not shares.is_empty() { @say(shares[choice % shares.size]) }
+fn Listener.say_one_of(edit self, shares: [Share], choice: Choice, delivery: Delivery) {
+  if not shares.is_empty() { @say(shares[choice % shares.size], delivery) }
 }
 
-test "the report blames just those who missed a cue, for just the lines that they missed" (
+// By line, and then in the cast's order.
+fn Listener.notes(self) -> List<(Share, Text)> {
+  var notes = List<(Share, Text)>()
+  for line in 0..@parts.size {
+    for share in @shares(line) {
+      if @first_tries.get(share) is some(delivery) and delivery is not :right {
+        notes.push((share, "{words[line]} {words[line]} [{delivery.name}]"))
+      }
+    }
+  }
+
+  notes
+}
+
+test "the report has just the cues that were missed, and the shares that were first said wrong" (
   parts: Parts,
   guests: List<Member>,
   steps: List<Step>,
 ) {
-  lines = List.filled_by(parts.size, line => "{parts[line].speakers}: {words[line]}\n")
+  lines = List.filled_by(parts.size, line => "{parts[line].speakers}: {line_text(line)}\n")
   present = Set.of([Member.ana] + guests)
   relay = drawn.rehearsal_of("{drawn.cast_lines}{lines.join("")}", present.keys())
   var listener = Listener { parts, relay, present, waiting: present }
@@ -177,4 +201,9 @@ test "the report blames just those who missed a cue, for just the lines that the
 
   expect reported == listener.misses
   expect reported.size == report.misses.size
+  noted = report.notes.map(note => {
+    ((Size(note.line - first_line), Member.all[note.voice]), "{note.words}")
+  })
+
+  expect noted == listener.notes()
 }

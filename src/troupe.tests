@@ -46,7 +46,9 @@ type Troupe {
   latest: Map<Member, Size> = Map(),  // The last line that each has said.
 
   // The rest is about this pass alone.
-  said: Set<(Size, Member)> = Set(),
+  said: Map<(Size, Member), Typed> = Map(),  // The first words for each share.
+  typed: Set<(Member, Text)> = Set(),        // All that each has typed, in lower case.
+  was_in_doubt: Bool = false,
   came: Set<Member>,
   is_history_known: Bool = true,  // No mistake has hidden from the relay which verses were said.
 }
@@ -104,7 +106,8 @@ fn Troupe.grip(self) -> Grip {
 fn Troupe.start_again(edit self) {
   if @relay.pass is not none { _ = act(edit @relay, :stop) }
   if @line == @verses.size { @line = 0 }
-  (@latest, @said, @came, @is_history_known) = (Map(), Set(), Set.of(@present), true)
+  (@latest, @said, @came, @is_history_known) = (Map(), Map(), Set.of(@present), true)
+  (@typed, @was_in_doubt) = (Set(), false)
   _ = act(edit @relay, :start(first_number + @line))
 }
 
@@ -189,13 +192,16 @@ fn Troupe.take_step(edit self, step: Step) -> Bool {
 }
 
 fn Troupe.say(edit self, member: Member, typed: Typed) {
-  expect act(edit @relay, :say(Int(member), typed.text())).speech is none
+  output = act(edit @relay, :say(Int(member), typed.text()))
+  expect output.speech is none
+  @typed.add((member, typed.text().lower_ascii()))
+  if output.notices[0] is :said(_, :unsure, _) or @held().size > 1 { @was_in_doubt = true }
 }
 
 fn Troupe.say_line(edit self, member: Member, line: Size, typed: Typed) {
   @say(member, typed)
   @latest[member] = line
-  @said.add((line, member))
+  if not @said.has((line, member)) { @said[(line, member)] = typed }
   @pass_complete_lines()
 }
 
@@ -296,6 +302,26 @@ fn Troupe.check_blame(self) {
   }
 }
 
+// If the pass were stopped now, each note would show words that its performer typed. Unless a
+// mistake was hidden, they'd be the first for that share, and only doubt could leave a slip out.
+fn Troupe.check_notes(self) {
+  notes = @relay.pass?.follower.notes(@relay.stage) else @relay.last_report?.notes else []
+  noted = Map.of(notes, note => {
+    share = (Size(note.line - first_line), Member.all[note.voice])
+    (share, note.words.replace("[", "").replace("]", ""))
+  })
+
+  for (_, member), text in noted { expect @typed.has((member, text)) }
+  if not @is_history_known { return }
+  var slipped = Map<(Size, Member), Text>()
+  for share, typed in @said {
+    if typed.slips(@verses[share.0].words) != 0 { slipped[share] = typed.text().lower_ascii() }
+  }
+
+  for share, text in noted { expect slipped.get(share) == text }
+  if not @was_in_doubt { expect noted == slipped }
+}
+
 fn rehearse(verses: Verses, guests: [Member], steps: [Step]) {
   present = Set.of([Member.ana] + guests).keys()
   relay = drawn.rehearsal_of(drawn.source_of(verses), present)
@@ -305,6 +331,7 @@ fn rehearse(verses: Verses, guests: [Member], steps: [Step]) {
     expect troupe.grip() is not :lost or is_forgiven
     if is_forgiven { troupe.is_history_known = false }
     troupe.check_blame()
+    troupe.check_notes()
     if troupe.grip() is not :exact or troupe.line == verses.size { troupe.start_again() }
   }
 }
