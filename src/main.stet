@@ -54,7 +54,7 @@ fn serve(address: net.Address, door: Door) {
     port => Console.line("listening on {address.line_with_port(port)}"),
     connection => talk.handle_connection(edit connection, door),
     talk.send_goodbye,
-    background: () => { _ = tasks.all(room.supply_lines, saved.keep_saving) },
+    background: () => { _ = tasks.all(room.keep_time, saved.keep_saving) },
   )
   if not has_listened { tasks.quit(1) }
 }

@@ -880,6 +880,161 @@ test "a share that has to be said again after doubt has a note only if that's so
   })
 }
 
+// ## Drills
+
+const boat = "my father kept his silence in a boat"
+const jar_cue = "FOR 5 Cy: My mother kept her papers in a jar\n"
+
+// Waits, and returns what has arrived on the named connection since it was last read.
+fn receive_after(time: Duration, connection: Str) -> Text {
+  wait(time)
+  hide_times(receive(connection))
+}
+
+test "each round of a drill is a pass of its own, five seconds after the last" {
+  with_script(flood, () => {
+    join(["Ana"])
+    expect send("Ana", "/drill 5 6") == "DRILL 5 to 6\nSTART 5\n"
+    expect receive_after(3s, "Ana") == jar_cue
+    report = "WORDS 6 Ana: my father kept [her] silence in a boat\n(times)\n"
+    expect hide_times(send("Ana", "my father kept her silence in a boat"))
+      == "SAID 6 Ana: my father kept her silence in a boat\nEND finished\n{report}"
+    expect send("Ana", boat) == "SAID - Ana: {boat}\n"
+    expect hide_times(send("Ana", "/report")) == report
+    expect receive_after(4_500ms, "Ana") == ""
+    expect receive_after(100ms, "Ana") == "START 5\n"
+    expect receive_after(3s, "Ana") == jar_cue
+  })
+}
+
+test "a drill that's refused changes nothing" {
+  numbers =
+    each("6 5", "1 1", "11 20", "9 9", "2", "", "0 4", "two 4", "2 4 0", "2 4 10", "2 4 1 1")
+  with_script(flood, () => {
+    join(["Ana"])
+    reply = send("Ana", "/drill {numbers}")
+    expect reply.starts_with("ERR ") and reply.lines().size == 1
+    expect send("Ana", "/who\n/start") == "HERE Ana\nABSENT Ben Cy\nSTART 2\n"
+    expect send("Ana", "/drill 2 4\n/who")
+      == "ERR a pass is under way; /stop ends it\nHERE Ana\nABSENT Ben Cy\nPLACE 2\n"
+  })
+}
+
+test "a drill is shown while it lasts, and can be stopped in a round or between two" {
+  with_script(flood, () => {
+    join(["Ana"])
+    expect send("Ana", "/drill 1 99") == "DRILL 2 to 10\nSTART 2\n"
+    expect send("Ana", "/who") == "HERE Ana\nABSENT Ben Cy\nPLACE 2\nDRILL 2 to 10\n"
+    expect hide_times(send("Ana", "/stop")) == "END stopped\n(times)\nDRILL stopped\n"
+    expect hide_times(send("Ana", "/drill 2 2\n/skip"))
+      == "DRILL 2 to 2\nSTART 2\nPLACE end\nEND finished\nMISSED 2 Ana skipped\n(times)\n"
+    expect send("Ben", "/join Ben").ends_with("HERE Ana Ben\nABSENT Cy\nDRILL 2 to 2\n")
+    for command in ["/start", "/drill 2 4"] {
+      expect send("Ben", command) == "ERR a drill is under way; /stop ends it\n"
+    }
+
+    for command in ["/skip", "/prompt", "/goto 2"] {
+      expect send("Ben", command).starts_with("ERR no pass is under way")
+    }
+
+    expect send("Ben", "/stop") == "DRILL stopped\n"
+    expect receive_after(1m, "Ben") == ""
+    expect send("Ben", "/who") == "HERE Ana Ben\nABSENT Cy\n"
+  })
+}
+
+test "a cut in a drill has to land in the passage" {
+  with_script(flood, () => {
+    join(["Ana", "Ben"])
+    _ = send("Ana", "/drill 3 4")
+    for number in [1, 2, 5, 11] { expect send("Ana", "/goto {number}").starts_with("ERR ") }
+    expect send("Ana", "/goto 4") == "PLACE 4\n"
+    expect send("Ana", "/stop\n/drill 2 4\n/goto 1").ends_with("START 2\nPLACE 2\n")
+  })
+}
+
+test "a drill stops if nobody in the passage is there when the next round is due" {
+  comes_back = each(false, true)
+  with_script(flood, () => {
+    join(["Ana", "Ben"])
+    _ = send("Ben", "/drill 9 9\n/quit")
+    close("Ben")
+    expect receive_after(2s, "Ana")
+      .contains("LEFT Ben\nFOR 9 Ben: So we grew gills\nEND finished\n")
+    if comes_back { join(["Ben"]) }
+    expect receive_after(5s, "Ana")
+      == if comes_back { "JOINED Ben\nSTART 9\n" } else { "DRILL stopped\n" }
+  })
+}
+
+test "the pause between rounds runs on while nobody is connected" {
+  with_script(flood, () => {
+    join(["Ana"])
+    _ = send("Ana", "/drill 2 2\n/skip")
+    close("Ana")
+    wait(6s)
+    expect send("Ana", "/join Ana").ends_with("ABSENT Ben Cy\n")
+  })
+}
+
+test "a report keeps its line numbers when the next pass has other lines" {
+  with_script(flood, () => {
+    join(["Ana"])
+    expect hide_times(send("Ana", "/start\n/skip\n/stop\n/drill 6 6\n/report"))
+      .ends_with("START 6\nMISSED 2 Ana skipped\n(times)\n")
+    expect hide_times(send("Ana", "/skip\n/stop\n/start\n/report"))
+      .ends_with("START 2\nMISSED 6 Ana skipped\n(times)\n")
+  })
+}
+
+test "a drill teaches the pace of its own verse of a refrain, and gives the whole poem's time" {
+  with_script("Ana: we rise\nBen: up\nAna: we rise\nBen: down", () => {
+    join(["Ana"])
+    _ = send("Ana", "/start")
+    wait(20s)
+    expect send("Ana", "we rise\n/stop\n/drill 3 3").contains("LIKELY 0:41\n")
+    wait(10s)
+    expect send("Ana", "we rise").contains("END finished\nTOOK 0:10\nLIKELY 0:31\n")
+  })
+}
+
+test "a restart loses a drill" {
+  with_script(flood, () => {
+    join(["Ana"])
+    _ = send("Ana", "/drill 2 4")
+    send_sigterm()
+    come_back()
+    expect send("Ana", "/who\n/start") == "HERE Ana\nABSENT Ben Cy\nSTART 2\n"
+  })
+}
+
+test "when everyone asks for a drill at once, there's one" {
+  with_script(flood, () => {
+    names = ["Ana", "Ben", "Cy"]
+    join(names)
+    first = simulate(only: [], () => tasks.map(names, name => send(name, "/drill 4 4")))
+    heard = List.filled_by(3, i => first[i] + receive(names[i]))
+    expect heard.all(text => text.count("DRILL 4 to 4\nSTART 4\n") == 1)
+    expect heard.count(text => text.contains("ERR a pass is under way")) == 2
+  })
+}
+
+test "a drill that's stopped just as its next round is due has that round stopped, or none" {
+  with_script(flood, () => {
+    join(["Ana"])
+    _ = send("Ana", "/drill 2 2\n/skip")
+    delay = each(4_899ms, 4_900ms, 4_901ms)
+    first = simulate(only: [], () => {
+      wait(delay)
+      send("Ana", "/stop")
+    })
+
+    wait(1m)
+    heard = hide_times(first + receive("Ana"))
+    expect heard == "DRILL stopped\n" or heard == "START 2\nEND stopped\n(times)\nDRILL stopped\n"
+  })
+}
+
 // ## The rules, as a listener sees them
 
 type Choice = Size where it < 15

@@ -1,6 +1,6 @@
-// What the rehearsal tells its performers. A line is a position in the script's list.
+// What the rehearsal tells its performers. A line is a position in the stage's script.
 import ./follow { Heard, Miss, Note }
-import ./script { Voice }
+import ./script { Script, Voice }
 
 // Something that everyone is told.
 pub type Notice =
@@ -12,11 +12,14 @@ pub type Notice =
   | started(line: Size)
   | place(lines: List<Size>)  // It's uncertain if there are several.
   | ended(Report)
+  | drilling  // The stage's script is a passage that's being drilled.
+  | drill_stopped
 
 pub type Ending = finished | stopped
 
 // `likely` is the running time of the whole poem, however much of it this pass covered.
 pub data Report {
+  script: Frozen<Script>,  // The one that its lines are in, since the stage may go on to another.
   ending: Ending,
   misses: List<Miss>,
   notes: List<Note>,
@@ -29,6 +32,10 @@ pub table Refusal | message: Str {
   no_pass         | "no pass is under way; /start begins one"
   under_way       | "a pass is under way; /stop ends it"
   no_such_line    | "the script ends before that line"
+  between_rounds  | "a drill is under way; /stop ends it"
+  empty_passage   | "the script has no line in that passage"
+  nobody_in_it    | "nobody who's here has a part in that passage"
+  outside_passage | "that line is outside the passage that's being drilled"
   unsure          | "the place is uncertain; say a line that settles it, or /goto N"
   on_its_way      | "that line is an absent member's, and is on its way"
   already_given   | "that line has already been given in this pass; /skip goes on without it"

@@ -10,6 +10,7 @@ pub type Request = act(Input) | who | report | help | quit | blank | unknown | t
 pub const help = """
   HELP (any line)  says it to everyone
   HELP /start [N]  begins a pass, from the top or from line N of the script
+  HELP /drill FROM TO  repeats those lines, in rounds
   HELP /prompt     has the relay speak the line that's due
   HELP /skip       goes on without the line that's due
   HELP /goto N     moves the pass to line N
@@ -30,6 +31,7 @@ pub fn parse(voice: Voice, line: [u8]) -> Request {
   match words {
     ["/start"] => :act(:start(1))
     ["/start", word] if parse_number(word) is some(number) => :act(:start(number))
+    ["/drill", from, to] => parse_drill(from, to) else :unknown
     ["/goto", word] if parse_number(word) is some(number) => :act(:go_to(number))
     ["/prompt"] => :act(:prompt)
     ["/skip"] => :act(:skip)
@@ -40,6 +42,10 @@ pub fn parse(voice: Voice, line: [u8]) -> Request {
     ["/quit"] => :quit
     else => :unknown
   }
+}
+
+fn parse_drill(from: Str, to: Str) -> Request? {
+  :act(:drill(try parse_number(from), try parse_number(to)))
 }
 
 fn parse_number(word: Str) -> Int? {
@@ -82,11 +88,14 @@ fn notice_text(poem: Script, notice: Notice) -> Text {
     :started(line) => "START {label(poem, line)}\n"
     :place([line]) => "PLACE {label(poem, line)}\n"
     :place(lines) => "UNSURE {lines.map(line => label(poem, line)).join(" or ")}\n"
-    :ended(report) => "END {report.ending.name}\n{report_text(poem, report)}"
+    :ended(report) => "END {report.ending.name}\n{report_text(report)}"
+    :drilling => "DRILL {label(poem, 0)} to {label(poem, poem.lines.size - 1)}\n"
+    :drill_stopped => "DRILL stopped\n"
   }
 }
 
-fn report_text(poem: Script, report: Report) -> Text {
+fn report_text(report: Report) -> Text {
+  poem = report.script.value
   var text = ""
   for miss in report.misses {
     text.add("MISSED {label(poem, miss.line)} {poem.cast[miss.voice]} {miss.mark.name}\n")
@@ -126,10 +135,11 @@ pub fn status_text(rehearsal: Rehearsal) -> Text {
   }
 
   place = rehearsal.pass.map(current => notice_text(poem, :place(current.follower.lines())))
-  "{here}\n{absent}\n{place else ""}"
+  drill = if rehearsal.drill is none { "" } else { notice_text(poem, :drilling) }
+  "{here}\n{absent}\n{place else ""}{drill}"
 }
 
 pub fn last_report_text(rehearsal: Rehearsal) -> Text {
   report = rehearsal.last_report else return "ERR no pass has ended yet\n"
-  report_text(rehearsal.stage.script.value, report)
+  report_text(report)
 }

@@ -1,4 +1,5 @@
 // The rules of a rehearsal. Nothing here waits, or knows about connections.
+import ./drill { Drill }
 import ./follow
 import ./notice { Ending, Notice, Refusal, Report }
 import ./pace { Paces }
@@ -11,6 +12,7 @@ pub type Input =
   | leave(Voice)
   | say(Voice, Text)
   | start(number: Int)  // A number is a line's number in the script's file.
+  | drill(from: Int, to: Int)
   | go_to(number: Int)
   | skip
   | prompt
@@ -18,14 +20,19 @@ pub type Input =
   | tick  // Time has passed.
 
 pub type Rehearsal {
+  pub readonly poem: Frozen<Script>,
+
+  // Its script is that of the latest pass: the whole poem, or the passage that was drilled. It only
+  // changes as a pass starts, so the output of the step that ends one can still be read against it.
   pub readonly stage: Stage,
   pub readonly pass: Pass? = none,
+  pub readonly drill: Drill? = none,
   pub readonly last_report: Report? = none,
   pub readonly paces: Paces,
 }
 
 pub fn Rehearsal.new(take script: Frozen<Script>, take paces: Paces) -> Rehearsal {
-  Rehearsal { stage: Stage { script }, paces }
+  Rehearsal { poem: script, stage: Stage { script }, paces }
 }
 
 pub fn Rehearsal.mark_saved(edit self, rows: [(pace.Key, pace.History)]) { @paces.mark_saved(rows) }
@@ -182,9 +189,10 @@ pub fn Rehearsal.apply(edit self, input: Input, now: MonotonicTime) -> Output fa
     :leave(voice) => @leave(voice, now)
     :say(voice, text) => @say(voice, text, now)
     :start(number) => @start(number, now)
+    :drill(from, to) => @start_drill(from, to, now)
     :go_to(number) => {
       edit current = @pass else fail Refusal.no_pass
-      current.go_to(@stage, find_line(@stage, number), now)
+      current.go_to(@stage, find_line(@poem.value, @stage, number), now)
     }
     :skip => {
       edit current = @pass else fail Refusal.no_pass
@@ -194,13 +202,11 @@ pub fn Rehearsal.apply(edit self, input: Input, now: MonotonicTime) -> Output fa
       edit current = @pass else fail Refusal.no_pass
       current.prompt(@stage)
     }
-    :stop => Output { notices: @end_pass(:stopped, now) }
+    :stop => @stop(now)
     :tick => @tick(now)
   }
 
-  if @pass is some(current) and current.is_over(@stage) {
-    output.notices.append(@end_pass(:finished, now))
-  }
+  if @pass is some(current) and current.is_over(@stage) { output.notices.append(@finish(now)) }
 
   output
 }
@@ -236,7 +242,11 @@ pub fn Rehearsal.supply_time(self) -> MonotonicTime? {
   current.cued_at + @paces.time_for(@stage.script.value, @stage.script.lines[line])
 }
 
+// When a tick will next have something to do, unless something happens first.
+pub fn Rehearsal.wake_time(self) -> MonotonicTime? { @supply_time() else @next_round_time() }
+
 fn Rehearsal.tick(edit self, now: MonotonicTime) -> Output {
+  if @next_round_time() is some(time) and time <= now { return @next_round(now) }
   is_time = @supply_time() is some(time) and time <= now
   if is_time and edit @pass is some(current) { current.supply(@stage, now) } else { Output {} }
 }
@@ -259,26 +269,81 @@ fn Rehearsal.say(edit self, voice: Voice, text: Str, now: MonotonicTime) -> Outp
 }
 
 fn Rehearsal.start(edit self, number: Int, now: MonotonicTime) -> Output {
+  @check_idle()
+  line = @poem.find_line(number) else fail Refusal.no_such_line
+  @stage.script = @poem
+  Output { notices: [@begin_pass(line, now)] }
+}
+
+fn Rehearsal.check_idle(self) {
   if @pass is not none { fail Refusal.under_way }
-  line = find_line(@stage, number)
+  if @drill is not none { fail Refusal.between_rounds }
+}
+
+fn Rehearsal.begin_pass(edit self, line: Size, now: MonotonicTime) -> Notice {
   @pass = Pass(@stage, line, now)
-  Output { notices: [:started(line)] }
+  :started(line)
 }
 
-fn find_line(stage: Stage, number: Int) -> Size {
-  stage.script.find_line(number) else fail Refusal.no_such_line
+// Returns the position on the stage of the poem's first line at or after this number.
+fn find_line(poem: Script, stage: Stage, number: Int) -> Size {
+  target = poem.lines[poem.find_line(number) else fail Refusal.no_such_line]
+  stage.script.lines.find_where(line => line.number == target.number)
+    else fail Refusal.outside_passage
 }
 
-fn Rehearsal.end_pass(edit self, ending: Ending, now: MonotonicTime) -> List<Notice> {
+fn Rehearsal.stop(edit self, now: MonotonicTime) -> Output {
+  if @drill.take() is none {
+    return Output { notices: [:ended(@end_pass(:stopped, now))] }
+  }
+
+  if @pass is none { return Output { notices: [:drill_stopped] } }
+  Output { notices: [:ended(@end_pass(:stopped, now)), :drill_stopped] }
+}
+
+fn Rehearsal.finish(edit self, now: MonotonicTime) -> List<Notice> {
+  report = @end_pass(:finished, now)
+  if edit @drill is some(drill) { drill.finish_round(now) }
+  [:ended(report)]
+}
+
+fn Rehearsal.end_pass(edit self, ending: Ending, now: MonotonicTime) -> Report {
   current = @pass.take() else fail Refusal.no_pass
   report = Report {
+    script: @stage.script,
     ending,
     took: now - current.began_at,
     notes: current.follower.notes(@stage),
     misses: current.end(@stage, now),
-    likely: @paces.running_time(@stage.script.value),
+    likely: @paces.running_time(@poem.value),
   }
 
   @last_report = report
-  [:ended(report)]
+  report
+}
+
+// ## Drills
+
+fn Rehearsal.start_drill(edit self, from: Int, to: Int, now: MonotonicTime) -> Output {
+  @check_idle()
+  passage = @poem.excerpt(from, to)
+  if passage.lines.is_empty() { fail Refusal.empty_passage }
+  if not @has_performer_for(passage) { fail Refusal.nobody_in_it }
+  @stage.script = Frozen.of(passage)
+  @drill = Drill(now)
+  Output { notices: [:drilling, @begin_pass(0, now)] }
+}
+
+fn Rehearsal.has_performer_for(self, passage: Script) -> Bool {
+  @stage.present.any(voice => passage.has_part_for(voice))
+}
+
+fn Rehearsal.next_round_time(self) -> MonotonicTime? {
+  if @pass is none { @drill?.rests_until } else { none }
+}
+
+fn Rehearsal.next_round(edit self, now: MonotonicTime) -> Output {
+  if @has_performer_for(@stage.script.value) { return Output { notices: [@begin_pass(0, now)] } }
+  @drill = none
+  Output { notices: [:drill_stopped] }
 }

@@ -93,26 +93,26 @@ fn Room.apply(edit self, edit tx: Tx, input: Input) {
 
 // ## The relay's turn
 
-// Speaks for absent members when their time comes, until it's canceled.
-pub fn supply_lines() {
+// Speaks for absent members and starts a drill's rounds when their time comes, until it's canceled.
+pub fn keep_time() {
   while not tasks.is_canceled() {
-    tasks.isolated(await_next_supply) catch why {
-      Log.line("can't supply a line: {why}")
+    tasks.isolated(await_next_tick) catch why {
+      Log.line("can't supply a line or start a round: {why}")
       _ = tasks.sleep(1s)
     }
   }
 }
 
 // Returns early if that time changes.
-fn await_next_supply() {
-  planned = supply_time()
+fn await_next_tick() {
+  planned = wake_time()
   delay = if planned is some(time) { time - Clock.monotonic() } else { forever }
-  if rehearsal_changed.wait_until(delay, () => supply_time() != planned) { return }
+  if rehearsal_changed.wait_until(delay, () => wake_time() != planned) { return }
   shared_state.change(Shared, (state, tx) => state.apply_always(edit tx, :tick))
 }
 
-fn supply_time() -> MonotonicTime? {
-  shared_state.read(Shared, state => state.rehearsal.supply_time())
+fn wake_time() -> MonotonicTime? {
+  shared_state.read(Shared, state => state.rehearsal.wake_time())
 }
 
 // ## Outboxes

@@ -139,6 +139,15 @@ pub fn Script.find_line(self, number: Int) -> Size? {
   @lines.find_where(line => line.number >= number)
 }
 
+// The script with only the lines whose numbers are in this range. They keep their numbers and ids.
+pub fn Script.excerpt(self, from: Int, to: Int) -> Script {
+  Script { cast: @cast, lines: @lines.filter(line => from <= line.number <= to) }
+}
+
+pub fn Script.has_part_for(self, voice: Voice) -> Bool {
+  @lines.any(line => line.voices.has(voice))
+}
+
 // A line, by its position in the script, that some typed words could be. It's exact if they have
 // just its letters, so that not even a typo has to be forgiven.
 pub data Fit {

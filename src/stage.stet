@@ -1,4 +1,4 @@
-// The script, and which of its cast are connected.
+// The script that a pass follows, and which of its cast are connected.
 import ./script { Script, Voice }
 
 pub data Stage { script: Frozen<Script>, present: Set<Voice> = Set() }
