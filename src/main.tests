@@ -175,6 +175,7 @@ test "a bad line costs a performer nothing but that line" {
     expect send("Ana", " ") == ""
     expect send("Ana", "hi\rLEFT Ben\u{1b}") == "SAID - Ana: hi LEFT Ben\n"
     expect send("Ana", "/help").contains("HELP /quit")
+    expect send("Ana", "/help").contains("HELP /drill FROM TO [TIMES]")
   })
 }
 
@@ -891,19 +892,29 @@ fn receive_after(time: Duration, connection: Str) -> Text {
   hide_times(receive(connection))
 }
 
-test "each round of a drill is a pass of its own, five seconds after the last" {
+test "a drill goes on, a pass at a time, until enough rounds in a row are clean" {
   with_script(flood, () => {
     join(["Ana"])
-    expect send("Ana", "/drill 5 6") == "DRILL 5 to 6\nSTART 5\n"
+    expect send("Ana", "/drill 5 6 2") == "DRILL 5 to 6\nSTART 5\n"
     expect receive_after(3s, "Ana") == jar_cue
     report = "WORDS 6 Ana: my father kept [her] silence in a boat\n(times)\n"
     expect hide_times(send("Ana", "my father kept her silence in a boat"))
-      == "SAID 6 Ana: my father kept her silence in a boat\nEND finished\n{report}"
+      == "SAID 6 Ana: my father kept her silence in a boat\nEND finished\n{report}CLEAN 0 of 2\n"
     expect send("Ana", boat) == "SAID - Ana: {boat}\n"
     expect hide_times(send("Ana", "/report")) == report
     expect receive_after(4_500ms, "Ana") == ""
     expect receive_after(100ms, "Ana") == "START 5\n"
-    expect receive_after(3s, "Ana") == jar_cue
+    for round, streak in [1, 0, 1, 2] {
+      expect receive_after(9s, "Ana") == if round == 0 { jar_cue } else { "START 5\n{jar_cue}" }
+      if round == 1 { expect send("Ana", "/prompt").starts_with("PROMPT 6 Ana: ") }
+      missed = if round == 1 { "MISSED 6 Ana prompted\n" } else { "" }
+      done = if round == 3 { "DRILL done\n" } else { "" }
+      expect hide_times(send("Ana", boat))
+        == "SAID 6 Ana: {boat}\nEND finished\n{missed}(times)\nCLEAN {streak} of 2\n{done}"
+    }
+
+    expect receive_after(1m, "Ana") == ""
+    expect send("Ana", "/start") == "START 2\n"
   })
 }
 
@@ -927,7 +938,7 @@ test "a drill is shown while it lasts, and can be stopped in a round or between 
     expect send("Ana", "/who") == "HERE Ana\nABSENT Ben Cy\nPLACE 2\nDRILL 2 to 10\n"
     expect hide_times(send("Ana", "/stop")) == "END stopped\n(times)\nDRILL stopped\n"
     expect hide_times(send("Ana", "/drill 2 2\n/skip"))
-      == "DRILL 2 to 2\nSTART 2\nPLACE end\nEND finished\nMISSED 2 Ana skipped\n(times)\n"
+      == "DRILL 2 to 2\nSTART 2\nPLACE end\nEND finished\nMISSED 2 Ana skipped\n(times)\nCLEAN 0 of 1\n"
     expect send("Ben", "/join Ben").ends_with("HERE Ana Ben\nABSENT Cy\nDRILL 2 to 2\n")
     for command in ["/start", "/drill 2 4"] {
       expect send("Ben", command) == "ERR a drill is under way; /stop ends it\n"
@@ -953,6 +964,69 @@ test "a cut in a drill has to land in the passage" {
   })
 }
 
+test "a round that someone left isn't clean, though the next can be without them" {
+  with_script(flood, () => {
+    join(["Ana", "Ben"])
+    _ = send("Ana", "/drill 8 9\n{refrain}")
+    expect send("Ben", refrain).ends_with("WITH 8 Cy\n")
+    _ = receive("Ana")
+    _ = send("Ben", "/quit")
+    ending = "FOR 9 Ben: So we grew gills\nEND finished\n(times)\n"
+    expect receive_after(10s, "Ana") == "LEFT Ben\n{ending}CLEAN 0 of 1\nSTART 8\n"
+    expect hide_times(send("Ana", refrain)) + receive_after(10s, "Ana")
+      == "SAID 8 Ana: {refrain}\nWITH 8 Ben+Cy\n{ending}CLEAN 1 of 1\nDRILL done\n"
+  })
+}
+
+const steps = """
+  Ana: one for the money
+  Ana: two to show
+  Ana+Ben: three get ready
+  Ben: now go cat go
+  Cy: outside
+  """
+
+// Each of these comes after Ana's first two lines, and leaves their shared line due.
+test "a round with nothing in its report may still not be clean" {
+  (connection, lines, streak) = each(
+    ("Ana", "sorry, wait", 1),
+    ("Ana", "two to go", 1),  // It's only said again.
+    ("Ana", "/goto 5\n/start\n/who", 1),
+    ("Cy", "/join Cy\n/quit", 1),
+    ("Ana", "one for the money\ntwo to show", 0),
+    ("Ana", "three get ready\ntwo to show", 0),
+    ("Ana", "/goto 2\ntwo to show", 0),
+    ("Ana", "/goto 3", 0),
+    ("phone", "/join Ben", 0),
+  )
+  with_script(steps, () => {
+    join(["Ana", "Ben"])
+    _ = send("Ana", "/drill 1 4 2\none for the money\ntwo to show")
+    _ = send(connection, lines)
+    _ = send("Ana", "three get ready")
+    _ = send(if connection == "phone" { "phone" } else { "Ben" }, "three get ready\nnow go cat go")
+    expect receive_after(1s, "Ana").ends_with("END finished\n(times)\nCLEAN {streak} of 2\n")
+  })
+}
+
+test "a round isn't clean if even an absent member's line is skipped" {
+  with_script(flood, () => {
+    join(["Ana"])
+    expect hide_times(send("Ana", "/drill 5 6\n/skip\n{boat}"))
+      .ends_with("END finished\n(times)\nCLEAN 0 of 1\n")
+  })
+}
+
+test "a round isn't clean after doubt, though it's settled with nothing missed" {
+  with_script(harbor, () => {
+    join(["Ana", "Ben"])
+    expect send("Ana", "/drill 2 5\nwe love").ends_with("UNSURE 3 or end\n")
+    _ = send("Ben", "in the cracks of the city")
+    expect hide_times(send("Ana", "sirens calling out tonight\nwe love"))
+      .ends_with("END finished\n(times)\nCLEAN 0 of 1\n")
+  })
+}
+
 test "a drill stops if nobody in the passage is there when the next round is due" {
   comes_back = each(false, true)
   with_script(flood, () => {
@@ -960,7 +1034,7 @@ test "a drill stops if nobody in the passage is there when the next round is due
     _ = send("Ben", "/drill 9 9\n/quit")
     close("Ben")
     expect receive_after(2s, "Ana")
-      .contains("LEFT Ben\nFOR 9 Ben: So we grew gills\nEND finished\n")
+      .ends_with("LEFT Ben\nFOR 9 Ben: So we grew gills\nEND finished\n(times)\nCLEAN 0 of 1\n")
     if comes_back { join(["Ben"]) }
     expect receive_after(5s, "Ana")
       == if comes_back { "JOINED Ben\nSTART 9\n" } else { "DRILL stopped\n" }

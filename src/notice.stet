@@ -13,6 +13,8 @@ pub type Notice =
   | place(lines: List<Size>)  // It's uncertain if there are several.
   | ended(Report)
   | drilling  // The stage's script is a passage that's being drilled.
+  | round_counted(streak: Size, goal: Size)
+  | drill_done
   | drill_stopped
 
 pub type Ending = finished | stopped
@@ -23,6 +25,7 @@ pub data Report {
   ending: Ending,
   misses: List<Miss>,
   notes: List<Note>,
+  was_straight: Bool,  // See Pass.is_straight.
   took: Duration,
   likely: Duration,
 }

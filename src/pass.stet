@@ -17,6 +17,10 @@ pub type Pass {
   pub readonly cued_at: MonotonicTime,    // When the line that's due became so.
   pub readonly given: Set<Size> = Set(),  // The lines that the relay has spoken.
 
+  // There has been no doubt, the place has never gone back or been moved by a command, and nobody
+  // with a part has joined or left.
+  pub readonly is_straight: Bool = true,
+
   // Those whose time for the line that's due would be a fair one: they've been here since its cue,
   // and haven't yet said it or been prompted.
   timed: Set<Voice>,
@@ -76,6 +80,9 @@ pub fn Pass.hear(
     @time_line(stage, edit paces, voice, line, now)
   }
 
+  went_back = heard is :line(line, :elsewhere) and line < before[0]
+  if heard is :unsure or after.size > 1 or went_back { @is_straight = false }
+
   var notices: List<Notice> = [:said(voice, heard, text)]
   if after == before { return Output { notices } }
   @cue(stage, now)
@@ -107,6 +114,11 @@ fn Pass.time_line(
   }
 }
 
+// Call this whenever someone joins or leaves, even if it's only to change their connection.
+pub fn Pass.note_coming_or_going(edit self, stage: Stage, voice: Voice) {
+  if stage.script.has_part_for(voice) { @is_straight = false }
+}
+
 // Call this once the stage has the performer.
 pub fn Pass.welcome(edit self, stage: Stage, now: MonotonicTime) {
   // The pass stood still while nobody was here.
@@ -133,6 +145,7 @@ pub fn Pass.skip(edit self, stage: Stage, now: MonotonicTime) -> Output {
 
 // This is a cut that the group chose, so nobody misses a cue by it.
 pub fn Pass.go_to(edit self, stage: Stage, line: Size, now: MonotonicTime) -> Output {
+  @is_straight = false
   @follower.go_to(stage, line)
   @cue(stage, now)
   Output { notices: [:place(@follower.lines())] }

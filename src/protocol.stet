@@ -1,5 +1,6 @@
 // The lines that go over a connection, in both directions.
 import unicode
+import ./drill { Goal }
 import ./notice { Notice, Report }
 import ./pass { Output, Speech }
 import ./rehearsal { Input, Rehearsal }
@@ -10,13 +11,15 @@ pub type Request = act(Input) | who | report | help | quit | blank | unknown | t
 pub const help = """
   HELP (any line)  says it to everyone
   HELP /start [N]  begins a pass, from the top or from line N of the script
-  HELP /drill FROM TO  repeats those lines, in rounds
+  HELP /drill FROM TO [TIMES]  repeats those lines until TIMES rounds in a row (1 to 9, or 1) are clean
+  HELP             a round is clean if it goes straight through, with no missed cue, note or doubt
   HELP /prompt     has the relay speak the line that's due
   HELP /skip       goes on without the line that's due
   HELP /goto N     moves the pass to line N
-  HELP /stop       ends the pass early
+  HELP /stop       ends the pass early, or ends the drill
   HELP /report     shows the last pass's report again
-  HELP /who        shows who is here, and the place
+  HELP             its WORDS notes have each [wrong] or [extra] word in brackets, and [] for a missing one
+  HELP /who        shows who is here, the place and any drill
   HELP /quit       leaves
 
   """
@@ -31,7 +34,8 @@ pub fn parse(voice: Voice, line: [u8]) -> Request {
   match words {
     ["/start"] => :act(:start(1))
     ["/start", word] if parse_number(word) is some(number) => :act(:start(number))
-    ["/drill", from, to] => parse_drill(from, to) else :unknown
+    ["/drill", from, to] => parse_drill(from, to, "1") else :unknown
+    ["/drill", from, to, times] => parse_drill(from, to, times) else :unknown
     ["/goto", word] if parse_number(word) is some(number) => :act(:go_to(number))
     ["/prompt"] => :act(:prompt)
     ["/skip"] => :act(:skip)
@@ -44,8 +48,9 @@ pub fn parse(voice: Voice, line: [u8]) -> Request {
   }
 }
 
-fn parse_drill(from: Str, to: Str) -> Request? {
-  :act(:drill(try parse_number(from), try parse_number(to)))
+fn parse_drill(from: Str, to: Str, times: Str) -> Request? {
+  goal = try Goal.of(try times.to_int())
+  :act(:drill(try parse_number(from), try parse_number(to), goal))
 }
 
 fn parse_number(word: Str) -> Int? {
@@ -90,6 +95,8 @@ fn notice_text(poem: Script, notice: Notice) -> Text {
     :place(lines) => "UNSURE {lines.map(line => label(poem, line)).join(" or ")}\n"
     :ended(report) => "END {report.ending.name}\n{report_text(report)}"
     :drilling => "DRILL {label(poem, 0)} to {label(poem, poem.lines.size - 1)}\n"
+    :round_counted(streak, goal) => "CLEAN {streak} of {goal}\n"
+    :drill_done => "DRILL done\n"
     :drill_stopped => "DRILL stopped\n"
   }
 }

@@ -1,5 +1,5 @@
 // The rules of a rehearsal. Nothing here waits, or knows about connections.
-import ./drill { Drill }
+import ./drill { Drill, Goal }
 import ./follow
 import ./notice { Ending, Notice, Refusal, Report }
 import ./pace { Paces }
@@ -12,7 +12,7 @@ pub type Input =
   | leave(Voice)
   | say(Voice, Text)
   | start(number: Int)  // A number is a line's number in the script's file.
-  | drill(from: Int, to: Int)
+  | drill(from: Int, to: Int, goal: Goal)
   | go_to(number: Int)
   | skip
   | prompt
@@ -189,7 +189,7 @@ pub fn Rehearsal.apply(edit self, input: Input, now: MonotonicTime) -> Output fa
     :leave(voice) => @leave(voice, now)
     :say(voice, text) => @say(voice, text, now)
     :start(number) => @start(number, now)
-    :drill(from, to) => @start_drill(from, to, now)
+    :drill(from, to, goal) => @start_drill(from, to, goal, now)
     :go_to(number) => {
       edit current = @pass else fail Refusal.no_pass
       current.go_to(@stage, find_line(@poem.value, @stage, number), now)
@@ -252,14 +252,23 @@ fn Rehearsal.tick(edit self, now: MonotonicTime) -> Output {
 }
 
 fn Rehearsal.join(edit self, voice: Voice, now: MonotonicTime) -> Output {
-  if @stage.present.add(voice) and edit @pass is some(current) { current.welcome(@stage, now) }
+  is_new = @stage.present.add(voice)
+  if edit @pass is some(current) {
+    current.note_coming_or_going(@stage, voice)
+    if is_new { current.welcome(@stage, now) }
+  }
+
   Output { notices: [:joined(voice)] }
 }
 
 fn Rehearsal.leave(edit self, voice: Voice, now: MonotonicTime) -> Output {
   @stage.present.swap_remove(voice)
   var notices: List<Notice> = [:left(voice)]
-  if edit @pass is some(current) { notices.append(current.see_off(@stage, now)) }
+  if edit @pass is some(current) {
+    current.note_coming_or_going(@stage, voice)
+    notices.append(current.see_off(@stage, now))
+  }
+
   Output { notices }
 }
 
@@ -303,8 +312,15 @@ fn Rehearsal.stop(edit self, now: MonotonicTime) -> Output {
 
 fn Rehearsal.finish(edit self, now: MonotonicTime) -> List<Notice> {
   report = @end_pass(:finished, now)
-  if edit @drill is some(drill) { drill.finish_round(now) }
-  [:ended(report)]
+  edit drill = @drill else return [:ended(report)]
+  drill.finish_round(report, now)
+  var notices: List<Notice> = [:ended(report), :round_counted(drill.streak, drill.goal)]
+  if drill.is_done() {
+    @drill = none
+    notices.push(:drill_done)
+  }
+
+  notices
 }
 
 fn Rehearsal.end_pass(edit self, ending: Ending, now: MonotonicTime) -> Report {
@@ -313,6 +329,7 @@ fn Rehearsal.end_pass(edit self, ending: Ending, now: MonotonicTime) -> Report {
     script: @stage.script,
     ending,
     took: now - current.began_at,
+    was_straight: current.is_straight,
     notes: current.follower.notes(@stage),
     misses: current.end(@stage, now),
     likely: @paces.running_time(@poem.value),
@@ -324,13 +341,13 @@ fn Rehearsal.end_pass(edit self, ending: Ending, now: MonotonicTime) -> Report {
 
 // ## Drills
 
-fn Rehearsal.start_drill(edit self, from: Int, to: Int, now: MonotonicTime) -> Output {
+fn Rehearsal.start_drill(edit self, from: Int, to: Int, goal: Goal, now: MonotonicTime) -> Output {
   @check_idle()
   passage = @poem.excerpt(from, to)
   if passage.lines.is_empty() { fail Refusal.empty_passage }
   if not @has_performer_for(passage) { fail Refusal.nobody_in_it }
   @stage.script = Frozen.of(passage)
-  @drill = Drill(now)
+  @drill = Drill(goal, now)
   Output { notices: [:drilling, @begin_pass(0, now)] }
 }
 
