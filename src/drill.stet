@@ -1,6 +1,8 @@
 // Repeats a passage until enough rounds in a row are clean. Each round is a pass whose script has
 // only the passage's lines.
 import ./notice { Report }
+import ./script { Script, Voice }
+import ./words { Phrase }
 
 const pause = 5s
 
@@ -23,4 +25,15 @@ pub fn Drill.is_done(self) -> Bool { @streak >= @goal }
 
 fn is_clean(report: Report) -> Bool {
   report.was_straight and report.misses.is_empty() and report.notes.is_empty()
+}
+
+// Whether the words spell a line of this voice's outside the passage, but would pass for one inside
+// by a typo. No note would show that, so they're taken for chatter.
+pub fn is_outside_verse(poem: Script, passage: Script, voice: Voice, text: Str) -> Bool {
+  typed = Phrase(text)
+  poem.is_spelled_by(voice, typed)
+    and not passage.is_spelled_by(voice, typed)
+    and passage.lines.any(
+      line => line.voices.has(voice) and line.phrase.find_slips(typed)?.count == 0
+    )
 }

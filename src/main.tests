@@ -1027,6 +1027,49 @@ test "a round isn't clean after doubt, though it's settled with nothing missed" 
   })
 }
 
+test "a verse outside the passage causes no doubt" {
+  with_script(origins, () => {
+    join(["Ana"])
+    _ = send("Ana", "/drill 1 2")
+    expect send("Ana", "/goto 4") == "ERR that line is outside the passage that's being drilled\n"
+    expect send("Ana", "we live") == "SAID - Ana: we live\n"
+    expect send("Ana", "i am from the fire") == "SAID 1 Ana: i am from the fire\n"
+    expect receive_after(3s, "Ana") == """
+      FOR 2 Ben: Carry me home
+      END finished
+      WORDS 1 Ana: i am from the [fire]
+      (times)
+      CLEAN 0 of 1
+
+      """
+  })
+}
+
+test "the letters of a verse outside the passage aren't taken for a typo in one inside" {
+  with_script(origins, () => {
+    join(["Ana"])
+    _ = send("Ana", "/drill 5 6")
+    expect send("Ana", "we love") == "SAID - Ana: we love\n"
+    expect receive_after(10s, "Ana") == ""
+    expect send("Ana", "we lave") == "SAID 5 Ana: we lave\n"
+    expect receive_after(1m, "Ana")
+      == "FOR 6 Ben: In the cracks of the city\nEND finished\n(times)\nCLEAN 1 of 1\nDRILL done\n"
+  })
+}
+
+test "only the speaker's own lines, outside and inside, make a verse chatter" {
+  (source, heard) = each(
+    ("Ana: we live\nBen: up\nBen: we love", "1"),
+    ("Ana: we love\nBen: up\nAna: we love", "1"),
+    ("Ana: we live\nBen: we love\nAna+Ben: we love", "-"),
+    ("Ana: we love it\nBen: we live\nAna: we love", "1"),
+  )
+  with_script(source, () => {
+    join(["Ana"])
+    expect send("Ana", "/drill 1 2\nwe love").ends_with("START 1\nSAID {heard} Ana: we love\n")
+  })
+}
+
 test "a drill stops if nobody in the passage is there when the next round is due" {
   comes_back = each(false, true)
   with_script(flood, () => {

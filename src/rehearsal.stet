@@ -273,8 +273,11 @@ fn Rehearsal.leave(edit self, voice: Voice, now: MonotonicTime) -> Output {
 }
 
 fn Rehearsal.say(edit self, voice: Voice, text: Str, now: MonotonicTime) -> Output {
-  edit current = @pass else return Output { notices: [:said(voice, :off_script, text)] }
-  current.hear(@stage, edit @paces, voice, text, now)
+  if not @is_outside_verse(voice, text) and edit @pass is some(current) {
+    return current.hear(@stage, edit @paces, voice, text, now)
+  }
+
+  Output { notices: [:said(voice, :off_script, text)] }
 }
 
 fn Rehearsal.start(edit self, number: Int, now: MonotonicTime) -> Output {
@@ -353,6 +356,10 @@ fn Rehearsal.start_drill(edit self, from: Int, to: Int, goal: Goal, now: Monoton
 
 fn Rehearsal.has_performer_for(self, passage: Script) -> Bool {
   @stage.present.any(voice => passage.has_part_for(voice))
+}
+
+fn Rehearsal.is_outside_verse(self, voice: Voice, text: Str) -> Bool {
+  @drill is not none and drill.is_outside_verse(@poem.value, @stage.script.value, voice, text)
 }
 
 fn Rehearsal.next_round_time(self) -> MonotonicTime? {

@@ -148,6 +148,11 @@ pub fn Script.has_part_for(self, voice: Voice) -> Bool {
   @lines.any(line => line.voices.has(voice))
 }
 
+// Whether the words have just the letters of one of this voice's lines.
+pub fn Script.is_spelled_by(self, voice: Voice, typed: Phrase) -> Bool {
+  @lines.any(line => line.voices.has(voice) and line.phrase.has_same_letters(typed))
+}
+
 // A line, by its position in the script, that some typed words could be. It's exact if they have
 // just its letters, so that not even a typo has to be forgiven.
 pub data Fit {
