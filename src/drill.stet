@@ -33,7 +33,6 @@ pub fn is_outside_verse(poem: Script, passage: Script, voice: Voice, text: Str) 
   typed = Phrase(text)
   poem.is_spelled_by(voice, typed)
     and not passage.is_spelled_by(voice, typed)
-    and passage.lines.any(
-      line => line.voices.has(voice) and line.phrase.find_slips(typed)?.count == 0
-    )
+    and passage.find_fits(text)
+      .any(fit => fit.slips == 0 and passage.lines[fit.line].voices.has(voice))
 }

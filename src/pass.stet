@@ -81,7 +81,7 @@ pub fn Pass.hear(
   }
 
   went_back = heard is :line(line, :elsewhere) and line < before[0]
-  if heard is :unsure or after.size > 1 or went_back { @is_straight = false }
+  if heard is :unsure or after.size > before.size or went_back { @is_straight = false }
 
   var notices: List<Notice> = [:said(voice, heard, text)]
   if after == before { return Output { notices } }

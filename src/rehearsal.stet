@@ -6,6 +6,7 @@ import ./pace { Paces }
 import ./pass { Output, Pass }
 import ./script { Script, Voice }
 import ./stage { Stage }
+import ./words { Phrase }
 
 pub type Input =
   | join(Voice)
@@ -44,10 +45,31 @@ pub fn Rehearsal.apply(edit self, input: Input, now: MonotonicTime) -> Output fa
   }
 
   // What it speaks is exactly as scripted.
-  claim identical(@stage.script, old @stage.script)
+  claim identical(@poem, old @poem)
   claim if succeeds and result.speech is some(speech) {
     speech.text == @stage.script.lines[speech.line].text
   }
+
+  // The stage has the whole poem from `/start` on, and just the passage's lines from `/drill` on.
+  claim if succeeds and input is :start(_) {
+    identical(@stage.script, @poem)
+  } else if succeeds and input is :drill(from, to, _) {
+    identical(@stage.script.cast, @poem.cast)
+      and identical(@stage.script.lines, @poem.lines.filter(line => from <= line.number <= to))
+  } else {
+    identical(@stage.script, old @stage.script)
+  }
+
+  // So the passage can't change while a drill lasts, and only `/drill` begins one.
+  claim if input is :start(_) | :drill(_, _, _)
+      and (old @pass is not none or old @drill is not none) {
+    fails
+  }
+
+  claim if old @drill is none and @drill is not none { succeeds and input is :drill(_, _, _) }
+
+  // A drill or a cut that's refused changes nothing.
+  claim if fails and input is :drill(_, _, _) | :go_to(_) { identical(self, old self) }
 
   // It speaks only when there's just one place that the pass could be at, and only that line.
   claim if succeeds and result.speech is some(speech) {
@@ -68,7 +90,9 @@ pub fn Rehearsal.apply(edit self, input: Input, now: MonotonicTime) -> Output fa
   }
 
   // It never drops a place at which the typed words are what's due.
-  claim if input is :say(voice, text) and old @pass is some(before) {
+  claim if input is :say(voice, text)
+      and old @pass is some(before)
+      and not old @sets_aside(voice, text) {
     every place in before.follower.places {
       if place.is_fresh()
           and place.waits_for(@stage, place.line, voice)
@@ -82,6 +106,7 @@ pub fn Rehearsal.apply(edit self, input: Input, now: MonotonicTime) -> Output fa
   // the words spell isn't lost to a nearer line that they only fit by a typo.
   claim if input is :say(voice, text)
       and old @pass is some(before)
+      and not old @sets_aside(voice, text)
       and before.follower.places is [place] {
     spec fits = @stage.script.find_fits(text)
     every fit in fits {
@@ -115,7 +140,10 @@ pub fn Rehearsal.apply(edit self, input: Input, now: MonotonicTime) -> Output fa
     every line in before.given { after.given.has(line) }
   }
 
-  claim if old @pass is none and @pass is not none { input is :start(_) }
+  claim if old @pass is none and @pass is not none {
+    input is :start(_) | :drill(_, _, _)
+      or (input is :tick and old @drill is some(resting) and resting.rests_until <= now)
+  }
 
   // It does speak an absent member's line when its time has come, and not before.
   claim if input is :tick and old @owes_line() {
@@ -223,6 +251,18 @@ spec fn Rehearsal.counts_as_said(self, line: Size, voice: Voice) -> Bool {
 
 spec fn Rehearsal.waits_for(self, line: Size, voice: Voice) -> Bool {
   @pass is some(current) and current.follower.waits_for(@stage, line, voice)
+}
+
+// In a drill, the words spell a line of this voice's that's outside the passage, and only a typo
+// keeps them from spelling one inside.
+spec fn Rehearsal.sets_aside(self, voice: Voice, text: Str) -> Bool {
+  fits = @stage.script.find_fits(text)
+  @drill is not none
+    and (any line in @poem.lines {
+      line.voices.has(voice) and line.phrase.has_same_letters(Phrase(text))
+    })
+    and not follow.has_exact_part(@stage, voice, fits)
+    and any fit in fits { fit.slips == 0 and @stage.has_part(fit.line, voice) }
 }
 
 // The place is certain, someone is listening, and the line that's due is new and wholly absent.

@@ -175,6 +175,11 @@ pub spec fn spells(fits: [Fit], line: Size) -> Bool {
 }
 
 pub fn Script.find_fits(self, text: Str) -> List<Fit> {
+  claim every fit in result {
+    fit.line < @lines.size
+      and fit.is_exact == @lines[fit.line].phrase.has_same_letters(Phrase(text))
+  }
+
   typed = Phrase(text)
   var fits = List<Fit>()
   for line, scripted in @lines {
