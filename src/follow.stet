@@ -6,7 +6,7 @@
 //
 // A typo isn't a slip, so it never rules a reading out. But to forgive one mustn't rule out a line
 // that was typed to the letter either, so such words are read both ways.
-import ./place { Mark, Place }
+import ./place { Mark, Note, Place }
 import ./script { Fit, Voice }
 import ./stage { Stage }
 
@@ -94,6 +94,12 @@ pub fn Follower.hear(edit self, stage: Stage, voice: Voice, text: Str) -> Heard 
     }
   }
 
+  claim every note: Note {
+    if @has_note(note) {
+      (old self).has_note(note) or any fit in fits { is_note_on(note, voice, fit) }
+    }
+  }
+
   readings = @likeliest_readings(stage, voice, stage.script.find_fits(text))
   best = readings.first_where(reading => reading.timing is not :borrowed) else return :off_script
   @follow_each(stage, voice, readings)
@@ -115,6 +121,10 @@ pub fn Follower.advance(edit self, stage: Stage) {
     }
   }
 
+  claim every note: Note {
+    if @has_note(note) { (old self).has_note(note) }
+  }
+
   var places = @places
   for edit place in places { place.advance(stage) }
   @places = distinct_places(places)
@@ -132,6 +142,10 @@ pub fn Follower.go_to(edit self, stage: Stage, line: Size) {
     every voice: Voice {
       if @counts_as_said(said, voice) { (old self).counts_as_said(said, voice) }
     }
+  }
+
+  claim every note: Note {
+    if @has_note(note) { (old self).has_note(note) }
   }
 
   // Unless it names one of the places, this says nothing about which of them was right.
@@ -169,6 +183,12 @@ fn Follower.follow_each(edit self, stage: Stage, voice: Voice, readings: [Readin
     }
   }
 
+  claim every note: Note {
+    if @has_note(note) {
+      (old self).has_note(note) or any reading in readings { is_note_on(note, voice, reading.fit) }
+    }
+  }
+
   var places = readings.map(reading => @follow(stage, voice, reading))
 
   // Anyone may quote someone else's line, wherever the poem is, so that rules out no place.
@@ -192,6 +212,10 @@ fn Follower.follow(self, stage: Stage, voice: Voice, reading: Reading) -> Place 
 
   claim if is_plain(stage, from, voice, reading) {
     result.line == stage.line_after(reading.fit.line, voice)
+  }
+
+  claim every note: Note {
+    if result.has_note(note) { from.has_note(note) or is_note_on(note, voice, reading.fit) }
   }
 
   var place = @places[reading.place]
@@ -222,6 +246,10 @@ fn distinct_places(take places: List<Place>) -> List<Place> {
     every voice: Voice {
       if all_owe(old places, line, voice) { all_owe(result, line, voice) }
     }
+  }
+
+  claim every note: Note {
+    if any_has_note(result, note) { any_has_note(old places, note) }
   }
 
   places.sort_by(place => place.line)
@@ -265,11 +293,10 @@ pub fn Follower.misses(self, stage: Stage) -> List<Miss> {
 
 // ## Line notes
 
-// A share of a line that was said with slips, and the typed words with those marked.
-pub data Note { line: Size, voice: Voice, words: Frozen<Text> }
-
 // Like a missed cue, a note counts only if every account agrees.
 pub fn Follower.notes(self, stage: Stage) -> List<Note> {
+  claim every note in result { @has_note(note) }
+
   var notes = List<Note>()
   for line in 0..stage.line_count() {
     for voice in stage.voices(line) {
@@ -545,6 +572,17 @@ pub spec fn Follower.counts_as_said(self, line: Size, voice: Voice) -> Bool {
 
 spec fn all_owe(places: [Place], line: Size, voice: Voice) -> Bool {
   every place in places { place.owes(line, voice) }
+}
+
+pub spec fn Follower.has_note(self, note: Note) -> Bool { any_has_note(@places, note) }
+
+spec fn any_has_note(places: [Place], note: Note) -> Bool {
+  any place in places { place.has_note(note) }
+}
+
+// The note is this voice's, and has the words and the line of this fit.
+pub spec fn is_note_on(note: Note, voice: Voice, fit: Fit) -> Bool {
+  note.voice == voice and note.line == fit.line and fit.note == note.words
 }
 
 pub spec fn Follower.holds(self, line: Int) -> Bool {

@@ -15,18 +15,26 @@ pub fn Notebook.new(line_count: Size) -> Notebook {
 }
 
 pub fn Notebook.note(self, line: Size) -> Frozen<Text>? {
+  claim if result is some(words) { @has(line, words) }
+
   if @heard_by[line] is :every_account { @notes.get(line) } else { none }
 }
 
 // The note is none if the line was said without a slip.
 pub fn Notebook.record(edit self, line: Size, note: Frozen<Text>?) {
+  claim every at, words in @notes { (old self).has(at, words) or (at == line and note == words) }
+
   if @heard_by[line] is :every_account { return }
   @add_account(line, note)
   @heard_by[line] = :every_account
 }
 
 pub fn Notebook.keep_common_ground(edit self, other: Notebook) {
+  claim every line, words in @notes { (old self).has(line, words) or other.has(line, words) }
+
   for line, theirs in other.heard_by {
+    invariant every at, words in @notes { (old self).has(at, words) or other.has(at, words) }
+
     if theirs is not :no_account { @add_account(line, other.notes.get(line)) }
     if theirs != @heard_by[line] { @heard_by[line] = :some_accounts }
   }
@@ -39,4 +47,9 @@ fn Notebook.add_account(edit self, line: Size, note: Frozen<Text>?) {
   } else if @notes.get(line) != note {
     @notes.swap_remove(line)
   }
+}
+
+// The notebook has this note for the line, though perhaps not for sure.
+pub spec fn Notebook.has(self, line: Size, words: Frozen<Text>) -> Bool {
+  @notes.get(line) == words
 }

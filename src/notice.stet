@@ -1,5 +1,6 @@
 // What the rehearsal tells its performers. A line is a position in the stage's script.
-import ./follow { Heard, Miss, Note }
+import ./follow { Heard, Miss }
+import ./place { Note }
 import ./script { Script, Voice }
 
 // Something that everyone is told.

@@ -15,6 +15,9 @@ pub table Mark | was_heard: Bool | is_miss: Bool {
   prompted     | true            | true
 }
 
+// A share of a line that was said with slips, and the typed words with those marked.
+pub data Note { line: Size, voice: Voice, words: Frozen<Text> }
+
 pub type Place {
   pub readonly line: Size,  // The line that's due, or the number of lines once the poem is over.
   latest: List<Size?>,      // For each voice, the last line that it said.
@@ -97,6 +100,9 @@ pub fn Place.say(edit self, line: Size, voice: Voice) {
 pub fn Place.keep_common_ground(edit self, other: Place) {
   require other.line == @line
   claim @covers(old self) and @covers(other) and @counts_no_more_than(old self)
+  claim every note: Note {
+    if @has_note(note) { (old self).has_note(note) or other.has_note(note) }
+  }
 
   for voice in 0..@latest.size {
     if @latest[voice] is some(said) and said >= @line and not other.has_said(said, voice) {
@@ -110,6 +116,10 @@ pub fn Place.keep_common_ground(edit self, other: Place) {
   }
 
   for voice, theirs in other.notebooks {
+    invariant every note: Note {
+      if @has_note(note) { (old self).has_note(note) or other.has_note(note) }
+    }
+
     @notebooks[voice].edit_value(ours => ours.keep_common_ground(theirs.value))
   }
 }
@@ -226,6 +236,10 @@ pub spec fn Place.counts_no_more_than(self, other: Place) -> Bool {
       if other.owes(line, voice) { @owes(line, voice) }
     }
   }
+}
+
+pub spec fn Place.has_note(self, note: Note) -> Bool {
+  @notebooks.get(note.voice) is some(notebook) and notebook.has(note.line, note.words)
 }
 
 // Nobody has said any of the line that's due, or of a later one.

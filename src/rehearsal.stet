@@ -4,6 +4,7 @@ import ./follow
 import ./notice { Ending, Notice, Refusal, Report }
 import ./pace { Paces }
 import ./pass { Output, Pass }
+import ./place { Note }
 import ./script { Script, Voice }
 import ./stage { Stage }
 import ./words { Phrase }
@@ -206,6 +207,15 @@ pub fn Rehearsal.apply(edit self, input: Input, now: MonotonicTime) -> Output fa
     }
   }
 
+  // A note only ever comes from words that its own performer typed in that pass, for that line.
+  claim every note: Note {
+    if @has_note(note) or (old @pass is not none and @pass is none and @reports(note)) {
+      old @has_note(note)
+        or (input is :say(voice, text)
+          and any fit in @stage.script.find_fits(text) { follow.is_note_on(note, voice, fit) })
+    }
+  }
+
   // A performer counts as connected from when they join until they leave.
   claim every voice: Voice {
     @stage.present.has(voice)
@@ -247,6 +257,14 @@ spec fn Rehearsal.holds(self, line: Int) -> Bool {
 
 spec fn Rehearsal.counts_as_said(self, line: Size, voice: Voice) -> Bool {
   @pass is some(current) and current.follower.counts_as_said(line, voice)
+}
+
+spec fn Rehearsal.has_note(self, note: Note) -> Bool {
+  @pass is some(current) and current.follower.has_note(note)
+}
+
+spec fn Rehearsal.reports(self, note: Note) -> Bool {
+  @last_report is some(report) and report.notes.has(note)
 }
 
 spec fn Rehearsal.waits_for(self, line: Size, voice: Voice) -> Bool {
