@@ -63,12 +63,16 @@ fn check_pace_across_a_restart() {
   })
 }
 
+const names: List<Text> = List.filled_by(32, i => "P{i}")
+const refrain: Text = "{"we rise ".repeat(127)}upwards!"
+
 // The script is at every limit, and all but its first and last lines are one refrain.
+fn largest_script() -> Text {
+  "P0: opening\n{"All: {refrain}\n".repeat(998)}{names.join("+")}: closing\n"
+}
+
 fn check_largest_script() {
-  names = List.filled_by(32, i => "P{i}")
-  refrain = "{"we rise ".repeat(127)}upwards!"
-  poem = "P0: opening\n{"All: {refrain}\n".repeat(998)}{names.join("+")}: closing\n"
-  with_relay(poem, () => {
+  with_relay(largest_script(), () => {
     var clients = names.map(name => Client(name))
     clients[0].say("/start\n{refrain}")
     _ = clients[0].read_through("UNSURE")
@@ -85,7 +89,26 @@ fn check_largest_script() {
   })
 }
 
+// Everyone says two verses at the longest that can be typed, and then says them right.
+fn check_drill_of_longest_lines() {
+  with_relay(largest_script(), () => {
+    var clients = names.map(name => Client(name))
+    clients[0].say("/drill 1 1000 9\n/stop\n/drill 998 999")
+    note = "{"we rise ".repeat(127)}upwards{" [oh]".repeat(340)}\n"
+    for (line, notes, streak) in [("{refrain}{" oh".repeat(340)}", 2 * 32, 0), (refrain, 0, 1)] {
+      for edit client in clients { _ = client.read_through("START 998\n") }
+      for client in clients { client.say("{line}\n{line}") }
+      for edit client in clients {
+        _ = client.read_through("END finished\n")
+        report = client.read_through("CLEAN {streak} of 1\n")
+        if report.count(note) != notes { panic("the notes are wrong") }
+      }
+    }
+  })
+}
+
 fn main() {
   check_pace_across_a_restart()
   check_largest_script()
+  check_drill_of_longest_lines()
 }
