@@ -1,6 +1,6 @@
 # Rehearsing With Missing Voices
 
-A relay for rehearsing a group poem when somebody can't come. Performers connect over TCP and type their lines from memory. The relay passes each line on, keeps its place in the script through slips and refrains, and speaks for whoever is absent, at the pace that it learned from them. After each pass it lists the missed cues and the likely running time.
+A relay for rehearsing a group poem when somebody can't come. Performers connect over TCP and type their lines from memory. The relay passes each line on, keeps its place in the script through slips and refrains, and speaks for whoever is absent, at the pace that it learned from them. After each pass it lists the missed cues, the wrong words and the likely running time, and it can drill a passage until they have it.
 
 ## Running it
 
@@ -47,12 +47,13 @@ Each line is `Ana: words`, or for a shared line `Ana+Ben: words` or `All: words`
 | `/join NAME` | Takes that part, even from an earlier connection. It has to be your first line |
 | anything without a leading `/` | Says it to everyone. A line may have 2,048 bytes |
 | `/start`, `/start N` | Begins a pass, from the top or from line N |
+| `/drill FROM TO`, `/drill FROM TO TIMES` | Repeats those lines until TIMES rounds in a row are clean. TIMES is 1 to 9, and 1 if left out |
 | `/prompt` | Has the relay speak the line that's due. Its performer still has to say it |
 | `/skip` | Goes on without the line that's due |
-| `/goto N` | Moves the pass to line N, with no missed cues |
-| `/stop` | Ends the pass early. A cue that's overdue by then is reported as `late` |
+| `/goto N` | Moves the pass to line N, with no missed cues. In a drill, it has to land in the passage |
+| `/stop` | Ends the pass early. A cue that's overdue by then is reported as `late`. It also ends a drill |
 | `/report` | Shows the last pass's report again |
-| `/who`, `/help`, `/quit` | Shows who's here and the place, lists the commands, or leaves |
+| `/who`, `/help`, `/quit` | Shows who's here, the place and any drill, lists the commands, or leaves |
 
 | The relay sends | What it means |
 |-|-|
@@ -65,22 +66,61 @@ Each line is `Ana: words`, or for a shared line `Ana+Ben: words` or `All: words`
 | `UNSURE 5 or 9` | Either could be due, so the relay waits for a line that settles it, or for `/goto` |
 | `START 2`, `END finished`, `END stopped` | A pass began or ended |
 | `MISSED 6 Ana prompted` | A missed cue, which was `skipped`, `late`, `early` or `prompted` |
+| `WORDS 6 Ana: my [mother] kept …` | A note on a line that was said with slips |
 | `TOOK 0:17`, `LIKELY 0:30` | How long this pass took, and how long the whole poem takes at everyone's learned pace |
+| `DRILL 5 to 6` | A drill began, on the passage with these first and last lines. `/who` and the reply to `/join` end with this while it lasts |
+| `CLEAN 1 of 2` | A round finished, and this many in a row have been clean |
+| `DRILL done`, `DRILL stopped` | The drill ended, with or without enough clean rounds |
 | `JOINED Ben`, `LEFT Ben` | Someone came or went |
 | `HELLO`, `WELCOME`, `HERE`, `ABSENT`, `HELP`, `ERR`, `BYE` | Replies to you alone. The connection closes after `BYE` |
 
 If someone jumps to another line while the place is uncertain, the report goes by the last of the places before the jump, so it may name the wrong verse of a refrain.
 
+### Line notes
+
+After its missed cues, a report has a note for each share of a line that was said with slips, by line and then in the cast's order:
+
+    WORDS 6 Ana: my [mother] kept [her] silence in [] boat
+
+It has the words that you typed, without capitals, accents or punctuation. Each wrong or extra word is in brackets, and each missing one is `[]`. Your first try in the pass is the one that counts, even if it was prompted or late. Words that got `SAID ?` are judged against the line that they prove to be, and get no note while that's in doubt.
+
+Typos aren't marked, so **a wrong word that's within a typo of the right one gets no note,** as with "love" for "live", and doesn't spoil a drill's round.
+
+### Drills
+
+    > /drill 5 6 2
+    DRILL 5 to 6
+    START 5
+    FOR 5 Cy: My mother kept her papers in a jar
+    > my father kept her silence in a boat
+    SAID 6 Ana: my father kept her silence in a boat
+    END finished
+    WORDS 6 Ana: my father kept [her] silence in a boat
+    TOOK 0:09
+    LIKELY 0:40
+    CLEAN 0 of 2
+    START 5
+
+Each round is a new pass that goes as if the script had only the passage's lines. So cues come in words every round, and a verse outside causes no doubt. But if you type one of your outside lines to the letter, and it would pass for one inside by a typo, it's taken for chatter. Paces are learned as ever, and `LIKELY` is still the whole poem's.
+
+A finished round is clean unless:
+- it had a missed cue, a note, `SAID ?` or `UNSURE`,
+- its place went back, or was moved by `/goto` or `/skip`, or
+- someone with a part in it joined or left.
+
+Until enough are clean, the next round starts five seconds later, or the drill stops if nobody who's then connected has a part in the passage. In that pause no pass is under way, but `/start` and `/drill` are refused. `/drill` is also refused during a pass, and if its numbers are malformed, the passage has no line, or nobody who's connected has a part in it. A restart loses a drill.
+
 NOTES.md has the finer rules, such as what counts as a slip.
 
 ## How sure it is
 
-**Proved,** for every script and every step of a rehearsal (`Rehearsal.apply`) that doesn't panic.
+**Proved,** for every script and every step of a rehearsal (`Rehearsal.apply`) that doesn't panic. In a drill, "a line" here means one of the passage's.
 
 What the relay speaks:
 - Unless it's asked to prompt, the relay never speaks a line in which someone who has joined and not left has a part.
 - What it speaks is exactly the text that was read from the script for that line. That text is what follows the first colon on the file's line of that number, less the space at either end, and no line of the file is left out but blanks and comments (`script.parse`).
 - It never speaks a line twice in one pass.
+- In a drill, it never speaks a line outside the passage, since each round's script has just the lines numbered FROM to TO. A pass that `/start` begins has the whole poem.
 - When the line that's due is wholly absent members' and hasn't been spoken, and someone is listening, a tick of the clock supplies it once its time has come, and no sooner.
 
 Refrains and chatter:
@@ -89,19 +129,26 @@ Refrains and chatter:
 - Say that it's sure of a connected performer's line, which nobody has begun, and someone types a line of their own that fits better than that one or the three before. Then it holds a place for every verse of theirs that fits as well as any line does, so it doesn't guess among them. For this, a line that's typed to the letter fits better than one that takes a typo.
 - Words that have just the letters of one of the speaker's lines are never taken for chatter during a pass, or announced as a line with other letters.
 - If a line that nobody has begun is due from the speaker at one of its places, and no line fits their words better, it goes on from that place, whatever else it holds.
+- What's said here of the places that it holds or goes on from leaves out the words that a drill takes for chatter, because they spell a line outside the passage.
 
 Shared lines:
 - It keeps waiting for a connected performer's part of the line that's due as time passes, as others join or leave, and as others say their own parts of it, so long as no other line fits their words better.
 - From a certain place, only these end the wait: words from that performer that fit the line, words from anyone that fit a different line of their own, that performer leaving, `/skip`, `/goto` and `/stop`.
 - A part never comes to count as said unless its own performer types something.
 
-Those proofs take the matcher's word for which lines some typed words fit, with how many slips, and whether to the letter. They end at what `Rehearsal.apply` returns, before it's written out and sent.
+Notes and drills:
+- Each note in a report comes from words that its own performer typed in that pass, and that fit that line.
+- `/start` and `/drill` are refused while a drill lasts, a round never starts before the time that was set for it, and a `/drill` or `/goto` that's refused changes nothing.
+
+Those proofs take the matcher's word for which lines some typed words fit, with how many slips, how those are marked, and whether to the letter. They end at what `Rehearsal.apply` returns, before it's written out and sent.
 
 **Only tested:**
 - Recognizing a line, and finding the place in every other case, such as a line that's late, typed again, or said during the relay's own. Slips are counted against a plain search on generated lines. Generated troupes skip, slip, correct themselves, quote each other and come and go in poems of refrains and near refrains, and their true place has to be among those held (src/troupe.tests). That excuses a mistake which reads as a more expected line, as NOTES.md describes. Where lines differ by a letter, the places have to be just those that NOTES.md gives (src/follow.tests).
 - That the relay is never in doubt while everyone says their lines right and in turn, on those generated poems.
 - Reading who says each line of a script, and which scripts are accepted, on generated files.
 - The report. Where no two lines are alike, its missed cues have to be just those in a listener's notes (src/report.tests). With refrains, the generated tests only check that nobody is blamed in a pass that they weren't at, or for skipping a line that they said, that `/goto` adds no blame that's in doubt, and that a cue is as late at `/stop` as if its line had come then.
+- That a note has just the typed words, with the fewest slips marked, against a plain search (src/words.tests). Which shares get a note: where no two lines are alike, just those in the listener's notes, and none when everyone is right and in turn. With refrains, a note has to be the troupe's first try at that share, and only doubt may leave one out, unless a mistake read as another line.
+- Which rounds are clean, and that a round is never clean unless everyone who was there said all their lines in it, unprompted and without a slip. Generated drills check that, the pause, which words are chatter, and that each round goes just as it does on a relay whose script has only the passage (src/drill.tests).
 - Going on from a shared line once everyone has said it, working out a line's time, and ticking the clock at that time.
 - That connections count as joining and leaving, and that what's typed and spoken is written out and sent to everyone in the same order. Generated sessions check that on the whole server, with generated poems, `/goto`, `/skip` and second connections.
 - That a part needs its token, and that what the others are sent doesn't depend on that token. That a public address is held off after 30 wrong guesses. That limit doesn't apply to local or private addresses, or to a guess of 16 bytes or more, so a long token has to be random.
@@ -109,4 +156,4 @@ Those proofs take the matcher's word for which lines some typed words fit, with 
 
 **Checked at run time:** indexes and arithmetic that the compiler couldn't prove safe. A step that fails such a check changes nothing, and ends the connection that asked for it.
 
-On a script of 1,000 different short lines that 32 performers all share, each typed line takes about 2 ms, rising to 7 ms once all their paces are learned. If they're all one refrain, it takes up to 140 ms. When every line is near the size limit, the longest typed line can hold the relay up for 6 s. If those lines are made of ligatures that stand for several words, such as ﷺ, it's 40 s or more, and the typist is then disconnected. A hung disk holds it up too, though a slow or full one doesn't.
+On a script of 1,000 different short lines that 32 performers all share, each typed line takes about 2 ms, rising to 7 ms once all their paces are learned. If they're all one refrain, it takes up to 150 ms, and a `/goto` out of doubt among all those verses takes about a second if everyone has made slips. When every line is near the size limit, the longest typed line can hold the relay up for 6 s. If those lines are made of ligatures that stand for several words, such as ﷺ, it's 40 s or more, and the typist is then disconnected. A hung disk holds it up too, though a slow or full one doesn't.

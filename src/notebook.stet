@@ -6,7 +6,8 @@ type HeardBy = no_account | some_accounts | every_account
 
 pub type Notebook {
   heard_by: List<HeardBy>,  // One for each line.
-  // Those that every account that heard the line agrees on.
+
+  // A line has one if all the accounts that heard it have the same.
   notes: Map<Size, Frozen<Text>> = Map(),
 }
 

@@ -11,14 +11,16 @@ pub type Request = act(Input) | who | report | help | quit | blank | unknown | t
 pub const help = """
   HELP (any line)  says it to everyone
   HELP /start [N]  begins a pass, from the top or from line N of the script
-  HELP /drill FROM TO [TIMES]  repeats those lines until TIMES rounds in a row (1 to 9, or 1) are clean
-  HELP             a round is clean if it goes straight through, with no missed cue, note or doubt
+  HELP /drill FROM TO [TIMES]  repeats those lines until TIMES rounds in a row are clean
+  HELP             TIMES is 1 to 9, and 1 if left out; the rounds are five seconds apart
+  HELP             a clean round has no missed cue, note, doubt, going back, /goto or /skip,
+  HELP             and nobody with a part in it joins or leaves
   HELP /prompt     has the relay speak the line that's due
   HELP /skip       goes on without the line that's due
   HELP /goto N     moves the pass to line N
   HELP /stop       ends the pass early, or ends the drill
   HELP /report     shows the last pass's report again
-  HELP             its WORDS notes have each [wrong] or [extra] word in brackets, and [] for a missing one
+  HELP             a WORDS note in it marks each [wrong] or [extra] word, and [] is a missing one
   HELP /who        shows who is here, the place and any drill
   HELP /quit       leaves
 
