@@ -219,7 +219,6 @@ fn Follower.follow(self, stage: Stage, voice: Voice, reading: Reading) -> Place 
   }
 
   var place = @places[reading.place]
-  if reading.timing is not :borrowed { place.record_words(voice, reading.fit) }
   match reading.timing {
     :due | :recent | :repeated => place.say(reading.fit.line, voice)
     :ahead => {
@@ -232,6 +231,7 @@ fn Follower.follow(self, stage: Stage, voice: Voice, reading: Reading) -> Place 
   }
 
   place.advance(stage)
+  if reading.timing is not :borrowed { place.record_words(voice, reading.fit) }
   place
 }
 

@@ -127,6 +127,7 @@ pub fn Place.keep_common_ground(edit self, other: Place) {
 // Moves to a line that wasn't due, because this voice has just said it.
 pub fn Place.jump_and_say(edit self, stage: Stage, line: Size, voice: Voice) {
   claim if (old self).is_fresh() { @line == line and @is_begun_only_by(voice) }
+  claim if line == old @line { @line == line }
 
   // A quick typist who goes back is still ahead of the others, and doesn't take them along.
   is_still_ahead = line >= @line and @has_said(line, voice)
