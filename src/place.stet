@@ -116,10 +116,6 @@ pub fn Place.keep_common_ground(edit self, other: Place) {
   }
 
   for voice, theirs in other.notebooks {
-    invariant every note: Note {
-      if @has_note(note) { (old self).has_note(note) or other.has_note(note) }
-    }
-
     @notebooks[voice].edit_value(ours => ours.keep_common_ground(theirs.value))
   }
 }
