@@ -1,8 +1,8 @@
 # Notes
 
 ## Open questions
-1. Does a `/goto` to the line that's already due spoil a drill's round? It does today, since it starts that cue's time again, and so could hide a late cue.
-2. Does taking one's part on a second connection count as joining, and so spoil a round? It does today, since everyone is told `JOINED`.
+1. May a hint give a line's last word? It doesn't today, so a line of one word has no hint. That hint would be the whole line, which rule 1 only allows as a prompt, and a `/prompt` after it would break rule 3.
+2. Does a hint spoil a drill's round? It doesn't today, since it's only a nudge, and "unprompted" in rule 12 is taken to mean `/prompt`. So a round can be clean though all but the last word of each line was hinted.
 
 ## Rules that must always hold
 1. While I'm connected, the relay never speaks my line, unless someone asks it to prompt.
@@ -18,6 +18,8 @@
 11. A note shows only words that I typed, and there are none if we all say our lines right and in turn.
 12. A round is never clean unless each of us who was there said all our lines in it, unprompted and without a slip.
 13. In a drill, the relay never speaks a line outside the passage.
+14. A hint is always the opening of the line that's due, letter for letter, and comes only when someone asks.
+15. A hint never moves the place, or counts as my saying the line.
 
 ## Other rules
 **The script**
@@ -28,6 +30,12 @@
 - An absent voice's half of a shared line is counted in without words, once those who are connected have said it.
 - "Once per pass" means at most once, so a line that the performers jump over isn't supplied afterward. It holds on going back: a line that the relay has already given, even as a prompt, is marked by its number, without its words.
 - Anyone who has joined may ask for a prompt.
+
+**Hints**
+- A hint isn't the relay speaking the line, so the line is still supplied in words if its performer leaves. A line that was already prompted or supplied can have hints too, from its first word.
+- Each verse of a refrain has its own hints, and so does each round of a drill.
+- A mark that stands alone, such as a dash, is a word, even if it's the last. A no-break space doesn't end a word.
+- A hint gives no more time, so a cue that's overdue is `late` all the same.
 
 **Recognizing a line**
 - Case, accents and punctuation are ignored, and so are spaces if every letter is right. Otherwise any mark but an apostrophe ends a word, so "good-bye" is two.
@@ -53,6 +61,7 @@
 - A line's time runs from its cue, which is the end of the line before or the start of the pass, until it has arrived. So paces and running times are those of typing.
 - A performer's pace for a line is the median of their last five times for it, and a new time counts at once. For a line that they've never been timed on, it's scaled from their other lines, and with none it's a tenth of a second a letter. A shared line takes as long as its slowest voice.
 - Nothing is learned from a line that was prompted, out of turn or overdue, or whose performer wasn't connected from its cue on.
+- Nor is anything learned from a line after a hint for it in that pass, even on going back to it. A share that was said before the hint still counts.
 - If a performer drops out when their line is already past its time, it's supplied at once.
 
 **Missed cues**
@@ -72,6 +81,7 @@
 - A round goes as if the script had only the passage's lines, so the place after its last is `end`. Paces are learned as ever, and `LIKELY` is the whole poem's.
 - Words that spell one of the speaker's lines outside the passage, and none of theirs inside, are chatter if they fit one of theirs inside with no slip. Chatter doesn't spoil a round.
 - A round's place has gone back if someone goes back by typing a line, as described above, even if that leaves the same line due.
+- A `/goto` to the line that's already due spoils a round, and so does taking one's part on a second connection.
 - A command that's refused doesn't spoil a round, and nor does coming or going in the pause before it.
 - The pause runs on while nobody is connected.
 
