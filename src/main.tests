@@ -175,6 +175,7 @@ test "a bad line costs a performer nothing but that line" {
     expect send("Ana", " ") == ""
     expect send("Ana", "hi\rLEFT Ben\u{1b}") == "SAID - Ana: hi LEFT Ben\n"
     expect send("Ana", "/help").contains("HELP /quit")
+    expect send("Ana", "/help").contains("HELP /hint")
     expect send("Ana", "/help").contains("HELP /drill FROM TO [TIMES]")
   })
 }
@@ -1149,6 +1150,165 @@ test "a drill that's stopped just as its next round is due has that round stoppe
     wait(1m)
     heard = hide_times(first + receive("Ana"))
     expect heard == "DRILL stopped\n" or heard == "START 2\nEND stopped\n(times)\nDRILL stopped\n"
+  })
+}
+
+// ## Hints
+
+const last_line = "so here is how a drowned town sings"
+
+const no_more_hints =
+  "ERR a hint never gives a line's last word; only /prompt gives the whole line\n"
+
+test "each hint gives one word more, and leaves the place and the report alone" {
+  with_script(flood, () => {
+    join(["Ana"])
+    _ = send("Ana", "/start 6")
+    for opening in ["My", "My father", "My father kept"] {
+      expect send("Ana", "/hint") == "HINT 6 Ana: {opening}\n"
+    }
+
+    expect send("Ana", "/who").ends_with("PLACE 6\n")
+    expect send("Ana", boat) == "SAID 6 Ana: {boat}\n"
+    expect receive_after(1s, "Ana") == ""  // The next line has 20 letters.
+    expect receive_after(1s, "Ana") == "FOR 7 Ben+Cy: Somebody kept the score\n"
+    expect hide_times(send("Ana", "/stop")) == "END stopped\n(times)\n"
+  })
+}
+
+test "anyone may ask for a hint, everyone gets it, and a shared line still waits" {
+  with_script(flood, () => {
+    join(["Ana", "Ben"])
+    _ = send("Ana", "/start 4\n{refrain}")
+    _ = receive("Ben")
+    for (asker, other, opening) in [("Ana", "Ben", "And"), ("Ben", "Ana", "And still")] {
+      expect send(asker, "/hint") == "HINT 4 Ana+Ben+Cy: {opening}\n"
+      expect receive(other) == "HINT 4 Ana+Ben+Cy: {opening}\n"
+    }
+
+    expect receive_after(1m, "Ben") == ""
+    expect send("Ben", refrain) == "SAID 4 Ben: {refrain}\nWITH 4 Cy\n"
+  })
+}
+
+test "a hinted line can still be prompted or get a note, and the next pass's hints begin again" {
+  with_script(flood, () => {
+    join(["Ana"])
+    expect send("Ana", "/start 10\n/hint\n/prompt")
+      == "START 10\nHINT 10 Ana: So\nPROMPT 10 Ana: So here is how a drowned town sings\n"
+    expect hide_times(send("Ana", last_line))
+      .ends_with("END finished\nMISSED 10 Ana prompted\n(times)\n")
+    expect send("Ana", "/start 10\n/hint") == "START 10\nHINT 10 Ana: So\n"
+    expect hide_times(send("Ana", "so here is how a drowned city sings"))
+      .ends_with("END finished\nWORDS 10 Ana: so here is how a drowned [city] sings\n(times)\n")
+  })
+}
+
+test "a line's hints go on from where they were when the pass comes back to it" {
+  with_script(flood, () => {
+    join(["Ana", "Ben"])
+    expect send("Ana", "/start\n/hint\n/goto 3\n/hint\n/goto 2\n/hint")
+      == "START 2\nHINT 2 Ana: We\nPLACE 3\nHINT 3 Ben: Our\nPLACE 2\nHINT 2 Ana: We were\n"
+    expect send("Ana", "/goto 4\n/hint\n/goto 8\n/hint")
+      == "PLACE 4\nHINT 4 Ana+Ben+Cy: And\nPLACE 8\nHINT 8 Ana+Ben+Cy: And\n"
+  })
+}
+
+test "a hint that can't be given is refused to the asker alone, and changes nothing" {
+  with_script(flood, () => {
+    join(["Ana", "Ben"])
+    expect send("Ana", "/hint") == "ERR no pass is under way; /start begins one\n"
+    expect receive("Ben") == ""
+    expect send("Ana", "/start 5\n/hint")
+      == "START 5\nERR that line is an absent member's, and is on its way\n"
+    expect receive_after(2s, "Ben") == "START 5\n"  // The line has 27 letters.
+    expect receive_after(500ms, "Ben") == jar_cue
+    expect send("Ana", "/hint 2") == "{jar_cue}ERR that isn't a command; try /help\n"
+    expect send("Ana", "/hint") == "HINT 6 Ana: My\n"
+    expect receive("Ben") == "HINT 6 Ana: My\n"
+  })
+}
+
+test "a hint has the script's own capitals, punctuation and spacing" {
+  (text, first, second) = each(
+    (`"Good-bye,  old house," she said`, `"Good-bye,`, `"Good-bye,  old`),
+    ("Wait\t— what", "Wait", "Wait\t—"),
+    ("Ô\u{a0}toi \t 水 …", "Ô\u{a0}toi", "Ô\u{a0}toi \t 水"),
+  )
+  with_script("Ana: {text}", () => {
+    join(["Ana"])
+    expect send("Ana", "/start\n/hint\n/hint")
+      == "START 1\nHINT 1 Ana: {first}\nHINT 1 Ana: {second}\n"
+  })
+}
+
+test "hints never give the whole line, which is left for a prompt to give once" {
+  (text, hints) = each(("Hush", ""), ("We rise up", "HINT 1 Ana: We\nHINT 1 Ana: We rise\n"))
+  with_script("Ana: {text} \t", () => {
+    join(["Ana"])
+    expect send("Ana", "/start{"\n/hint".repeat(hints.count("\n") + 2)}")
+      == "START 1\n{hints}{no_more_hints}{no_more_hints}"
+    expect send("Ana", "/prompt\n/hint") == "PROMPT 1 Ana: {text}\n{no_more_hints}"
+  })
+}
+
+test "there's no hint while the place is uncertain" {
+  with_script(origins, () => {
+    join(["Ana", "Ben"])
+    expect send("Ana", "/start\ni am from the fire").ends_with("UNSURE 2 or 4\n")
+    expect send("Ana", "/hint").starts_with("ERR the place is uncertain")
+    expect send("Ana", "/goto 2\n/hint") == "PLACE 2\nHINT 2 Ben: Carry\n"
+  })
+}
+
+test "a hinted line is supplied whole if its performer leaves, and has hints if they return" {
+  with_script(flood, () => {
+    join(["Ana", "Ben"])
+    _ = send("Ana", "/start 9\n/hint")
+    close("Ben")
+    expect receive_after(5s, "Ana") == "LEFT Ben\nFOR 9 Ben: So we grew gills\n"
+    join(["Ben"])
+    expect send("Ben", "/goto 9\n/hint") == "PLACE 9\nHINT 9 Ben: So we\n"
+  })
+}
+
+// Ben's line has 10 letters, so he has 35 seconds.
+test "a hint gives no more time, so an overdue cue is late whether it's said or stopped on" {
+  (delay, misses) = each((10s, ""), (20s, "MISSED 2 Ben late\n"))
+  with_script(rise_and_fall, () => {
+    join(["Ana", "Ben"])
+    _ = send("Ana", "/start 2")
+    wait(20s)
+    expect send("Ben", "/hint").ends_with("HINT 2 Ben: We\n")
+    wait(delay)
+    _ = send("Ben", each("", "we fall down"))
+    expect hide_times(send("Ben", "/stop")) == "END stopped\n{misses}(times)\n"
+  })
+}
+
+test "a hint doesn't spoil a round, and each round's hints begin again" {
+  with_script(flood, () => {
+    join(["Ana"])
+    _ = send("Ana", "/drill 6 6 2")
+    for streak in [1, 2] {
+      expect send("Ana", "/hint") == "HINT 6 Ana: My\n"
+      expect hide_times(send("Ana", boat)).contains("finished\n(times)\nCLEAN {streak} of 2\n")
+      expect send("Ana", "/hint").starts_with("ERR no pass is under way")
+      expect receive_after(5s, "Ana") == if streak == 1 { "START 6\n" } else { "" }
+    }
+  })
+}
+
+test "when several ask for a hint at once, each adds a word until only the last is left" {
+  with_script(rise_and_fall, () => {
+    names = ["Ana", "Ben", "Cy"]
+    join(names)
+    _ = send("Ana", "/start 2")
+    for name in names { _ = receive(name) }
+    first = simulate(only: [], () => tasks.map(names, name => send(name, "/hint")))
+    heard = List.filled_by(3, i => first[i] + receive(names[i]))
+    hints = "HINT 2 Ben: We\nHINT 2 Ben: We fall\n"
+    expect heard.sorted() == [hints, hints, "{hints}{no_more_hints}"]
   })
 }
 

@@ -43,4 +43,5 @@ pub table Refusal | message: Str {
   unsure          | "the place is uncertain; say a line that settles it, or /goto N"
   on_its_way      | "that line is an absent member's, and is on its way"
   already_given   | "that line has already been given in this pass; /skip goes on without it"
+  last_word       | "a hint never gives a line's last word; only /prompt gives the whole line"
 }

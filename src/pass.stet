@@ -1,21 +1,29 @@
-// One run through the poem. Only this module can make a Speech.
+// One run through the poem. Only this module can make a Speech or a Hint.
 import ./follow { Follower, Miss }
 import ./notice { Notice, Refusal }
 import ./pace { Paces }
 import ./script { Voice }
 import ./stage { Stage }
 
+const gaps = ascii_set(" \t")  // What stands between the words of a hint.
+
 // A line of the poem that the relay speaks. No notice has the script's words in it.
 pub type Speech { pub readonly line: Size, pub readonly text: Text, pub readonly is_prompt: Bool }
 
+// The opening words of a line, which are never all of it.
+pub type Hint { pub readonly line: Size, pub readonly text: Text }
+
 // What everyone is sent, in this order.
-pub data Output { speech: Speech? = none, notices: List<Notice> = [] }
+pub data Output { speech: Speech? = none, hint: Hint? = none, notices: List<Notice> = [] }
 
 pub type Pass {
   pub readonly follower: Follower,
   pub readonly began_at: MonotonicTime,
   pub readonly cued_at: MonotonicTime,    // When the line that's due became so.
   pub readonly given: Set<Size> = Set(),  // The lines that the relay has spoken.
+
+  // For each line that has had a hint, the size in bytes of its latest.
+  pub readonly hinted: Map<Size, Size> = Map(),
 
   // There has been no doubt, the place has never gone back or been moved by a command, and nobody
   // with a part has joined or left.
@@ -193,4 +201,21 @@ pub fn Pass.prompt(edit self, stage: Stage) -> Output {
 fn Pass.give(edit self, stage: Stage, line: Size, is_prompt: Bool) -> Speech? {
   if not @given.add(line) { return none }
   Speech { line, text: stage.script.lines[line].text, is_prompt }
+}
+
+// Gives one word more of the line that's due. With its last word that would be the whole line,
+// which only a prompt may give while its performer is connected.
+pub fn Pass.hint(edit self, stage: Stage) -> Output {
+  line = @due_line(stage) else fail Refusal.unsure
+  if not stage.is_attended(line) { fail Refusal.on_its_way }
+  text = stage.script.lines[line].text
+  size = find_gap_after_word(text, @hinted.get(line) else 0) else fail Refusal.last_word
+  @hinted[line] = size
+  Output { hint: Hint { line, text: text[..size] } }
+}
+
+// Returns where the next word ends, or none if it ends the text.
+fn find_gap_after_word(text: [u8], from: Size) -> Size? {
+  start = text.skip(from, gaps)
+  start + try text[start..].find_in(gaps)
 }

@@ -2,7 +2,7 @@
 import unicode
 import ./drill { Goal }
 import ./notice { Notice, Report }
-import ./pass { Output, Speech }
+import ./pass { Hint, Output, Speech }
 import ./rehearsal { Input, Rehearsal }
 import ./script { Script, Voice }
 
@@ -15,6 +15,8 @@ pub const help = """
   HELP             TIMES is 1 to 9, and 1 if left out; the rounds are five seconds apart
   HELP             a clean round has no missed cue, note, doubt, going back, /goto or /skip,
   HELP             and nobody with a part in it joins or leaves
+  HELP /hint       gives the first word of the line that's due, and one more each time but its last
+  HELP             it isn't a missed cue, and you still have to say the whole line
   HELP /prompt     has the relay speak the line that's due
   HELP /skip       goes on without the line that's due
   HELP /goto N     moves the pass to line N
@@ -39,6 +41,7 @@ pub fn parse(voice: Voice, line: [u8]) -> Request {
     ["/drill", from, to] => parse_drill(from, to, "1") else :unknown
     ["/drill", from, to, times] => parse_drill(from, to, times) else :unknown
     ["/goto", word] if parse_number(word) is some(number) => :act(:go_to(number))
+    ["/hint"] => :act(:hint)
     ["/prompt"] => :act(:prompt)
     ["/skip"] => :act(:skip)
     ["/stop"] => :act(:stop)
@@ -72,6 +75,7 @@ fn printable(line: [u8]) -> Text {
 
 pub fn output_text(poem: Script, output: Output) -> Text {
   var text = if output.speech is some(speech) { speech_text(poem, speech) } else { "" }
+  if output.hint is some(hint) { text.add(hint_text(poem, hint)) }
   for notice in output.notices { text.add(notice_text(poem, notice)) }
   text
 }
@@ -82,6 +86,8 @@ fn speech_text(poem: Script, speech: Speech) -> Text {
   kind = if speech.is_prompt { "PROMPT" } else { "FOR" }
   "{kind} {heading(poem, speech.line)}: {speech.text}\n"
 }
+
+fn hint_text(poem: Script, hint: Hint) -> Text { "HINT {heading(poem, hint.line)}: {hint.text}\n" }
 
 fn notice_text(poem: Script, notice: Notice) -> Text {
   match notice {

@@ -18,6 +18,7 @@ pub type Input =
   | go_to(number: Int)
   | skip
   | prompt
+  | hint
   | stop
   | tick  // Time has passed.
 
@@ -239,6 +240,10 @@ pub fn Rehearsal.apply(edit self, input: Input, now: MonotonicTime) -> Output fa
     :prompt => {
       edit current = @pass else fail Refusal.no_pass
       current.prompt(@stage)
+    }
+    :hint => {
+      edit current = @pass else fail Refusal.no_pass
+      current.hint(@stage)
     }
     :stop => @stop(now)
     :tick => @tick(now)
