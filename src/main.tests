@@ -1286,6 +1286,52 @@ test "a hint gives no more time, so an overdue cue is late whether it's said or 
   })
 }
 
+test "a line that's said at once after a hint doesn't change the likely running time" {
+  with_script(flood, () => {
+    join(["Ana"])
+    expect send("Ana", "/start\n/stop").ends_with("LIKELY 0:22\n")
+    expect send("Ana", "/start 10\n/hint\n{last_line}")
+      .ends_with("END finished\nTOOK 0:00\nLIKELY 0:22\n")
+  })
+}
+
+// Ben's line takes 3 seconds if nothing is learned.
+test "a hint stops a pace being learned for just that line, for the rest of that pass" {
+  (commands, seconds) = each(
+    ("/hint", 3),
+    ("/hint\n/goto 2", 3),
+    ("/hint\n/goto 1\n/skip", 3),
+    ("/goto 1\n/hint\n/skip", 12),
+    ("/hint\n/stop\n/start 2", 12),
+    ("/hint 2", 12),
+  )
+  with_server(() => {
+    rehearse_with_ben(() => {
+      _ = send("Ben", commands)
+      say_second_line_after(12s)
+    })
+
+    expect seconds_to_supply() == seconds
+  })
+}
+
+test "a share that's said before a hint sets a pace, and so does a line that could have none" {
+  (source, lines, likely) = each(
+    ("Ana+Ben: we rise", [("Ana", "we rise\n/hint"), ("Ben", "we rise")], "0:10"),
+    ("Ana: hush\nBen: up", [("Ben", "/hint"), ("Ana", "hush\n/stop")], "0:20"),
+  )
+  with_script(source, () => {
+    join(["Ana", "Ben"])
+    _ = send("Ana", "/start")
+    for (name, line) in lines {
+      wait(10s)
+      _ = send(name, line)
+    }
+
+    expect send("Ana", "/report").ends_with("LIKELY {likely}\n")
+  })
+}
+
 test "a hint doesn't spoil a round, and each round's hints begin again" {
   with_script(flood, () => {
     join(["Ana"])

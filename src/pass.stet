@@ -117,7 +117,7 @@ fn Pass.time_line(
   @timed.swap_remove(voice)
   scripted = stage.script.lines[line]
   time = now - @cued_at
-  if @is_cue_exact and not pace.is_overdue(scripted, time) {
+  if @is_cue_exact and not @hinted.has(line) and not pace.is_overdue(scripted, time) {
     paces.learn(stage.script.value, voice, scripted, time)
   }
 }
