@@ -75,7 +75,7 @@ fn Coach.send(edit self, input: Input) -> List<Text> {
   expect lines.filter(line => not is_about_drill(line)) == lines_after(edit @plain, input, @now)
   for line in lines {
     match line.words().list() {
-      ["FOR" | "PROMPT", ..] => expect verse_in(line) is some(at) and @first <= at <= @last
+      ["FOR" | "PROMPT" | "HINT", ..] => expect verse_in(line) is some(at) and @first <= at <= @last
       ["SAID", "?", ..] | ["UNSURE" | "MISSED" | "WORDS", ..] => @is_spoiled = true
       else => {}
     }
@@ -186,7 +186,7 @@ fn Coach.come_or_go(edit self, member: Member) -> List<Text> {
 fn Coach.take_step(edit self, edit rng: random.Rng) -> List<Text> {
   if @present.is_empty() { return @come_or_go(pick(edit rng, Member.all)) }
   member = pick(edit rng, @present.keys())
-  match rng.below(24) {
+  match rng.below(25) {
     0..=2 => @say(member, pick(edit rng, @verses).words)
     3 => @say(member, pick(edit rng, Words.all))
     4 => @come_or_go(pick(edit rng, Member.all))
@@ -199,6 +199,7 @@ fn Coach.take_step(edit self, edit rng: random.Rng) -> List<Text> {
         []
       }
     }
+    6 => @send(:hint)
     else => @go_on(edit rng)
   }
 }

@@ -1370,6 +1370,7 @@ type Action =
   | go_to(Member, Choice)
   | skip(Member)
   | ask_for_prompt
+  | ask_for_hint(Member)
   | restart
   | pause
 
@@ -1420,6 +1421,7 @@ type Evening {
   connections_made: Size = 0,
   events: List<Text> = [],  // Each join, leave and typed line, as it should be announced.
   prompts: Size = 0,        // How many came in reply to `/prompt`.
+  hints: Size = 0,          // How many times `/hint` wasn't refused.
   heard_by_ana: Text = "",
   heard_by_others: List<Text> = [],
 }
@@ -1469,22 +1471,26 @@ fn Evening.act(edit self, action: Action, start: Str) {
     :go_to(member, choice) => _ = @send(member, "/goto {choice + 1}")
     :skip(member) => _ = @send(member, "/skip")
     :ask_for_prompt => @prompts += @send(:ana, "/prompt").count("PROMPT ")
+    :ask_for_hint(member) => {
+      reply = @send(member, "/hint")
+      if @clients.has(member) and not reply.contains("ERR ") { @hints += 1 }
+    }
     :restart => _ = @send(:ana, "/stop\n{start}")
   }
 }
 
-// Checks the first four rules in NOTES.md against everything that Ana was sent. She was also told
-// just what happened, so the relay's word for who's here can be taken.
+// Checks the first four rules in NOTES.md, and the hints, against everything that Ana was sent. She
+// was also told just what happened, so the relay's word for who's here can be taken.
 fn Evening.check_transcript(self) {
   var present = Set<Text>(), spoken = Set<Text>(), events = List<Text>()
-  var is_unsure = false, prompts = 0
+  var is_unsure = false, prompts = 0, hints = 0, hinted = List<Text>()
   for line in @heard_by_ana.lines() {
     if first_word(line) is "JOINED" | "LEFT" { events.push(line) }
     match line.words().list() {
       ["JOINED", name] => present.add(name)
       ["LEFT", name] => present.swap_remove(name)
       ["SAID", label, ..] => events.push(line.trim_prefix("SAID {label} "))
-      ["START", _] => (spoken, is_unsure) = (Set(), false)
+      ["START", _] => (spoken, hinted, is_unsure) = (Set(), [], false)
       ["UNSURE", ..] => is_unsure = true
       ["PLACE", _] => is_unsure = false
       [kind, number, ..] if kind == "FOR" or kind == "PROMPT" => {
@@ -1494,12 +1500,22 @@ fn Evening.check_transcript(self) {
         expect spoken.add(number)
         if kind == "PROMPT" { prompts += 1 } else { expect not present.has_any(Set.of(speakers)) }
       }
+      ["HINT", number, ..] => {
+        speakers = @poem.speakers(row_of(number))
+        words = @poem.words(row_of(number)).split(' ').map(word => "{word}")
+        hinted.push(number)
+        count = hinted.count(other => other == number)
+        expect count < words.size
+        expect line == "HINT {number} {speakers.join("+")}: {words[..count].join(" ")}"
+        expect not is_unsure and present.has_any(Set.of(speakers))
+        hints += 1
+      }
       else => {}
     }
   }
 
   expect events == @events
-  expect prompts == @prompts
+  expect prompts == @prompts and hints == @hints
 }
 
 fn check_rules(source: Str, cast: [Text], start: Str, actions: Actions) {

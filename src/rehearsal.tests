@@ -57,6 +57,7 @@ type Step =
   | go_to(LineNumber)
   | skip
   | prompt
+  | hint
   | listen
 
 fn take_step(edit rehearsal: Rehearsal, step: Step) {
@@ -68,6 +69,7 @@ fn take_step(edit rehearsal: Rehearsal, step: Step) {
     :go_to(number) => :go_to(number)
     :skip => :skip
     :prompt => :prompt
+    :hint => :hint
     :listen => {
       _ = listen(edit rehearsal)
       return
@@ -163,4 +165,37 @@ test "a cue is as late if the pass is stopped as if its line is said, in whateve
       }
     }
   }
+}
+
+// ## Hints
+
+table Piece | text: Str {
+  word      | "Rise"
+  quoted    | "“don’t,”"
+  dash      | "—"
+  no_break  | "a\u{a0}水"
+}
+
+table Gap | text: Str {
+  space   | " "
+  spaces  | "   "
+  tab     | "\t"
+  mixed   | " \t "
+}
+
+type Pieces = List<(Gap, Piece)> where it.size <= 20
+
+test "the hints for a line are just its first words as they were written, up to the last but one" (
+  first: Piece,
+  rest: Pieces,
+) {
+  var text = "{first.text}", openings = List<Text>()
+  for (gap, piece) in rest {
+    openings.push(text)
+    text.add("{gap.text}{piece.text}")
+  }
+
+  var rehearsal = rehearsal_of("{drawn.cast_lines}ana: \t{text} \t", [:ana])
+  for opening in openings { expect act(edit rehearsal, :hint).hint?.text == opening }
+  expect act(edit rehearsal, :hint) fails :last_word
 }

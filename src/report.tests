@@ -111,6 +111,7 @@ type Step =
   | wait_for_relay
   | dawdle
   | prompt
+  | hint
   | skip
   | go_to(Choice)
 
@@ -145,6 +146,7 @@ fn Listener.take_step(edit self, step: Step) {
         @misses[share] = "prompted"
       }
     }
+    :hint => _ = @send(:hint) catch _ { return }  // There's nothing to write down.
     :skip => _ = @send(:skip)
     :go_to(other) => {
       target = other % @parts.size
