@@ -50,6 +50,10 @@ pub spec fn Pass.is_sure_of(self, line: Size) -> Bool {
   @follower.places.size == 1 and @follower.places[0].line == line
 }
 
+pub spec fn Pass.differs_only_in_hints(self, other: Pass) -> Bool {
+  identical(self, Pass { ..other, hinted: @hinted })
+}
+
 // Returns none if the place is uncertain, or the poem is over.
 fn Pass.due_line(self, stage: Stage) -> Size? {
   if @follower.is_sure() and not @is_over(stage) { @follower.places[0].line } else { none }

@@ -70,8 +70,8 @@ pub fn Rehearsal.apply(edit self, input: Input, now: MonotonicTime) -> Output fa
 
   claim if old @drill is none and @drill is not none { succeeds and input is :drill(_, _, _) }
 
-  // A drill or a cut that's refused changes nothing.
-  claim if fails and input is :drill(_, _, _) | :go_to(_) { identical(self, old self) }
+  // A drill, a cut or a hint that's refused changes nothing.
+  claim if fails and input is :drill(_, _, _) | :go_to(_) | :hint { identical(self, old self) }
 
   // It speaks only when there's just one place that the pass could be at, and only that line.
   claim if succeeds and result.speech is some(speech) {
@@ -215,6 +215,40 @@ pub fn Rehearsal.apply(edit self, input: Input, now: MonotonicTime) -> Output fa
         or (input is :say(voice, text)
           and any fit in @stage.script.find_fits(text) { follow.is_note_on(note, voice, fit) })
     }
+  }
+
+  // A hint comes just when someone asks and isn't refused, and nothing comes with it.
+  claim if succeeds { (result.hint is not none) == (input is :hint) }
+  claim if succeeds and input is :hint { result.speech is none and result.notices.is_empty() }
+
+  // It's the opening of the line that's surely due, up to a space or a tab, so never all of it.
+  claim if succeeds and result.hint is some(hint) {
+    spec text = @stage.script.lines[hint.line].text
+    old @pass is some(before)
+      and before.is_sure_of(hint.line)
+      and text.starts_with(hint.text)
+      and text.bytes.get(hint.text.size) is some(' ' | '\t')
+  }
+
+  // It changes nothing but the record of hints: not the place, what counts as said, the cue's time,
+  // the missed cues, the notes or whether a round is clean.
+  claim if input is :hint and old @pass is some(before) {
+    @pass is some(after)
+      and after.differs_only_in_hints(before)
+      and identical(self, Rehearsal { ..old self, pass: @pass })
+  }
+
+  // A hint stays on record for the rest of the pass, and no pace is learned while its line is due.
+  claim if succeeds and result.hint is some(hint) {
+    @pass is some(after) and after.hinted.has(hint.line)
+  }
+
+  claim if old @pass is some(before) and @pass is some(after) {
+    every line, _ in before.hinted { after.hinted.has(line) }
+  }
+
+  claim if old @pass is some(before) and not identical(@paces, old @paces) {
+    before.follower.places is [place] and not before.hinted.has(place.line)
   }
 
   // A performer counts as connected from when they join until they leave.
