@@ -107,8 +107,28 @@ fn check_drill_of_longest_lines() {
   })
 }
 
+// Everyone takes turns to ask, on a line with as many words as there can be.
+fn check_hints_for_longest_line() {
+  with_relay("{names.join("+")}: {"a ".repeat(511)}up\n{"All: {refrain}\n".repeat(999)}", () => {
+    var clients = names.map(name => Client(name))
+    clients[0].say("/start")
+    for edit client in clients { _ = client.read_through("START 1\n") }
+    for given in 0..511 {
+      clients[given % clients.size].say("/hint")
+      hint = "HINT 1 {names.join("+")}: {"a ".repeat(given)}a\n"
+      for edit client in clients {
+        if client.read_through("\n") != hint { panic("the hint is wrong") }
+      }
+    }
+
+    clients[0].say("/hint")
+    if not clients[0].read_through("\n").starts_with("ERR ") { panic("the whole line was given") }
+  })
+}
+
 fn main() {
   check_pace_across_a_restart()
   check_largest_script()
   check_drill_of_longest_lines()
+  check_hints_for_longest_line()
 }
