@@ -1301,6 +1301,7 @@ test "a hint stops a pace being learned for just that line, for the rest of that
     ("/hint", 3),
     ("/hint\n/goto 2", 3),
     ("/hint\n/goto 1\n/skip", 3),
+    ("/hint\n/goto 1", 3),  // He then says it out of turn.
     ("/goto 1\n/hint\n/skip", 12),
     ("/hint\n/stop\n/start 2", 12),
     ("/hint 2", 12),
