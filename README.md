@@ -48,6 +48,7 @@ Each line is `Ana: words`, or for a shared line `Ana+Ben: words` or `All: words`
 | anything without a leading `/` | Says it to everyone. A line may have 2,048 bytes |
 | `/start`, `/start N` | Begins a pass, from the top or from line N |
 | `/drill FROM TO`, `/drill FROM TO TIMES` | Repeats those lines until TIMES rounds in a row are clean. TIMES is 1 to 9, and 1 if left out |
+| `/hint` | Gives the first word of the line that's due, and one word more each time, but never its last |
 | `/prompt` | Has the relay speak the line that's due. Its performer still has to say it |
 | `/skip` | Goes on without the line that's due |
 | `/goto N` | Moves the pass to line N, with no missed cues. In a drill, it has to land in the passage |
@@ -59,6 +60,7 @@ Each line is `Ana: words`, or for a shared line `Ana+Ben: words` or `All: words`
 |-|-|
 | `SAID 6 Ana: …` | What Ana typed, and which line it was. That's `-` if it's none of hers, and `?` if it could be several |
 | `FOR 3 Ben: …` | An absent member's line |
+| `HINT 6 Ana: My father` | The hint that someone asked for |
 | `PROMPT 6 Ana: …` | The prompt that someone asked for |
 | `WITH 4 Ben+Cy` | Those who are here have said a shared line, and these absent voices are counted in |
 | `AGAIN 3 Ben` | An absent member's line has come round again, and was already spoken in this pass |
@@ -75,6 +77,19 @@ Each line is `Ana: words`, or for a shared line `Ana+Ben: words` or `All: words`
 | `HELLO`, `WELCOME`, `HERE`, `ABSENT`, `HELP`, `ERR`, `BYE` | Replies to you alone. The connection closes after `BYE` |
 
 If someone jumps to another line while the place is uncertain, the report goes by the last of the places before the jump, so it may name the wrong verse of a refrain.
+
+### Hints
+
+    > /hint
+    HINT 6 Ana: My
+    > /hint
+    HINT 6 Ana: My father
+
+Anyone may ask, and everyone gets the hint. Each further one for that line in the same pass has one word more, with the script's own capitals, punctuation and spacing. Here a word is whatever stands between spaces or tabs.
+
+You still have to say the whole line, and `/prompt` still works. A hint isn't a missed cue, adds nothing to the report and doesn't spoil a drill's round. But it gives you no more time, and no pace is learned from a line that's said after a hint for it in that pass.
+
+**A hint never gives a line's last word,** since only a prompt may give the whole line, so a line of one word has none. You also get `ERR` if no pass is under way, the place is uncertain, or everyone on the line that's due is absent.
 
 ### Line notes
 
@@ -116,12 +131,17 @@ NOTES.md has the finer rules, such as what counts as a slip.
 
 **Proved,** for every script and every step of a rehearsal (`Rehearsal.apply`) that doesn't panic. In a drill, "a line" here means one of the passage's.
 
-What the relay speaks:
+What the relay speaks, apart from hints:
 - Unless it's asked to prompt, the relay never speaks a line in which someone who has joined and not left has a part.
 - What it speaks is exactly the text that was read from the script for that line. That text is what follows the first colon on the file's line of that number, less the space at either end, and no line of the file is left out but blanks and comments (`script.parse`).
 - It never speaks a line twice in one pass.
 - In a drill, it never speaks a line outside the passage, since each round's script has just the lines numbered FROM to TO. A pass that `/start` begins has the whole poem.
 - When the line that's due is wholly absent members' and hasn't been spoken, and someone is listening, a tick of the clock supplies it once its time has come, and no sooner.
+
+Hints:
+- A hint comes only in answer to `/hint`, and only while the relay holds just one place. It's the opening of the line that's due there, letter for letter, and stops before a space or a tab in that line, so it's never all of it.
+- It changes nothing but the record of that pass's hints, so it doesn't move the place, count as saying the line, give more time, add to the report or spoil a round. One that's refused changes nothing at all.
+- After a hint, no pace is learned while that line is due, for the rest of the pass. That none is learned if it's said out of turn is only tested.
 
 Refrains and chatter:
 - Words that fit no line change nothing about the pass, the missed cues or the learned paces.
@@ -149,6 +169,7 @@ Those proofs take the matcher's word for which lines some typed words fit, with 
 - The report. Where no two lines are alike, its missed cues have to be just those in a listener's notes (src/report.tests). With refrains, the generated tests only check that nobody is blamed in a pass that they weren't at, or for skipping a line that they said, that `/goto` adds no blame that's in doubt, and that a cue is as late at `/stop` as if its line had come then.
 - That a note has just the typed words, with the fewest slips marked, against a plain search (src/words.tests). Which shares get a note: where no two lines are alike, just those in the listener's notes, and none when everyone is right and in turn. With refrains, a note has to be the troupe's first try at that share, and only doubt may leave one out, unless a mistake read as another line.
 - Which rounds are clean, and that a round is never clean unless everyone who was there said all their lines in it, unprompted and without a slip. Generated drills check that, the pause, which words are chatter, and that each round goes just as it does on a relay whose script has only the passage (src/drill.tests).
+- That a hint is given whenever it can be, has one word more each time, and is refused if everyone on the line is absent, on generated lines and sessions and a few examples.
 - Going on from a shared line once everyone has said it, working out a line's time, and ticking the clock at that time.
 - That connections count as joining and leaving, and that what's typed and spoken is written out and sent to everyone in the same order. Generated sessions check that on the whole server, with generated poems, `/goto`, `/skip` and second connections.
 - That a part needs its token, and that what the others are sent doesn't depend on that token. That a public address is held off after 30 wrong guesses. That limit doesn't apply to local or private addresses, or to a guess of 16 bytes or more, so a long token has to be random.
