@@ -129,38 +129,44 @@ NOTES.md has the finer rules, such as what counts as a slip.
 
 ## How sure it is
 
-**Proved,** for every script and every step of a rehearsal (`Rehearsal.apply`) that doesn't panic. In a drill, "a line" here means one of the passage's.
+**Proved,** for every script and every step of a rehearsal (`Rehearsal.apply`) that doesn't panic. In a drill, "a line" here means one of the passage's. A "place" is where the relay thinks the pass may be, and it holds several while it's uncertain.
 
 What the relay speaks, apart from hints:
-- Unless it's asked to prompt, the relay never speaks a line in which someone who has joined and not left has a part.
-- What it speaks is exactly the text that was read from the script for that line. That text is what follows the first colon on the file's line of that number, less the space at either end, and no line of the file is left out but blanks and comments (`script.parse`).
+- Unless it's asked to prompt, it never speaks a line in which a connected performer has a part.
+- What it speaks is exactly what follows the first colon on that line of the file, less the space at either end. No line of the file is left out but blanks and comments (`script.parse`).
 - It never speaks a line twice in one pass.
-- In a drill, it never speaks a line outside the passage, since each round's script has just the lines numbered FROM to TO. A pass that `/start` begins has the whole poem.
-- When the line that's due is wholly absent members' and hasn't been spoken, and someone is listening, a tick of the clock supplies it once its time has come, and no sooner.
+- It speaks only the line that's due, and nothing while it holds several places.
+- In a drill, it never speaks a line outside the passage. A pass that `/start` begins has the whole poem.
+- When everyone on the line that's due is absent, a tick of the clock supplies it once its time has come, and no sooner. That's if it hasn't been spoken yet, and someone is listening.
 
 Hints:
-- A hint comes only in answer to `/hint`, and only while the relay holds just one place. It's the opening of the line that's due there, letter for letter, and stops before a space or a tab in that line, so it's never all of it.
-- It changes nothing but the record of that pass's hints, so it doesn't move the place, count as saying the line, give more time, add to the report or spoil a round. One that's refused changes nothing at all.
-- After a hint, no pace is learned while that line is due, for the rest of the pass. That none is learned if it's said out of turn is only tested.
+- A hint comes only in answer to `/hint`, and only while the place is certain.
+- It's the opening of the line that's due, letter for letter, and stops before a space or a tab. So it's never the whole line, though all that's left may be a mark such as a dash.
+- Giving one changes nothing but the record of that pass's hints, so it doesn't move the place or count as saying the line. One that's refused changes nothing at all.
+- After a hint, no pace is learned while that line is due, for the rest of the pass.
 
 Refrains and chatter:
 - Words that fit no line change nothing about the pass, the missed cues or the learned paces.
-- It speaks only the line that's due, and nothing while it holds more than one possible place. Only a typed line, someone leaving, `/goto` or `/stop` changes those places.
-- Say that it's sure of a connected performer's line, which nobody has begun, and someone types a line of their own that fits better than that one or the three before. Then it holds a place for every verse of theirs that fits as well as any line does, so it doesn't guess among them. For this, a line that's typed to the letter fits better than one that takes a typo.
-- Words that have just the letters of one of the speaker's lines are never taken for chatter during a pass, or announced as a line with other letters.
-- If a line that nobody has begun is due from the speaker at one of its places, and no line fits their words better, it goes on from that place, whatever else it holds.
-- What's said here of the places that it holds or goes on from leaves out the words that a drill takes for chatter, because they spell a line outside the passage.
+- While it holds several places, only a typed line, someone leaving, `/goto` or `/stop` changes them.
+- If your line is due at one of its places, and you say it, it goes on from that place, whatever others it holds. That's if nobody had begun the line, and no other fits your words better.
+- If you jump to a refrain of yours, it doesn't guess the verse: it holds a place for each verse of yours that fits as well as any line does. That's proved when the relay was sure of a connected performer's line, which nobody had begun, and your words fit the refrain better than that line and the three before it. To the letter counts as better than with a typo.
+- During a pass, one of your lines that you type to the letter is never taken for chatter, or announced as a line with other letters.
 
 Shared lines:
-- It keeps waiting for a connected performer's part of the line that's due as time passes, as others join or leave, and as others say their own parts of it, so long as no other line fits their words better.
+- It keeps waiting for a connected performer's part of the line that's due as time passes, and as others join or leave. It also does when someone else first says their own part, so long as no other line fits their words better.
 - From a certain place, only these end the wait: words from that performer that fit the line, words from anyone that fit a different line of their own, that performer leaving, `/skip`, `/goto` and `/stop`.
 - A part never comes to count as said unless its own performer types something.
 
 Notes and drills:
 - Each note in a report comes from words that its own performer typed in that pass, and that fit that line.
-- `/start` and `/drill` are refused while a drill lasts, a round never starts before the time that was set for it, and a `/drill` or `/goto` that's refused changes nothing.
+- `/start` and `/drill` are refused while a drill lasts, and a round never starts before the time that was set for it.
+- A `/drill` or `/goto` that's refused changes nothing.
 
-Those proofs take the matcher's word for which lines some typed words fit, with how many slips, how those are marked, and whether to the letter. They end at what `Rehearsal.apply` returns, before it's written out and sent.
+Where those proofs stop:
+- They take on trust who has a part in each line, as read from the script, and which lines some typed words fit, how closely, and how the slips are marked.
+- They don't say which cues are missed, which rounds are clean, or that a line's time is the right one. REVIEWS.md has known bugs in missed cues and paces, and in reading names and words.
+- What they say of the places leaves out words that a drill takes for chatter because they spell a line outside the passage.
+- They end at what `Rehearsal.apply` returns, before it's written out and sent.
 
 **Only tested:**
 - Recognizing a line, and finding the place in every other case, such as a line that's late, typed again, or said during the relay's own. Slips are counted against a plain search on generated lines. Generated troupes skip, slip, correct themselves, quote each other and come and go in poems of refrains and near refrains, and their true place has to be among those held (src/troupe.tests). That excuses a mistake which reads as a more expected line, as NOTES.md describes. Where lines differ by a letter, the places have to be just those that NOTES.md gives (src/follow.tests).
@@ -170,6 +176,7 @@ Those proofs take the matcher's word for which lines some typed words fit, with 
 - That a note has just the typed words, with the fewest slips marked, against a plain search (src/words.tests). Which shares get a note: where no two lines are alike, just those in the listener's notes, and none when everyone is right and in turn. With refrains, a note has to be the troupe's first try at that share, and only doubt may leave one out, unless a mistake read as another line.
 - Which rounds are clean, and that a round is never clean unless everyone who was there said all their lines in it, unprompted and without a slip. Generated drills check that, the pause, which words are chatter, and that each round goes just as it does on a relay whose script has only the passage (src/drill.tests).
 - That a hint is given whenever it can be, has one word more each time, and is refused if everyone on the line is absent, on generated lines and sessions and a few examples.
+- That a hint has no later effect on the time allowed, the report or whether a round is clean, and that a hinted line sets no pace when it's said out of turn.
 - Going on from a shared line once everyone has said it, working out a line's time, and ticking the clock at that time.
 - That connections count as joining and leaving, and that what's typed and spoken is written out and sent to everyone in the same order. Generated sessions check that on the whole server, with generated poems, `/goto`, `/skip` and second connections.
 - That a part needs its token, and that what the others are sent doesn't depend on that token. That a public address is held off after 30 wrong guesses. That limit doesn't apply to local or private addresses, or to a guess of 16 bytes or more, so a long token has to be random.
