@@ -46,3 +46,56 @@ Each of these is as README.md or NOTES.md describes it, and I saw each one.
 - **Without `TOKENS`, a stranger can take a part,** and its performer is disconnected.
 
 The owner has already settled these, and they're as described: a jump to a verse that reads like the expected line goes unnoticed, the report may name the wrong verse after a jump out of doubt, and each of two `/skip`s skips a line. On the largest script, one typed line held the relay up for 7 seconds, and with ligatures I stopped waiting after 70.
+
+## 2027-01-09, a second review, of commit 16d5837
+
+The code is as it was in the review above, so its five bugs still stand. I ran the built relay over TCP, and looked where that review didn't: a connection that dies silently, scripts that are edited between rehearsals, lines that come round a second time, and runs of shared lines. I found four more bugs.
+
+These showed nothing wrong: writes that fail and then work again (by a limit on file size, not a full disk), a data folder that's removed or a script that's replaced while in use, odd values of `TOKENS`, odd numbers in commands, a client that sends a key at a time, a flood of long lines, more strangers than the relay has room for, 12,000 reconnections and 45,000 passes. Nor did 8,000 passes on random poems of refrains, each thrown into disorder and then said right from the top.
+
+### Bugs, worst first
+
+The script is examples/flood.txt unless another is given, and no paces have been learned.
+
+**6. Editing one performer's line loses another's learned pace.**
+- Input: the script below. Ben types `/start 2`, takes 10 seconds over line 2 and 2 seconds over line 3, and stops. Change line 1 to `Ana: We fall`, or comment it out, and restart the relay on the same data. Cy, alone, types `/start 2`.
+
+      Ana: We rise
+      Ben: We rise
+      Ben: Our cradles knocked against the ceiling
+      Cy: Good night
+
+- Right: `FOR 2` after 10 seconds, as before the edit. Ben's line hasn't changed, it's the only one of his with those words, and README.md says that paces "carry over when you edit the script".
+- Seen: `FOR 2` after 3.2 seconds, as if he'd never been timed on it, and `LIKELY 0:07` for `0:14`, with no warning. It also happens the other way, when line 1 is changed from `We fall` to `We rise`. Changing `We fall` to `We sing` keeps his pace.
+
+**7. A performer whose network drops during a pass isn't spoken for until a quarter of an hour later.**
+- Input: Ana and Ben are here. Ben's connection dies silently, as when a laptop loses its Wi-Fi. Ana types `/start 3`. To do that on one machine, attach a filter that drops every packet to Ben's own socket (`SO_ATTACH_FILTER`, with the one instruction `ret #0`).
+- Right: `LEFT Ben` and then his line within "a few minutes", as NOTES.md says. If nobody types anything after he drops, it does take only 192 seconds.
+- Seen: `LEFT Ben` and `FOR 3` after 940 seconds, on Linux with its default settings. In a rehearsal something is nearly always being sent, so this is the usual case.
+
+**8. On a line's second time round, an overdue cue drops out of the report if the others go on.**
+- Input: all three are here. After `/start 5`, Cy says line 5, and Ana types `/goto 5`. Cy is silent for 48 seconds. Ana gives up and says line 6, Cy finally says line 5, and Ana types `/stop`.
+- Right: `MISSED 5 Cy late`. The line was overdue after 43.5 seconds, and rule 10 says that such a cue is in the report "whether I finally say it or we stop there". NOTES.md only says that a share which was heard once isn't `skipped`. Cy does get `late` if it's the first time round, or if Ana doesn't go on.
+- Seen: no missed cue. It's the same if Ana types `/skip` in place of line 6. Unlike in bug 1, nobody goes back or causes doubt during the wait.
+
+**9. A round is clean though a quick typist went back in it.**
+- Input: the script below, with both here, and `/drill 1 3`. Ana says lines 1 and 2, and then 1 and 2 again. Ben says 1 and 2, and both say 3.
+
+      Ana+Ben: We hold the line
+      Ana+Ben: Nobody moves tonight
+      Ana+Ben: Morning comes anyway
+
+- Right: `CLEAN 0 of 1`. By NOTES.md, to say a line from before one's own latest is to go back, and that spoils a round "even if that leaves the same line due". It's also the answer if Ben says line 1 before she goes back to it.
+- Seen: `CLEAN 1 of 1` and `DRILL done`. So it is if she says all three lines and then starts again.
+
+### More inputs for bugs 3 and 4
+- As in bug 3, the relay speaks a connected performer's words if a line break in the script is U+2028, which some editors save for Shift+Return. With that between `Ana: We rise` and `Ben: We fall`, and Ben here, `FOR 1 Ana` has both lines.
+- As in bug 4, "Good night." gets `WORDS … good night []` and spoils a round if the script has a zero-width space (U+200B) after the period. Leaving out a joined emoji such as 👩‍👩‍👧 (with U+200D) gets a note too.
+
+### For the owner to decide
+
+Each of these is as NOTES.md describes it, and I saw each one.
+- **One performer's wrong jump is blamed on another.** All are here, and just after `/start 5` Ben says line 9 by mistake. Cy says line 5 at once, and the report has only `MISSED 5 Cy late`.
+- **Someone who arrives late can miss a line for free.** The relay supplies Cy's line 5, Cy joins, and they `/goto 5`. Cy is silent for 48 seconds and is skipped, and the report has no missed cue.
+- **One long pause can set the pace of a whole part.** Ben was only ever timed on "No", which took 15 seconds. Without him, "Our cradles knocked against the ceiling" took 55 seconds to come, which would be overdue if he'd taken that long himself.
+- **One typo makes spacing count.** For "good-bye my old true friend", "goodbye my old true friend" has no note, but with "freind" it gets `[] [goodbye] my old true freind`, which marks a word that was right.
