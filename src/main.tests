@@ -1359,6 +1359,100 @@ test "when several ask for a hint at once, each adds a word until only the last 
   })
 }
 
+// ## What comes after an overdue cue
+
+const jar = "my mother kept her papers in a jar"
+
+// Stops the pass, and returns its missed cues.
+fn stop_for_misses() -> Text {
+  report = send("Ana", "/stop")
+  expect report.contains("END stopped\n")
+  report.lines().filter(line => line.starts_with("MISSED ")).join("\n")
+}
+
+// Line 6 is overdue after 44.5 seconds.
+test "an overdue cue is late though its performer takes a run-up" {
+  goes_on = each(true, false)
+  with_script(flood, () => {
+    join(["Ana"])
+    _ = send("Ana", "/start\n{first_line}")
+    wait(4s)
+    _ = send("Ana", refrain)
+    expect receive_after(3s, "Ana") == jar_cue
+    wait(48s)
+    _ = send("Ana", first_line)
+    if goes_on {
+      wait(4s)
+      _ = send("Ana", refrain)
+      expect receive_after(3s, "Ana") == "AGAIN 5 Cy\n"
+      _ = send("Ana", boat)
+    }
+
+    expect stop_for_misses() == "MISSED 6 Ana late"
+  })
+}
+
+// All three say lines 4 and 5, and after this long Ben makes the place uncertain.
+fn cause_doubt_after(time: Duration) {
+  join(["Ana", "Ben", "Cy"])
+  _ = send("Ana", "/start 4\n{refrain}")
+  _ = send("Ben", refrain)
+  _ = send("Cy", "{refrain}\n{jar}")
+  wait(time)
+  expect send("Ben", refrain).ends_with("UNSURE 6 or 8\n")
+}
+
+test "a moment's doubt doesn't wipe an overdue cue, and time in doubt doesn't make one" {
+  (certain, uncertain, misses) = each((48s, 0s, "MISSED 6 Ana late"), (20s, 28s, ""), (20s, 2m, ""))
+  with_script(flood, () => {
+    cause_doubt_after(certain)
+    wait(uncertain)
+    _ = send("Ana", each(boat, ""))
+    expect stop_for_misses() == misses
+  })
+}
+
+test "an overdue cue is late on its second time round, if the others go on without it" {
+  (again, ana_types, cy_types, misses) = each(
+    (true, boat, jar, "MISSED 5 Cy late"),
+    (true, "/skip", "", "MISSED 5 Cy late"),
+    (false, "/skip", "", "MISSED 5 Cy skipped"),
+    (false, "/skip\n/goto 5", jar, "MISSED 5 Cy late"),
+    (false, "/prompt", jar, "MISSED 5 Cy prompted"),
+  )
+  with_script(flood, () => {
+    join(["Ana", "Ben", "Cy"])
+    _ = send("Ana", "/start 5")
+    if again {
+      _ = send("Cy", jar)
+      _ = send("Ana", "/goto 5")
+    }
+
+    wait(48s)
+    _ = send("Ana", ana_types)
+    _ = send("Cy", cy_types)
+    expect stop_for_misses() == misses
+  })
+}
+
+test "a cut or leaving excuses an overdue cue only while it's still due" {
+  (meanwhile, misses) = each(
+    ("take your time", ""),
+    ("/hint", ""),
+    (first_line, "MISSED 5 Cy late"),
+    ("{first_line}\n/goto 5", "MISSED 5 Cy late"),
+    (refrain, "MISSED 5 Cy late"),  // The place is then uncertain.
+  )
+  with_script(flood, () => {
+    join(["Ana", "Cy"])
+    _ = send("Ana", "/start 5")
+    wait(48s)
+    _ = send("Ana", meanwhile)
+    _ = send("Cy", each("/goto 2", "/quit"))
+    expect stop_for_misses() == misses
+  })
+}
+
 // ## The rules, as a listener sees them
 
 type Choice = Size where it < 15
