@@ -167,6 +167,52 @@ test "a cue is as late if the pass is stopped as if its line is said, in whateve
   }
 }
 
+// The shares that a certain place is waiting for.
+fn awaited_shares(rehearsal: Rehearsal) -> List<(Size, Voice)> {
+  places = rehearsal.pass?.follower.places else return []
+  [place] = places else return []
+  place.awaited(rehearsal.stage).map(voice => (place.line, voice))
+}
+
+fn misses_if_stopped(take rehearsal: Rehearsal) -> List<(Size, Voice)> {
+  if rehearsal.pass is not none { _ = act(edit rehearsal, :stop) }
+  misses_of(rehearsal)
+}
+
+// Rule 10. This doesn't ask the relay who is overdue: it's whoever lets a minute go by on a cue.
+test "a cue that was overdue is in the report once, unless a cut or leaving excused it" (
+  verses: Verses,
+  steps: List<(Bool, Step)>,
+) {
+  var rehearsal = rehearsal_of(drawn.source_of(verses), [:ana, :ben])
+  var cued = awaited_shares(rehearsal), overdue = Set<(Size, Voice)>(), unexcused = copy overdue
+  for (is_slow, step) in steps {
+    before = rehearsal.pass?.follower.lines() else break
+    if is_slow {
+      _ = tasks.sleep(1m)
+      overdue.extend(cued)
+    }
+
+    take_step(edit rehearsal, step)
+    match step {
+      :go_to(number) if number < first_number + verses.size => overdue = Set()
+      :leave(member) => overdue.retain(share => share.1 != Int(member))
+      :prompt => cued = []
+      else => {}
+    }
+
+    awaited = awaited_shares(rehearsal)
+    unexcused.add_all(overdue.filter(share => not awaited.has(share)))
+    overdue.retain(share => awaited.has(share))
+    cued.retain(share => awaited.has(share))
+    if rehearsal.pass?.follower.lines() != before { cued = awaited }
+
+    misses = misses_if_stopped(rehearsal)
+    for share in overdue.union(unexcused) { expect misses.count(miss => miss == share) == 1 }
+    expect misses.is_sorted()
+  }
+}
+
 // ## Hints
 
 table Piece | text: Str {

@@ -25,6 +25,7 @@ type Listener {
   present: Set<Member>,
   waiting: Set<Member>,  // They've been here since the cue, and had no prompt.
   is_overdue: Bool = false,
+  dried: Set<Share> = Set(),  // These were overdue when they stopped being due, with no excuse.
   said: Set<Share> = Set(),   // What doesn't have to be said again, unless they go back.
   heard: Set<Share> = Set(),  // All that anyone has spoken in this pass, the relay too.
   misses: Map<Share, Text> = Map(),
@@ -47,6 +48,10 @@ fn Listener.connected_shares(self, line: Size) -> List<Share> {
 
 fn Listener.awaited(self) -> List<Share> {
   @connected_shares(@line()).filter(share => not @said.has(share))
+}
+
+fn Listener.overdue(self) -> List<Share> {
+  if @is_overdue { @awaited().filter(share => @waiting.has(share.1)) } else { [] }
 }
 
 // Passes an input on, and writes down whoever is left behind by it.
@@ -156,11 +161,16 @@ fn Listener.take_step(edit self, step: Step) {
   }
 }
 
-fn Listener.stop(edit self) {
-  for share in @awaited() {
-    if @is_overdue and @waiting.has(share.1) { @misses[share] = "late" }
-  }
+// Only a cut, or its performer's leaving, excuses a cue that's overdue.
+fn Listener.watch_step(edit self, step: Step) {
+  overdue = @overdue()
+  @take_step(step)
+  if step is :go_to(_) { return }
+  @dried.extend(overdue.filter(share => @present.has(share.1) and not @overdue().has(share)))
+}
 
+fn Listener.stop(edit self) {
+  for share in @overdue() { @misses[share] = "late" }
   _ = act(edit @relay, :stop)
 }
 
@@ -192,10 +202,14 @@ test "the report has just the cues that were missed, and the shares that were fi
   relay = drawn.rehearsal_of("{drawn.cast_lines}{lines.join("")}", present.keys())
   var listener = Listener { parts, relay, present, waiting: present }
   for step in steps {
-    if listener.relay.pass is not none { listener.take_step(step) }
+    if listener.relay.pass is not none { listener.watch_step(step) }
   }
 
   if listener.relay.pass is not none { listener.stop() }
+  for share in copy listener.dried {
+    if not listener.misses.has(share) { listener.misses[share] = "late" }
+  }
+
   report = listener.relay.last_report else panic("the pass has ended")
   reported = Map.of(report.misses, miss => {
     ((Size(miss.line - first_line), Member.all[miss.voice]), "{miss.mark.name}")
