@@ -3,6 +3,7 @@
 ## Open questions
 1. May a hint give a line's last word? It doesn't today, so a line of one word has no hint. That hint would be the whole line, which rule 1 only allows as a prompt, and a `/prompt` after it would break rule 3.
 2. Does a hint spoil a drill's round? It doesn't today, since it's only a nudge, and "unprompted" in rule 12 is taken to mean `/prompt`. So a round can be clean though all but the last word of each line was hinted.
+3. If the place falls into doubt after a cue became overdue, does a `/goto` or leaving during that doubt excuse it? It doesn't today, even if its line is one of the places, since a line is only taken to be "still due" while the place has stayed certain.
 
 ## Rules that must always hold
 1. While I'm connected, the relay never speaks my line, unless someone asks it to prompt.
@@ -14,7 +15,7 @@
 7. What I type reaches everyone who's connected, in the same order for all.
 8. If I type one of my lines to the letter, the relay is never sure that I said a different one just because a typo would explain it.
 9. If we all say our lines right and in turn, the relay never stops in doubt, however alike they are.
-10. A cue that's overdue is in the report, whether I finally say it or we stop there.
+10. A cue that was overdue is in the report, unless `/goto` or leaving excused it.
 11. A note shows only words that I typed, and there are none if we all say our lines right and in turn.
 12. A round is never clean unless each of us who was there said all our lines in it, unprompted and without a slip.
 13. In a drill, the relay never speaks a line outside the passage.
@@ -67,11 +68,12 @@
 **Missed cues**
 - Only a connected performer can miss a cue. It's `skipped` if the pass went by without it, and `early` if it cut into a line that the relay was about to supply.
 - It's `late` if it came after the pass had gone by, or was overdue, which is more than 30 seconds plus half a second a letter after its cue. A performer who wasn't connected from the cue on, or who was prompted, isn't overdue, and nobody is while the place is uncertain.
+- A share that became overdue while the place was certain is in the report once, whatever is typed afterward. It's `late`, unless another rule here lists it for another reason. A `/goto`, or its performer's leaving, excuses it only while it's still due, and not once the place has left it, even if it has come back.
 - At `/stop`, each connected performer who still owes the line that's due is `late` if it's overdue for them. No pace is learned from that, and `/goto` adds no missed cue.
 - If an overdue line comes in words that could also be another verse, it's `late` once the place is settled in its favor.
 - Going back takes back the `skipped` cues from there on, since those lines are to come again. A share that was heard once in the pass, even from the relay, isn't `skipped` the second time.
 - After a typed jump from an uncertain place, the report goes by the last place before the jump.
-- If a pass is stopped while the place is uncertain, or a line or a `/goto` brings several of the places together, the report lists only the cues that were missed whichever place was right. A `/goto` to one of the places says that it was the right one.
+- If a pass is stopped while the place is uncertain, or a line or a `/goto` brings several of the places together, the report lists only the cues that were missed whichever place was right, and those that had been overdue. A `/goto` to one of the places says that it was the right one.
 
 **Line notes**
 - A share's note is about the first words that were taken for it in the pass, even if they were prompted or late. Saying it again changes nothing, and nor does going back.

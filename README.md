@@ -76,6 +76,8 @@ Each line is `Ana: words`, or for a shared line `Ana+Ben: words` or `All: words`
 | `JOINED Ben`, `LEFT Ben` | Someone came or went |
 | `HELLO`, `WELCOME`, `HERE`, `ABSENT`, `HELP`, `ERR`, `BYE` | Replies to you alone. The connection closes after `BYE` |
 
+A cue that became overdue stays in the report, whatever is typed afterward, unless there's a `/goto` or its performer leaves while it's still due.
+
 If someone jumps to another line while the place is uncertain, the report goes by the last of the places before the jump, so it may name the wrong verse of a refrain.
 
 ### Hints
@@ -157,6 +159,9 @@ Shared lines:
 - From a certain place, only these end the wait: words from that performer that fit the line, words from anyone that fit a different line of their own, that performer leaving, `/skip`, `/goto` and `/stop`.
 - A part never comes to count as said unless its own performer types something.
 
+Overdue cues:
+- A share that's overdue at a certain place is in that pass's report, whatever happens afterward, unless there's a `/goto` or its performer leaves while it's still due. When its cue came, who has been there unprompted since, and that it's listed once and with the right reason, are only tested.
+
 Notes and drills:
 - Each note in a report comes from words that its own performer typed in that pass, and that fit that line.
 - `/start` and `/drill` are refused while a drill lasts, and a round never starts before the time that was set for it.
@@ -164,7 +169,7 @@ Notes and drills:
 
 Where those proofs stop:
 - They take on trust who has a part in each line, as read from the script, and which lines some typed words fit, how closely, and how the slips are marked.
-- They don't say which cues are missed, which rounds are clean, or that a line's time is the right one. REVIEWS.md has known bugs in missed cues and paces, and in reading names and words.
+- They don't say which other cues are missed, which rounds are clean, or that a line's time is the right one. REVIEWS.md has known bugs in missed cues and paces, and in reading names and words.
 - What they say of the places leaves out words that a drill takes for chatter because they spell a line outside the passage.
 - They end at what `Rehearsal.apply` returns, before it's written out and sent.
 
@@ -172,7 +177,7 @@ Where those proofs stop:
 - Recognizing a line, and finding the place in every other case, such as a line that's late, typed again, or said during the relay's own. Slips are counted against a plain search on generated lines. Generated troupes skip, slip, correct themselves, quote each other and come and go in poems of refrains and near refrains, and their true place has to be among those held (src/troupe.tests). That excuses a mistake which reads as a more expected line, as NOTES.md describes. Where lines differ by a letter, the places have to be just those that NOTES.md gives (src/follow.tests).
 - That the relay is never in doubt while everyone says their lines right and in turn, on those generated poems.
 - Reading who says each line of a script, and which scripts are accepted, on generated files.
-- The report. Where no two lines are alike, its missed cues have to be just those in a listener's notes (src/report.tests). With refrains, the generated tests only check that nobody is blamed in a pass that they weren't at, or for skipping a line that they said, that `/goto` adds no blame that's in doubt, and that a cue is as late at `/stop` as if its line had come then.
+- The report. Where no two lines are alike, its missed cues have to be just those in a listener's notes (src/report.tests). With refrains, the generated tests only check that nobody is blamed in a pass that they weren't at, or for skipping a line that they said, that `/goto` adds no blame that's in doubt, that an overdue cue is listed once, and that a cue is as late at `/stop` as if its line had come then.
 - That a note has just the typed words, with the fewest slips marked, against a plain search (src/words.tests). Which shares get a note: where no two lines are alike, just those in the listener's notes, and none when everyone is right and in turn. With refrains, a note has to be the troupe's first try at that share, and only doubt may leave one out, unless a mistake read as another line.
 - Which rounds are clean, and that a round is never clean unless everyone who was there said all their lines in it, unprompted and without a slip. Generated drills check that, the pause, which words are chatter, and that each round goes just as it does on a relay whose script has only the passage (src/drill.tests).
 - That a hint is given whenever it can be, has one word more each time, and is refused if everyone on the line is absent, on generated lines and sessions and a few examples.

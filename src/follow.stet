@@ -271,6 +271,9 @@ pub data Miss { line: Size, voice: Voice, mark: Mark }
 
 // Marks the cue in each account that takes the voice's latest words for this line.
 pub fn Follower.mark_late(edit self, line: Size, voice: Voice) {
+  claim @places.size == old @places.size
+  claim every index, place in old @places { @places[index].differs_only_in_marks(place) }
+
   for edit place in @places {
     if place.latest_line(voice) == line { place.set_mark(line, voice, :late) }
   }

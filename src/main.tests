@@ -1364,8 +1364,8 @@ test "when several ask for a hint at once, each adds a word until only the last 
 const jar = "my mother kept her papers in a jar"
 
 // Stops the pass, and returns its missed cues.
-fn stop_for_misses() -> Text {
-  report = send("Ana", "/stop")
+fn stop_for_misses(connection: Str = "Ana") -> Text {
+  report = send(connection, "/stop")
   expect report.contains("END stopped\n")
   report.lines().filter(line => line.starts_with("MISSED ")).join("\n")
 }
@@ -1392,20 +1392,20 @@ test "an overdue cue is late though its performer takes a run-up" {
   })
 }
 
-// All three say lines 4 and 5, and after this long Ben makes the place uncertain.
-fn cause_doubt_after(time: Duration) {
+// All three say lines 4 and 5, and Ana is then silent for this long.
+fn dry_on_line_6(time: Duration) {
   join(["Ana", "Ben", "Cy"])
   _ = send("Ana", "/start 4\n{refrain}")
   _ = send("Ben", refrain)
   _ = send("Cy", "{refrain}\n{jar}")
   wait(time)
-  expect send("Ben", refrain).ends_with("UNSURE 6 or 8\n")
 }
 
 test "a moment's doubt doesn't wipe an overdue cue, and time in doubt doesn't make one" {
   (certain, uncertain, misses) = each((48s, 0s, "MISSED 6 Ana late"), (20s, 28s, ""), (20s, 2m, ""))
   with_script(flood, () => {
-    cause_doubt_after(certain)
+    dry_on_line_6(certain)
+    expect send("Ben", refrain).ends_with("UNSURE 6 or 8\n")
     wait(uncertain)
     _ = send("Ana", each(boat, ""))
     expect stop_for_misses() == misses
@@ -1439,17 +1439,15 @@ test "a cut or leaving excuses an overdue cue only while it's still due" {
   (meanwhile, misses) = each(
     ("take your time", ""),
     ("/hint", ""),
-    (first_line, "MISSED 5 Cy late"),
-    ("{first_line}\n/goto 5", "MISSED 5 Cy late"),
-    (refrain, "MISSED 5 Cy late"),  // The place is then uncertain.
+    (second_line, "MISSED 6 Ana late"),
+    ("{second_line}\n/goto 6", "MISSED 6 Ana late"),
+    (refrain, "MISSED 6 Ana late"),  // The place is then uncertain.
   )
   with_script(flood, () => {
-    join(["Ana", "Cy"])
-    _ = send("Ana", "/start 5")
-    wait(48s)
-    _ = send("Ana", meanwhile)
-    _ = send("Cy", each("/goto 2", "/quit"))
-    expect stop_for_misses() == misses
+    dry_on_line_6(48s)
+    _ = send("Ben", meanwhile)
+    _ = send("Ana", each("/goto 2", "/quit"))
+    expect stop_for_misses("Ben") == misses
   })
 }
 

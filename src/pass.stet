@@ -16,6 +16,9 @@ pub type Hint { pub readonly line: Size, pub readonly text: Text }
 // What everyone is sent, in this order.
 pub data Output { speech: Speech? = none, hint: Hint? = none, notices: List<Notice> = [] }
 
+// One voice's part in a line.
+pub type Share = (Size, Voice)
+
 pub type Pass {
   pub readonly follower: Follower,
   pub readonly began_at: MonotonicTime,
@@ -24,6 +27,10 @@ pub type Pass {
 
   // For each line that has had a hint, the size in bytes of its latest.
   pub readonly hinted: Map<Size, Size> = Map(),
+
+  // The shares that had become overdue, and weren't excused. They're kept apart from the places,
+  // since no later doubt or going back can undo that.
+  pub readonly lapses: Set<Share> = Set(),
 
   // There has been no doubt, the place has never gone back or been moved by a command, and nobody
   // with a part has joined or left.
@@ -50,6 +57,24 @@ pub spec fn Pass.is_sure_of(self, line: Size) -> Bool {
   @follower.places.size == 1 and @follower.places[0].line == line
 }
 
+// The place is certain, and this voice has owed its part of that line for too long, having been
+// here and unprompted since the cue.
+pub spec fn Pass.is_overdue(self, stage: Stage, share: Share, now: MonotonicTime) -> Bool {
+  (line, voice) = share
+  @follower.places is [place]
+    and place.waits_for(stage, line, voice)
+    and @timed.has(voice)
+    and pace.is_overdue(stage.script.lines[line], now - @cued_at)
+}
+
+// Each share that was overdue or a lapse before is still one or the other, and no lapse is lost.
+spec fn Pass.excuses_nobody(self, stage: Stage, before: Pass, now: MonotonicTime) -> Bool {
+  opaque
+  (every share in before.lapses { @lapses.has(share) }) and every share: Share {
+    if before.is_overdue(stage, share, now) { @is_overdue(stage, share, now) or @lapses.has(share) }
+  }
+}
+
 pub spec fn Pass.differs_only_in_hints(self, other: Pass) -> Bool {
   identical(self, Pass { ..other, hinted: @hinted })
 }
@@ -66,11 +91,29 @@ fn Pass.cue(edit self, stage: Stage, now: MonotonicTime) {
   @is_cue_exact = @due_line(stage) is some(line) and not @follower.places[0].is_begun(stage, line)
 }
 
-// Those who have yet to say the line that's due, and have run out of time for it.
-fn Pass.overdue_voices(self, stage: Stage, now: MonotonicTime) -> List<Voice> {
+// The shares of the line that's due which have yet to be said, and have run out of time.
+fn Pass.overdue_shares(self, stage: Stage, now: MonotonicTime) -> List<Share> {
+  claim every share: Share { result.has(share) == @is_overdue(stage, share, now) }
+
   line = @due_line(stage) else return []
   if not pace.is_overdue(stage.script.lines[line], now - @cued_at) { return [] }
-  @follower.places[0].awaited(stage).filter(voice => @timed.has(voice))
+  @follower.places[0].awaited(stage).filter(voice => @timed.has(voice)).map(voice => (line, voice))
+}
+
+// Call this with the shares that were overdue before a step. One that's still due isn't a lapse
+// yet, since a cut or leaving may excuse it.
+fn Pass.keep_lapses(edit self, stage: Stage, overdue: [Share], now: MonotonicTime) {
+  claim identical(self, Pass { ..old self, lapses: @lapses })
+  claim every share in old @lapses { @lapses.has(share) }
+  claim every share in overdue { @lapses.has(share) or @is_overdue(stage, share, now) }
+  claim if every share in overdue { (old self).is_overdue(stage, share, now) } {
+    identical(self, old self)
+  }
+
+  still_due = @overdue_shares(stage, now)
+  for share in overdue {
+    if not still_due.has(share) { @lapses.add(share) }
+  }
 }
 
 // ## Performers
@@ -83,8 +126,19 @@ pub fn Pass.hear(
   text: Str,
   now: MonotonicTime,
 ) -> Output {
+  claim @excuses_nobody(stage, old self, now)
+  claim if old @follower.places is [place] and follow.is_cued(stage, place) {
+    spec fits = stage.script.find_fits(text)
+    every fit in fits {
+      if follow.is_likeliest_jump(stage, place, voice, fits, fit) {
+        @follower.holds(stage.line_after(fit.line, voice))
+      }
+    }
+  }
+
   before = @follower.lines()
-  is_overdue = @overdue_voices(stage, now).has(voice)
+  overdue = @overdue_shares(stage, now)
+  is_overdue = overdue.has((before[0], voice))
   heard = @follower.hear(stage, voice, text)
   after = @follower.lines()
   if is_overdue and heard is not :off_script { @follower.mark_late(before[0], voice) }
@@ -95,9 +149,11 @@ pub fn Pass.hear(
   went_back = heard is :line(line, :elsewhere) and line < before[0]
   if heard is :unsure or after.size > before.size or went_back { @is_straight = false }
 
+  if after != before { @cue(stage, now) }
+  @keep_lapses(stage, overdue, now)
+
   var notices: List<Notice> = [:said(voice, heard, text)]
   if after == before { return Output { notices } }
-  @cue(stage, now)
 
   if heard is :line(line, _) and after == [line + 1] {
     absent = stage.voices(line).filter(other => not stage.present.has(other))
@@ -139,6 +195,10 @@ pub fn Pass.welcome(edit self, stage: Stage, now: MonotonicTime) {
 
 // Call this once the stage no longer has the performer.
 pub fn Pass.see_off(edit self, stage: Stage, now: MonotonicTime) -> List<Notice> {
+  claim every share: Share {
+    if (old self).is_overdue(stage, share, now) { @is_overdue(stage, share, now) }
+  }
+
   @timed = @timed.intersection(stage.present)
   before = @follower.lines()
   @follower.advance(stage)
@@ -150,7 +210,10 @@ pub fn Pass.see_off(edit self, stage: Stage, now: MonotonicTime) -> List<Notice>
 
 // Goes on without the line that's due, which counts as missed.
 pub fn Pass.skip(edit self, stage: Stage, now: MonotonicTime) -> Output {
+  claim @excuses_nobody(stage, old self, now)
+
   line = @due_line(stage) else fail Refusal.unsure
+  @lapses.extend(@overdue_shares(stage, now))
   @follower.sure_place().skip_to(stage, line + 1)
   @go_to(stage, line + 1, now)
 }
@@ -165,12 +228,30 @@ pub fn Pass.go_to(edit self, stage: Stage, line: Size, now: MonotonicTime) -> Ou
 
 // Returns the cues that were missed, including one that's overdue as the pass ends.
 pub fn Pass.end(take self, stage: Stage, now: MonotonicTime) -> List<Miss> {
-  for voice in @overdue_voices(stage, now) {
-    edit place = @follower.sure_place()
-    place.set_mark(place.line, voice, :late)
+  claim every share: Share {
+    if (old self).lapses.has(share) or (old self).is_overdue(stage, share, now) {
+      lists(result, share)
+    }
   }
 
-  @follower.misses(stage)
+  overdue = @overdue_shares(stage, now)
+  @lapses.extend(overdue)
+  for (line, voice) in overdue { @follower.sure_place().set_mark(line, voice, :late) }
+  add_lapses(@follower.misses(stage), @lapses)
+}
+
+// A lapse is late, unless it's already listed for another reason.
+fn add_lapses(misses: [Miss], lapses: Set<Share>) -> List<Miss> {
+  claim every share in lapses { lists(result, share) }
+
+  listed = Set.of(misses.map(miss => (miss.line, miss.voice)))
+  unlisted = lapses.keys().filter(share => not listed.has(share))
+  late = unlisted.map(((line, voice)) => Miss { line, voice, mark: :late })
+  (misses + late).sorted_by(miss => (miss.line, miss.voice))
+}
+
+pub spec fn lists(misses: [Miss], share: Share) -> Bool {
+  any miss in misses { miss.line == share.0 and miss.voice == share.1 }
 }
 
 // ## The relay's own voice
@@ -191,10 +272,13 @@ pub fn Pass.supply(edit self, stage: Stage, now: MonotonicTime) -> Output {
 }
 
 // Speaks the line that's due. It's still for its performers to say, so the place doesn't move.
-pub fn Pass.prompt(edit self, stage: Stage) -> Output {
+pub fn Pass.prompt(edit self, stage: Stage, now: MonotonicTime) -> Output {
+  claim @excuses_nobody(stage, old self, now)
+
   line = @due_line(stage) else fail Refusal.unsure
   if not stage.is_attended(line) { fail Refusal.on_its_way }
   speech = @give(stage, line, is_prompt: true) else fail Refusal.already_given
+  @lapses.extend(@overdue_shares(stage, now))
   @timed = Set()
   edit place = @follower.sure_place()
   for voice in place.awaited(stage) { place.set_mark(line, voice, :prompted) }

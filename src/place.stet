@@ -235,6 +235,10 @@ pub spec fn Place.counts_no_more_than(self, other: Place) -> Bool {
   }
 }
 
+pub spec fn Place.differs_only_in_marks(self, other: Place) -> Bool {
+  identical(self, Place { ..other, marks: @marks })
+}
+
 pub spec fn Place.has_note(self, note: Note) -> Bool {
   @notebooks.get(note.voice) is some(notebook) and notebook.has(note.line, note.words)
 }

@@ -3,7 +3,7 @@ import ./drill { Drill, Goal }
 import ./follow
 import ./notice { Ending, Notice, Refusal, Report }
 import ./pace { Paces }
-import ./pass { Output, Pass }
+import ./pass { Output, Pass, Share }
 import ./place { Note }
 import ./script { Script, Voice }
 import ./stage { Stage }
@@ -208,6 +208,18 @@ pub fn Rehearsal.apply(edit self, input: Input, now: MonotonicTime) -> Output fa
     }
   }
 
+  // A share that's overdue stays so or becomes a lapse, unless a cut or its performer's leaving
+  // excuses it. Nothing takes a lapse back, and each is in the pass's report.
+  claim every share: Share {
+    if old @is_overdue(share, now) and input is not :go_to(_) and input != :leave(share.1) {
+      @is_overdue(share, now) or @has_lapse(share)
+    }
+  }
+
+  claim if old @pass is some(before) {
+    every share in before.lapses { @has_lapse(share) }
+  }
+
   // A note only ever comes from words that its own performer typed in that pass, for that line.
   claim every note: Note {
     if @has_note(note) or (old @pass is not none and @pass is none and @reports(note)) {
@@ -273,7 +285,7 @@ pub fn Rehearsal.apply(edit self, input: Input, now: MonotonicTime) -> Output fa
     }
     :prompt => {
       edit current = @pass else fail Refusal.no_pass
-      current.prompt(@stage)
+      current.prompt(@stage, now)
     }
     :hint => {
       edit current = @pass else fail Refusal.no_pass
@@ -296,6 +308,16 @@ spec fn Rehearsal.holds(self, line: Int) -> Bool {
 
 spec fn Rehearsal.counts_as_said(self, line: Size, voice: Voice) -> Bool {
   @pass is some(current) and current.follower.counts_as_said(line, voice)
+}
+
+spec fn Rehearsal.is_overdue(self, share: Share, now: MonotonicTime) -> Bool {
+  @pass is some(current) and current.is_overdue(@stage, share, now)
+}
+
+// The pass has it on record, or has ended with it among the missed cues.
+spec fn Rehearsal.has_lapse(self, share: Share) -> Bool {
+  if @pass is some(current) { return current.lapses.has(share) }
+  @last_report is some(report) and pass.lists(report.misses, share)
 }
 
 spec fn Rehearsal.has_note(self, note: Note) -> Bool {
@@ -390,6 +412,8 @@ fn Rehearsal.check_idle(self) {
 }
 
 fn Rehearsal.begin_pass(edit self, line: Size, now: MonotonicTime) -> Notice {
+  claim every note: Note { not @has_note(note) }
+
   @pass = Pass(@stage, line, now)
   :started(line)
 }
@@ -424,6 +448,16 @@ fn Rehearsal.finish(edit self, now: MonotonicTime) -> List<Notice> {
 }
 
 fn Rehearsal.end_pass(edit self, ending: Ending, now: MonotonicTime) -> Report {
+  claim if old @pass is some(before) {
+    every share: Share {
+      if before.lapses.has(share) or before.is_overdue(@stage, share, now) { @has_lapse(share) }
+    }
+  }
+
+  claim if succeeds {
+    every note in result.notes { (old self).has_note(note) }
+  }
+
   current = @pass.take() else fail Refusal.no_pass
   report = Report {
     script: @stage.script,

@@ -130,10 +130,12 @@ test "a cut keeps the missed cues before it, and adds none that one of the place
 // Whether a cue is late once this input has come, in each account that has it as just said. If the
 // input ends the pass, there's only the report's.
 fn lateness_after(take rehearsal: Rehearsal, input: Input, line: Size, voice: Voice) -> List<Bool> {
+  had_lapsed = rehearsal.pass?.lapses.has((line, voice)) == true  // on an earlier time round
   _ = act(edit rehearsal, input)
   if rehearsal.pass is some(current) {
     accounts = current.follower.places.filter(place => place.latest_line(voice) == line)
-    return accounts.map(place => place.mark(line, voice) is :late)
+    marks = accounts.map(place => place.mark(line, voice))
+    return marks.map(mark => mark is :late or (had_lapsed and not mark.is_miss))
   }
 
   report = rehearsal.last_report else panic("the pass has ended")
