@@ -89,7 +89,7 @@
 
 **Connections**
 - A line with a space before its `/` is said to everyone, which is how to type a scripted line that begins with one. But `/join` never is, since it may hold a token.
-- A connection that dies silently is left to TCP, and counts as connected until that notices, which takes a few minutes. The others can use `/prompt` and `/skip` meanwhile.
+- A performer whose connection dies silently has left within two minutes, whether or not anything is being sent to them. It takes about 45 to 95 seconds, and the others can use `/prompt` and `/skip` meanwhile. An outage of ten seconds disconnects nobody, and nor does listening in silence.
 - A restart loses the pass that's under way, and any drill.
-- A client that falls more than 256 KB behind is disconnected, and its part is then supplied. If it has stopped reading, that takes up to a minute.
+- A client that falls more than 256 KB behind is disconnected, and its part is then supplied. So is one that has stopped reading, 45 seconds after its own system's buffer has filled, which takes about 100 KB. TCP's time limit covers that as well as a drop.
 - A connection is closed without a `BYE` if it sends nothing in its first minute, or leaves part of a line unfinished for five.

@@ -184,6 +184,7 @@ Where those proofs stop:
 - That a hint has no later effect on the time allowed, the report or whether a round is clean, and that a hinted line sets no pace when it's said out of turn.
 - Going on from a shared line once everyone has said it, working out a line's time, and ticking the clock at that time.
 - That connections count as joining and leaving, and that what's typed and spoken is written out and sent to everyone in the same order. Generated sessions check that on the whole server, with generated poems, `/goto`, `/skip` and second connections.
+- That a performer whose network drops has left within two minutes, and that a short outage disconnects nobody. `slow/dropped.py tmp/main` tries that on Linux, and the other tests only check what TCP is told.
 - That a part needs its token, and that what the others are sent doesn't depend on that token. That a public address is held off after 30 wrong guesses. That limit doesn't apply to local or private addresses, or to a guess of 16 bytes or more, so a long token has to be random.
 - That learned paces survive a restart, a power failure and a full or failing disk. A pass that's under way doesn't survive a restart.
 

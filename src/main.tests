@@ -212,6 +212,23 @@ test "a client that stops reading doesn't hold up the others, and is dropped" {
   })
 }
 
+// The simulated network has no TCP timers, so slow/dropped.py tries these on a real one.
+test "TCP is told to give up on a performer within two minutes, but not over a short outage" {
+  with_server(() => join(["Ana"]))
+  options = Map.of(Sockets.set_option.calls, call => (call.args.what, call.args.value))
+  expect Sockets.set_option.calls.all(call => call.result == :done)
+  (some(:time(idle)), some(:time(interval)), some(:number(probes)), some(:time(unanswered))) = (
+    options.get(:keepalive_idle),
+    options.get(:keepalive_interval),
+    options.get(:keepalive_probes),
+    options.get(:user_timeout),
+  ) else panic("an option wasn't set")
+
+  // A line may be sent just before the last probe's time is up. Each resend waits twice as long.
+  expect max(idle + interval * probes, unanswered + interval) + unanswered < 2m
+  expect idle > 0s and min(interval * probes, unanswered - idle) > 2 * 10s
+}
+
 test "a shutdown says goodbye, and doesn't wait for a silent performer" {
   with_server(() => {
     join(["Ana"])

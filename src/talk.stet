@@ -1,6 +1,7 @@
 // Handles one connection: it hands each line to the room, and sends what the room has for it.
 import net
 import shared_state
+import sockets { OptionValue, SocketOption }
 import server/listener
 import ./door { Door }
 import ./protocol
@@ -16,6 +17,26 @@ pub const options: listener.Options = listener.Options {
   read_timeout: 5m,  // Some clients send each key as it's pressed.
 }
 
+// A peer that answers nothing for this long has dropped. The wait begins again if a line is sent
+// just before a quiet connection would be given up, so twice this has to be under two minutes.
+const max_outage = 45s
+
+// Keepalive only probes a quiet connection. The user timeout covers one with lines on their way.
+const drop_detection: List<(SocketOption, OptionValue)> = [
+  (:keepalive_idle, :time(max_outage / 3)),
+  (:keepalive_interval, :time(max_outage / 9)),
+  (:keepalive_probes, :number(6)),
+  (:user_timeout, :time(max_outage)),
+]
+
+fn watch_for_drop(socket: net.Conn) {
+  for (option, value) in drop_detection {
+    if Sockets.set_option(socket, option, value) is :failed(why) {
+      Log.line("can't set {option.name}, so a dropped connection may be noticed late: {why}")
+    }
+  }
+}
+
 // However the connection ends, even in a panic, its Seat is dropped, and the performer leaves.
 unique type Seat { session: SessionId, voice: Voice } cleanup leave(session, voice)
 
@@ -27,7 +48,8 @@ pub fn handle_connection(edit connection: listener.Connection, door: Door) {
   voice = greet(edit connection, door) else return
   session = shared_state.change(Shared, (state, tx) => state.join(edit tx, voice))
   seat = Seat { session, voice }
-  connection.idle_timeout = forever  // A performer may only listen. TCP keepalive drops a dead one.
+  connection.idle_timeout = forever  // A performer may only listen.
+  watch_for_drop(connection.socket)
   loop {
     outbox = shared_state.change(Shared, (state, _) => state.take_outbox(session))
     connection.send(outbox.text)
