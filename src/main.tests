@@ -1468,6 +1468,41 @@ test "a cut or leaving excuses an overdue cue only while it's still due" {
   })
 }
 
+// ## Marks that can't be seen
+
+test "an invisible mark beside a name doesn't make a second performer" {
+  name = each("\u{feff}Ana", "\u{200e}Ana", "Ana\u{200e}", "\u{200e} Ana", "A\u{200b}ll")
+  with_script("Ana: We rise\nBen: We fall\n{name}: Good night", () => {
+    expect send("Ana", "/join Ana").ends_with("HERE Ana\nABSENT Ben\n")
+    expect send("Ana", "/start 3") == "START 3\n"
+    expect receive_after(10s, "Ana") == ""
+    expect send("Ana", "good night").starts_with("SAID 3 Ana: good night\n")
+  })
+}
+
+test "an invisible mark in a name doesn't matter at the door, or in TOKENS" {
+  name = each("Ana", "\u{feff}Ana", "A\u{200d}na\u{200e}", "\u{200e} Ana \u{200b}")
+  with_server(() => expect send("Ana", "/join {name}").contains("WELCOME Ana\n"))
+  with_tokens("{each("Ana", "Ana\u{200b}")}:{ana_token}", () => {
+    expect send("Ana", "/join {name} {ana_token}").contains("WELCOME Ana\n")
+  })
+}
+
+test "the relay doesn't start if names are joined without a plus, or a line has an odd break" {
+  (source, number, advice) = each(
+    ("Ana: We rise\nBen: We fall\nAna&Ben: Good night", 3, "+"),
+    ("Ana: We rise\nBen: We fall\nAna,Ben: Good night", 3, "+"),
+    ("Ana: We rise\nBen: We fall\nAna/Ben: Good night", 3, "+"),
+    ("Ana: We rise\u{2028}Ben: We fall", 1, "U+2028"),
+  )
+  scenarios.run(main, autostart: false, files: [("poem.txt", source)], () => {
+    relay = scenarios.start_command("--listen 127.0.0.1:8090 --script poem.txt")
+    expect relay.wait_for_exit(5s) == 1
+    expect relay.stderr().contains("line {number} of the script")
+      and relay.stderr().contains(advice)
+  })
+}
+
 // ## The rules, as a listener sees them
 
 type Choice = Size where it < 15
