@@ -1,4 +1,5 @@
 // What the tests of several modules share.
+import unicode
 import ./script { Voice }
 import ./stage { Stage }
 
@@ -21,4 +22,24 @@ pub const poem = """
 
 pub fn stage_with(present: [Voice], source: Str = poem) -> Stage {
   Stage { script: Frozen.of(script.parse(source)), present: Set.of(present) }
+}
+
+// The start and end of each range of characters, in pairs.
+const invisible_ranges: List<Int> =
+  unicode.property_ranges("Default_Ignorable_Code_Point") else panic("there's no such property")
+
+// An invisible mark, and where to put it. Its range is drawn first, or most would be unassigned.
+pub data Smudge { range: u8, offset: u16, at: u16 }
+pub type Smudges = List<Smudge> where it.size <= 4
+
+pub fn smudged(text: Str, smudges: [Smudge]) -> Text {
+  var chars = text.char_list()
+  for smudge in smudges {
+    range = 2 * (Int(smudge.range) % (invisible_ranges.size / 2))
+    (first, last) = (invisible_ranges[range], invisible_ranges[range + 1])
+    mark = Char.of(u32(first + Int(smudge.offset) % (last - first + 1))) else panic("it's no Char")
+    chars.insert(Int(smudge.at) % (chars.size + 1), mark)
+  }
+
+  chars.map(char => "{char}").join("")
 }

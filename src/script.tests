@@ -1,3 +1,5 @@
+import ./helpers { Smudges, smudged }
+
 test "a script has a cast, and lines that keep their words and their numbers in the file" {
   script =
     parse("\u{feff}# Flood\r\nAna: First:  light, \r\n\nAll: we rise\nben + ANA: Again\nCy: so")
@@ -137,4 +139,41 @@ test "a script has just the words, voices and line numbers that were written in 
       spoken.names.is_empty() or spoken.names.any(name => name.performer == cast[voice].performer)
     })
   }
+}
+
+fn Row.unended(self) -> Text { @written().trim_suffix("\n").trim_suffix("\r") }
+
+test "invisible marks, wherever they are, never change who is in a script or whose a line is" (
+  rows: List<(Row, Smudges)>,
+  name: Name,
+  in_name: Smudges,
+) {
+  plain = parse("{rows.map(((row, _)) => row.written()).join("")}Cy: last")
+  marked =
+    parse("{rows.map(((row, marks)) => "{smudged(row.unended(), marks)}\n").join("")}Cy: last")
+  expect marked.cast == plain.cast
+  expect marked.lines.map(line => (line.number, line.voices))
+    == plain.lines.map(line => (line.number, line.voices))
+  expect marked.find_voice(smudged(name.spelling, in_name)) == plain.find_voice(name.spelling)
+}
+
+test "names that are joined by anything but a plus are refused, with advice to use one" (
+  first: Name,
+  second: Name,
+  gaps: (Gap, Gap),
+) {
+  names = "{first.spelling}{gaps.0.text}{each(",", "&", "/")}{gaps.1.text}{second.spelling}"
+  source = "Ana: we rise, & fall / again\n{each("", "Cy+")}{names}: hush"
+  expect parse(source) fails Invalid { number: 2, problem } and problem.message.contains("+")
+}
+
+test "a script with a line break that some editors don't show is refused, wherever that is" (
+  before: List<Row>,
+  row: Row,
+  at: u8,
+) {
+  var chars = row.unended().char_list().map(char => "{char}")
+  chars.insert(Int(at) % (chars.size + 1), each("\u{85}", "\u{2028}", "\u{2029}"))
+  source = "Cy: first\n{before.map(it => it.written()).join("")}{chars.join("")}"
+  expect parse(source) fails Invalid { number, .. } and number == before.size + 2
 }
