@@ -21,10 +21,12 @@
 13. In a drill, the relay never speaks a line outside the passage.
 14. A hint is always the opening of the line that's due, letter for letter, and comes only when someone asks.
 15. A hint never moves the place, or counts as my saying the line.
+16. A mark that I can't see never changes whose line it is.
 
 ## Other rules
 **The script**
 - A line with an ASCII control character below the space is refused, unless that's a tab. `All` means those who are named somewhere, so nobody can be only in `All` lines.
+- Names are shown without their invisible marks, which don't count toward a name's 64 bytes. Nor do those marks keep a line from being blank or a comment.
 - The limits on a script allow a megabyte, though at that size one long typed line holds everyone up for seconds (README.md).
 
 **What the relay speaks**

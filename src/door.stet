@@ -3,7 +3,8 @@ import net
 import unicode
 import server/auth_throttle
 import server/config
-import ./script { Script, Voice }
+import ./script { Script, Voice, name_key }
+import ./words { visible }
 
 // Without tokens, anyone who can reach the relay may take any part.
 pub data Door { poem: Frozen<Script>, tokens: config.Tokens? }
@@ -20,7 +21,7 @@ pub fn Door.how_to_join(self) -> Str {
 }
 
 pub fn Door.admit(self, socket: net.Conn, first_line: Str) -> Voice fails Denial {
-  words = unicode.words(first_line)
+  words = unicode.words(first_line).filter(word => not visible(word).is_empty())
   ["/join", name, ..] = words else fail Denial.not_joining
   if @tokens is some(tokens) {
     [_, _, token] = words else fail Denial.wrong_token
@@ -34,7 +35,7 @@ pub fn Door.admit(self, socket: net.Conn, first_line: Str) -> Voice fails Denial
 
 fn check_token(socket: net.Conn, name: Str, token: Str, tokens: config.Tokens) {
   match auth_throttle.verify_token_text(socket, token, tokens) {
-    :valid(owner) if unicode.name_key(owner) == unicode.name_key(name) => {}
+    :valid(owner) if name_key(owner) == name_key(name) => {}
     :valid(_) | :invalid => fail Denial.wrong_token
     :try_later => fail Denial.try_later
   }

@@ -1,5 +1,4 @@
 // How long performers take over their lines, from the cue until the whole line has arrived.
-import unicode
 import ./script { Line, Script, Voice }
 
 // This is for someone who has never been timed, and is about the speed of a poem that's read aloud.
@@ -23,7 +22,7 @@ pub type Paces { histories: Map<Key, History>, unsaved: Set<Key> = Set() }
 
 pub fn Paces.new(take histories: Map<Key, History> = Map()) -> Paces { Paces { histories } }
 
-fn performer(poem: Script, voice: Voice) -> Text { unicode.name_key(poem.cast[voice]) }
+fn performer(poem: Script, voice: Voice) -> Text { script.name_key(poem.cast[voice]) }
 
 // A line that takes this long was a lapse or a break, and says nothing about anyone's pace.
 pub fn is_overdue(line: Line, time: Duration) -> Bool {

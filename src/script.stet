@@ -2,7 +2,7 @@
 import codec
 import sha256
 import unicode
-import ./words { Phrase }
+import ./words { Phrase, visible }
 
 pub const max_lines = 1_000
 pub const max_cast = 32
@@ -25,8 +25,10 @@ pub type Script { pub readonly cast: List<Text>, pub readonly lines: List<Line> 
 pub table Problem   | message: Literal {
   no_speaker        | "a line has to look like `Ana: words` or `Ana+Ben: words`"
   bad_name          | "a name has to be one word of at most 64 bytes, and All has to stand alone"
+  joined_names      | "a name can't have a comma, & or /; + joins names, as in `Ana+Ben: words`"
   no_words          | "there's nothing to say after the colon"
   control_character | "the line has a control character"
+  odd_line_break    | "the line has U+0085, U+2028 or U+2029; use an ordinary line break"
   too_long          | "the line has more than 1,024 bytes"
   too_many_lines    | "the script has more than 1,000 lines to say"
   too_many_names    | "the script has more than 32 performers"
@@ -48,7 +50,7 @@ spec fn is_as_written(line: Line, rows: [Str]) -> Bool {
 }
 
 spec fn is_to_be_said(row: Str) -> Bool {
-  unicode.trim(row).size > 0 and not unicode.trim(row).starts_with("#")
+  unicode.trim(visible(row)).size > 0 and not unicode.trim(visible(row)).starts_with("#")
 }
 
 fn rows_of(source: Str) -> List<Str> { source.trim_prefix("\u{feff}").lines() }
@@ -73,11 +75,11 @@ pub fn parse(source: Str) -> Script fails Invalid {
     invariant every line in lines { is_as_written(line, rows) and line.number <= index }
     invariant lines.size == rows[..index].count(done => is_to_be_said(done))
 
-    content = unicode.trim(row)
-    if content.is_empty() or content.starts_with("#") { continue }
     number = index + 1
+    if has_odd_line_break(row) { fail Invalid { number, problem: :odd_line_break } }
+    if is_blank_or_comment(row) { continue }
     if lines.size >= max_lines { fail Invalid { number, problem: :too_many_lines } }
-    lines.push(parse_line(edit cast, number, content) catch problem {
+    lines.push(parse_line(edit cast, number, unicode.trim(row)) catch problem {
       fail Invalid { number, problem }
     })
   }
@@ -98,14 +100,26 @@ pub fn parse(source: Str) -> Script fails Invalid {
   Script { cast, lines }
 }
 
+// Some editors show these as the end of a line, so what follows one would seem to be another's.
+fn has_odd_line_break(row: Str) -> Bool {
+  row.chars.any(char => char is '\u{85}' | '\u{2028}' | '\u{2029}')
+}
+
+fn is_blank_or_comment(row: Str) -> Bool {
+  shown = visible(row)
+  unicode.trim(shown).is_empty() or unicode.trim(shown).starts_with("#")
+}
+
 // Adds any new names to the cast. A line for `All` is returned with no voices.
 fn parse_line(edit cast: List<Text>, number: Size, content: Str) -> Line fails Problem {
   if content.bytes.any(byte => byte < ' ' and byte != '\t') { fail Problem.control_character }
-  (speakers, rest) = content.cut(':')
+  (heading, rest) = content.cut(':')
   text = unicode.trim(rest else fail Problem.no_speaker)
   if text.is_empty() { fail Problem.no_words }
   if text.size > max_text_size { fail Problem.too_long }
 
+  speakers = visible(heading)
+  if speakers.chars.any(char => char is ',' | '&' | '/') { fail Problem.joined_names }
   var voices = List<Voice>()
   if not means_everyone(speakers) {
     for name in speakers.split('+') { voices.push_unique(enroll(edit cast, unicode.trim(name))) }
@@ -114,7 +128,10 @@ fn parse_line(edit cast: List<Text>, number: Size, content: Str) -> Line fails P
   Line { number, voices: voices.sorted(), text, phrase: Phrase(text) }
 }
 
-fn means_everyone(name: Str) -> Bool { unicode.name_key(name) == "all" }
+// Two spellings are the same performer if they have the same key.
+pub fn name_key(name: Str) -> Text { unicode.name_key(visible(name)) }
+
+fn means_everyone(name: Str) -> Bool { name_key(name) == "all" }
 
 fn enroll(edit cast: List<Text>, name: Str) -> Voice fails Problem {
   if unicode.words(name).size != 1 or name.size > max_name_size or means_everyone(name) {
@@ -128,8 +145,8 @@ fn enroll(edit cast: List<Text>, name: Str) -> Voice fails Problem {
 }
 
 fn find_name(cast: [Text], name: Str) -> Voice? {
-  key = unicode.name_key(name)
-  cast.find_where(member => unicode.name_key(member) == key)
+  key = name_key(name)
+  cast.find_where(member => name_key(member) == key)
 }
 
 pub fn Script.find_voice(self, name: Str) -> Voice? { find_name(@cast, name) }

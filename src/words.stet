@@ -2,6 +2,11 @@
 import text_search
 import unicode
 
+// Returns the text without the marks that can't be seen, such as U+200B.
+pub fn visible(text: Str) -> Text {
+  unicode.split_where(text, char => unicode.is_default_ignorable(char)).join("")
+}
+
 // A line with only what matters for telling it from another: no case, accents or punctuation.
 pub type Phrase {
   words: List<List<Char>>,
