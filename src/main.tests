@@ -1503,6 +1503,43 @@ test "the relay doesn't start if names are joined without a plus, or a line has 
   })
 }
 
+const heart = "\u{2764}\u{fe0f}"
+
+test "a line that's said right gets no note for an invisible mark, scripted or typed" {
+  (scripted, typed) = each(
+    ("Good night {heart}", "good night"),
+    ("Good night.\u{200b}", "good night"),
+    ("Good night", "good night {heart}"),
+    ("I {heart} you", "I \u{2764} you"),
+    ("{heart}", "\u{2764}"),
+    ("Good night, my friend", "good ni\u{200e}ght my freind"),
+  )
+  with_script("Ana: {scripted}", () => {
+    join(["Ana"])
+    _ = send("Ana", "/drill 1 1")
+    expect hide_times(send("Ana", typed))
+      == "SAID 1 Ana: {typed}\nEND finished\n(times)\nCLEAN 1 of 1\nDRILL done\n"
+  })
+}
+
+test "what the relay speaks or hints keeps its invisible marks" {
+  line = "\u{200f}I {heart} you\u{200b}"
+  with_script("Ana: {line}\nBen: {line}", () => {
+    join(["Ana"])
+    expect send("Ana", "/start\n/hint\n/hint\n/prompt\n/skip")
+      == "START 1\nHINT 1 Ana: \u{200f}I\nHINT 1 Ana: \u{200f}I {heart}\nPROMPT 1 Ana: {line}\nPLACE 2\n"
+    expect receive_after(5s, "Ana").starts_with("FOR 2 Ben: {line}\n")
+  })
+}
+
+test "a join that's pasted again with a direction mark before it isn't said to everyone" {
+  with_tokens("Ana:{ana_token},Ben:{ben_token}", () => {
+    _ = send("Ben", "/join Ben {ben_token}")
+    _ = send("Ana", "/join Ana {ana_token}\n\u{200e}/join Ana {ana_token}")
+    expect receive("Ben") == "JOINED Ana\n"
+  })
+}
+
 // ## The rules, as a listener sees them
 
 type Choice = Size where it < 15
