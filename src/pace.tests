@@ -1,3 +1,5 @@
+import codec
+import sha256
 import ./helpers { ana, ben }
 
 // The lines have 10, 30, 10 and 10 letters.
@@ -44,6 +46,19 @@ test "each verse of a refrain has its own time, which outlasts an edit to the sc
   paces.learn(poem, ana, poem.lines[3], 6s)
   edited = script.parse("Ben: a new opening\nANA: Rise. Rise up.\nAna: rise rise up")
   expect times(paces, edited)[1..] == [2s, 6s]
+}
+
+// A line's id is in the saved data, so it can't change with how words are recognized.
+test "a line keeps its saved pace though an earlier one differs only by an invisible mark" {
+  (earlier, repeats) = each(
+    ("Good night \u{2764}\u{fe0f}", 0),
+    ("Good night.\u{200b}", 0),
+    ("Good ni\u{ad}ght", 1),  // A soft hyphen is no part of a line's spelling.
+  )
+  poem = script.parse("Ana: {earlier}\nAna: Good night")
+  id = codec.hex(sha256.sha256("{repeats} good night"))
+  paces = Paces(Map.of_pairs([(("ana", id), History { letters: 9, times: [7s] })]))
+  expect poem.lines.map(line => paces.usual_time("ana", line)) == [none, 7s]
 }
 
 test "a time that's learned during a save is left for the next one" {

@@ -1,6 +1,8 @@
 // These tests rehearse generated poems, which have so few different lines that most are refrains.
 import tasks
 import ./drawn { Member, Verse, Verses, Words, act, first_line, first_number, listen, rehearsal_of }
+import ./helpers { Smudges, smudged }
+import ./protocol
 
 test "when those present make no mistake, the relay fills in just the rest, in order" (
   verses: Verses,
@@ -246,4 +248,44 @@ test "the hints for a line are just its first words as they were written, up to 
   var rehearsal = rehearsal_of("{drawn.cast_lines}ana: \t{text} \t", [:ana])
   for opening in openings { expect act(edit rehearsal, :hint).hint?.text == opening }
   expect act(edit rehearsal, :hint) fails :last_word
+}
+
+// ## Marks that can't be seen
+
+table Token | text: Str {
+  river     | "river"
+  typo      | "rivr"
+  up        | "Up"
+  accented  | "cafe\u{301}"
+  elided    | "don’t"
+  stop      | "up."
+  heart     | "\u{2764}"
+}
+
+type Tokens = List<Token> where 1 <= it.size <= 5
+
+// Ana drills a poem of this one line. Returns what her words are taken for, the words that are
+// passed on, and what follows.
+fn try_line(scripted: Str, typed: Str) -> (follow.Heard, Text, Text) {
+  var rehearsal = Rehearsal(Frozen.of(script.parse("Ana: {scripted}")), Paces())
+  for input in [Input.join(0), :drill(1, 1, 1)] { _ = act(edit rehearsal, input) }
+  :act(input) = protocol.parse(0, typed) else panic("it has words")
+  output = act(edit rehearsal, input)
+  :said(_, heard, text) = output.notices[0] else panic("it's said to everyone")
+  sent = protocol.output_text(rehearsal.stage.script.value, output)
+  (heard, text, sent.lines()[1..].join("\n"))
+}
+
+// Rule 16, from the bytes that arrive to the report that's sent.
+test "invisible marks are passed on, and change nothing else that comes of a typed line" (
+  scripted: Tokens,
+  other: Tokens?,
+  in_script: Smudges,
+  in_typing: Smudges,
+) {
+  line = scripted.map(token => token.text).join(" ")
+  typed = (other else scripted).map(token => token.text).join(" ")
+  (heard, _, rest) = try_line(line, typed)
+  marked = smudged(typed, in_typing)
+  expect try_line(smudged(line, in_script), marked) == (heard, marked, rest)
 }
