@@ -21,7 +21,7 @@
 13. In a drill, the relay never speaks a line outside the passage.
 14. A hint is always the opening of the line that's due, letter for letter, and comes only when someone asks.
 15. A hint never moves the place, or counts as my saying the line.
-16. A mark that I can't see never changes whose line it is.
+16. A mark that I can't see never changes whose line it is, or whether I said it right.
 
 ## Other rules
 **The script**
@@ -44,7 +44,7 @@
 - Case, accents and punctuation are ignored, and so are spaces if every letter is right. Otherwise any mark but an apostrophe ends a word, so "good-bye" is two.
 - A word of three letters or more may have a typo, and a long one may have one for every four letters.
 - Typed words are a scripted line if the words that the two share, in order, are at least three fifths of all their words. Each wrong, missing or extra word is a slip, so a word that's out of its order is two.
-- Only a performer's own lines move the pass on, or settle its place. Anything else is passed on as it is, with control characters turned into spaces.
+- Only a performer's own lines move the pass on, or settle its place. Anything else is passed on as it is, with control characters turned into spaces. Invisible marks are passed on, even those that change the text's direction, but a line of nothing but direction marks is blank.
 
 **Finding the place**
 - A line that's due is taken as that line, unless another of the speaker's fits with fewer slips. Then the place is uncertain between them.
@@ -65,6 +65,7 @@
 - A performer's pace for a line is the median of their last five times for it, and a new time counts at once. For a line that they've never been timed on, it's scaled from their other lines, and with none it's a tenth of a second a letter. A shared line takes as long as its slowest voice.
 - Nothing is learned from a line that was prompted, out of turn or overdue, or whose performer wasn't connected from its cue on.
 - Nor is anything learned from a line after a hint for it in that pass, even on going back to it. A share that was said before the hint still counts.
+- Adding or removing an invisible mark in a line's words may count as editing it, and lose its pace.
 - If a performer drops out when their line is already past its time, it's supplied at once.
 
 **Missed cues**

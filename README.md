@@ -40,7 +40,9 @@ Anyone who can reach the port can take any part. Before you listen on a network 
 
 Each line is `Ana: words`, or for a shared line `Ana+Ben: words` or `All: words`. A name is one word, in any case. Blank lines and lines that begin with `#` are skipped. A script may have 32 performers and 1,000 lines of 1,024 bytes. **A line's number is its line in the file.**
 
-Invisible marks are Unicode's default-ignorable characters, such as U+FEFF, U+200B, U+200D, U+200E and U+FE0F. They never tell two names apart, in the script, at `/join` or in `TOKENS`, and don't hide `All`. A script is refused, naming the line, if a name has a comma, `&` or `/`, since only `+` joins names. It's also refused if it has U+0085, U+2028 or U+2029 anywhere.
+Invisible marks are Unicode's default-ignorable characters, such as U+FEFF, U+200B, U+200D, U+200E and U+FE0F. They never tell two names apart, in the script, at `/join` or in `TOKENS`, and don't hide `All`. In recognizing a line and making its note, words count as if those marks weren't there, but what the relay speaks, hints or passes on keeps them.
+
+A script is refused, naming the line, if a name has a comma, `&` or `/`, since only `+` joins names. It's also refused if it has U+0085, U+2028 or U+2029 anywhere.
 
 **Any other spelling is another performer,** such as `Both`, or `IŞIK` for `Işık`, and the relay speaks their lines while you're here. So check that `ABSENT` lists only those who really are.
 
@@ -103,7 +105,7 @@ After its missed cues, a report has a note for each share of a line that was sai
 
     WORDS 6 Ana: my [mother] kept [her] silence in [] boat
 
-It has the words that you typed, without capitals, accents or punctuation. Each wrong or extra word is in brackets, and each missing one is `[]`. Your first try in the pass is the one that counts, even if it was prompted or late. Words that got `SAID ?` are judged against the line that they prove to be, and get no note while that's in doubt.
+It has the words that you typed, without capitals, accents, punctuation or invisible marks. Each wrong or extra word is in brackets, and each missing one is `[]`. Your first try in the pass is the one that counts, even if it was prompted or late. Words that got `SAID ?` are judged against the line that they prove to be, and get no note while that's in doubt.
 
 Typos aren't marked, so **a wrong word that's within a typo of the right one gets no note,** as with "love" for "live", and doesn't spoil a drill's round.
 
@@ -181,6 +183,7 @@ Where those proofs stop:
 - Recognizing a line, and finding the place in every other case, such as a line that's late, typed again, or said during the relay's own. Slips are counted against a plain search on generated lines. Generated troupes skip, slip, correct themselves, quote each other and come and go in poems of refrains and near refrains, and their true place has to be among those held (src/troupe.tests). That excuses a mistake which reads as a more expected line, as NOTES.md describes. Where lines differ by a letter, the places have to be just those that NOTES.md gives (src/follow.tests).
 - That the relay is never in doubt while everyone says their lines right and in turn, on those generated poems.
 - Reading who says each line of a script, and which scripts are accepted, on generated files with invisible marks anywhere.
+- That invisible marks are passed on, and never change what a line is taken for or its note, on generated lines.
 - The report. Where no two lines are alike, its missed cues have to be just those in a listener's notes (src/report.tests). With refrains, the generated tests only check that nobody is blamed in a pass that they weren't at, or for skipping a line that they said, that `/goto` adds no blame that's in doubt, that an overdue cue is listed once, and that a cue is as late at `/stop` as if its line had come then.
 - That a note has just the typed words, with the fewest slips marked, against a plain search (src/words.tests). Which shares get a note: where no two lines are alike, just those in the listener's notes, and none when everyone is right and in turn. With refrains, a note has to be the troupe's first try at that share, and only doubt may leave one out, unless a mistake read as another line.
 - Which rounds are clean, and that a round is never clean unless everyone who was there said all their lines in it, unprompted and without a slip. Generated drills check that, the pause, which words are chatter, and that each round goes just as it does on a relay whose script has only the passage (src/drill.tests).

@@ -30,8 +30,8 @@ pub const help = """
 
 pub fn parse(voice: Voice, line: [u8]) -> Request {
   text = printable(line)
-  if text.is_empty() { return :blank }
-  words = unicode.words(text)
+  words = unicode.split_where(text, is_gap).filter(word => not word.is_empty())
+  if words.is_empty() { return :blank }
 
   // The door allows space before a join, and one that's sent again mustn't give its token away.
   if not line.starts_with("/") and words is not ["/join", ..] { return :act(:say(voice, text)) }
@@ -53,6 +53,9 @@ pub fn parse(voice: Voice, line: [u8]) -> Request {
   }
 }
 
+// In a command, a direction mark counts as a space.
+fn is_gap(char: Char) -> Bool { char.is_space() or char.is_unsafe_to_print() }
+
 fn parse_drill(from: Str, to: Str, times: Str) -> Request? {
   goal = try Goal.of(try times.to_int())
   :act(:drill(try parse_number(from), try parse_number(to), goal))
@@ -67,7 +70,8 @@ fn parse_number(word: Str) -> Int? {
 fn printable(line: [u8]) -> Text {
   var text = ""
   for char in line.utf8_lossy().chars {
-    text.push_char(if char.is_unsafe_to_print() { ' ' } else { char })
+    is_control = char.is_unsafe_to_print() and not unicode.is_default_ignorable(char)
+    text.push_char(if is_control { ' ' } else { char })
   }
 
   unicode.trim(text)

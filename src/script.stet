@@ -88,7 +88,7 @@ pub fn parse(source: Str) -> Script fails Invalid {
 
   var repeats = Map<Text, Int>()
   for edit line in lines {
-    spelling = line.phrase.spelling()
+    spelling = words.spelling(line.text)
     edit earlier = repeats.get_or_insert(spelling, 0)
     line.id = codec.hex(sha256.sha256("{earlier} {spelling}"))
     earlier += 1

@@ -7,13 +7,26 @@ pub fn visible(text: Str) -> Text {
   unicode.split_where(text, char => unicode.is_default_ignorable(char)).join("")
 }
 
-// A line with only what matters for telling it from another: no case, accents or punctuation.
+// A line with only what matters for telling it from another: no case, accents, punctuation or
+// invisible marks.
 pub type Phrase {
   words: List<List<Char>>,
   unspaced: Text,  // The words run together, since "good-bye" may be typed as one or two.
 }
 
 pub fn Phrase.new(text: Str) -> Phrase {
+  words = plain_words(visible(text))
+  Phrase {
+    words: words.map(word => word.char_list()),
+    unspaced: unicode.nfkc(words.join("")),  // So that "…" is "...".
+  }
+}
+
+// This is what a line's saved pace goes by, so unlike a Phrase it has to keep invisible marks.
+// Otherwise a line could come to repeat an earlier one, and lose its pace to it.
+pub fn spelling(text: Str) -> Text { plain_words(text).join(" ") }
+
+fn plain_words(text: Str) -> List<Text> {
   var letters = ""
   for char in text_search.fold(unicode.nfkc(text)).chars {
     if char is '\'' | '’' { continue }  // So that "dont" is one word, like "don't".
@@ -21,16 +34,8 @@ pub fn Phrase.new(text: Str) -> Phrase {
   }
 
   // A line such as "..." has nothing else to be known by.
-  spelling = if unicode.trim(letters).is_empty() { text } else { letters[..] }
-  words = unicode.words(spelling)
-  Phrase {
-    words: words.map(word => word.char_list()),
-    unspaced: unicode.nfkc(words.join("")),  // So that "…" is "...".
-  }
-}
-
-pub fn Phrase.spelling(self) -> Text {
-  @words.map(word => word.map(letter => "{letter}").join("")).join(" ")
+  kept = if unicode.trim(letters).is_empty() { text } else { letters[..] }
+  unicode.words(kept).map(word => "{word}")
 }
 
 pub fn Phrase.count_letters(self) -> Int { @words.sum(word => word.size) }
