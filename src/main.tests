@@ -1350,16 +1350,35 @@ test "a share that's said before a hint sets a pace, and so does a line that cou
   })
 }
 
-test "a hint doesn't spoil a round, and each round's hints begin again" {
+test "a hint spoils just its own round, whoever asked, and each round's hints begin again" {
+  asker = each("Ana", "Ben")
   with_script(flood, () => {
-    join(["Ana"])
-    _ = send("Ana", "/drill 6 6 2")
-    for streak in [1, 2] {
-      expect send("Ana", "/hint") == "HINT 6 Ana: My\n"
-      expect hide_times(send("Ana", boat)).contains("finished\n(times)\nCLEAN {streak} of 2\n")
+    join(["Ana", "Ben"])
+    _ = send("Ana", "/drill 10 10")
+    for streak in [0, 0, 1] {
+      if streak == 0 { expect send(asker, "/hint").ends_with("HINT 10 Ana: So\n") }
+      done = if streak == 1 { "DRILL done\n" } else { "" }
+      expect hide_times(send("Ana", last_line))
+        .ends_with("END finished\n(times)\nCLEAN {streak} of 1\n{done}")
       expect send("Ana", "/hint").starts_with("ERR no pass is under way")
-      expect receive_after(5s, "Ana") == if streak == 1 { "START 6\n" } else { "" }
+      expect receive_after(5s, "Ana") == if streak == 0 { "START 10\n" } else { "" }
     }
+  })
+}
+
+test "a hint that would leave no letter or digit is refused, and spoils nothing" {
+  text = each("Rise —", "Rise {heart} !", "Rise \u{3164}")  // The last is an invisible letter.
+  with_script("Ana: {text}", () => {
+    join(["Ana"])
+    expect send("Ana", "/drill 1 1\n/hint") == "DRILL 1 to 1\nSTART 1\n{no_more_hints}"
+    expect send("Ana", "rise").ends_with("CLEAN 1 of 1\nDRILL done\n")
+  })
+}
+
+test "a mark at the end of a line doesn't let its last word be hinted" {
+  with_script(each("Ana: Qui es-tu ?", "Ana: Qui 7 ?"), () => {
+    join(["Ana"])
+    expect send("Ana", "/start\n/hint\n/hint") == "START 1\nHINT 1 Ana: Qui\n{no_more_hints}"
   })
 }
 
