@@ -23,7 +23,7 @@ type Coach {
   // The rest is about this round alone.
   came: Set<Member> = Set(),
   said_right: Set<Share> = Set(),
-  was_prompted: Bool = false,
+  had_help: Bool = false,  // There was a prompt or a hint.
   is_spoiled: Bool = false,
 }
 
@@ -80,14 +80,14 @@ fn Coach.send(edit self, input: Input) -> List<Text> {
       else => {}
     }
 
-    if line.starts_with("PROMPT") { @was_prompted = true }
+    if line.starts_with("PROMPT") or line.starts_with("HINT") { @had_help = true }
   }
 
   lines
 }
 
 fn Coach.begin_round(edit self, input: Input) -> List<Text> {
-  (@came, @said_right, @was_prompted, @is_spoiled) = (@present, Set(), false, false)
+  (@came, @said_right, @had_help, @is_spoiled) = (@present, Set(), false, false)
   _ = lines_after(edit @plain, :start(first_number), @now)
   lines_after(edit @relay, input, @now)
 }
@@ -105,7 +105,7 @@ fn Coach.judge(edit self, lines: [Text]) {
 
 // Rule 12, which doesn't depend on the list of what spoils a round.
 fn Coach.check_all_was_said(self) {
-  expect not @was_prompted
+  expect not @had_help
   for at in @first..=@last {
     for member in @came {
       if @verses[at].has(member) { expect @said_right.has((at, member)) }
@@ -199,7 +199,7 @@ fn Coach.take_step(edit self, edit rng: random.Rng) -> List<Text> {
         []
       }
     }
-    6 => @send(:hint)
+    6 => @command(:hint)
     else => @go_on(edit rng)
   }
 }

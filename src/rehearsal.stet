@@ -1,4 +1,5 @@
 // The rules of a rehearsal. Nothing here waits, or knows about connections.
+import unicode
 import ./drill { Drill, Goal }
 import ./follow
 import ./notice { Ending, Notice, Refusal, Report }
@@ -240,6 +241,18 @@ pub fn Rehearsal.apply(edit self, input: Input, now: MonotonicTime) -> Output fa
       and before.is_sure_of(hint.line)
       and text.starts_with(hint.text)
       and text.bytes.get(hint.text.size) is some(' ' | '\t')
+  }
+
+  // It leaves a letter or a digit that can be seen, so it's never all of the line's words.
+  claim if succeeds and result.hint is some(hint) {
+    any char in @stage.script.lines[hint.line].text[hint.text.size..].char_list() {
+      (unicode.is_letter(char) or unicode.is_digit(char)) and not unicode.is_default_ignorable(char)
+    }
+  }
+
+  // A round that had a hint ends the run of clean ones, so only `/stop` can end the drill with it.
+  claim if old @drill is not none and old @pass is some(before) and not before.hinted.is_empty() {
+    input is :stop or @pass is not none or @drill?.streak == 0
   }
 
   // It changes nothing but the record of hints: not the place, what counts as said, the cue's time,

@@ -219,11 +219,14 @@ test "a cue that was overdue is in the report once, unless a cut or leaving excu
 
 // ## Hints
 
-table Piece | text: Str {
-  word      | "Rise"
-  quoted    | "“don’t,”"
-  dash      | "—"
-  no_break  | "a\u{a0}水"
+table Piece | text: Str          | is_spoken: Bool {
+  word      | "Rise"             | true
+  quoted    | "“don’t,”"         | true
+  dash      | "—"                | false
+  no_break  | "a\u{a0}水"        | true
+  digit     | "٧"                | true
+  heart     | "\u{2764}\u{fe0f}" | false
+  filler    | "\u{3164}"         | false
 }
 
 table Gap | text: Str {
@@ -235,13 +238,13 @@ table Gap | text: Str {
 
 type Pieces = List<(Gap, Piece)> where it.size <= 20
 
-test "the hints for a line are just its first words as they were written, up to the last but one" (
+test "the hints for a line are just its first words as they were written, short of the last to say" (
   first: Piece,
   rest: Pieces,
 ) {
   var text = "{first.text}", openings = List<Text>()
-  for (gap, piece) in rest {
-    openings.push(text)
+  for index, (gap, piece) in rest {
+    if rest[index..].any(later => later.1.is_spoken) { openings.push(text) }
     text.add("{gap.text}{piece.text}")
   }
 
