@@ -1,9 +1,7 @@
 # Notes
 
 ## Open questions
-1. May a hint give a line's last word? It doesn't today, so a line of one word has no hint. That hint would be the whole line, which rule 1 only allows as a prompt, and a `/prompt` after it would break rule 3.
-2. Does a hint spoil a drill's round? It doesn't today, since it's only a nudge, and "unprompted" in rule 12 is taken to mean `/prompt`. So a round can be clean though all but the last word of each line was hinted.
-3. If the place falls into doubt after a cue became overdue, does a `/goto` or leaving during that doubt excuse it? It doesn't today, even if its line is one of the places, since a line is only taken to be "still due" while the place has stayed certain.
+1. If the place falls into doubt after a cue became overdue, does a `/goto` or leaving during that doubt excuse it? It doesn't today, even if its line is one of the places, since a line is only taken to be "still due" while the place has stayed certain.
 
 ## Rules that must always hold
 1. While I'm connected, the relay never speaks my line, unless someone asks it to prompt.
@@ -22,6 +20,7 @@
 14. A hint is always the opening of the line that's due, letter for letter, and comes only when someone asks.
 15. A hint never moves the place, or counts as my saying the line.
 16. A mark that I can't see never changes whose line it is, or whether I said it right.
+17. Hints never give all of a line's words, and a round that had one is never clean.
 
 ## Other rules
 **The script**
@@ -37,7 +36,7 @@
 **Hints**
 - A hint isn't the relay speaking the line, so the line is still supplied in words if its performer leaves. A line that was already prompted or supplied can have hints too, from its first word.
 - Each verse of a refrain has its own hints, and so does each round of a drill.
-- A mark that stands alone, such as a dash, is a word, even if it's the last. A no-break space doesn't end a word.
+- A mark that stands alone, such as a dash, is a word, and so is an invisible one. A no-break space doesn't end a word. An invisible mark is never the letter that a hint has to leave, though Unicode classes a few as letters.
 - A hint gives no more time, so a cue that's overdue is `late` all the same.
 
 **Recognizing a line**

@@ -95,9 +95,9 @@ If someone jumps to another line while the place is uncertain, the report goes b
 
 Anyone may ask, and everyone gets the hint. Each further one for that line in the same pass has one word more, with the script's own capitals, punctuation and spacing. Here a word is whatever stands between spaces or tabs.
 
-You still have to say the whole line, and `/prompt` still works. A hint isn't a missed cue, adds nothing to the report and doesn't spoil a drill's round. But it gives you no more time, and no pace is learned from a line that's said after a hint for it in that pass.
+You still have to say the whole line, and `/prompt` still works. A hint isn't a missed cue and adds nothing to the report. But it spoils a drill's round, whoever asked, though one that's refused doesn't. It gives you no more time, and no pace is learned from a line that's said after a hint for it in that pass.
 
-**A hint never gives a line's last word,** since only a prompt may give the whole line, so a line of one word has none. You also get `ERR` if no pass is under way, the place is uncertain, or everyone on the line that's due is absent.
+**A hint never gives a line's last word,** since only a prompt may give the whole line, so you get `ERR` if no letter or digit would be left after it. A line of one word has none, and nor has `Rise —`. You also get `ERR` if no pass is under way, the place is uncertain, or everyone on the line that's due is absent.
 
 ### Line notes
 
@@ -127,7 +127,7 @@ Typos aren't marked, so **a wrong word that's within a typo of the right one get
 Each round is a new pass that goes as if the script had only the passage's lines. So cues come in words every round, and a verse outside causes no doubt. But if you type one of your outside lines to the letter, and it would pass for one inside by a typo, it's taken for chatter. Paces are learned as ever, and `LIKELY` is still the whole poem's.
 
 A finished round is clean unless:
-- it had a missed cue, a note, `SAID ?` or `UNSURE`,
+- it had a missed cue, a note, a hint, `SAID ?` or `UNSURE`,
 - its place went back, or was moved by `/goto` or `/skip`, or
 - someone with a part in it joined or left.
 
@@ -149,9 +149,10 @@ What the relay speaks, apart from hints:
 
 Hints:
 - A hint comes only in answer to `/hint`, and only while the place is certain.
-- It's the opening of the line that's due, letter for letter, and stops before a space or a tab. So it's never the whole line, though all that's left may be a mark such as a dash.
+- It's the opening of the line that's due, letter for letter, and stops before a space or a tab. It leaves at least one letter or digit that can be seen.
 - Giving one changes nothing but the record of that pass's hints, so it doesn't move the place or count as saying the line. One that's refused changes nothing at all.
 - After a hint, no pace is learned while that line is due, for the rest of the pass.
+- A round that had a hint never counts as clean.
 
 Refrains and chatter:
 - Words that fit no line change nothing about the pass, the missed cues or the learned paces.
@@ -175,7 +176,7 @@ Notes and drills:
 
 Where those proofs stop:
 - They take on trust who has a part in each line, as read from the script, and which lines some typed words fit, how closely, and how the slips are marked.
-- They don't say which other cues are missed, which rounds are clean, or that a line's time is the right one. REVIEWS.md has known bugs in missed cues and paces, and in reading names and words.
+- They don't say which other cues are missed, which other rounds are clean, or that a line's time is the right one. Bugs 2, 5, 6 and 9 in REVIEWS.md are still open, and concern paces, very long reports and clean rounds.
 - What they say of the places leaves out words that a drill takes for chatter because they spell a line outside the passage.
 - They end at what `Rehearsal.apply` returns, before it's written out and sent.
 
@@ -188,7 +189,7 @@ Where those proofs stop:
 - That a note has just the typed words, with the fewest slips marked, against a plain search (src/words.tests). Which shares get a note: where no two lines are alike, just those in the listener's notes, and none when everyone is right and in turn. With refrains, a note has to be the troupe's first try at that share, and only doubt may leave one out, unless a mistake read as another line.
 - Which rounds are clean, and that a round is never clean unless everyone who was there said all their lines in it, unprompted and without a slip. Generated drills check that, the pause, which words are chatter, and that each round goes just as it does on a relay whose script has only the passage (src/drill.tests).
 - That a hint is given whenever it can be, has one word more each time, and is refused if everyone on the line is absent, on generated lines and sessions and a few examples.
-- That a hint has no later effect on the time allowed, the report or whether a round is clean, and that a hinted line sets no pace when it's said out of turn.
+- That a hint has no later effect on the time allowed or the report, and that a hinted line sets no pace when it's said out of turn.
 - Going on from a shared line once everyone has said it, working out a line's time, and ticking the clock at that time.
 - That connections count as joining and leaving, and that what's typed and spoken is written out and sent to everyone in the same order. Generated sessions check that on the whole server, with generated poems, `/goto`, `/skip` and second connections.
 - That a performer whose network drops has left within two minutes, and that a short outage disconnects nobody. `slow/dropped.py tmp/main` tries that on Linux, and the other tests only check what TCP is told.

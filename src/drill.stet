@@ -24,7 +24,10 @@ pub fn Drill.finish_round(edit self, report: Report, now: MonotonicTime) {
 pub fn Drill.is_done(self) -> Bool { @streak >= @goal }
 
 fn is_clean(report: Report) -> Bool {
-  report.was_straight and report.misses.is_empty() and report.notes.is_empty()
+  report.was_straight
+    and not report.was_hinted
+    and report.misses.is_empty()
+    and report.notes.is_empty()
 }
 
 // Whether the words spell a line of this voice's outside the passage, but would pass for one inside

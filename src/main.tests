@@ -1250,7 +1250,7 @@ test "a hint has the script's own capitals, punctuation and spacing" {
   (text, first, second) = each(
     (`"Good-bye,  old house," she said`, `"Good-bye,`, `"Good-bye,  old`),
     ("Wait\t— what", "Wait", "Wait\t—"),
-    ("Ô\u{a0}toi \t 水 …", "Ô\u{a0}toi", "Ô\u{a0}toi \t 水"),
+    ("Ô\u{a0}toi \t 水 … 火", "Ô\u{a0}toi", "Ô\u{a0}toi \t 水"),
   )
   with_script("Ana: {text}", () => {
     join(["Ana"])

@@ -27,6 +27,7 @@ pub data Report {
   misses: List<Miss>,
   notes: List<Note>,
   was_straight: Bool,  // See Pass.is_straight.
+  was_hinted: Bool,
   took: Duration,
   likely: Duration,
 }

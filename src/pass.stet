@@ -1,4 +1,5 @@
 // One run through the poem. Only this module can make a Speech or a Hint.
+import unicode
 import ./follow { Follower, Miss }
 import ./notice { Notice, Refusal }
 import ./pace { Paces }
@@ -10,7 +11,7 @@ const gaps = ascii_set(" \t")  // What stands between the words of a hint.
 // A line of the poem that the relay speaks. No notice has the script's words in it.
 pub type Speech { pub readonly line: Size, pub readonly text: Text, pub readonly is_prompt: Bool }
 
-// The opening words of a line, which are never all of it.
+// The opening words of a line, which are never all that there is to say.
 pub type Hint { pub readonly line: Size, pub readonly text: Text }
 
 // What everyone is sent, in this order.
@@ -127,8 +128,18 @@ pub fn Pass.hear(
   now: MonotonicTime,
 ) -> Output {
   claim @excuses_nobody(stage, old self, now)
+
+  // These repeat two of Follower.hear's claims, to shorten the search for Rehearsal.apply's proof.
+  spec fits = stage.script.find_fits(text)
+  claim every place in old @follower.places {
+    if place.is_fresh()
+        and place.waits_for(stage, place.line, voice)
+        and script.is_best_fit(fits, place.line) {
+      @follower.holds(stage.line_after(place.line, voice))
+    }
+  }
+
   claim if old @follower.places is [place] and follow.is_cued(stage, place) {
-    spec fits = stage.script.find_fits(text)
     every fit in fits {
       if follow.is_likeliest_jump(stage, place, voice, fits, fit) {
         @follower.holds(stage.line_after(fit.line, voice))
@@ -298,8 +309,14 @@ pub fn Pass.hint(edit self, stage: Stage) -> Output {
   if not stage.is_attended(line) { fail Refusal.on_its_way }
   text = stage.script.lines[line].text
   size = find_gap_after_word(text, @hinted.get(line) else 0) else fail Refusal.last_word
+  if not text[size..].char_list().any(is_letter_or_digit) { fail Refusal.last_word }
   @hinted[line] = size
   Output { hint: Hint { line, text: text[..size] } }
+}
+
+// A few invisible marks, such as U+3164, are classed as letters.
+fn is_letter_or_digit(char: Char) -> Bool {
+  (unicode.is_letter(char) or unicode.is_digit(char)) and not unicode.is_default_ignorable(char)
 }
 
 // Returns where the next word ends, or none if it ends the text.

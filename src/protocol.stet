@@ -13,7 +13,7 @@ pub const help = """
   HELP /start [N]  begins a pass, from the top or from line N of the script
   HELP /drill FROM TO [TIMES]  repeats those lines until TIMES rounds in a row are clean
   HELP             TIMES is 1 to 9, and 1 if left out; the rounds are five seconds apart
-  HELP             a clean round has no missed cue, note, doubt, going back, /goto or /skip,
+  HELP             a clean round has no missed cue, note, hint, doubt, going back, /goto or /skip,
   HELP             and nobody with a part in it joins or leaves
   HELP /hint       gives the first word of the line that's due, and one more each time but its last
   HELP             it isn't a missed cue, and you still have to say the whole line

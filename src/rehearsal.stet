@@ -256,7 +256,7 @@ pub fn Rehearsal.apply(edit self, input: Input, now: MonotonicTime) -> Output fa
   }
 
   // It changes nothing but the record of hints: not the place, what counts as said, the cue's time,
-  // the missed cues, the notes or whether a round is clean.
+  // the missed cues or the notes.
   claim if input is :hint and old @pass is some(before) {
     @pass is some(after)
       and after.differs_only_in_hints(before)
@@ -477,6 +477,7 @@ fn Rehearsal.end_pass(edit self, ending: Ending, now: MonotonicTime) -> Report {
     ending,
     took: now - current.began_at,
     was_straight: current.is_straight,
+    was_hinted: not current.hinted.is_empty(),
     notes: current.follower.notes(@stage),
     misses: current.end(@stage, now),
     likely: @paces.running_time(@poem.value),
