@@ -1551,10 +1551,11 @@ test "what the relay speaks or hints keeps its invisible marks" {
   })
 }
 
-test "a join that's pasted again with a direction mark before it isn't said to everyone" {
+test "a join that's pasted again with an invisible mark before it isn't said to everyone" {
+  mark = each("\u{200e}", "\u{200b} ", "\u{feff}")
   with_tokens("Ana:{ana_token},Ben:{ben_token}", () => {
     _ = send("Ben", "/join Ben {ben_token}")
-    _ = send("Ana", "/join Ana {ana_token}\n\u{200e}/join Ana {ana_token}")
+    _ = send("Ana", "/join Ana {ana_token}\n{mark}/join Ana {ana_token}")
     expect receive("Ben") == "JOINED Ana\n"
   })
 }

@@ -5,6 +5,7 @@ import ./notice { Notice, Report }
 import ./pass { Hint, Output, Speech }
 import ./rehearsal { Input, Rehearsal }
 import ./script { Script, Voice }
+import ./words { visible }
 
 pub type Request = act(Input) | who | report | help | quit | blank | unknown | too_long
 
@@ -32,9 +33,7 @@ pub fn parse(voice: Voice, line: [u8]) -> Request {
   text = printable(line)
   words = unicode.split_where(text, is_gap).filter(word => not word.is_empty())
   if words.is_empty() { return :blank }
-
-  // The door allows space before a join, and one that's sent again mustn't give its token away.
-  if not line.starts_with("/") and words is not ["/join", ..] { return :act(:say(voice, text)) }
+  if not line.starts_with("/") and not is_join(words) { return :act(:say(voice, text)) }
   match words {
     ["/start"] => :act(:start(1))
     ["/start", word] if parse_number(word) is some(number) => :act(:start(number))
@@ -51,6 +50,12 @@ pub fn parse(voice: Voice, line: [u8]) -> Request {
     ["/quit"] => :quit
     else => :unknown
   }
+}
+
+// The door allows spaces and invisible marks before a join, and one that's sent again mustn't give
+// its token away.
+fn is_join(words: [Str]) -> Bool {
+  words.map(visible).first_where(word => word != "") == "/join"
 }
 
 // In a command, a direction mark counts as a space.
