@@ -26,6 +26,7 @@
 **The script**
 - A line with an ASCII control character below the space is refused, unless that's a tab. `All` means those who are named somewhere, so nobody can be only in `All` lines.
 - Names are shown without their invisible marks, which don't count toward a name's 64 bytes. Nor do those marks keep a line from being blank or a comment.
+- A line whose words are only invisible marks is accepted, and is said by typing only such marks.
 - The limits on a script allow a megabyte, though at that size one long typed line holds everyone up for seconds (README.md).
 
 **What the relay speaks**
@@ -40,7 +41,7 @@
 - A hint gives no more time, so a cue that's overdue is `late` all the same.
 
 **Recognizing a line**
-- Case, accents and punctuation are ignored, and so are spaces if every letter is right. Otherwise any mark but an apostrophe ends a word, so "good-bye" is two.
+- Case, accents, punctuation and invisible marks are ignored, and so are spaces if every letter is right. Otherwise any visible mark but an apostrophe ends a word, so "good-bye" is two.
 - A word of three letters or more may have a typo, and a long one may have one for every four letters.
 - Typed words are a scripted line if the words that the two share, in order, are at least three fifths of all their words. Each wrong, missing or extra word is a slip, so a word that's out of its order is two.
 - Only a performer's own lines move the pass on, or settle its place. Anything else is passed on as it is, with control characters turned into spaces. Invisible marks are passed on, even those that change the text's direction, but a line of nothing but direction marks is blank.
@@ -72,7 +73,7 @@
 - It's `late` if it came after the pass had gone by, or was overdue, which is more than 30 seconds plus half a second a letter after its cue. A performer who wasn't connected from the cue on, or who was prompted, isn't overdue, and nobody is while the place is uncertain.
 - A share that became overdue while the place was certain is in the report once, whatever is typed afterward. It's `late`, unless another rule here lists it for another reason. A `/goto`, or its performer's leaving, excuses it only while it's still due, and not once the place has left it, even if it has come back.
 - At `/stop`, each connected performer who still owes the line that's due is `late` if it's overdue for them. No pace is learned from that, and `/goto` adds no missed cue.
-- If an overdue line comes in words that could also be another verse, it's `late` once the place is settled in its favor.
+- If an overdue line comes in words that could also be another verse, it's `late`, unless the place is settled so that it was `skipped`.
 - Going back takes back the `skipped` cues from there on, since those lines are to come again. A share that was heard once in the pass, even from the relay, isn't `skipped` the second time.
 - After a typed jump from an uncertain place, the report goes by the last place before the jump.
 - If a pass is stopped while the place is uncertain, or a line or a `/goto` brings several of the places together, the report lists only the cues that were missed whichever place was right, and those that had been overdue. A `/goto` to one of the places says that it was the right one.

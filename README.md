@@ -167,7 +167,7 @@ Shared lines:
 - A part never comes to count as said unless its own performer types something.
 
 Overdue cues:
-- A share that's overdue at a certain place is in that pass's report, whatever happens afterward, unless there's a `/goto` or its performer leaves while it's still due. When its cue came, who has been there unprompted since, and that it's listed once and with the right reason, are only tested.
+- A share that's overdue at a certain place is in that pass's report, whatever happens afterward, unless there's a `/goto` or its performer leaves while it's still due. When its cue came, how long it may take, who has been there unprompted since, and that it's listed once and with the right reason, are only tested.
 
 Notes and drills:
 - Each note in a report comes from words that its own performer typed in that pass, and that fit that line.
@@ -175,7 +175,7 @@ Notes and drills:
 - A `/drill` or `/goto` that's refused changes nothing.
 
 Where those proofs stop:
-- They take on trust who has a part in each line, as read from the script, and which lines some typed words fit, how closely, and how the slips are marked.
+- They take on trust which marks are invisible, who has a part in each line, as read from the script, and which lines some typed words fit, how closely, and how the slips are marked.
 - They don't say which other cues are missed, which other rounds are clean, or that a line's time is the right one. Bugs 2, 5, 6 and 9 in REVIEWS.md are still open, and concern paces, very long reports and clean rounds.
 - What they say of the places leaves out words that a drill takes for chatter because they spell a line outside the passage.
 - They end at what `Rehearsal.apply` returns, before it's written out and sent.
