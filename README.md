@@ -48,6 +48,8 @@ A script is refused, naming the line, if a name has a comma, `&` or `/`, since o
 
 ## The protocol
 
+Anyone who has joined may use any command.
+
 | You type | What it does |
 |-|-|
 | `/join NAME` | Takes that part, even from an earlier connection. It has to be your first line |
@@ -82,7 +84,7 @@ A script is refused, naming the line, if a name has a comma, `&` or `/`, since o
 | `JOINED Ben`, `LEFT Ben` | Someone came or went |
 | `HELLO`, `WELCOME`, `HERE`, `ABSENT`, `HELP`, `ERR`, `BYE` | Replies to you alone. The connection closes after `BYE` |
 
-A cue that became overdue stays in the report, whatever is typed afterward, unless there's a `/goto` or its performer leaves while it's still due.
+A cue is `skipped` if the pass went by without it, and `early` if it cut into a line that the relay was about to supply. It's `late` if it came after the pass had gone by, or was overdue, which is more than 30 seconds plus half a second a letter after its cue. A cue that became overdue stays in the report, whatever is typed afterward, unless there's a `/goto` or its performer leaves while it's still due.
 
 If someone jumps to another line while the place is uncertain, the report goes by the last of the places before the jump, so it may name the wrong verse of a refrain.
 
