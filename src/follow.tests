@@ -1,8 +1,6 @@
 import random
 import ./drawn { Member, Verse, Words, first_line, pick }
-import ./helpers { ana, ben, cy, stage_with }
-
-const refrain = "and still the water rises"
+import ./helpers { ana, ben, boat, born, cradles, cy, gills, jar, refrain, score, stage_with }
 
 // A follower along with its stage.
 type Run { stage: Stage, follower: Follower }
@@ -31,15 +29,15 @@ test "a poem that's said in order is followed through its refrains, whoever is f
 test "chatter and someone else's line leave the place alone, and a slip doesn't lose it" {
   var run = Run(stage_with([ana, ben]), 0)
   expect run.say(ana, "is everyone ready") == [0]
-  expect run.say(ben, "we were born in the year of the flood") == [0]
-  expect run.say(ben, "my mother kept her papers in a jar") == [0]
+  expect run.say(ben, born) == [0]
+  expect run.say(ben, jar) == [0]
   expect run.say(ana, "we was borne in the time of the flood") == [1]
 }
 
 test "a line that's said only once in the poem moves the place, forward or back" {
   var run = Run(stage_with([ana, ben]), 0)
-  expect run.say(ben, "somebody kept the score") == [6]
-  expect run.say(ben, "our cradles knocked against the ceiling") == [2]
+  expect run.say(ben, score) == [6]
+  expect run.say(ben, cradles) == [2]
 }
 
 test "a refrain out of turn leaves the place open until a line settles it" {
@@ -47,7 +45,7 @@ test "a refrain out of turn leaves the place open until a line settles it" {
   expect run.follower.hear(run.stage, ana, refrain) == :unsure
   expect run.say(ben, refrain) == [3, 7]
   expect run.say(ben, "where are we") == [3, 7]
-  (voice, text, line) = each((ben, "so we grew gills", 8), (ana, "my father kept his silence", 5))
+  (voice, text, line) = each((ben, gills, 8), (ana, "my father kept his silence", 5))
   expect run.say(voice, text) == [line]
 }
 
@@ -121,16 +119,17 @@ test "someone else's line doesn't cut the relay off because the speaker's next o
 test "lines that cross, and a line that's typed again, don't move the place back" {
   var run = Run(stage_with([ana, ben, cy]), 3)
   expect run.say(ana, "my father kept his silence in a boot") == [5]
-  expect run.say(cy, "my mother kept her papers in a jar") == [5]
-  expect run.say(ben, "somebody kept the score") == [6]
-  expect run.say(ana, "my father kept his silence in a boat") == [6]
+  expect run.say(cy, jar) == [5]
+  expect run.say(cy, score) == [5]
+  expect run.say(ben, score) == [6]
+  expect run.say(ana, boat) == [6]
 }
 
 test "a slow voice in a shared refrain isn't taken for a jump" {
   var run = Run(stage_with([ana, ben, cy]), 2)
   expect run.say(cy, refrain) == [2]
   expect run.say(cy, refrain) == [2]
-  expect run.say(cy, "my mother kept her papers in a jar") == [4]
+  expect run.say(cy, jar) == [4]
   expect run.say(ben, refrain) == [4]
   expect run.follower.places[0].mark(2, ben) is :late
 }
@@ -186,7 +185,7 @@ test "a refrain that comes again after the poem has gone on could be its next ve
   var run = Run(stage_with([ana, cy]), 2)
   _ = run.say(ana, refrain)
   _ = run.say(cy, refrain)
-  expect run.say(cy, "my mother kept her papers in a jar") == [4]
+  expect run.say(cy, jar) == [4]
   expect run.say(ana, refrain) == [4, 6]
 }
 
@@ -199,7 +198,7 @@ test "a refrain from someone who skipped it could be late, or their next line" {
 
 test "after going back, a refrain out of turn is as uncertain as it was the first time" {
   var run = Run(stage_with([ana, ben]), 1)
-  _ = run.say(ben, "our cradles knocked against the ceiling")
+  _ = run.say(ben, cradles)
   run.follower.go_to(run.stage, 1)
   expect run.say(ana, refrain) == [2, 6]
 }
@@ -232,8 +231,7 @@ test "the cues that were missed depend on how a refrain is settled" {
   expect run.follower.misses(run.stage) == [Miss { line: 1, voice: ben, mark: :skipped }]
   _ = run.say(ben, refrain)
 
-  (voice, text, skipped) =
-    each((ana, "my father kept his silence", 1), (ben, "so we grew gills", 5))
+  (voice, text, skipped) = each((ana, "my father kept his silence", 1), (ben, gills, 5))
   _ = run.say(voice, text)
   expect run.follower.misses(run.stage).size == skipped
 }
@@ -250,12 +248,12 @@ test "when two accounts come to one place, nobody is blamed for what only one of
 
 test "cutting into an absent member's line is early, unless the relay was holding it back" {
   var run = Run(stage_with([ana]), 3)
-  _ = run.say(ana, "my father kept his silence in a boat")
+  _ = run.say(ana, boat)
   expect run.follower.misses(run.stage) == [Miss { line: 4, voice: ana, mark: :early }]
 
   run = Run(stage_with([ana]), 0)
   _ = run.say(ana, refrain)
-  _ = run.say(ana, "my father kept his silence in a boat")
+  _ = run.say(ana, boat)
   expect run.follower.misses(run.stage) == [Miss { line: 0, voice: ana, mark: :skipped }]
 }
 

@@ -7,20 +7,21 @@ pub const ana: Voice = 0
 pub const ben: Voice = 1
 pub const cy: Voice = 2
 
-// The refrain is on lines 3 and 7 of the file, which are at positions 2 and 6.
-pub const poem = """
-  Ana: We were born in the year of the flood
-  Ben: Our cradles knocked against the ceiling
-  All: And still the water rises
-  Cy: My mother kept her papers in a jar
-  Ana: My father kept his silence in a boat
-  Ben: Somebody kept the score
-  All: And still the water rises
-  Ben: So we grew gills
-  Ana: So here is how a drowned town sings
-  """
+// A scene names one of its lines by its number in the file. A module's test names one by its
+// position in the script's list, which is two less, since the file begins with a comment.
+pub const flood: Str = embed "../examples/flood.txt"
 
-pub fn stage_with(present: [Voice], source: Str = poem) -> Stage {
+// Its lines, as a performer might type them.
+pub const born = "we were born in the year of the flood"       // 2, Ana
+pub const cradles = "our cradles knocked against the ceiling"  // 3, Ben
+pub const refrain = "and still the water rises"                // 4 and 8, all
+pub const jar = "my mother kept her papers in a jar"           // 5, Cy
+pub const boat = "my father kept his silence in a boat"        // 6, Ana
+pub const score = "somebody kept the score"                    // 7, Ben and Cy
+pub const gills = "so we grew gills"                           // 9, Ben
+pub const town = "so here is how a drowned town sings"         // 10, Ana
+
+pub fn stage_with(present: [Voice], source: Str = flood) -> Stage {
   Stage { script: Frozen.of(script.parse(source)), present: Set.of(present) }
 }
 

@@ -6,12 +6,12 @@ import server/scenarios {
   checkpoint, close, power_loss, send_sigterm, set_disk_fault, start, wait, write_bytes,
 }
 import ./drawn { Member, Verses }
-import ./helpers { poem }
+import ./helpers { boat, born, cradles, flood, gills, jar, refrain, score, town }
 import ./script
 
 with scenarios
 
-fn with_server(scenario: fn()) { with_script(poem, scenario) }
+fn with_flood(scenario: fn()) { with_script(flood, scenario) }
 
 fn with_script(source: Str, scenario: fn()) {
   scenarios.run(
@@ -37,7 +37,7 @@ fn join(names: [Str]) {
 }
 
 test "a performer joins by a name from the script" {
-  with_server(() => {
+  with_flood(() => {
     expect send("Ana", "/join ana")
       == "HELLO type /join NAME\nWELCOME Ana\nJOINED Ana\nHERE Ana\nABSENT Ben Cy\n"
   })
@@ -45,7 +45,7 @@ test "a performer joins by a name from the script" {
 
 test "any other first line closes the connection" {
   (line, reason) = each(("/join Dee", "that name isn't in the script"), ("hello", "join first"))
-  with_server(() => {
+  with_flood(() => {
     reply = write_bytes("stranger", "{line}\n/join Ana\n", 1s)
     expect reply.bytes() == "HELLO type /join NAME\nBYE {reason}\n"
     expect reply.is_closed()
@@ -59,7 +59,7 @@ fn with_tokens(tokens: Str, scenario: fn()) {
   scenarios.run(
     main,
     settings: ["--listen", "127.0.0.1:8090", "--script", "poem.txt", "TOKENS={tokens}"],
-    files: [("poem.txt", poem)],
+    files: [("poem.txt", flood)],
     scenario,
   )
 }
@@ -100,7 +100,7 @@ test "a public address that keeps guessing is held off, and a performer with a l
 }
 
 test "an empty TOKENS is refused, and doesn't let everyone in" {
-  scenarios.run(main, autostart: false, files: [("poem.txt", poem)], () => {
+  scenarios.run(main, autostart: false, files: [("poem.txt", flood)], () => {
     result = scenarios.run_command("TOKENS= --listen 127.0.0.1:8090 --script poem.txt")
     expect result.exit_code == 2
     expect result.stderr.contains("TOKENS")
@@ -125,8 +125,8 @@ fn overhear(token: Str, gaps: [Text]) -> Text {
     heard.add(send("Ben", "/join Ben {ben_token}"))
 
     // She also types it a second time by mistake, and then comes back on another connection.
-    expect send("Ana", "{join_line}\n{join_line}\n/start").contains("START 1")
-    expect send("phone", "{join_line}\n{first_line}").contains("SAID 1 Ana")
+    expect send("Ana", "{join_line}\n{join_line}\n/start").contains("START 2")
+    expect send("phone", "{join_line}\n{born}").contains("SAID 2 Ana")
     heard.add(send("Ben", "/who\n/help\n/prompt\n/stop\n/report"))
     for guess in ["", ben_token, ana_token[..19], "{ana_token[..19]}0", "{ana_token}0"] {
       heard.add(send("stranger", "/join Ana {guess}"))
@@ -155,7 +155,7 @@ test "a bad script is reported by its line, and the relay doesn't start" {
 }
 
 test "everyone hears each line, and who comes and goes" {
-  with_server(() => {
+  with_flood(() => {
     join(["Ana", "Ben"])
     wait(1h)
     expect send("Ana", "ready?") == "SAID - Ana: ready?\n"
@@ -168,7 +168,7 @@ test "everyone hears each line, and who comes and goes" {
 }
 
 test "a bad line costs a performer nothing but that line" {
-  with_server(() => {
+  with_flood(() => {
     join(["Ana"])
     expect send("Ana", "/dance") == "ERR that isn't a command; try /help\n"
     expect send("Ana", "a".repeat(5_000)) == "ERR that line is too long\n"
@@ -181,7 +181,7 @@ test "a bad line costs a performer nothing but that line" {
 }
 
 test "a performer's newest connection takes the part, and they never count as gone" {
-  with_server(() => {
+  with_flood(() => {
     join(["Ana", "Ben"])
     expect send("phone", "/join Ana").contains("WELCOME Ana\n")
     expect send("Ana", "am I still on?") == "BYE you joined on another connection\n"
@@ -192,7 +192,7 @@ test "a performer's newest connection takes the part, and they never count as go
 }
 
 test "lines that are typed at once reach everyone in the same order" {
-  with_server(() => {
+  with_flood(() => {
     names = ["Ana", "Ben", "Cy"]
     join(names)
     first = simulate(only: [], () => tasks.map(names, name => send(name, "one\ntwo")))
@@ -203,7 +203,7 @@ test "lines that are typed at once reach everyone in the same order" {
 }
 
 test "a client that stops reading doesn't hold up the others, and is dropped" {
-  with_server(() => {
+  with_flood(() => {
     join(["Ana", "Ben"])
     line = "a".repeat(2_000)
     for _ in 0..200 { expect send("Ana", line) == "SAID - Ana: {line}\n" }
@@ -214,7 +214,7 @@ test "a client that stops reading doesn't hold up the others, and is dropped" {
 
 // The simulated network has no TCP timers, so slow/dropped.py tries these on a real one.
 test "TCP is told to give up on a performer within two minutes, but not over a short outage" {
-  with_server(() => join(["Ana"]))
+  with_flood(() => join(["Ana"]))
   options = Map.of(Sockets.set_option.calls, call => (call.args.what, call.args.value))
   expect Sockets.set_option.calls.all(call => call.result == :done)
   (some(:time(idle)), some(:time(interval)), some(:number(probes)), some(:time(unanswered))) = (
@@ -230,7 +230,7 @@ test "TCP is told to give up on a performer within two minutes, but not over a s
 }
 
 test "a shutdown says goodbye, and doesn't wait for a silent performer" {
-  with_server(() => {
+  with_flood(() => {
     join(["Ana"])
     since = checkpoint()
     send_sigterm()
@@ -243,33 +243,34 @@ test "a shutdown says goodbye, and doesn't wait for a silent performer" {
 // ## Passes
 
 test "a pass is followed from its start to its end" {
-  with_server(() => {
+  with_flood(() => {
     join(["Ana", "Ben", "Cy"])
     _ = send("Ana", "/start")
     _ = send("Ana", "we were born in the yaer of the flood")
-    _ = send("Ana", "and still the water rises")
+    _ = send("Ana", refrain)
     _ = send("Ben", "lost it, sorry")
-    _ = send("Ben", "so we grew gills")
-    _ = send("Ana", "so here is how a drowned town sings")
+    _ = send("Ben", gills)
+    _ = send("Ana", town)
     expect receive("Cy") == """
-      START 1
-      SAID 1 Ana: we were born in the yaer of the flood
+      START 2
+      SAID 2 Ana: we were born in the yaer of the flood
       SAID ? Ana: and still the water rises
-      UNSURE 3 or 7
+      UNSURE 4 or 8
       SAID - Ben: lost it, sorry
-      SAID 8 Ben: so we grew gills
-      PLACE 9
-      SAID 9 Ana: so here is how a drowned town sings
+      SAID 9 Ben: so we grew gills
+      PLACE 10
+      SAID 10 Ana: so here is how a drowned town sings
       END finished
-      MISSED 2 Ben skipped
-      MISSED 3 Ana skipped
       MISSED 3 Ben skipped
-      MISSED 3 Cy skipped
+      MISSED 4 Ana skipped
+      MISSED 4 Ben skipped
       MISSED 4 Cy skipped
-      MISSED 5 Ana skipped
-      MISSED 6 Ben skipped
+      MISSED 5 Cy skipped
+      MISSED 6 Ana skipped
       MISSED 7 Ben skipped
       MISSED 7 Cy skipped
+      MISSED 8 Ben skipped
+      MISSED 8 Cy skipped
       TOOK 0:01
       LIKELY 0:14
 
@@ -278,84 +279,81 @@ test "a pass is followed from its start to its end" {
 }
 
 test "a pass can start partway and be stopped, and a newcomer is told its place" {
-  with_server(() => {
+  with_flood(() => {
     join(["Ana"])
-    expect send("Ana", each("/stop", "/skip", "/goto 2"))
+    expect send("Ana", each("/stop", "/skip", "/goto 3"))
       == "ERR no pass is under way; /start begins one\n"
-    expect send("Ana", "/start 10") == "ERR the script ends before that line\n"
+    expect send("Ana", "/start 11") == "ERR the script ends before that line\n"
     expect send("Ana", "/start 0") == "ERR that isn't a command; try /help\n"
-    expect send("Ana", "/start 5") == "START 5\n"
-    expect send("Ben", "/join Ben").ends_with("HERE Ana Ben\nABSENT Cy\nPLACE 5\n")
+    expect send("Ana", "/start 6") == "START 6\n"
+    expect send("Ben", "/join Ben").ends_with("HERE Ana Ben\nABSENT Cy\nPLACE 6\n")
     expect send("Ben", "/stop").starts_with("END stopped\n")
   })
 }
 
 test "when everyone starts at once, there's one pass" {
-  with_server(() => {
+  with_flood(() => {
     names = ["Ana", "Ben", "Cy"]
     join(names)
     first = simulate(only: [], () => tasks.map(names, name => send(name, "/start")))
     heard = List.filled_by(3, i => first[i] + receive(names[i]))
-    expect heard.all(text => text.count("START 1\n") == 1)
+    expect heard.all(text => text.count("START 2\n") == 1)
     expect heard.count(text => text.contains("ERR a pass is under way")) == 2
   })
 }
 
 test "a shared line stops waiting for someone who leaves" {
-  with_server(() => {
+  with_flood(() => {
     join(["Ana", "Ben", "Cy"])
-    _ = send("Ana", "/start 3\nand still the water rises")
-    _ = send("Cy", "and still the water rises")
+    _ = send("Ana", "/start 4\n{refrain}")
+    _ = send("Cy", refrain)
     close("Ben")
-    expect receive("Cy") == "LEFT Ben\nPLACE 4\n"
+    expect receive("Cy") == "LEFT Ben\nPLACE 5\n"
   })
 }
 
 // ## Speaking for the absent
 
-const first_line = "we were born in the year of the flood"
-const refrain = "and still the water rises"
-
 test "one performer can rehearse alone" {
-  with_server(() => {
+  with_flood(() => {
     join(["Ana"])
-    _ = send("Ana", "/start\n{first_line}")
+    _ = send("Ana", "/start\n{born}")
     wait(3s)
     expect receive("Ana") == ""  // Ben's line has 34 letters.
     wait(1m)
-    expect receive("Ana") == "FOR 2 Ben: Our cradles knocked against the ceiling\n"
-    expect send("Ana", refrain) == "SAID 3 Ana: {refrain}\nWITH 3 Ben+Cy\n"
+    expect receive("Ana") == "FOR 3 Ben: Our cradles knocked against the ceiling\n"
+    expect send("Ana", refrain) == "SAID 4 Ana: {refrain}\nWITH 4 Ben+Cy\n"
     wait(1m)
-    expect receive("Ana") == "FOR 4 Cy: My mother kept her papers in a jar\n"
+    expect receive("Ana") == "FOR 5 Cy: My mother kept her papers in a jar\n"
   })
 }
 
 test "a part is taken when its performer drops out, and handed back when they return" {
-  with_server(() => {
+  with_flood(() => {
     join(["Ana", "Ben"])
-    _ = send("Ana", "/start\n{first_line}")
+    _ = send("Ana", "/start\n{born}")
     wait(1m)
     expect receive("Ana") == ""
     close("Ben")
-    expect receive("Ana") == "LEFT Ben\nFOR 2 Ben: Our cradles knocked against the ceiling\n"
+    expect receive("Ana") == "LEFT Ben\nFOR 3 Ben: Our cradles knocked against the ceiling\n"
 
-    _ = send("Ana", "my father kept his silence in a boat")
+    _ = send("Ana", boat)
     join(["Ben"])
     wait(1m)
     expect receive("Ana") == "JOINED Ben\n"
-    expect send("Ben", "somebody kept the score") == "SAID 6 Ben: somebody kept the score\n"
+    expect send("Ben", score) == "SAID 7 Ben: {score}\nWITH 7 Cy\n"
   })
 }
 
 test "the relay is silent until a refrain is settled" {
-  with_server(() => {
+  with_flood(() => {
     join(["Ana"])
-    expect send("Ana", "/start\n{refrain}").ends_with("UNSURE 4 or 8\n")
+    expect send("Ana", "/start\n{refrain}").ends_with("UNSURE 5 or 9\n")
     wait(5m)
     expect receive("Ana") == ""
-    _ = send("Ana", "my father kept his silence in a boat")
+    _ = send("Ana", boat)
     wait(1m)
-    expect receive("Ana") == "FOR 6 Ben: Somebody kept the score\n"
+    expect receive("Ana") == "FOR 7 Ben+Cy: Somebody kept the score\n"
   })
 }
 
@@ -367,36 +365,36 @@ test "a jump is announced even if it could be to either of two lines that leave 
 }
 
 test "going back doesn't bring a line twice, but the next pass does" {
-  with_server(() => {
+  with_flood(() => {
     join(["Ana"])
     for _ in 0..2 {
-      _ = send("Ana", "/start\n{first_line}")
+      _ = send("Ana", "/start\n{born}")
       wait(1m)
-      expect receive("Ana").starts_with("FOR 2 Ben: ")
-      _ = send("Ana", "my father kept his silence in a boat\n{first_line}")
+      expect receive("Ana").starts_with("FOR 3 Ben: ")
+      _ = send("Ana", "{boat}\n{born}")
       wait(1m)
-      expect receive("Ana") == "AGAIN 2 Ben\n"
+      expect receive("Ana") == "AGAIN 3 Ben\n"
       _ = send("Ana", "/stop")
     }
   })
 }
 
 test "a pass stands still while nobody is there" {
-  with_server(() => {
+  with_flood(() => {
     join(["Ana"])
-    _ = send("Ana", "/start\n{first_line}")
+    _ = send("Ana", "/start\n{born}")
     close("Ana")
     wait(5m)
-    expect send("Ana", "/join Ana").ends_with("PLACE 2\n")
+    expect send("Ana", "/join Ana").ends_with("PLACE 3\n")
     wait(1m)
-    expect receive("Ana").starts_with("FOR 2 Ben: ")
+    expect receive("Ana").starts_with("FOR 3 Ben: ")
   })
 }
 
 test "when a performer returns just as their line is due, it comes before they join or not at all" {
-  with_server(() => {
+  with_flood(() => {
     join(["Ana"])
-    _ = send("Ana", "/start\n{first_line}")
+    _ = send("Ana", "/start\n{born}")
     delay = each(3_299ms, 3_300ms, 3_301ms)
     simulate(only: [], () => {
       wait(delay)
@@ -404,7 +402,7 @@ test "when a performer returns just as their line is due, it comes before they j
     })
 
     wait(1m)
-    supplied = "FOR 2 Ben: Our cradles knocked against the ceiling\n"
+    supplied = "FOR 3 Ben: Our cradles knocked against the ceiling\n"
     heard = receive("Ana")
     expect heard == "JOINED Ben\n" or heard == "{supplied}JOINED Ben\n"
   })
@@ -480,60 +478,58 @@ test "a jump to the letter of one verse doesn't rule out another that's a typo a
 // ## Help for a performer who's stuck
 
 test "a prompt gives the line once, and still waits for its performer" {
-  with_server(() => {
+  with_flood(() => {
     join(["Ana"])
     expect send("Ana", "/prompt").starts_with("ERR no pass")
     expect send("Ana", "/start\n/prompt")
-      == "START 1\nPROMPT 1 Ana: We were born in the year of the flood\n"
+      == "START 2\nPROMPT 2 Ana: We were born in the year of the flood\n"
     expect send("Ana", "/prompt").starts_with("ERR that line has already been given")
     wait(1m)
-    expect send("Ana", first_line) == "SAID 1 Ana: {first_line}\n"
+    expect send("Ana", born) == "SAID 2 Ana: {born}\n"
     expect send("Ana", "/prompt") == "ERR that line is an absent member's, and is on its way\n"
   })
 }
 
 test "a line that was prompted isn't spoken again when its performer drops out" {
-  with_server(() => {
+  with_flood(() => {
     join(["Ana", "Ben"])
-    expect send("Ana", "/start 2\n/prompt").contains("PROMPT 2 Ben: ")
+    expect send("Ana", "/start 3\n/prompt").contains("PROMPT 3 Ben: ")
     close("Ben")
     wait(1m)
-    expect receive("Ana") == "LEFT Ben\nAGAIN 2 Ben\n"
+    expect receive("Ana") == "LEFT Ben\nAGAIN 3 Ben\n"
   })
 }
 
 test "when several ask for a prompt at once, it's spoken once" {
-  with_server(() => {
+  with_flood(() => {
     names = ["Ana", "Ben", "Cy"]
     join(names)
     _ = send("Ana", "/start")
     first = simulate(only: [], () => tasks.map(names, name => send(name, "/prompt")))
     for i, name in names {
-      expect (first[i] + receive(name)).count("PROMPT 1 Ana: ") == 1
+      expect (first[i] + receive(name)).count("PROMPT 2 Ana: ") == 1
     }
   })
 }
 
 test "an uncertain place can't be prompted or skipped, but can be named" {
-  with_server(() => {
+  with_flood(() => {
     join(["Ana"])
     _ = send("Ana", "/start\n{refrain}")
     expect send("Ana", each("/prompt", "/skip")).starts_with("ERR the place is uncertain")
-    expect send("Ana", "/goto 8") == "PLACE 8\n"
+    expect send("Ana", "/goto 9") == "PLACE 9\n"
     wait(1m)
-    expect receive("Ana") == "FOR 8 Ben: So we grew gills\n"
+    expect receive("Ana") == "FOR 9 Ben: So we grew gills\n"
     expect send("Ana", "/skip").starts_with("PLACE end\nEND finished\n")
   })
 }
 
 // ## Pace
 
-const second_line = "our cradles knocked against the ceiling"
-
 // Ben rehearses his first line by `attempt`, which begins at its cue, and then leaves.
 fn rehearse_with_ben(attempt: fn()) {
   join(["Ana", "Ben"])
-  _ = send("Ben", "/start 2")
+  _ = send("Ben", "/start 3")
   attempt()
   _ = send("Ben", "/stop\n/quit")
   close("Ben")
@@ -543,38 +539,38 @@ fn rehearse_with_ben(attempt: fn()) {
 fn seconds_to_supply() -> Int {
   _ = receive("Ana")
   began = checkpoint().at
-  reply = scenarios.write_bytes_until("Ana", "/start 2\n", 5m, it => it.bytes().contains("FOR 2"))
-  expect reply.bytes().contains("FOR 2 Ben: ")
+  reply = scenarios.write_bytes_until("Ana", "/start 3\n", 5m, it => it.bytes().contains("FOR 3"))
+  expect reply.bytes().contains("FOR 3 Ben: ")
   seconds = (checkpoint().at - began) / 1_000
   _ = send("Ana", "/stop")
   seconds
 }
 
-fn say_second_line_after(time: Duration) {
+fn say_cradles_after(time: Duration) {
   wait(time)
-  expect send("Ben", second_line).contains("SAID 2 Ben: ")
+  expect send("Ben", cradles).contains("SAID 3 Ben: ")
 }
 
 test "an absent member's line comes at the pace of their earlier rehearsal" {
-  with_server(() => {
-    rehearse_with_ben(() => say_second_line_after(12s))
+  with_flood(() => {
+    rehearse_with_ben(() => say_cradles_after(12s))
     expect seconds_to_supply() == 12
     expect seconds_to_supply() == 12
   })
 }
 
 test "nothing is learned from a prompted line, a long break or a line that someone rejoined for" {
-  with_server(() => {
+  with_flood(() => {
     rehearse_with_ben(() => match each(0..3) {
       0 => {
         _ = send("Ben", "/prompt")
-        say_second_line_after(12s)
+        say_cradles_after(12s)
       }
-      1 => say_second_line_after(2m)
+      1 => say_cradles_after(2m)
       else => {
         close("Ben")
         join(["Ben"])
-        say_second_line_after(12s)
+        say_cradles_after(12s)
       }
     })
 
@@ -590,8 +586,8 @@ fn come_back() {
 }
 
 test "a learned pace survives a power failure" {
-  with_server(() => {
-    rehearse_with_ben(() => say_second_line_after(12s))
+  with_flood(() => {
+    rehearse_with_ben(() => say_cradles_after(12s))
     power_loss()
     come_back()
     expect seconds_to_supply() == 12
@@ -599,9 +595,9 @@ test "a learned pace survives a power failure" {
 }
 
 test "a bad disk doesn't hold up the rehearsal, and the pace is saved once it's mended" {
-  with_server(() => {
+  with_flood(() => {
     set_disk_fault(each(:full, :error, :slow(3s)))
-    rehearse_with_ben(() => say_second_line_after(12s))
+    rehearse_with_ben(() => say_cradles_after(12s))
     expect seconds_to_supply() == 12
     set_disk_fault(:ok)
     wait(10s)
@@ -612,9 +608,9 @@ test "a bad disk doesn't hold up the rehearsal, and the pace is saved once it's 
 }
 
 test "a shutdown saves a pace that's still waiting for the disk" {
-  with_server(() => {
+  with_flood(() => {
     set_disk_fault(:full)
-    rehearse_with_ben(() => say_second_line_after(12s))
+    rehearse_with_ben(() => say_cradles_after(12s))
     set_disk_fault(:ok)
     send_sigterm()
     come_back()
@@ -623,14 +619,14 @@ test "a shutdown saves a pace that's still waiting for the disk" {
 }
 
 test "whatever fails while a pace is saved, it's the one before or the new one" {
-  with_server(() => {
-    rehearse_with_ben(() => say_second_line_after(12s))
+  with_flood(() => {
+    rehearse_with_ben(() => say_cradles_after(12s))
     join(["Ben"])
-    _ = send("Ben", "/start 2")
+    _ = send("Ben", "/start 3")
 
     // The full disk puts off the save, so that the faults hit it and can't alter Ben's time.
     set_disk_fault(:full)
-    say_second_line_after(6s)
+    say_cradles_after(6s)
     set_disk_fault(:ok)
     simulate(() => wait(6s))
 
@@ -643,20 +639,20 @@ test "whatever fails while a pace is saved, it's the one before or the new one" 
 // ## Reports
 
 test "a report lists each kind of missed cue, and can be asked for again" {
-  with_server(() => {
+  with_flood(() => {
     join(["Ana", "Ben"])
     expect send("Ana", "/report") == "ERR no pass has ended yet\n"
-    _ = send("Ana", "/start\n/prompt\n{first_line}")
-    say_second_line_after(1m)
+    _ = send("Ana", "/start\n/prompt\n{born}")
+    say_cradles_after(1m)
     _ = send("Ben", refrain)
-    _ = send("Ana", "{refrain}\nmy father kept his silence in a boat\n/skip\n/goto 9")
+    _ = send("Ana", "{refrain}\n{boat}\n/skip\n/goto 10")
     ending = send("Ana", "/stop")
     expect ending.lines()[..6] == [
       "END stopped",
-      "MISSED 1 Ana prompted",
-      "MISSED 2 Ben late",
-      "MISSED 5 Ana early",
-      "MISSED 6 Ben skipped",
+      "MISSED 2 Ana prompted",
+      "MISSED 3 Ben late",
+      "MISSED 6 Ana early",
+      "MISSED 7 Ben skipped",
       "TOOK 1:00",
     ]
     expect "END stopped\n{send("Ana", "/report")}" == ending
@@ -664,14 +660,14 @@ test "a report lists each kind of missed cue, and can be asked for again" {
 }
 
 test "a share of a line that someone jumped to can be overdue, but sets no pace" {
-  (delay, misses) = each((10s, ""), (2m, "MISSED 7 Ben late\n"))
-  with_server(() => {
+  (delay, misses) = each((10s, ""), (2m, "MISSED 8 Ben late\n"))
+  with_flood(() => {
     join(["Ana", "Ben"])
-    _ = send("Ana", "/start 6\n{refrain}\n/goto 7")
+    _ = send("Ana", "/start 7\n{refrain}\n/goto 8")
     wait(delay)
     _ = send("Ben", refrain)
     report = send("Ben", "/stop")
-    expect report.starts_with("END stopped\nMISSED 6 Ben skipped\n{misses}TOOK ")
+    expect report.starts_with("END stopped\nMISSED 7 Ben skipped\n{misses}TOOK ")
     expect report.ends_with("LIKELY 0:22\n")
   })
 }
@@ -685,11 +681,11 @@ test "a cut from an uncertain place blames nobody for a jump that may never have
 }
 
 test "a clean pass has no missed cues, and sets the likely running time" {
-  with_server(() => {
+  with_flood(() => {
     join(["Ana", "Ben", "Cy"])
-    expect send("Ana", "/start\n/stop") == "START 1\nEND stopped\nTOOK 0:00\nLIKELY 0:22\n"
+    expect send("Ana", "/start\n/stop") == "START 2\nEND stopped\nTOOK 0:00\nLIKELY 0:22\n"
     _ = send("Ana", "/start")
-    parsed = script.parse(poem)
+    parsed = script.parse(flood)
     for line in parsed.lines {
       wait(10s)
       for voice in line.voices { _ = send(parsed.cast[voice], line.text) }
@@ -754,7 +750,7 @@ test "someone who joined after their cue isn't late when the pass is stopped" {
 }
 
 test "no pace is learned from the cue that a pass is stopped on" {
-  with_server(() => {
+  with_flood(() => {
     rehearse_with_ben(() => wait(each(12s, 2m)))
     expect seconds_to_supply() == 3
   })
@@ -780,19 +776,6 @@ test "an overdue cue is still missed if it takes another line to show that it wa
 
 // ## Line notes
 
-const flood = """
-  # The Year of the Flood
-  Ana: We were born in the year of the flood
-  Ben: Our cradles knocked against the ceiling
-  All: And still the water rises
-  Cy: My mother kept her papers in a jar
-  Ana: My father kept his silence in a boat
-  Ben+Cy: Somebody kept the score
-  All: And still the water rises
-  Ben: So we grew gills
-  Ana: So here is how a drowned town sings
-  """
-
 const origins = """
   Ana: I am from the river
   Ben: Carry me home
@@ -817,7 +800,7 @@ fn hide_times(text: Str) -> Text {
 }
 
 test "a report has a note for each line that was said with slips" {
-  with_script(flood, () => {
+  with_flood(() => {
     join(["Ana"])
     _ = send("Ana", "/start\nWe were RAISED in the yaer of the flood!")
     wait(10s)
@@ -838,19 +821,19 @@ test "a report has a note for each line that was said with slips" {
 
 test "the first words for a line count, even after a prompt" {
   (lines, note) = each(
-    ("so we all grew gills\nso we grew gills", "WORDS 9 Ben: so we [all] grew gills\n"),
-    ("so we grew gills\nso we all grew gills", ""),
+    ("so we all grew gills\n{gills}", "WORDS 9 Ben: so we [all] grew gills\n"),
+    ("{gills}\nso we all grew gills", ""),
   )
-  with_script(flood, () => {
+  with_flood(() => {
     join(["Ana", "Ben"])
     _ = send("Ben", "/start 9\n/prompt\n{lines}")
-    expect hide_times(send("Ana", "so here is how a drowned town sings"))
+    expect hide_times(send("Ana", town))
       .ends_with("END finished\nMISSED 9 Ben prompted\n{note}(times)\n")
   })
 }
 
 test "the notes on a shared line are in the cast's order, and a late line has one too" {
-  with_script(flood, () => {
+  with_flood(() => {
     join(["Ana", "Ben", "Cy"])
     _ = send("Cy", "/start 4\nand still the river rises\nmy mother kept her papers in a tin")
     _ = send("Ben", "and still the water")
@@ -901,7 +884,6 @@ test "a share that has to be said again after doubt has a note only if that's so
 
 // ## Drills
 
-const boat = "my father kept his silence in a boat"
 const jar_cue = "FOR 5 Cy: My mother kept her papers in a jar\n"
 
 // Waits, and returns what has arrived on the named connection since it was last read.
@@ -911,7 +893,7 @@ fn receive_after(time: Duration, connection: Str) -> Text {
 }
 
 test "a drill goes on, a pass at a time, until enough rounds in a row are clean" {
-  with_script(flood, () => {
+  with_flood(() => {
     join(["Ana"])
     expect send("Ana", "/drill 5 6 2") == "DRILL 5 to 6\nSTART 5\n"
     expect receive_after(3s, "Ana") == jar_cue
@@ -939,7 +921,7 @@ test "a drill goes on, a pass at a time, until enough rounds in a row are clean"
 test "a drill that's refused changes nothing" {
   numbers =
     each("6 5", "1 1", "11 20", "9 9", "2", "", "0 4", "two 4", "2 4 0", "2 4 10", "2 4 1 1")
-  with_script(flood, () => {
+  with_flood(() => {
     join(["Ana"])
     reply = send("Ana", "/drill {numbers}")
     expect reply.starts_with("ERR ") and reply.lines().size == 1
@@ -950,7 +932,7 @@ test "a drill that's refused changes nothing" {
 }
 
 test "a drill is shown while it lasts, and can be stopped in a round or between two" {
-  with_script(flood, () => {
+  with_flood(() => {
     join(["Ana"])
     expect send("Ana", "/drill 1 99") == "DRILL 2 to 10\nSTART 2\n"
     expect send("Ana", "/who") == "HERE Ana\nABSENT Ben Cy\nPLACE 2\nDRILL 2 to 10\n"
@@ -973,7 +955,7 @@ test "a drill is shown while it lasts, and can be stopped in a round or between 
 }
 
 test "a cut in a drill has to land in the passage" {
-  with_script(flood, () => {
+  with_flood(() => {
     join(["Ana", "Ben"])
     _ = send("Ana", "/drill 3 4")
     for number in [1, 2, 5, 11] { expect send("Ana", "/goto {number}").starts_with("ERR ") }
@@ -983,7 +965,7 @@ test "a cut in a drill has to land in the passage" {
 }
 
 test "a round that someone left isn't clean, though the next can be without them" {
-  with_script(flood, () => {
+  with_flood(() => {
     join(["Ana", "Ben"])
     _ = send("Ana", "/drill 8 9\n{refrain}")
     expect send("Ben", refrain).ends_with("WITH 8 Cy\n")
@@ -1028,7 +1010,7 @@ test "a round with nothing in its report may still not be clean" {
 }
 
 test "a round isn't clean if even an absent member's line is skipped" {
-  with_script(flood, () => {
+  with_flood(() => {
     join(["Ana"])
     expect hide_times(send("Ana", "/drill 5 6\n/skip\n{boat}"))
       .ends_with("END finished\n(times)\nCLEAN 0 of 1\n")
@@ -1090,7 +1072,7 @@ test "only the speaker's own lines, outside and inside, make a verse chatter" {
 
 test "a drill stops if nobody in the passage is there when the next round is due" {
   comes_back = each(false, true)
-  with_script(flood, () => {
+  with_flood(() => {
     join(["Ana", "Ben"])
     _ = send("Ben", "/drill 9 9\n/quit")
     close("Ben")
@@ -1103,7 +1085,7 @@ test "a drill stops if nobody in the passage is there when the next round is due
 }
 
 test "the pause between rounds runs on while nobody is connected" {
-  with_script(flood, () => {
+  with_flood(() => {
     join(["Ana"])
     _ = send("Ana", "/drill 2 2\n/skip")
     close("Ana")
@@ -1113,7 +1095,7 @@ test "the pause between rounds runs on while nobody is connected" {
 }
 
 test "a report keeps its line numbers when the next pass has other lines" {
-  with_script(flood, () => {
+  with_flood(() => {
     join(["Ana"])
     expect hide_times(send("Ana", "/start\n/skip\n/stop\n/drill 6 6\n/report"))
       .ends_with("START 6\nMISSED 2 Ana skipped\n(times)\n")
@@ -1134,7 +1116,7 @@ test "a drill teaches the pace of its own verse of a refrain, and gives the whol
 }
 
 test "a restart loses a drill" {
-  with_script(flood, () => {
+  with_flood(() => {
     join(["Ana"])
     _ = send("Ana", "/drill 2 4")
     send_sigterm()
@@ -1144,7 +1126,7 @@ test "a restart loses a drill" {
 }
 
 test "when everyone asks for a drill at once, there's one" {
-  with_script(flood, () => {
+  with_flood(() => {
     names = ["Ana", "Ben", "Cy"]
     join(names)
     first = simulate(only: [], () => tasks.map(names, name => send(name, "/drill 4 4")))
@@ -1155,7 +1137,7 @@ test "when everyone asks for a drill at once, there's one" {
 }
 
 test "a drill that's stopped just as its next round is due has that round stopped, or none" {
-  with_script(flood, () => {
+  with_flood(() => {
     join(["Ana"])
     _ = send("Ana", "/drill 2 2\n/skip")
     delay = each(4_899ms, 4_900ms, 4_901ms)
@@ -1172,13 +1154,11 @@ test "a drill that's stopped just as its next round is due has that round stoppe
 
 // ## Hints
 
-const last_line = "so here is how a drowned town sings"
-
 const no_more_hints =
   "ERR a hint never gives a line's last word; only /prompt gives the whole line\n"
 
 test "each hint gives one word more, and leaves the place and the report alone" {
-  with_script(flood, () => {
+  with_flood(() => {
     join(["Ana"])
     _ = send("Ana", "/start 6")
     for opening in ["My", "My father", "My father kept"] {
@@ -1194,7 +1174,7 @@ test "each hint gives one word more, and leaves the place and the report alone" 
 }
 
 test "anyone may ask for a hint, everyone gets it, and a shared line still waits" {
-  with_script(flood, () => {
+  with_flood(() => {
     join(["Ana", "Ben"])
     _ = send("Ana", "/start 4\n{refrain}")
     _ = receive("Ben")
@@ -1209,11 +1189,11 @@ test "anyone may ask for a hint, everyone gets it, and a shared line still waits
 }
 
 test "a hinted line can still be prompted or get a note, and the next pass's hints begin again" {
-  with_script(flood, () => {
+  with_flood(() => {
     join(["Ana"])
     expect send("Ana", "/start 10\n/hint\n/prompt")
       == "START 10\nHINT 10 Ana: So\nPROMPT 10 Ana: So here is how a drowned town sings\n"
-    expect hide_times(send("Ana", last_line))
+    expect hide_times(send("Ana", town))
       .ends_with("END finished\nMISSED 10 Ana prompted\n(times)\n")
     expect send("Ana", "/start 10\n/hint") == "START 10\nHINT 10 Ana: So\n"
     expect hide_times(send("Ana", "so here is how a drowned city sings"))
@@ -1222,7 +1202,7 @@ test "a hinted line can still be prompted or get a note, and the next pass's hin
 }
 
 test "a line's hints go on from where they were when the pass comes back to it" {
-  with_script(flood, () => {
+  with_flood(() => {
     join(["Ana", "Ben"])
     expect send("Ana", "/start\n/hint\n/goto 3\n/hint\n/goto 2\n/hint")
       == "START 2\nHINT 2 Ana: We\nPLACE 3\nHINT 3 Ben: Our\nPLACE 2\nHINT 2 Ana: We were\n"
@@ -1232,7 +1212,7 @@ test "a line's hints go on from where they were when the pass comes back to it" 
 }
 
 test "a hint that can't be given is refused to the asker alone, and changes nothing" {
-  with_script(flood, () => {
+  with_flood(() => {
     join(["Ana", "Ben"])
     expect send("Ana", "/hint") == "ERR no pass is under way; /start begins one\n"
     expect receive("Ben") == ""
@@ -1279,7 +1259,7 @@ test "there's no hint while the place is uncertain" {
 }
 
 test "a hinted line is supplied whole if its performer leaves, and has hints if they return" {
-  with_script(flood, () => {
+  with_flood(() => {
     join(["Ana", "Ben"])
     _ = send("Ana", "/start 9\n/hint")
     close("Ben")
@@ -1304,10 +1284,10 @@ test "a hint gives no more time, so an overdue cue is late whether it's said or 
 }
 
 test "a line that's said at once after a hint doesn't change the likely running time" {
-  with_script(flood, () => {
+  with_flood(() => {
     join(["Ana"])
     expect send("Ana", "/start\n/stop").ends_with("LIKELY 0:22\n")
-    expect send("Ana", "/start 10\n/hint\n{last_line}")
+    expect send("Ana", "/start 10\n/hint\n{town}")
       .ends_with("END finished\nTOOK 0:00\nLIKELY 0:22\n")
   })
 }
@@ -1316,17 +1296,17 @@ test "a line that's said at once after a hint doesn't change the likely running 
 test "a hint stops a pace being learned for just that line, for the rest of that pass" {
   (commands, seconds) = each(
     ("/hint", 3),
-    ("/hint\n/goto 2", 3),
-    ("/hint\n/goto 1\n/skip", 3),
-    ("/hint\n/goto 1", 3),  // He then says it out of turn.
-    ("/goto 1\n/hint\n/skip", 12),
-    ("/hint\n/stop\n/start 2", 12),
+    ("/hint\n/goto 3", 3),
+    ("/hint\n/goto 2\n/skip", 3),
+    ("/hint\n/goto 2", 3),  // He then says it out of turn.
+    ("/goto 2\n/hint\n/skip", 12),
+    ("/hint\n/stop\n/start 3", 12),
     ("/hint 2", 12),
   )
-  with_server(() => {
+  with_flood(() => {
     rehearse_with_ben(() => {
       _ = send("Ben", commands)
-      say_second_line_after(12s)
+      say_cradles_after(12s)
     })
 
     expect seconds_to_supply() == seconds
@@ -1352,13 +1332,13 @@ test "a share that's said before a hint sets a pace, and so does a line that cou
 
 test "a hint spoils just its own round, whoever asked, and each round's hints begin again" {
   asker = each("Ana", "Ben")
-  with_script(flood, () => {
+  with_flood(() => {
     join(["Ana", "Ben"])
     _ = send("Ana", "/drill 10 10")
     for streak in [0, 0, 1] {
       if streak == 0 { expect send(asker, "/hint").ends_with("HINT 10 Ana: So\n") }
       done = if streak == 1 { "DRILL done\n" } else { "" }
-      expect hide_times(send("Ana", last_line))
+      expect hide_times(send("Ana", town))
         .ends_with("END finished\n(times)\nCLEAN {streak} of 1\n{done}")
       expect send("Ana", "/hint").starts_with("ERR no pass is under way")
       expect receive_after(5s, "Ana") == if streak == 0 { "START 10\n" } else { "" }
@@ -1397,8 +1377,6 @@ test "when several ask for a hint at once, each adds a word until only the last 
 
 // ## What comes after an overdue cue
 
-const jar = "my mother kept her papers in a jar"
-
 // Stops the pass, and returns its missed cues.
 fn stop_for_misses(connection: Str = "Ana") -> Text {
   report = send(connection, "/stop")
@@ -1409,14 +1387,14 @@ fn stop_for_misses(connection: Str = "Ana") -> Text {
 // Line 6 is overdue after 44.5 seconds.
 test "an overdue cue is late though its performer takes a run-up" {
   goes_on = each(true, false)
-  with_script(flood, () => {
+  with_flood(() => {
     join(["Ana"])
-    _ = send("Ana", "/start\n{first_line}")
+    _ = send("Ana", "/start\n{born}")
     wait(4s)
     _ = send("Ana", refrain)
     expect receive_after(3s, "Ana") == jar_cue
     wait(48s)
-    _ = send("Ana", first_line)
+    _ = send("Ana", born)
     if goes_on {
       wait(4s)
       _ = send("Ana", refrain)
@@ -1439,7 +1417,7 @@ fn dry_on_line_6(time: Duration) {
 
 test "a moment's doubt doesn't wipe an overdue cue, and time in doubt doesn't make one" {
   (certain, uncertain, misses) = each((48s, 0s, "MISSED 6 Ana late"), (20s, 28s, ""), (20s, 2m, ""))
-  with_script(flood, () => {
+  with_flood(() => {
     dry_on_line_6(certain)
     expect send("Ben", refrain).ends_with("UNSURE 6 or 8\n")
     wait(uncertain)
@@ -1456,7 +1434,7 @@ test "an overdue cue is late on its second time round, if the others go on witho
     (false, "/skip\n/goto 5", jar, "MISSED 5 Cy late"),
     (false, "/prompt", jar, "MISSED 5 Cy prompted"),
   )
-  with_script(flood, () => {
+  with_flood(() => {
     join(["Ana", "Ben", "Cy"])
     _ = send("Ana", "/start 5")
     if again {
@@ -1475,11 +1453,11 @@ test "a cut or leaving excuses an overdue cue only while it's still due" {
   (meanwhile, misses) = each(
     ("take your time", ""),
     ("/hint", ""),
-    (second_line, "MISSED 6 Ana late"),
-    ("{second_line}\n/goto 6", "MISSED 6 Ana late"),
+    (cradles, "MISSED 6 Ana late"),
+    ("{cradles}\n/goto 6", "MISSED 6 Ana late"),
     (refrain, "MISSED 6 Ana late"),  // The place is then uncertain.
   )
-  with_script(flood, () => {
+  with_flood(() => {
     dry_on_line_6(48s)
     _ = send("Ben", meanwhile)
     _ = send("Ana", each("/goto 2", "/quit"))
@@ -1501,7 +1479,7 @@ test "an invisible mark beside a name doesn't make a second performer" {
 
 test "an invisible mark in a name doesn't matter at the door, or in TOKENS" {
   name = each("Ana", "\u{feff}Ana", "A\u{200d}na\u{200e}", "\u{200e} Ana \u{200b}")
-  with_server(() => expect send("Ana", "/join {name}").contains("WELCOME Ana\n"))
+  with_flood(() => expect send("Ana", "/join {name}").contains("WELCOME Ana\n"))
   with_tokens("{each("Ana", "Ana\u{200b}")}:{ana_token}", () => {
     expect send("Ana", "/join {name} {ana_token}").contains("WELCOME Ana\n")
   })
@@ -1562,7 +1540,7 @@ test "a join that's pasted again with an invisible mark before it isn't said to 
 
 // ## The rules, as a listener sees them
 
-type Choice = Size where it < 15
+type Choice = Size where it < 16
 
 type Action =
   | come_or_go(Member)
@@ -1587,6 +1565,12 @@ fn Poem.speakers(self, row: Size) -> List<Text> {
 }
 
 fn Poem.words(self, row: Size) -> Text { (@rows[row].cut(':').1 else panic("no colon")).trim() }
+
+// The row of one of the lines to say, so never a comment.
+fn Poem.row(self, choice: Choice) -> Size {
+  rows = List.filled_by(@rows.size, row => row).filter(row => not @rows[row].starts_with("#"))
+  rows[choice % rows.size]
+}
 
 fn row_of(number: Str) -> Size { (number.to_int() else panic("no line number")) - 1 }
 
@@ -1657,7 +1641,6 @@ fn Evening.send(edit self, member: Member, line: Str) -> Text {
 }
 
 fn Evening.act(edit self, action: Action, start: Str) {
-  rows = @poem.rows.size
   match action {
     :come_or_go(:ana) | :pause => wait(5s)
     :come_or_go(member) if @clients.has(member) => {
@@ -1666,10 +1649,11 @@ fn Evening.act(edit self, action: Action, start: Str) {
     }
     :come_or_go(member) | :join_again(member) => @connect(member)
     :say_own_line(choice) => {
-      voice = @poem.cast.find(@poem.speakers(choice % rows)[0]) else panic("it's not in the cast")
-      _ = @send(Member.all[voice], @poem.words(choice % rows))
+      row = @poem.row(choice)
+      voice = @poem.cast.find(@poem.speakers(row)[0]) else panic("it's not in the cast")
+      _ = @send(Member.all[voice], @poem.words(row))
     }
-    :say(member, choice) => _ = @send(member, @poem.words(choice % rows))
+    :say(member, choice) => _ = @send(member, @poem.words(@poem.row(choice)))
     :go_to(member, choice) => _ = @send(member, "/goto {choice + 1}")
     :skip(member) => _ = @send(member, "/skip")
     :ask_for_prompt => @prompts += @send(:ana, "/prompt").count("PROMPT ")
@@ -1754,7 +1738,7 @@ fn check_rules(source: Str, cast: [Text], start: Str, actions: Actions) {
 
 test "whatever performers do, what Ana hears keeps the rules" (actions: Actions) {
   set_time_limit(120s)
-  check_rules(poem, ["Ana", "Ben", "Cy"], "/start", actions)
+  check_rules(flood, ["Ana", "Ben", "Cy"], "/start", actions)
 }
 
 test "whatever the poem, what Ana hears keeps the rules" (verses: Verses, actions: Actions) {
