@@ -36,6 +36,35 @@ fn join(names: [Str]) {
   for name in names { _ = receive(name) }
 }
 
+// Returns the text with each report's two times replaced by one line, `(times)`.
+fn hide_times(text: Str) -> Text {
+  var rest = text, shown = ""
+  while rest.cut_text("TOOK ") is (before, some(after)) {
+    likely = after.cut('\n').1 else panic("the line has no end")
+    expect likely.starts_with("LIKELY ")
+    shown.add("{before}(times)\n")
+    rest = likely.cut('\n').1 else panic("the line has no end")
+  }
+
+  shown + rest
+}
+
+// Waits, and returns what has arrived on the named connection since it was last read.
+fn receive_after(time: Duration, connection: Str) -> Text {
+  wait(time)
+  hide_times(receive(connection))
+}
+
+const everyone: List<Str> = ["Ana", "Ben", "Cy"]
+
+// Everyone sends these lines at the same moment, and the test runs again for other orders of
+// arrival. Returns what each is sent from then on.
+fn type_at_once(lines: Str) -> List<Text> {
+  for name in everyone { _ = receive(name) }
+  replies = simulate(only: [], () => tasks.map(everyone, name => send(name, lines)))
+  List.filled_by(everyone.size, i => replies[i] + receive(everyone[i]))
+}
+
 test "a performer joins by a name from the script" {
   with_flood(() => {
     expect send("Ana", "/join ana")
@@ -193,10 +222,8 @@ test "a performer's newest connection takes the part, and they never count as go
 
 test "lines that are typed at once reach everyone in the same order" {
   with_flood(() => {
-    names = ["Ana", "Ben", "Cy"]
-    join(names)
-    first = simulate(only: [], () => tasks.map(names, name => send(name, "one\ntwo")))
-    heard = List.filled_by(3, i => first[i] + receive(names[i]))
+    join(everyone)
+    heard = type_at_once("one\ntwo")
     expect heard[0].lines().size == 6
     expect heard[1] == heard[0] and heard[2] == heard[0]
   })
@@ -244,7 +271,7 @@ test "a shutdown says goodbye, and doesn't wait for a silent performer" {
 
 test "a pass is followed from its start to its end" {
   with_flood(() => {
-    join(["Ana", "Ben", "Cy"])
+    join(everyone)
     _ = send("Ana", "/start")
     _ = send("Ana", "we were born in the yaer of the flood")
     _ = send("Ana", refrain)
@@ -287,16 +314,14 @@ test "a pass can start partway and be stopped, and a newcomer is told its place"
     expect send("Ana", "/start 0") == "ERR that isn't a command; try /help\n"
     expect send("Ana", "/start 6") == "START 6\n"
     expect send("Ben", "/join Ben").ends_with("HERE Ana Ben\nABSENT Cy\nPLACE 6\n")
-    expect send("Ben", "/stop").starts_with("END stopped\n")
+    expect hide_times(send("Ben", "/stop")) == "END stopped\n(times)\n"
   })
 }
 
 test "when everyone starts at once, there's one pass" {
   with_flood(() => {
-    names = ["Ana", "Ben", "Cy"]
-    join(names)
-    first = simulate(only: [], () => tasks.map(names, name => send(name, "/start")))
-    heard = List.filled_by(3, i => first[i] + receive(names[i]))
+    join(everyone)
+    heard = type_at_once("/start")
     expect heard.all(text => text.count("START 2\n") == 1)
     expect heard.count(text => text.contains("ERR a pass is under way")) == 2
   })
@@ -304,7 +329,7 @@ test "when everyone starts at once, there's one pass" {
 
 test "a shared line stops waiting for someone who leaves" {
   with_flood(() => {
-    join(["Ana", "Ben", "Cy"])
+    join(everyone)
     _ = send("Ana", "/start 4\n{refrain}")
     _ = send("Cy", refrain)
     close("Ben")
@@ -427,14 +452,15 @@ test "a verse that's typed to the letter isn't taken for a typo in the one that'
     expect send("Ana", "we love") == "SAID ? Ana: we love\nUNSURE 3 or 6\n"
     wait(1h)
     expect receive("Ana") == ""
-    expect send("Ana", "good night").starts_with("""
+    expect hide_times(send("Ana", "good night")) == """
       SAID 7 Ana: good night
       PLACE end
       END finished
       MISSED 2 Ana skipped
       MISSED 4 Ana skipped
-      TOOK
-      """)
+      (times)
+
+      """
   })
 }
 
@@ -445,7 +471,7 @@ test "the other verse's letters may still turn out to be a typo, which is no mis
     _ = receive("Ben")
     expect send("Ben", "in the cracks of the city")
       == "SAID 3 Ben: in the cracks of the city\nPLACE 4\n"
-    expect send("Ben", "/stop").starts_with("END stopped\nTOOK ")
+    expect hide_times(send("Ben", "/stop")) == "END stopped\n(times)\n"
   })
 }
 
@@ -462,7 +488,8 @@ test "the verse that's due leaves no doubt, nor does a typo in it that spells no
     expect send("Ana", "we love") == "SAID 5 Ana: we love\n"
     wait(10s)
     expect receive("Ana") == "FOR 6 Ben: With the doors unlocked\n"
-    expect send("Ana", "good night").starts_with("SAID 7 Ana: good night\nEND finished\nTOOK ")
+    expect hide_times(send("Ana", "good night"))
+      == "SAID 7 Ana: good night\nEND finished\n(times)\n"
   })
 }
 
@@ -471,7 +498,7 @@ test "a jump to the letter of one verse doesn't rule out another that's a typo a
     join(["Ana"])
     expect send("Ana", "/start\nwe love").ends_with("UNSURE 3 or 6\n")
     wait(45s)
-    expect send("Ana", "/stop").starts_with("END stopped\nMISSED 1 Ana skipped\nTOOK ")
+    expect hide_times(send("Ana", "/stop")) == "END stopped\nMISSED 1 Ana skipped\n(times)\n"
   })
 }
 
@@ -502,13 +529,9 @@ test "a line that was prompted isn't spoken again when its performer drops out" 
 
 test "when several ask for a prompt at once, it's spoken once" {
   with_flood(() => {
-    names = ["Ana", "Ben", "Cy"]
-    join(names)
+    join(everyone)
     _ = send("Ana", "/start")
-    first = simulate(only: [], () => tasks.map(names, name => send(name, "/prompt")))
-    for i, name in names {
-      expect (first[i] + receive(name)).count("PROMPT 2 Ana: ") == 1
-    }
+    expect type_at_once("/prompt").all(text => text.count("PROMPT 2 Ana: ") == 1)
   })
 }
 
@@ -520,7 +543,16 @@ test "an uncertain place can't be prompted or skipped, but can be named" {
     expect send("Ana", "/goto 9") == "PLACE 9\n"
     wait(1m)
     expect receive("Ana") == "FOR 9 Ben: So we grew gills\n"
-    expect send("Ana", "/skip").starts_with("PLACE end\nEND finished\n")
+    expect hide_times(send("Ana", "/skip")) == """
+      PLACE end
+      END finished
+      MISSED 2 Ana skipped
+      MISSED 4 Ana skipped
+      MISSED 6 Ana skipped
+      MISSED 10 Ana skipped
+      (times)
+
+      """
   })
 }
 
@@ -647,14 +679,16 @@ test "a report lists each kind of missed cue, and can be asked for again" {
     _ = send("Ben", refrain)
     _ = send("Ana", "{refrain}\n{boat}\n/skip\n/goto 10")
     ending = send("Ana", "/stop")
-    expect ending.lines()[..6] == [
-      "END stopped",
-      "MISSED 2 Ana prompted",
-      "MISSED 3 Ben late",
-      "MISSED 6 Ana early",
-      "MISSED 7 Ben skipped",
-      "TOOK 1:00",
-    ]
+    expect hide_times(ending) == """
+      END stopped
+      MISSED 2 Ana prompted
+      MISSED 3 Ben late
+      MISSED 6 Ana early
+      MISSED 7 Ben skipped
+      (times)
+
+      """
+    expect ending.contains("\nTOOK 1:00\n")
     expect "END stopped\n{send("Ana", "/report")}" == ending
   })
 }
@@ -667,7 +701,7 @@ test "a share of a line that someone jumped to can be overdue, but sets no pace"
     wait(delay)
     _ = send("Ben", refrain)
     report = send("Ben", "/stop")
-    expect report.starts_with("END stopped\nMISSED 7 Ben skipped\n{misses}TOOK ")
+    expect hide_times(report) == "END stopped\nMISSED 7 Ben skipped\n{misses}(times)\n"
     expect report.ends_with("LIKELY 0:22\n")
   })
 }
@@ -676,13 +710,13 @@ test "a cut from an uncertain place blames nobody for a jump that may never have
   with_script("Ana: we rise\nBen: up\nAna: we rise\nBen: down\nAna: last", () => {
     join(["Ana", "Ben"])
     expect send("Ana", "/start\nwe rise\nwe rise").ends_with("UNSURE 2 or 4\n")
-    expect send("Ana", "/goto 5\n/stop").starts_with("PLACE 5\nEND stopped\nTOOK ")
+    expect hide_times(send("Ana", "/goto 5\n/stop")) == "PLACE 5\nEND stopped\n(times)\n"
   })
 }
 
 test "a clean pass has no missed cues, and sets the likely running time" {
   with_flood(() => {
-    join(["Ana", "Ben", "Cy"])
+    join(everyone)
     expect send("Ana", "/start\n/stop") == "START 2\nEND stopped\nTOOK 0:00\nLIKELY 0:22\n"
     _ = send("Ana", "/start")
     parsed = script.parse(flood)
@@ -714,7 +748,7 @@ test "the cue that a pass is stopped on is missed if it's overdue" {
     _ = send("Ana", "/start\nwe rise")
     wait(delay)
     ending = send("Ana", "/stop")
-    expect ending.starts_with("END stopped\n{misses}TOOK ")
+    expect hide_times(ending) == "END stopped\n{misses}(times)\n"
     expect "END stopped\n{send("Ana", "/report")}" == ending
   })
 }
@@ -724,7 +758,7 @@ test "only those who are here and still owe a shared line miss it when the pass 
     join(["Ana", "Ben"])
     _ = send("Ana", "/start 3\nall together now")
     wait(45s)
-    expect send("Ana", "/stop").starts_with("END stopped\nMISSED 3 Ben late\nTOOK ")
+    expect hide_times(send("Ana", "/stop")) == "END stopped\nMISSED 3 Ben late\n(times)\n"
   })
 }
 
@@ -735,7 +769,7 @@ test "a cue that was prompted or cut isn't late when the pass is stopped" {
     _ = send("Ana", "/start\nwe rise\n{before}")
     wait(45s)
     _ = send("Ana", after)
-    expect send("Ana", "/stop").starts_with("END stopped\n{misses}TOOK ")
+    expect hide_times(send("Ana", "/stop")) == "END stopped\n{misses}(times)\n"
   })
 }
 
@@ -745,7 +779,7 @@ test "someone who joined after their cue isn't late when the pass is stopped" {
     _ = send("Ana", "/start\nwe rise")
     join(["Ben"])
     wait(45s)
-    expect send("Ana", "/stop").starts_with("JOINED Ben\nEND stopped\nTOOK ")
+    expect hide_times(send("Ana", "/stop")) == "JOINED Ben\nEND stopped\n(times)\n"
   })
 }
 
@@ -770,7 +804,7 @@ test "an overdue cue is still missed if it takes another line to show that it wa
       ),
     )
     _ = send("Ben", line)
-    expect send("Ben", "/stop").starts_with("END stopped\n{misses}TOOK ")
+    expect hide_times(send("Ben", "/stop")) == "END stopped\n{misses}(times)\n"
   })
 }
 
@@ -785,19 +819,6 @@ const origins = """
   Ben: In the cracks of the city
   Ana: We love
   """
-
-// Returns the text with each report's two times replaced by one line, `(times)`.
-fn hide_times(text: Str) -> Text {
-  var rest = text, shown = ""
-  while rest.cut_text("TOOK ") is (before, some(after)) {
-    likely = after.cut('\n').1 else panic("the line has no end")
-    expect likely.starts_with("LIKELY ")
-    shown.add("{before}(times)\n")
-    rest = likely.cut('\n').1 else panic("the line has no end")
-  }
-
-  shown + rest
-}
 
 test "a report has a note for each line that was said with slips" {
   with_flood(() => {
@@ -834,7 +855,7 @@ test "the first words for a line count, even after a prompt" {
 
 test "the notes on a shared line are in the cast's order, and a late line has one too" {
   with_flood(() => {
-    join(["Ana", "Ben", "Cy"])
+    join(everyone)
     _ = send("Cy", "/start 4\nand still the river rises\nmy mother kept her papers in a tin")
     _ = send("Ben", "and still the water")
     _ = receive("Ana")
@@ -885,12 +906,6 @@ test "a share that has to be said again after doubt has a note only if that's so
 // ## Drills
 
 const jar_cue = "FOR 5 Cy: My mother kept her papers in a jar\n"
-
-// Waits, and returns what has arrived on the named connection since it was last read.
-fn receive_after(time: Duration, connection: Str) -> Text {
-  wait(time)
-  hide_times(receive(connection))
-}
 
 test "a drill goes on, a pass at a time, until enough rounds in a row are clean" {
   with_flood(() => {
@@ -1127,10 +1142,8 @@ test "a restart loses a drill" {
 
 test "when everyone asks for a drill at once, there's one" {
   with_flood(() => {
-    names = ["Ana", "Ben", "Cy"]
-    join(names)
-    first = simulate(only: [], () => tasks.map(names, name => send(name, "/drill 4 4")))
-    heard = List.filled_by(3, i => first[i] + receive(names[i]))
+    join(everyone)
+    heard = type_at_once("/drill 4 4")
     expect heard.all(text => text.count("DRILL 4 to 4\nSTART 4\n") == 1)
     expect heard.count(text => text.contains("ERR a pass is under way")) == 2
   })
@@ -1364,25 +1377,15 @@ test "a mark at the end of a line doesn't let its last word be hinted" {
 
 test "when several ask for a hint at once, each adds a word until only the last is left" {
   with_script(rise_and_fall, () => {
-    names = ["Ana", "Ben", "Cy"]
-    join(names)
+    join(everyone)
     _ = send("Ana", "/start 2")
-    for name in names { _ = receive(name) }
-    first = simulate(only: [], () => tasks.map(names, name => send(name, "/hint")))
-    heard = List.filled_by(3, i => first[i] + receive(names[i]))
+    heard = type_at_once("/hint")
     hints = "HINT 2 Ben: We\nHINT 2 Ben: We fall\n"
     expect heard.sorted() == [hints, hints, "{hints}{no_more_hints}"]
   })
 }
 
 // ## What comes after an overdue cue
-
-// Stops the pass, and returns its missed cues.
-fn stop_for_misses(connection: Str = "Ana") -> Text {
-  report = send(connection, "/stop")
-  expect report.contains("END stopped\n")
-  report.lines().filter(line => line.starts_with("MISSED ")).join("\n")
-}
 
 // Line 6 is overdue after 44.5 seconds.
 test "an overdue cue is late though its performer takes a run-up" {
@@ -1402,13 +1405,13 @@ test "an overdue cue is late though its performer takes a run-up" {
       _ = send("Ana", boat)
     }
 
-    expect stop_for_misses() == "MISSED 6 Ana late"
+    expect hide_times(send("Ana", "/stop")) == "END stopped\nMISSED 6 Ana late\n(times)\n"
   })
 }
 
 // All three say lines 4 and 5, and Ana is then silent for this long.
 fn dry_on_line_6(time: Duration) {
-  join(["Ana", "Ben", "Cy"])
+  join(everyone)
   _ = send("Ana", "/start 4\n{refrain}")
   _ = send("Ben", refrain)
   _ = send("Cy", "{refrain}\n{jar}")
@@ -1416,26 +1419,27 @@ fn dry_on_line_6(time: Duration) {
 }
 
 test "a moment's doubt doesn't wipe an overdue cue, and time in doubt doesn't make one" {
-  (certain, uncertain, misses) = each((48s, 0s, "MISSED 6 Ana late"), (20s, 28s, ""), (20s, 2m, ""))
+  (certain, uncertain, misses) =
+    each((48s, 0s, "MISSED 6 Ana late\n"), (20s, 28s, ""), (20s, 2m, ""))
   with_flood(() => {
     dry_on_line_6(certain)
     expect send("Ben", refrain).ends_with("UNSURE 6 or 8\n")
     wait(uncertain)
     _ = send("Ana", each(boat, ""))
-    expect stop_for_misses() == misses
+    expect hide_times(send("Ana", "/stop")).ends_with("END stopped\n{misses}(times)\n")
   })
 }
 
 test "an overdue cue is late on its second time round, if the others go on without it" {
   (again, ana_types, cy_types, misses) = each(
-    (true, boat, jar, "MISSED 5 Cy late"),
-    (true, "/skip", "", "MISSED 5 Cy late"),
-    (false, "/skip", "", "MISSED 5 Cy skipped"),
-    (false, "/skip\n/goto 5", jar, "MISSED 5 Cy late"),
-    (false, "/prompt", jar, "MISSED 5 Cy prompted"),
+    (true, boat, jar, "MISSED 5 Cy late\n"),
+    (true, "/skip", "", "MISSED 5 Cy late\n"),
+    (false, "/skip", "", "MISSED 5 Cy skipped\n"),
+    (false, "/skip\n/goto 5", jar, "MISSED 5 Cy late\n"),
+    (false, "/prompt", jar, "MISSED 5 Cy prompted\n"),
   )
   with_flood(() => {
-    join(["Ana", "Ben", "Cy"])
+    join(everyone)
     _ = send("Ana", "/start 5")
     if again {
       _ = send("Cy", jar)
@@ -1445,7 +1449,7 @@ test "an overdue cue is late on its second time round, if the others go on witho
     wait(48s)
     _ = send("Ana", ana_types)
     _ = send("Cy", cy_types)
-    expect stop_for_misses() == misses
+    expect hide_times(send("Ana", "/stop")).ends_with("END stopped\n{misses}(times)\n")
   })
 }
 
@@ -1453,15 +1457,15 @@ test "a cut or leaving excuses an overdue cue only while it's still due" {
   (meanwhile, misses) = each(
     ("take your time", ""),
     ("/hint", ""),
-    (cradles, "MISSED 6 Ana late"),
-    ("{cradles}\n/goto 6", "MISSED 6 Ana late"),
-    (refrain, "MISSED 6 Ana late"),  // The place is then uncertain.
+    (cradles, "MISSED 6 Ana late\n"),
+    ("{cradles}\n/goto 6", "MISSED 6 Ana late\n"),
+    (refrain, "MISSED 6 Ana late\n"),  // The place is then uncertain.
   )
   with_flood(() => {
     dry_on_line_6(48s)
     _ = send("Ben", meanwhile)
     _ = send("Ana", each("/goto 2", "/quit"))
-    expect stop_for_misses("Ben") == misses
+    expect hide_times(send("Ben", "/stop")).ends_with("END stopped\n{misses}(times)\n")
   })
 }
 
