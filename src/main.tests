@@ -3,67 +3,18 @@ import fake_net
 import net
 import tasks
 import server/scenarios {
-  checkpoint, close, power_loss, send_sigterm, set_disk_fault, start, wait, write_bytes,
+  checkpoint, close, power_loss, send_sigterm, set_disk_fault, wait, write_bytes,
 }
 import ./drawn { Member, Verses }
 import ./helpers { boat, born, cradles, flood, gills, jar, refrain, score, town }
 import ./script
+import ./scenes/poems { harbor, heart, origins, rise_and_fall }
+import ./scenes/relay {
+  ana_token, ben_token, come_back, everyone, hide_times, join, receive, receive_after, send,
+  type_at_once, with_flood, with_script, with_tokens,
+}
 
 with scenarios
-
-fn with_flood(scenario: fn()) { with_script(flood, scenario) }
-
-fn with_script(source: Str, scenario: fn()) {
-  scenarios.run(
-    main,
-    settings: ["--listen", "127.0.0.1:8090", "--script", "poem.txt"],
-    files: [("poem.txt", source)],
-    scenario,
-  )
-}
-
-// Sends a line on the named connection, which stays open, and returns what arrives at once.
-fn send(connection: Str, line: Str) -> Text {
-  write_bytes(connection, "{line}\n", 100ms).bytes().utf8_lossy()
-}
-
-// Returns what has arrived on the named connection since it was last read.
-fn receive(connection: Str) -> Text { write_bytes(connection, "", 100ms).bytes().utf8_lossy() }
-
-// Joins each performer on a connection of that name, and reads the greetings.
-fn join(names: [Str]) {
-  for name in names { _ = send(name, "/join {name}") }
-  for name in names { _ = receive(name) }
-}
-
-// Returns the text with each report's two times replaced by one line, `(times)`.
-fn hide_times(text: Str) -> Text {
-  var rest = text, shown = ""
-  while rest.cut_text("TOOK ") is (before, some(after)) {
-    likely = after.cut('\n').1 else panic("the line has no end")
-    expect likely.starts_with("LIKELY ")
-    shown.add("{before}(times)\n")
-    rest = likely.cut('\n').1 else panic("the line has no end")
-  }
-
-  shown + rest
-}
-
-// Waits, and returns what has arrived on the named connection since it was last read.
-fn receive_after(time: Duration, connection: Str) -> Text {
-  wait(time)
-  hide_times(receive(connection))
-}
-
-const everyone: List<Str> = ["Ana", "Ben", "Cy"]
-
-// Everyone sends these lines at the same moment, and the test runs again for other orders of
-// arrival. Returns what each is sent from then on.
-fn type_at_once(lines: Str) -> List<Text> {
-  for name in everyone { _ = receive(name) }
-  replies = simulate(only: [], () => tasks.map(everyone, name => send(name, lines)))
-  List.filled_by(everyone.size, i => replies[i] + receive(everyone[i]))
-}
 
 test "a performer joins by a name from the script" {
   with_flood(() => {
@@ -79,18 +30,6 @@ test "any other first line closes the connection" {
     expect reply.bytes() == "HELLO type /join NAME\nBYE {reason}\n"
     expect reply.is_closed()
   })
-}
-
-const ana_token = "3f9c1d7a5be04862a1c3"
-const ben_token = "8d20e6b4f7a9135c0e7d"
-
-fn with_tokens(tokens: Str, scenario: fn()) {
-  scenarios.run(
-    main,
-    settings: ["--listen", "127.0.0.1:8090", "--script", "poem.txt", "TOKENS={tokens}"],
-    files: [("poem.txt", flood)],
-    scenario,
-  )
 }
 
 test "with tokens, only a performer's own token gets their part" {
@@ -435,16 +374,6 @@ test "when a performer returns just as their line is due, it comes before they j
 
 // ## Verses that differ by a letter
 
-const harbor = """
-  Ana: Listen to the harbor
-  Ana: We live
-  Ben: In the cracks of the city
-  Ana: Sirens calling out tonight
-  Ana: We love
-  Ben: With the doors unlocked
-  Ana: Good night
-  """
-
 test "a verse that's typed to the letter isn't taken for a typo in the one that's due" {
   with_script(harbor, () => {
     join(["Ana"])
@@ -610,13 +539,6 @@ test "nothing is learned from a prompted line, a long break or a line that someo
   })
 }
 
-// Starts the relay again, and joins Ana.
-fn come_back() {
-  start([])
-  close("Ana")
-  join(["Ana"])
-}
-
 test "a learned pace survives a power failure" {
   with_flood(() => {
     rehearse_with_ben(() => say_cradles_after(12s))
@@ -732,14 +654,6 @@ test "a clean pass has no missed cues, and sets the likely running time" {
 
 // ## The cue that a pass was stopped on
 
-const rise_and_fall = """
-  Ana: We rise
-  Ben: We fall down
-  Ana+Ben+Cy: All together now
-  Ana: Good night
-  """
-
-// Ben's line has 10 letters, so he has 35 seconds.
 test "the cue that a pass is stopped on is missed if it's overdue" {
   (delay, misses) =
     each((20s, ""), (34s, ""), (36s, "MISSED 2 Ben late\n"), (45s, "MISSED 2 Ben late\n"))
@@ -809,16 +723,6 @@ test "an overdue cue is still missed if it takes another line to show that it wa
 }
 
 // ## Line notes
-
-const origins = """
-  Ana: I am from the river
-  Ben: Carry me home
-  Ana: I am from the fire
-  Ben: Burn it all down
-  Ana: We live
-  Ben: In the cracks of the city
-  Ana: We love
-  """
 
 test "a report has a note for each line that was said with slips" {
   with_flood(() => {
@@ -1282,7 +1186,6 @@ test "a hinted line is supplied whole if its performer leaves, and has hints if 
   })
 }
 
-// Ben's line has 10 letters, so he has 35 seconds.
 test "a hint gives no more time, so an overdue cue is late whether it's said or stopped on" {
   (delay, misses) = each((10s, ""), (20s, "MISSED 2 Ben late\n"))
   with_script(rise_and_fall, () => {
@@ -1503,8 +1406,6 @@ test "the relay doesn't start if names are joined without a plus, or a line has 
       and relay.stderr().contains(advice)
   })
 }
-
-const heart = "\u{2764}\u{fe0f}"
 
 test "a line that's said right gets no note for an invisible mark, scripted or typed" {
   (scripted, typed) = each(
