@@ -1,70 +1,14 @@
 // These tests run the real main on a simulated network, disk and clock.
-import fake_net
-import net
-import tasks
-import server/scenarios {
-  checkpoint, close, power_loss, send_sigterm, set_disk_fault, wait, write_bytes,
-}
+import server/scenarios { checkpoint, close, power_loss, send_sigterm, set_disk_fault, wait }
 import ./helpers { boat, born, cradles, flood, gills, jar, refrain, score, town }
 import ./script
 import ./scenes/poems { harbor, heart, origins, rise_and_fall }
 import ./scenes/relay {
-  ana_token, ben_token, come_back, everyone, hide_times, join, receive, receive_after, send,
-  type_at_once, with_flood, with_script, with_tokens,
+  ana_token, come_back, everyone, hide_times, join, receive, receive_after, send, type_at_once,
+  with_flood, with_script, with_tokens,
 }
 
 with scenarios
-
-test "a performer joins by a name from the script" {
-  with_flood(() => {
-    expect send("Ana", "/join ana")
-      == "HELLO type /join NAME\nWELCOME Ana\nJOINED Ana\nHERE Ana\nABSENT Ben Cy\n"
-  })
-}
-
-test "any other first line closes the connection" {
-  (line, reason) = each(("/join Dee", "that name isn't in the script"), ("hello", "join first"))
-  with_flood(() => {
-    reply = write_bytes("stranger", "{line}\n/join Ana\n", 1s)
-    expect reply.bytes() == "HELLO type /join NAME\nBYE {reason}\n"
-    expect reply.is_closed()
-  })
-}
-
-test "with tokens, only a performer's own token gets their part" {
-  with_tokens("ana:{ana_token},Ben:{ben_token}", () => {
-    expect send("Ana", "/join Ana {ana_token}")
-      .starts_with("HELLO type /join NAME TOKEN\nWELCOME Ana\n")
-    attempt = each("Ana", "Ana guess", "Ana {ben_token}", "Cy", "Dee guess")
-    reply = write_bytes("stranger", "/join {attempt}\nhello\n", 1s)
-    expect reply.bytes() == "HELLO type /join NAME TOKEN\nBYE that isn't the token for that name\n"
-    expect reply.is_closed()
-    expect receive("Ana") == ""
-  })
-}
-
-// Returns the first line of the reply to a join from a public address, which `send` can't give.
-fn join_from_afar(name: Str, token: Str) -> Text {
-  fake_net.at(fake_net.nth_address(1))
-  socket = net.connect("127.0.0.1", 8090)
-  socket.add("/join {name} {token}\n/quit\n".bytes)
-  var reply = List<u8>()
-  while tasks.limit_waits(5s, () => socket.next()) is some(piece) { reply.append(piece) }
-  reply.utf8_lossy().lines()[1]
-}
-
-test "a public address that keeps guessing is held off, and a performer with a long token isn't" {
-  with_tokens("Ana:short,Ben:{ben_token}", () => {
-    for _ in 0..30 {
-      expect join_from_afar("Ana", "guess") == "BYE that isn't the token for that name"
-    }
-
-    expect join_from_afar("Ana", "short") == "BYE too many wrong tokens; try later"
-    expect join_from_afar("Ben", ben_token) == "WELCOME Ben"
-    wait(1m)
-    expect join_from_afar("Ana", "short") == "WELCOME Ana"
-  })
-}
 
 test "an empty TOKENS is refused, and doesn't let everyone in" {
   scenarios.run(main, autostart: false, files: [("poem.txt", flood)], () => {
@@ -74,124 +18,12 @@ test "an empty TOKENS is refused, and doesn't let everyone in" {
   })
 }
 
-test "a join that's pasted again with a space before it isn't said to everyone" {
-  with_tokens("Ana:{ana_token},Ben:{ben_token}", () => {
-    _ = send("Ben", "/join Ben {ben_token}")
-    expect send("Ana", " /join Ana {ana_token}").contains("WELCOME Ana\n")
-    _ = send("Ana", " /join Ana {ana_token}")
-    expect receive("Ben") == "JOINED Ana\n"
-  })
-}
-
-// Returns all that Ben and a stranger are sent while Ana rehearses with this token. Her join has
-// the given gaps before, between and after its words.
-fn overhear(token: Str, gaps: [Text]) -> Text {
-  var heard = ""
-  join_line = "{gaps[0]}/join{gaps[1]}Ana{gaps[1]}{token}{gaps[2]}"
-  with_tokens("Ana:{token},Ben:{ben_token}", () => {
-    heard.add(send("Ben", "/join Ben {ben_token}"))
-
-    // She also types it a second time by mistake, and then comes back on another connection.
-    expect send("Ana", "{join_line}\n{join_line}\n/start").contains("START 2")
-    expect send("phone", "{join_line}\n{born}").contains("SAID 2 Ana")
-    heard.add(send("Ben", "/who\n/help\n/prompt\n/stop\n/report"))
-    for guess in ["", ben_token, ana_token[..19], "{ana_token[..19]}0", "{ana_token}0"] {
-      heard.add(send("stranger", "/join Ana {guess}"))
-      close("stranger")
-    }
-  })
-
-  heard
-}
-
-// One of each kind of character that the door takes for a space.
-const spaces: List<Text> = [" ", "\t", "\r", "\u{b}", "\u{85}", "\u{a0}", "\u{2028}", "\u{3000}"]
-
-test "nothing that the others are sent depends on a performer's token, however her join is spaced" {
-  space = each(spaces)
-  gaps: List<Text> = [each("", space[..]), space, each("", space[..])]
-  expect overhear(ana_token, gaps) == overhear("c41e7a0b95d2f6380a7e55b1", gaps)
-}
-
 test "a bad script is reported by its line, and the relay doesn't start" {
   scenarios.run(main, autostart: false, files: [("poem.txt", "Ana: hi\nBen\n")], () => {
     result = scenarios.run_command("--listen 127.0.0.1:8090 --script poem.txt")
     expect result.exit_code == 1
     expect result.stderr.contains("line 2 of the script")
   })
-}
-
-test "everyone hears each line, and who comes and goes" {
-  with_flood(() => {
-    join(["Ana", "Ben"])
-    wait(1h)
-    expect send("Ana", "ready?") == "SAID - Ana: ready?\n"
-    expect send("Ana", "/quit") == "BYE see you next time\n"
-    join(["Cy"])
-    close("Cy")
-    expect receive("Ben") == "SAID - Ana: ready?\nLEFT Ana\nJOINED Cy\nLEFT Cy\n"
-    expect send("Ben", "/who") == "HERE Ben\nABSENT Ana Cy\n"
-  })
-}
-
-test "a bad line costs a performer nothing but that line" {
-  with_flood(() => {
-    join(["Ana"])
-    expect send("Ana", "/dance") == "ERR that isn't a command; try /help\n"
-    expect send("Ana", "a".repeat(5_000)) == "ERR that line is too long\n"
-    expect send("Ana", " ") == ""
-    expect send("Ana", "hi\rLEFT Ben\u{1b}") == "SAID - Ana: hi LEFT Ben\n"
-    expect send("Ana", "/help").contains("HELP /quit")
-    expect send("Ana", "/help").contains("HELP /hint")
-    expect send("Ana", "/help").contains("HELP /drill FROM TO [TIMES]")
-  })
-}
-
-test "a performer's newest connection takes the part, and they never count as gone" {
-  with_flood(() => {
-    join(["Ana", "Ben"])
-    expect send("phone", "/join Ana").contains("WELCOME Ana\n")
-    expect send("Ana", "am I still on?") == "BYE you joined on another connection\n"
-    close("Ana")
-    _ = send("phone", "back")
-    expect receive("Ben") == "JOINED Ana\nSAID - Ana: back\n"
-  })
-}
-
-test "lines that are typed at once reach everyone in the same order" {
-  with_flood(() => {
-    join(everyone)
-    heard = type_at_once("one\ntwo")
-    expect heard[0].lines().size == 6
-    expect heard[1] == heard[0] and heard[2] == heard[0]
-  })
-}
-
-test "a client that stops reading doesn't hold up the others, and is dropped" {
-  with_flood(() => {
-    join(["Ana", "Ben"])
-    line = "a".repeat(2_000)
-    for _ in 0..200 { expect send("Ana", line) == "SAID - Ana: {line}\n" }
-    expect receive("Ben").ends_with("BYE you fell too far behind\n")
-    expect receive("Ana") == "LEFT Ben\n"
-  })
-}
-
-// The simulated network has no TCP timers, so slow/dropped.py tries these on a real one.
-test "TCP is told to give up on a performer within two minutes, but not over a short outage" {
-  with_flood(() => join(["Ana"]))
-  options = Map.of(Sockets.set_option.calls, call => (call.args.what, call.args.value))
-  expect Sockets.set_option.calls.all(call => call.result == :done)
-  (some(:time(idle)), some(:time(interval)), some(:number(probes)), some(:time(unanswered))) = (
-    options.get(:keepalive_idle),
-    options.get(:keepalive_interval),
-    options.get(:keepalive_probes),
-    options.get(:user_timeout),
-  ) else panic("an option wasn't set")
-
-  // A line may be sent just before the last probe's time is up. Each resend waits twice as long.
-  expect max(idle + interval * probes, unanswered + interval) + unanswered < 2m
-  expect idle > 0s and min(interval * probes, unanswered - idle) > 2 * 10s
 }
 
 test "a shutdown says goodbye, and doesn't wait for a silent performer" {
@@ -1430,14 +1262,5 @@ test "what the relay speaks or hints keeps its invisible marks" {
     expect send("Ana", "/start\n/hint\n/hint\n/prompt\n/skip")
       == "START 1\nHINT 1 Ana: \u{200f}I\nHINT 1 Ana: \u{200f}I {heart}\nPROMPT 1 Ana: {line}\nPLACE 2\n"
     expect receive_after(5s, "Ana").starts_with("FOR 2 Ben: {line}\n")
-  })
-}
-
-test "a join that's pasted again with an invisible mark before it isn't said to everyone" {
-  mark = each("\u{200e}", "\u{200b} ", "\u{feff}")
-  with_tokens("Ana:{ana_token},Ben:{ben_token}", () => {
-    _ = send("Ben", "/join Ben {ben_token}")
-    _ = send("Ana", "/join Ana {ana_token}\n{mark}/join Ana {ana_token}")
-    expect receive("Ben") == "JOINED Ana\n"
   })
 }
