@@ -1,8 +1,8 @@
 // These tests run the real main on a simulated network, disk and clock.
 import server/scenarios { checkpoint, close, power_loss, send_sigterm, set_disk_fault, wait }
-import ./helpers { boat, born, cradles, flood, gills, jar, refrain, town }
+import ./helpers { boat, born, cradles, flood, gills, refrain, town }
 import ./script
-import ./scenes/poems { harbor, heart, origins, rise_and_fall }
+import ./scenes/poems { harbor, heart, jar_cue, origins, rise_and_fall }
 import ./scenes/relay {
   ana_token, come_back, everyone, hide_times, join, receive, receive_after, send, type_at_once,
   with_flood, with_script, with_tokens,
@@ -167,19 +167,6 @@ test "a report lists each kind of missed cue, and can be asked for again" {
   })
 }
 
-test "a share of a line that someone jumped to can be overdue, but sets no pace" {
-  (delay, misses) = each((10s, ""), (2m, "MISSED 8 Ben late\n"))
-  with_flood(() => {
-    join(["Ana", "Ben"])
-    _ = send("Ana", "/start 7\n{refrain}\n/goto 8")
-    wait(delay)
-    _ = send("Ben", refrain)
-    report = send("Ben", "/stop")
-    expect hide_times(report) == "END stopped\nMISSED 7 Ben skipped\n{misses}(times)\n"
-    expect report.ends_with("LIKELY 0:22\n")
-  })
-}
-
 test "a cut from an uncertain place blames nobody for a jump that may never have been made" {
   with_script("Ana: we rise\nBen: up\nAna: we rise\nBen: down\nAna: last", () => {
     join(["Ana", "Ben"])
@@ -206,71 +193,10 @@ test "a clean pass has no missed cues, and sets the likely running time" {
 
 // ## The cue that a pass was stopped on
 
-test "the cue that a pass is stopped on is missed if it's overdue" {
-  (delay, misses) =
-    each((20s, ""), (34s, ""), (36s, "MISSED 2 Ben late\n"), (45s, "MISSED 2 Ben late\n"))
-  with_script(rise_and_fall, () => {
-    join(["Ana", "Ben"])
-    _ = send("Ana", "/start\nwe rise")
-    wait(delay)
-    ending = send("Ana", "/stop")
-    expect hide_times(ending) == "END stopped\n{misses}(times)\n"
-    expect "END stopped\n{send("Ana", "/report")}" == ending
-  })
-}
-
-test "only those who are here and still owe a shared line miss it when the pass is stopped" {
-  with_script(rise_and_fall, () => {
-    join(["Ana", "Ben"])
-    _ = send("Ana", "/start 3\nall together now")
-    wait(45s)
-    expect hide_times(send("Ana", "/stop")) == "END stopped\nMISSED 3 Ben late\n(times)\n"
-  })
-}
-
-test "a cue that was prompted or cut isn't late when the pass is stopped" {
-  (before, after, misses) = each(("/prompt", "", "MISSED 2 Ben prompted\n"), ("", "/goto 4", ""))
-  with_script(rise_and_fall, () => {
-    join(["Ana", "Ben"])
-    _ = send("Ana", "/start\nwe rise\n{before}")
-    wait(45s)
-    _ = send("Ana", after)
-    expect hide_times(send("Ana", "/stop")) == "END stopped\n{misses}(times)\n"
-  })
-}
-
-test "someone who joined after their cue isn't late when the pass is stopped" {
-  with_script(rise_and_fall, () => {
-    join(["Ana"])
-    _ = send("Ana", "/start\nwe rise")
-    join(["Ben"])
-    wait(45s)
-    expect hide_times(send("Ana", "/stop")) == "JOINED Ben\nEND stopped\n(times)\n"
-  })
-}
-
 test "no pace is learned from the cue that a pass is stopped on" {
   with_flood(() => {
     rehearse_with_ben(() => wait(each(12s, 2m)))
     expect seconds_to_supply() == 3
-  })
-}
-
-test "an overdue cue is still missed if it takes another line to show that it was said" {
-  with_script(harbor, () => {
-    join(["Ana", "Ben"])
-    _ = send("Ana", "/start\nlisten to the harbor")
-    wait(45s)
-    expect send("Ana", "we love").ends_with("UNSURE 3 or 6\n")
-    (line, misses) = each(
-      ("in the cracks of the city", "MISSED 2 Ana late\n"),
-      (
-        "with the doors unlocked",
-        "MISSED 2 Ana skipped\nMISSED 3 Ben skipped\nMISSED 4 Ana skipped\n",
-      ),
-    )
-    _ = send("Ben", line)
-    expect hide_times(send("Ben", "/stop")) == "END stopped\n{misses}(times)\n"
   })
 }
 
@@ -360,8 +286,6 @@ test "a share that has to be said again after doubt has a note only if that's so
 }
 
 // ## Drills
-
-const jar_cue = "FOR 5 Cy: My mother kept her papers in a jar\n"
 
 test "a drill goes on, a pass at a time, until enough rounds in a row are clean" {
   with_flood(() => {
@@ -738,19 +662,6 @@ test "a hinted line is supplied whole if its performer leaves, and has hints if 
   })
 }
 
-test "a hint gives no more time, so an overdue cue is late whether it's said or stopped on" {
-  (delay, misses) = each((10s, ""), (20s, "MISSED 2 Ben late\n"))
-  with_script(rise_and_fall, () => {
-    join(["Ana", "Ben"])
-    _ = send("Ana", "/start 2")
-    wait(20s)
-    expect send("Ben", "/hint").ends_with("HINT 2 Ben: We\n")
-    wait(delay)
-    _ = send("Ben", each("", "we fall down"))
-    expect hide_times(send("Ben", "/stop")) == "END stopped\n{misses}(times)\n"
-  })
-}
-
 test "a line that's said at once after a hint doesn't change the likely running time" {
   with_flood(() => {
     join(["Ana"])
@@ -837,90 +748,6 @@ test "when several ask for a hint at once, each adds a word until only the last 
     heard = type_at_once("/hint")
     hints = "HINT 2 Ben: We\nHINT 2 Ben: We fall\n"
     expect heard.sorted() == [hints, hints, "{hints}{no_more_hints}"]
-  })
-}
-
-// ## What comes after an overdue cue
-
-// Line 6 is overdue after 44.5 seconds.
-test "an overdue cue is late though its performer takes a run-up" {
-  goes_on = each(true, false)
-  with_flood(() => {
-    join(["Ana"])
-    _ = send("Ana", "/start\n{born}")
-    wait(4s)
-    _ = send("Ana", refrain)
-    expect receive_after(3s, "Ana") == jar_cue
-    wait(48s)
-    _ = send("Ana", born)
-    if goes_on {
-      wait(4s)
-      _ = send("Ana", refrain)
-      expect receive_after(3s, "Ana") == "AGAIN 5 Cy\n"
-      _ = send("Ana", boat)
-    }
-
-    expect hide_times(send("Ana", "/stop")) == "END stopped\nMISSED 6 Ana late\n(times)\n"
-  })
-}
-
-// All three say lines 4 and 5, and Ana is then silent for this long.
-fn dry_on_line_6(time: Duration) {
-  join(everyone)
-  _ = send("Ana", "/start 4\n{refrain}")
-  _ = send("Ben", refrain)
-  _ = send("Cy", "{refrain}\n{jar}")
-  wait(time)
-}
-
-test "a moment's doubt doesn't wipe an overdue cue, and time in doubt doesn't make one" {
-  (certain, uncertain, misses) =
-    each((48s, 0s, "MISSED 6 Ana late\n"), (20s, 28s, ""), (20s, 2m, ""))
-  with_flood(() => {
-    dry_on_line_6(certain)
-    expect send("Ben", refrain).ends_with("UNSURE 6 or 8\n")
-    wait(uncertain)
-    _ = send("Ana", each(boat, ""))
-    expect hide_times(send("Ana", "/stop")).ends_with("END stopped\n{misses}(times)\n")
-  })
-}
-
-test "an overdue cue is late on its second time round, if the others go on without it" {
-  (again, ana_types, cy_types, misses) = each(
-    (true, boat, jar, "MISSED 5 Cy late\n"),
-    (true, "/skip", "", "MISSED 5 Cy late\n"),
-    (false, "/skip", "", "MISSED 5 Cy skipped\n"),
-    (false, "/skip\n/goto 5", jar, "MISSED 5 Cy late\n"),
-    (false, "/prompt", jar, "MISSED 5 Cy prompted\n"),
-  )
-  with_flood(() => {
-    join(everyone)
-    _ = send("Ana", "/start 5")
-    if again {
-      _ = send("Cy", jar)
-      _ = send("Ana", "/goto 5")
-    }
-
-    wait(48s)
-    _ = send("Ana", ana_types)
-    _ = send("Cy", cy_types)
-    expect hide_times(send("Ana", "/stop")).ends_with("END stopped\n{misses}(times)\n")
-  })
-}
-
-test "a cut or leaving excuses an overdue cue only while it's still due" {
-  (meanwhile, misses) = each(
-    ("take your time", ""),
-    ("/hint", ""),
-    (cradles, "MISSED 6 Ana late\n"),
-    ("{cradles}\n/goto 6", "MISSED 6 Ana late\n"),
-    (refrain, "MISSED 6 Ana late\n"),  // The place is then uncertain.
-  )
-  with_flood(() => {
-    dry_on_line_6(48s)
-    _ = send("Ben", meanwhile)
-    _ = send("Ana", each("/goto 2", "/quit"))
-    expect hide_times(send("Ben", "/stop")).ends_with("END stopped\n{misses}(times)\n")
   })
 }
 

@@ -1,5 +1,8 @@
 // The poems that several files of scenes rehearse, besides the flood in src/helpers.tests.
 
+// What the relay says for line 5 of the flood.
+pub const jar_cue = "FOR 5 Cy: My mother kept her papers in a jar\n"
+
 // Lines 2 and 5 differ by a letter.
 pub const harbor = """
   Ana: Listen to the harbor
