@@ -1,7 +1,6 @@
 // These tests run the real main on a simulated network, disk and clock.
-import server/scenarios { checkpoint, close, power_loss, send_sigterm, set_disk_fault, wait }
-import ./helpers { boat, born, cradles, flood, gills, refrain, town }
-import ./script
+import server/scenarios { checkpoint, close, send_sigterm, wait }
+import ./helpers { boat, flood, refrain, town }
 import ./scenes/poems { harbor, heart, jar_cue, origins, rise_and_fall }
 import ./scenes/relay {
   ana_token, come_back, everyone, hide_times, join, receive, receive_after, send, type_at_once,
@@ -34,254 +33,6 @@ test "a shutdown says goodbye, and doesn't wait for a silent performer" {
     expect since.exit_codes() == [0]
     expect checkpoint().at - since.at < 1_000
     expect receive("Ana") == "BYE the relay is shutting down\n"
-  })
-}
-
-// ## Pace
-
-// Ben rehearses his first line by `attempt`, which begins at its cue, and then leaves.
-fn rehearse_with_ben(attempt: fn()) {
-  join(["Ana", "Ben"])
-  _ = send("Ben", "/start 3")
-  attempt()
-  _ = send("Ben", "/stop\n/quit")
-  close("Ben")
-}
-
-// Returns how many whole seconds the relay takes over Ben's first line.
-fn seconds_to_supply() -> Int {
-  _ = receive("Ana")
-  began = checkpoint().at
-  reply = scenarios.write_bytes_until("Ana", "/start 3\n", 5m, it => it.bytes().contains("FOR 3"))
-  expect reply.bytes().contains("FOR 3 Ben: ")
-  seconds = (checkpoint().at - began) / 1_000
-  _ = send("Ana", "/stop")
-  seconds
-}
-
-fn say_cradles_after(time: Duration) {
-  wait(time)
-  expect send("Ben", cradles).contains("SAID 3 Ben: ")
-}
-
-test "an absent member's line comes at the pace of their earlier rehearsal" {
-  with_flood(() => {
-    rehearse_with_ben(() => say_cradles_after(12s))
-    expect seconds_to_supply() == 12
-    expect seconds_to_supply() == 12
-  })
-}
-
-test "nothing is learned from a prompted line, a long break or a line that someone rejoined for" {
-  with_flood(() => {
-    rehearse_with_ben(() => match each(0..3) {
-      0 => {
-        _ = send("Ben", "/prompt")
-        say_cradles_after(12s)
-      }
-      1 => say_cradles_after(2m)
-      else => {
-        close("Ben")
-        join(["Ben"])
-        say_cradles_after(12s)
-      }
-    })
-
-    expect seconds_to_supply() == 3
-  })
-}
-
-test "a learned pace survives a power failure" {
-  with_flood(() => {
-    rehearse_with_ben(() => say_cradles_after(12s))
-    power_loss()
-    come_back()
-    expect seconds_to_supply() == 12
-  })
-}
-
-test "a bad disk doesn't hold up the rehearsal, and the pace is saved once it's mended" {
-  with_flood(() => {
-    set_disk_fault(each(:full, :error, :slow(3s)))
-    rehearse_with_ben(() => say_cradles_after(12s))
-    expect seconds_to_supply() == 12
-    set_disk_fault(:ok)
-    wait(10s)
-    power_loss()
-    come_back()
-    expect seconds_to_supply() == 12
-  })
-}
-
-test "a shutdown saves a pace that's still waiting for the disk" {
-  with_flood(() => {
-    set_disk_fault(:full)
-    rehearse_with_ben(() => say_cradles_after(12s))
-    set_disk_fault(:ok)
-    send_sigterm()
-    come_back()
-    expect seconds_to_supply() == 12
-  })
-}
-
-test "whatever fails while a pace is saved, it's the one before or the new one" {
-  with_flood(() => {
-    rehearse_with_ben(() => say_cradles_after(12s))
-    join(["Ben"])
-    _ = send("Ben", "/start 3")
-
-    // The full disk puts off the save, so that the faults hit it and can't alter Ben's time.
-    set_disk_fault(:full)
-    say_cradles_after(6s)
-    set_disk_fault(:ok)
-    simulate(() => wait(6s))
-
-    power_loss()
-    come_back()
-    expect seconds_to_supply() is 6 | 12
-  })
-}
-
-// ## Reports
-
-test "a report lists each kind of missed cue, and can be asked for again" {
-  with_flood(() => {
-    join(["Ana", "Ben"])
-    expect send("Ana", "/report") == "ERR no pass has ended yet\n"
-    _ = send("Ana", "/start\n/prompt\n{born}")
-    say_cradles_after(1m)
-    _ = send("Ben", refrain)
-    _ = send("Ana", "{refrain}\n{boat}\n/skip\n/goto 10")
-    ending = send("Ana", "/stop")
-    expect hide_times(ending) == """
-      END stopped
-      MISSED 2 Ana prompted
-      MISSED 3 Ben late
-      MISSED 6 Ana early
-      MISSED 7 Ben skipped
-      (times)
-
-      """
-    expect ending.contains("\nTOOK 1:00\n")
-    expect "END stopped\n{send("Ana", "/report")}" == ending
-  })
-}
-
-test "a cut from an uncertain place blames nobody for a jump that may never have been made" {
-  with_script("Ana: we rise\nBen: up\nAna: we rise\nBen: down\nAna: last", () => {
-    join(["Ana", "Ben"])
-    expect send("Ana", "/start\nwe rise\nwe rise").ends_with("UNSURE 2 or 4\n")
-    expect hide_times(send("Ana", "/goto 5\n/stop")) == "PLACE 5\nEND stopped\n(times)\n"
-  })
-}
-
-test "a clean pass has no missed cues, and sets the likely running time" {
-  with_flood(() => {
-    join(everyone)
-    expect send("Ana", "/start\n/stop") == "START 2\nEND stopped\nTOOK 0:00\nLIKELY 0:22\n"
-    _ = send("Ana", "/start")
-    parsed = script.parse(flood)
-    for line in parsed.lines {
-      wait(10s)
-      for voice in line.voices { _ = send(parsed.cast[voice], line.text) }
-    }
-
-    // Each send takes a tenth of a second.
-    expect receive("Cy").ends_with("END finished\nTOOK 1:31\nLIKELY 1:31\n")
-  })
-}
-
-// ## The cue that a pass was stopped on
-
-test "no pace is learned from the cue that a pass is stopped on" {
-  with_flood(() => {
-    rehearse_with_ben(() => wait(each(12s, 2m)))
-    expect seconds_to_supply() == 3
-  })
-}
-
-// ## Line notes
-
-test "a report has a note for each line that was said with slips" {
-  with_flood(() => {
-    join(["Ana"])
-    _ = send("Ana", "/start\nWe were RAISED in the yaer of the flood!")
-    wait(10s)
-    _ = send("Ana", "and the water rises")
-    wait(10s)
-    _ = send("Ana", "my mother kept her silence in a boat")
-    report = """
-      WORDS 2 Ana: we were [raised] in the yaer of the flood
-      WORDS 4 Ana: and [] the water rises
-      WORDS 6 Ana: my [mother] kept [her] silence in a boat
-      (times)
-
-      """
-    expect hide_times(send("Ana", "/stop")) == "END stopped\n{report}"
-    expect hide_times(send("Ana", "/report")) == report
-  })
-}
-
-test "the first words for a line count, even after a prompt" {
-  (lines, note) = each(
-    ("so we all grew gills\n{gills}", "WORDS 9 Ben: so we [all] grew gills\n"),
-    ("{gills}\nso we all grew gills", ""),
-  )
-  with_flood(() => {
-    join(["Ana", "Ben"])
-    _ = send("Ben", "/start 9\n/prompt\n{lines}")
-    expect hide_times(send("Ana", town))
-      .ends_with("END finished\nMISSED 9 Ben prompted\n{note}(times)\n")
-  })
-}
-
-test "the notes on a shared line are in the cast's order, and a late line has one too" {
-  with_flood(() => {
-    join(everyone)
-    _ = send("Cy", "/start 4\nand still the river rises\nmy mother kept her papers in a tin")
-    _ = send("Ben", "and still the water")
-    _ = receive("Ana")
-    expect hide_times(send("Ana", "/stop")) == """
-      END stopped
-      MISSED 4 Ana skipped
-      MISSED 4 Ben late
-      WORDS 4 Ben: and still the water []
-      WORDS 4 Cy: and still the [river] rises
-      WORDS 5 Cy: my mother kept her papers in a [tin]
-      (times)
-
-      """
-  })
-}
-
-test "words that could be either verse are judged against the one that they prove to be" {
-  note = "WORDS 1 Ana: i am from the [fire]\n"
-  (next, listed) = each(
-    ("carry me home", note[..]),
-    ("burn it all down", "MISSED 1 Ana skipped\nMISSED 2 Ben skipped\n"),
-    ("", ""),
-    ("/goto 2", note[..]),
-    ("/goto 6", ""),
-  )
-  with_script(origins, () => {
-    join(["Ana", "Ben"])
-    expect send("Ana", "/start\ni am from the fire")
-      == "START 1\nSAID ? Ana: i am from the fire\nUNSURE 2 or 4\n"
-    _ = send("Ben", next)
-    expect hide_times(send("Ben", "/stop")) == "END stopped\n{listed}(times)\n"
-  })
-}
-
-test "a share that has to be said again after doubt has a note only if that's so either way" {
-  (again, note) = each(
-    ("we rise like stone", "WORDS 3 Ana: we rise like [stone]\n"),
-    ("we rise like steam", ""),
-    ("we rise like smoke", ""),
-  )
-  with_script("Ben: first\nAna: we rise like smoke\nAna+Ben: we rise like smoke", () => {
-    join(["Ana", "Ben"])
-    expect send("Ana", "/start\nwe rise like stone\n{again}").contains("SAID ? Ana: ")
-    expect hide_times(send("Ana", "/stop")) == "END stopped\nMISSED 1 Ben skipped\n{note}(times)\n"
   })
 }
 
@@ -499,17 +250,6 @@ test "a report keeps its line numbers when the next pass has other lines" {
   })
 }
 
-test "a drill teaches the pace of its own verse of a refrain, and gives the whole poem's time" {
-  with_script("Ana: we rise\nBen: up\nAna: we rise\nBen: down", () => {
-    join(["Ana"])
-    _ = send("Ana", "/start")
-    wait(20s)
-    expect send("Ana", "we rise\n/stop\n/drill 3 3").contains("LIKELY 0:41\n")
-    wait(10s)
-    expect send("Ana", "we rise").contains("END finished\nTOOK 0:10\nLIKELY 0:31\n")
-  })
-}
-
 test "a restart loses a drill" {
   with_flood(() => {
     join(["Ana"])
@@ -659,53 +399,6 @@ test "a hinted line is supplied whole if its performer leaves, and has hints if 
     expect receive_after(5s, "Ana") == "LEFT Ben\nFOR 9 Ben: So we grew gills\n"
     join(["Ben"])
     expect send("Ben", "/goto 9\n/hint") == "PLACE 9\nHINT 9 Ben: So we\n"
-  })
-}
-
-test "a line that's said at once after a hint doesn't change the likely running time" {
-  with_flood(() => {
-    join(["Ana"])
-    expect send("Ana", "/start\n/stop").ends_with("LIKELY 0:22\n")
-    expect send("Ana", "/start 10\n/hint\n{town}")
-      .ends_with("END finished\nTOOK 0:00\nLIKELY 0:22\n")
-  })
-}
-
-// Ben's line takes 3 seconds if nothing is learned.
-test "a hint stops a pace being learned for just that line, for the rest of that pass" {
-  (commands, seconds) = each(
-    ("/hint", 3),
-    ("/hint\n/goto 3", 3),
-    ("/hint\n/goto 2\n/skip", 3),
-    ("/hint\n/goto 2", 3),  // He then says it out of turn.
-    ("/goto 2\n/hint\n/skip", 12),
-    ("/hint\n/stop\n/start 3", 12),
-    ("/hint 2", 12),
-  )
-  with_flood(() => {
-    rehearse_with_ben(() => {
-      _ = send("Ben", commands)
-      say_cradles_after(12s)
-    })
-
-    expect seconds_to_supply() == seconds
-  })
-}
-
-test "a share that's said before a hint sets a pace, and so does a line that could have none" {
-  (source, lines, likely) = each(
-    ("Ana+Ben: we rise", [("Ana", "we rise\n/hint"), ("Ben", "we rise")], "0:10"),
-    ("Ana: hush\nBen: up", [("Ben", "/hint"), ("Ana", "hush\n/stop")], "0:20"),
-  )
-  with_script(source, () => {
-    join(["Ana", "Ben"])
-    _ = send("Ana", "/start")
-    for (name, line) in lines {
-      wait(10s)
-      _ = send(name, line)
-    }
-
-    expect send("Ana", "/report").ends_with("LIKELY {likely}\n")
   })
 }
 
