@@ -1,201 +1,16 @@
-// These tests run the real main on a simulated network, disk and clock.
-import server/scenarios { checkpoint, close, send_sigterm }
-import ./helpers { boat, flood, refrain, town }
-import ./scenes/poems { heart, jar_cue, origins, rise_and_fall }
-import ./scenes/relay {
-  ana_token, everyone, hide_times, join, receive, receive_after, send, type_at_once, with_flood,
-  with_script, with_tokens,
-}
+// Starting and stopping the relay. These tests are scenes, which run the real main on a simulated
+// network, disk and clock. The other scenes are in src/scenes, with a file for each topic.
+import server/scenarios { checkpoint, send_sigterm }
+import ./helpers { flood }
+import ./scenes/relay { join, receive, with_flood }
 
 with scenarios
-
-test "an empty TOKENS is refused, and doesn't let everyone in" {
-  scenarios.run(main, autostart: false, files: [("poem.txt", flood)], () => {
-    result = scenarios.run_command("TOKENS= --listen 127.0.0.1:8090 --script poem.txt")
-    expect result.exit_code == 2
-    expect result.stderr.contains("TOKENS")
-  })
-}
 
 test "a bad script is reported by its line, and the relay doesn't start" {
   scenarios.run(main, autostart: false, files: [("poem.txt", "Ana: hi\nBen\n")], () => {
     result = scenarios.run_command("--listen 127.0.0.1:8090 --script poem.txt")
     expect result.exit_code == 1
     expect result.stderr.contains("line 2 of the script")
-  })
-}
-
-test "a shutdown says goodbye, and doesn't wait for a silent performer" {
-  with_flood(() => {
-    join(["Ana"])
-    since = checkpoint()
-    send_sigterm()
-    expect since.exit_codes() == [0]
-    expect checkpoint().at - since.at < 1_000
-    expect receive("Ana") == "BYE the relay is shutting down\n"
-  })
-}
-
-// ## Hints
-
-const no_more_hints =
-  "ERR a hint never gives a line's last word; only /prompt gives the whole line\n"
-
-test "each hint gives one word more, and leaves the place and the report alone" {
-  with_flood(() => {
-    join(["Ana"])
-    _ = send("Ana", "/start 6")
-    for opening in ["My", "My father", "My father kept"] {
-      expect send("Ana", "/hint") == "HINT 6 Ana: {opening}\n"
-    }
-
-    expect send("Ana", "/who").ends_with("PLACE 6\n")
-    expect send("Ana", boat) == "SAID 6 Ana: {boat}\n"
-    expect receive_after(1s, "Ana") == ""  // The next line has 20 letters.
-    expect receive_after(1s, "Ana") == "FOR 7 Ben+Cy: Somebody kept the score\n"
-    expect hide_times(send("Ana", "/stop")) == "END stopped\n(times)\n"
-  })
-}
-
-test "anyone may ask for a hint, everyone gets it, and a shared line still waits" {
-  with_flood(() => {
-    join(["Ana", "Ben"])
-    _ = send("Ana", "/start 4\n{refrain}")
-    _ = receive("Ben")
-    for (asker, other, opening) in [("Ana", "Ben", "And"), ("Ben", "Ana", "And still")] {
-      expect send(asker, "/hint") == "HINT 4 Ana+Ben+Cy: {opening}\n"
-      expect receive(other) == "HINT 4 Ana+Ben+Cy: {opening}\n"
-    }
-
-    expect receive_after(1m, "Ben") == ""
-    expect send("Ben", refrain) == "SAID 4 Ben: {refrain}\nWITH 4 Cy\n"
-  })
-}
-
-test "a hinted line can still be prompted or get a note, and the next pass's hints begin again" {
-  with_flood(() => {
-    join(["Ana"])
-    expect send("Ana", "/start 10\n/hint\n/prompt")
-      == "START 10\nHINT 10 Ana: So\nPROMPT 10 Ana: So here is how a drowned town sings\n"
-    expect hide_times(send("Ana", town))
-      .ends_with("END finished\nMISSED 10 Ana prompted\n(times)\n")
-    expect send("Ana", "/start 10\n/hint") == "START 10\nHINT 10 Ana: So\n"
-    expect hide_times(send("Ana", "so here is how a drowned city sings"))
-      .ends_with("END finished\nWORDS 10 Ana: so here is how a drowned [city] sings\n(times)\n")
-  })
-}
-
-test "a line's hints go on from where they were when the pass comes back to it" {
-  with_flood(() => {
-    join(["Ana", "Ben"])
-    expect send("Ana", "/start\n/hint\n/goto 3\n/hint\n/goto 2\n/hint")
-      == "START 2\nHINT 2 Ana: We\nPLACE 3\nHINT 3 Ben: Our\nPLACE 2\nHINT 2 Ana: We were\n"
-    expect send("Ana", "/goto 4\n/hint\n/goto 8\n/hint")
-      == "PLACE 4\nHINT 4 Ana+Ben+Cy: And\nPLACE 8\nHINT 8 Ana+Ben+Cy: And\n"
-  })
-}
-
-test "a hint that can't be given is refused to the asker alone, and changes nothing" {
-  with_flood(() => {
-    join(["Ana", "Ben"])
-    expect send("Ana", "/hint") == "ERR no pass is under way; /start begins one\n"
-    expect receive("Ben") == ""
-    expect send("Ana", "/start 5\n/hint")
-      == "START 5\nERR that line is an absent member's, and is on its way\n"
-    expect receive_after(2s, "Ben") == "START 5\n"  // The line has 27 letters.
-    expect receive_after(500ms, "Ben") == jar_cue
-    expect send("Ana", "/hint 2") == "{jar_cue}ERR that isn't a command; try /help\n"
-    expect send("Ana", "/hint") == "HINT 6 Ana: My\n"
-    expect receive("Ben") == "HINT 6 Ana: My\n"
-  })
-}
-
-test "a hint has the script's own capitals, punctuation and spacing" {
-  (text, first, second) = each(
-    (`"Good-bye,  old house," she said`, `"Good-bye,`, `"Good-bye,  old`),
-    ("Wait\t— what", "Wait", "Wait\t—"),
-    ("Ô\u{a0}toi \t 水 … 火", "Ô\u{a0}toi", "Ô\u{a0}toi \t 水"),
-  )
-  with_script("Ana: {text}", () => {
-    join(["Ana"])
-    expect send("Ana", "/start\n/hint\n/hint")
-      == "START 1\nHINT 1 Ana: {first}\nHINT 1 Ana: {second}\n"
-  })
-}
-
-test "hints never give the whole line, which is left for a prompt to give once" {
-  (text, hints) = each(("Hush", ""), ("We rise up", "HINT 1 Ana: We\nHINT 1 Ana: We rise\n"))
-  with_script("Ana: {text} \t", () => {
-    join(["Ana"])
-    expect send("Ana", "/start{"\n/hint".repeat(hints.count("\n") + 2)}")
-      == "START 1\n{hints}{no_more_hints}{no_more_hints}"
-    expect send("Ana", "/prompt\n/hint") == "PROMPT 1 Ana: {text}\n{no_more_hints}"
-  })
-}
-
-test "there's no hint while the place is uncertain" {
-  with_script(origins, () => {
-    join(["Ana", "Ben"])
-    expect send("Ana", "/start\ni am from the fire").ends_with("UNSURE 2 or 4\n")
-    expect send("Ana", "/hint").starts_with("ERR the place is uncertain")
-    expect send("Ana", "/goto 2\n/hint") == "PLACE 2\nHINT 2 Ben: Carry\n"
-  })
-}
-
-test "a hinted line is supplied whole if its performer leaves, and has hints if they return" {
-  with_flood(() => {
-    join(["Ana", "Ben"])
-    _ = send("Ana", "/start 9\n/hint")
-    close("Ben")
-    expect receive_after(5s, "Ana") == "LEFT Ben\nFOR 9 Ben: So we grew gills\n"
-    join(["Ben"])
-    expect send("Ben", "/goto 9\n/hint") == "PLACE 9\nHINT 9 Ben: So we\n"
-  })
-}
-
-test "a hint that would leave no letter or digit is refused, and spoils nothing" {
-  text = each("Rise —", "Rise {heart} !", "Rise \u{3164}")  // The last is an invisible letter.
-  with_script("Ana: {text}", () => {
-    join(["Ana"])
-    expect send("Ana", "/drill 1 1\n/hint") == "DRILL 1 to 1\nSTART 1\n{no_more_hints}"
-    expect send("Ana", "rise").ends_with("CLEAN 1 of 1\nDRILL done\n")
-  })
-}
-
-test "a mark at the end of a line doesn't let its last word be hinted" {
-  with_script(each("Ana: Qui es-tu ?", "Ana: Qui 7 ?"), () => {
-    join(["Ana"])
-    expect send("Ana", "/start\n/hint\n/hint") == "START 1\nHINT 1 Ana: Qui\n{no_more_hints}"
-  })
-}
-
-test "when several ask for a hint at once, each adds a word until only the last is left" {
-  with_script(rise_and_fall, () => {
-    join(everyone)
-    _ = send("Ana", "/start 2")
-    heard = type_at_once("/hint")
-    hints = "HINT 2 Ben: We\nHINT 2 Ben: We fall\n"
-    expect heard.sorted() == [hints, hints, "{hints}{no_more_hints}"]
-  })
-}
-
-// ## Marks that can't be seen
-
-test "an invisible mark beside a name doesn't make a second performer" {
-  name = each("\u{feff}Ana", "\u{200e}Ana", "Ana\u{200e}", "\u{200e} Ana", "A\u{200b}ll")
-  with_script("Ana: We rise\nBen: We fall\n{name}: Good night", () => {
-    expect send("Ana", "/join Ana").ends_with("HERE Ana\nABSENT Ben\n")
-    expect send("Ana", "/start 3") == "START 3\n"
-    expect receive_after(10s, "Ana") == ""
-    expect send("Ana", "good night").starts_with("SAID 3 Ana: good night\n")
-  })
-}
-
-test "an invisible mark in a name doesn't matter at the door, or in TOKENS" {
-  name = each("Ana", "\u{feff}Ana", "A\u{200d}na\u{200e}", "\u{200e} Ana \u{200b}")
-  with_flood(() => expect send("Ana", "/join {name}").contains("WELCOME Ana\n"))
-  with_tokens("{each("Ana", "Ana\u{200b}")}:{ana_token}", () => {
-    expect send("Ana", "/join {name} {ana_token}").contains("WELCOME Ana\n")
   })
 }
 
@@ -214,29 +29,21 @@ test "the relay doesn't start if names are joined without a plus, or a line has 
   })
 }
 
-test "a line that's said right gets no note for an invisible mark, scripted or typed" {
-  (scripted, typed) = each(
-    ("Good night {heart}", "good night"),
-    ("Good night.\u{200b}", "good night"),
-    ("Good night", "good night {heart}"),
-    ("I {heart} you", "I \u{2764} you"),
-    ("{heart}", "\u{2764}"),
-    ("Good night, my friend", "good ni\u{200e}ght my freind"),
-  )
-  with_script("Ana: {scripted}", () => {
-    join(["Ana"])
-    _ = send("Ana", "/drill 1 1")
-    expect hide_times(send("Ana", typed))
-      == "SAID 1 Ana: {typed}\nEND finished\n(times)\nCLEAN 1 of 1\nDRILL done\n"
+test "an empty TOKENS is refused, and doesn't let everyone in" {
+  scenarios.run(main, autostart: false, files: [("poem.txt", flood)], () => {
+    result = scenarios.run_command("TOKENS= --listen 127.0.0.1:8090 --script poem.txt")
+    expect result.exit_code == 2
+    expect result.stderr.contains("TOKENS")
   })
 }
 
-test "what the relay speaks or hints keeps its invisible marks" {
-  line = "\u{200f}I {heart} you\u{200b}"
-  with_script("Ana: {line}\nBen: {line}", () => {
+test "a shutdown says goodbye, and doesn't wait for a silent performer" {
+  with_flood(() => {
     join(["Ana"])
-    expect send("Ana", "/start\n/hint\n/hint\n/prompt\n/skip")
-      == "START 1\nHINT 1 Ana: \u{200f}I\nHINT 1 Ana: \u{200f}I {heart}\nPROMPT 1 Ana: {line}\nPLACE 2\n"
-    expect receive_after(5s, "Ana").starts_with("FOR 2 Ben: {line}\n")
+    since = checkpoint()
+    send_sigterm()
+    expect since.exit_codes() == [0]
+    expect checkpoint().at - since.at < 1_000
+    expect receive("Ana") == "BYE the relay is shutting down\n"
   })
 }
