@@ -66,9 +66,10 @@ def ana_and_ben():
             relay.terminate()
 
 
-def drop(quiet):
-    """Ben drops for good, and nothing is sent to him for that many seconds."""
+def drop(quiet, quiet_before=0):
+    """After `quiet_before` seconds Ben drops for good, and nothing is sent to him for `quiet` more."""
     with ana_and_ben() as (ana, ben):
+        ana.listen(quiet_before)
         ben.lose_network()
         began = time.monotonic()
         for second in range(118):
@@ -110,6 +111,8 @@ def outage(quiet, is_busy):
 
 # A line that's sent just before a quiet connection would have been given up is the slowest case.
 cases = [(drop, quiet) for quiet in [0, *range(3, 120, 5), 120]]
+# The quickest is a drop just before a quiet connection is next probed.
+cases += [(drop, 120, quiet_before) for quiet_before in range(4, 16)]
 cases += [(outage, quiet, is_busy) for quiet in range(0, 40, 4) for is_busy in (False, True)]
 with ThreadPoolExecutor(len(cases)) as pool:
     runs = [pool.submit(*case) for case in cases]
