@@ -26,6 +26,9 @@ test "a script may reach each limit, and not pass it" {
   expect parse("Ana: a\n".repeat(1_000)).lines.size == 1_000
   expect parse("Ana: a\n".repeat(1_001)) fails Invalid { number: 1_001, problem: :too_many_lines }
 
+  expect parse("Ana: a\n{"a".repeat(64)}: a").cast.size == 2
+  expect parse("Ana: a\n{"a".repeat(65)}: a") fails Invalid { number: 2, problem: :bad_name }
+
   cast = List.filled_by(32, i => "P{i}: a\n").join("")
   expect parse(cast).cast.size == 32
   expect parse("{cast}Ana: a") fails Invalid { number: 33, problem: :too_many_names }

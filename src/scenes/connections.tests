@@ -30,6 +30,15 @@ test "a bad line costs a performer nothing but that line" {
   })
 }
 
+test "a typed line may have 2,048 bytes, and a longer one doesn't end the connection" {
+  with_flood(() => {
+    join(["Ana"])
+    longest = "a".repeat(2_048)
+    expect send("Ana", "{longest}a") == "ERR that line is too long\n"
+    expect send("Ana", longest) == "SAID - Ana: {longest}\n"
+  })
+}
+
 test "lines that are typed at once reach everyone in the same order" {
   with_flood(() => {
     join(everyone)

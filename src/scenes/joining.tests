@@ -15,8 +15,19 @@ test "a performer joins by a name from the script" {
   })
 }
 
+test "an invisible mark that stands alone may come before a join" {
+  with_flood(() => expect send("Ana", "\u{200b} /join Ana").contains("WELCOME Ana\n"))
+}
+
 test "any other first line closes the connection" {
-  (line, reason) = each(("/join Dee", "that name isn't in the script"), ("hello", "join first"))
+  (line, reason) = each(
+    ("/join Dee", "that name isn't in the script"),
+    ("/join Ana extra", "that name isn't in the script"),
+    ("hello", "join first"),
+    ("/join", "join first"),
+    ("/JOIN Ana", "join first"),
+    ("\u{200b}/join Ana", "join first"),
+  )
   with_flood(() => {
     reply = write_bytes("stranger", "{line}\n/join Ana\n", 1s)
     expect reply.bytes() == "HELLO type /join NAME\nBYE {reason}\n"

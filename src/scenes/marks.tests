@@ -51,3 +51,30 @@ test "what the relay speaks or hints keeps its invisible marks" {
     expect receive_after(5s, "Ana").starts_with("FOR 2 Ben: {line}\n")
   })
 }
+
+test "a direction mark is a space in a command or by itself, and another invisible mark isn't" {
+  with_flood(() => {
+    join(["Ana"])
+    expect send("Ana", "/who\u{200e}") == "HERE Ana\nABSENT Ben Cy\n"
+    expect send("Ana", "\u{200e}") == ""
+    expect send("Ana", "\u{200b}") == "SAID - Ana: \u{200b}\n"
+    expect send("Ana", " /who") == "SAID - Ana: /who\n"
+  })
+}
+
+test "a line that's only an invisible mark has no hint, and is said by any such mark" {
+  with_script("Ana: \u{200b}\nAna: Good night", () => {
+    join(["Ana"])
+    expect send("Ana", "/start\nhello") == "START 1\nSAID - Ana: hello\n"
+    expect send("Ana", "/hint").starts_with("ERR ")
+    expect send("Ana", "\u{200d}") == "SAID 1 Ana: \u{200d}\n"
+    expect hide_times(send("Ana", "/stop")) == "END stopped\n(times)\n"
+  })
+}
+
+test "a name may have 64 bytes besides its invisible marks, and is shown without them" {
+  half = "a".repeat(32)
+  with_script("Ana: We rise\n{half}{each("", "\u{200b}")}{half}: We fall", () => {
+    expect send("Ana", "/join Ana").ends_with("HERE Ana\nABSENT {half}{half}\n")
+  })
+}

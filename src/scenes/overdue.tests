@@ -178,3 +178,38 @@ test "a cut or leaving excuses an overdue cue only while it's still due" {
     expect hide_times(send("Ben", "/stop")).ends_with("END stopped\n{misses}(times)\n")
   })
 }
+
+test "a cut during doubt doesn't excuse a cue that was already overdue, though it names that line" {
+  with_flood(() => {
+    dry_on_line_6(48s)
+    expect send("Ben", refrain).ends_with("UNSURE 6 or 8\n")
+    _ = send("Ana", "/goto 6\n{boat}")
+    expect hide_times(send("Ana", "/stop")) == "END stopped\nMISSED 6 Ana late\n(times)\n"
+  })
+}
+
+// ## A cue that has another reason to be listed
+
+test "an early cue that's then overdue is late if it's said or stopped on, but not if it's skipped" {
+  (delay, next, reason) =
+    each((0s, "", "early"), (48s, "", "late"), (48s, boat, "late"), (48s, "/skip", "early"))
+  with_flood(() => {
+    join(["Ana"])
+    _ = send("Ana", "/start 5\n{boat}\n/goto 6")
+    wait(delay)
+    _ = send("Ana", next)
+    expect hide_times(send("Ana", "/stop")) == "END stopped\nMISSED 6 Ana {reason}\n(times)\n"
+  })
+}
+
+test "an overdue share is listed by what became of it, though another's was excused by leaving" {
+  (next, reason) = each(("", "late"), ("/skip", "skipped"), ("/prompt", "prompted"))
+  with_flood(() => {
+    join(everyone)
+    _ = send("Ana", "/start 4\n{refrain}")
+    wait(48s)
+    _ = send("Cy", "/quit")
+    _ = send("Ana", next)
+    expect hide_times(send("Ana", "/stop")) == "END stopped\nMISSED 4 Ben {reason}\n(times)\n"
+  })
+}

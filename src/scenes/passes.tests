@@ -2,7 +2,9 @@
 import server/scenarios { close, wait }
 import ../helpers { boat, born, gills, refrain, score, town }
 import ./poems { harbor }
-import ./relay { everyone, hide_times, join, receive, send, type_at_once, with_flood, with_script }
+import ./relay {
+  everyone, hide_times, join, receive, receive_after, send, type_at_once, with_flood, with_script,
+}
 
 with scenarios
 
@@ -241,6 +243,15 @@ test "a prompt gives the line once, and still waits for its performer" {
     wait(1m)
     expect send("Ana", born) == "SAID 2 Ana: {born}\n"
     expect send("Ana", "/prompt") == "ERR that line is an absent member's, and is on its way\n"
+  })
+}
+
+test "a line for All has the whole cast, in the order that they're first named" {
+  with_script("All: We rise\nBen: We fall\nAna+Ben: We rise", () => {
+    join(["Ana"])
+    expect send("Ana", "/start\n/prompt") == "START 1\nPROMPT 1 Ben+Ana: We rise\n"
+    expect send("Ana", "we rise") == "SAID 1 Ana: we rise\nWITH 1 Ben\n"
+    expect receive_after(1s, "Ana") == "FOR 2 Ben: We fall\n"
   })
 }
 
