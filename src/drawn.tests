@@ -1,11 +1,14 @@
-// Generated poems, for the tests of several modules. They have so few different lines that most
-// are refrains, or differ from another line by one word or one letter.
+// Generated poems, and a relay to rehearse them on, for the tests of several modules. They have so
+// few different lines that most are refrains, or differ from another line by one word or one
+// letter.
 import random
 import tasks
 import ./pace { Paces }
 import ./pass { Output }
 import ./rehearsal { Input, Rehearsal }
-import ./script
+import ./script { Voice }
+
+// ## Poems
 
 pub type Member = ana | ben | cy
 
@@ -48,13 +51,46 @@ pub const cast_lines = "ana: 1\nben: 2\ncy: 3\n"
 pub const first_number = 4
 pub const first_line = 3
 
+pub fn Verse.row(self) -> Text { "{@part.speakers}: {@words.text}\n" }
+
 pub fn source_of(verses: [Verse]) -> Text {
-  "{cast_lines}{verses.map(verse => "{verse.part.speakers}: {verse.words.text}\n").join("")}"
+  "{cast_lines}{verses.map(verse => verse.row()).join("")}"
+}
+
+// A verse's position in the poem, and one of its performers.
+pub type VerseShare = (Size, Member)
+
+// Converts from the relay's way to name a share.
+pub fn verse_share(line: Size, voice: Voice) -> VerseShare {
+  (Size(line - first_line), Member.all[voice])
+}
+
+// ## Drawing one from a seed
+
+pub fn pick<T: Copy>(edit rng: random.Rng, choices: [T]) -> T { choices[rng.below(choices.size)] }
+
+pub fn draw_verses(edit rng: random.Rng, size: Size, parts: [Part], words: [Words]) -> List<Verse> {
+  List.filled_by(size, _ => Verse { part: pick(edit rng, parts), words: pick(edit rng, words) })
+}
+
+// Its verses come from up to four sets of speakers, and from the first `min_words` or more of
+// Words.
+pub fn draw_poem(edit rng: random.Rng, size: Size, min_words: Size) -> List<Verse> {
+  parts = List.filled_by(1 + rng.below(4), _ => pick(edit rng, Part.all))
+  words = Words.all[..min_words + rng.below(Words.all.size - min_words + 1)]
+  draw_verses(edit rng, size, parts, words)
+}
+
+// ## Rehearsing
+
+// Returns a rehearsal that nobody has joined yet.
+pub fn new_rehearsal(source: Str) -> Rehearsal {
+  Rehearsal(Frozen.of(script.parse(source)), Paces())
 }
 
 // Returns a rehearsal whose pass has just begun.
-pub fn rehearsal_of(source: Str, present: [Member]) -> Rehearsal {
-  var rehearsal = Rehearsal(Frozen.of(script.parse(source)), Paces())
+pub fn started_rehearsal(source: Str, present: [Member]) -> Rehearsal {
+  var rehearsal = new_rehearsal(source)
   for member in present { _ = act(edit rehearsal, :join(Int(member))) }
   _ = act(edit rehearsal, :start(first_number))
   rehearsal
@@ -74,5 +110,3 @@ pub fn listen(edit rehearsal: Rehearsal) -> List<Size> {
 
   lines
 }
-
-pub fn pick<T: Copy>(edit rng: random.Rng, choices: [T]) -> T { choices[rng.below(choices.size)] }

@@ -1,13 +1,9 @@
 // Generated drills, beside a relay whose script really has only the passage, and beside a coach who
 // knows what everyone typed.
 import random
-import ./drawn { Member, Part, Verse, Words, first_number, pick }
-import ./pace { Paces }
+import ./drawn { Member, Verse, VerseShare, Words, first_number, pick }
 import ./protocol
 import ./rehearsal { Input, Rehearsal }
-
-// A verse's position in the poem, and one of its performers.
-type Share = (Size, Member)
 
 type Coach {
   verses: List<Verse>,
@@ -22,16 +18,14 @@ type Coach {
 
   // The rest is about this round alone.
   came: Set<Member> = Set(),
-  said_right: Set<Share> = Set(),
+  said_right: Set<VerseShare> = Set(),
   had_help: Bool = false,  // There was a prompt or a hint.
   is_spoiled: Bool = false,
 }
 
-fn relay_of(source: Str) -> Rehearsal { Rehearsal(Frozen.of(script.parse(source)), Paces()) }
-
 fn Coach.new(verses: [Verse], first: Size, last: Size, goal: Goal) -> Coach {
   rows = List.filled_by(verses.size, at => {
-    row = "{verses[at].part.speakers}: {verses[at].words.text}\n"
+    row = verses[at].row()
     if first <= at <= last { row } else { "# {row}" }
   })
 
@@ -40,8 +34,8 @@ fn Coach.new(verses: [Verse], first: Size, last: Size, goal: Goal) -> Coach {
     first,
     last,
     goal,
-    relay: relay_of(drawn.source_of(verses)),
-    plain: relay_of("{drawn.cast_lines}{rows.join("")}"),
+    relay: drawn.new_rehearsal(drawn.source_of(verses)),
+    plain: drawn.new_rehearsal("{drawn.cast_lines}{rows.join("")}"),
     now: Clock.monotonic(),
   }
 }
@@ -208,10 +202,7 @@ test "a round goes as if the script had only the passage, and is clean just when
   seed: Int,
 ) {
   var rng = random.new(seed)
-  parts = List.filled_by(1 + rng.below(4), _ => pick(edit rng, Part.all))
-  words = Words.all[..3 + rng.below(Words.all.size - 2)]
-  verses =
-    List.filled_by(8, _ => Verse { part: pick(edit rng, parts), words: pick(edit rng, words) })
+  verses = drawn.draw_poem(edit rng, size: 8, min_words: 3)
   first = rng.below(8)
   last = first + rng.below(8 - first)
   var coach = Coach(verses, first, last, Goal(1 + rng.below(3)))

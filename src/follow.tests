@@ -344,11 +344,9 @@ fn Run.check_places(edit self, verses: [Verse], member: Member, typed: Words) {
 test "a line's own letters add the places that fewer slips would, and take none away" (seed: Int) {
   var rng = random.new(seed)
   few_words = [Words.from_fire, :thy_fire, :from_river, :silence]
-  verses = List.filled_by(2 + rng.below(10), _ => Verse {
-    part: pick(edit rng, [drawn.Part.ana, :ana, :ben, :ana_and_ben, :cy]),
-    words: pick(edit rng, few_words),
-  })
-
+  parts = [drawn.Part.ana, :ana, :ben, :ana_and_ben, :cy]
+  size = 2 + rng.below(10)
+  verses = drawn.draw_verses(edit rng, size, parts, few_words)
   present = [Member.ana, :ben][..1 + rng.below(2)]
   stage = stage_with(present.map(member => Size(Int(member))), drawn.source_of(verses))
   var run = Run(stage, first_line)

@@ -1,6 +1,8 @@
 // These tests rehearse generated poems, which have so few different lines that most are refrains.
 import tasks
-import ./drawn { Member, Verse, Verses, Words, act, first_line, first_number, listen, rehearsal_of }
+import ./drawn {
+  Member, Verse, Verses, Words, act, first_line, first_number, listen, started_rehearsal,
+}
 import ./helpers { Smudges, smudged }
 import ./protocol
 
@@ -10,7 +12,7 @@ test "when those present make no mistake, the relay fills in just the rest, in o
   guests: List<Member>,
 ) {
   present = Set.of(guests + [host]).keys()
-  var rehearsal = rehearsal_of(drawn.source_of(verses), present)
+  var rehearsal = started_rehearsal(drawn.source_of(verses), present)
   var spoken = listen(edit rehearsal), expected = List<Size>()
   for index, verse in verses {
     speakers = present.filter(member => verse.has(member))
@@ -44,7 +46,7 @@ test "a refrain that's said out of turn never sets the relay speaking" (
     + between.first_items(2)
     + [refrain, reply]
     + after.first_items(2)
-  var rehearsal = rehearsal_of(drawn.source_of(verses), [:ana])
+  var rehearsal = started_rehearsal(drawn.source_of(verses), [:ana])
   _ = act(edit rehearsal, :say(Int(Member.ana), Words.rise.text))
   expect listen(edit rehearsal).is_empty()
   expect rehearsal.pass is some(current) and not current.follower.is_sure()
@@ -85,7 +87,7 @@ test "whatever performers do, the places stay in order and the pass can be repor
   verses: Verses,
   steps: List<Step>,
 ) {
-  var rehearsal = rehearsal_of(drawn.source_of(verses), [:ana, :ben])
+  var rehearsal = started_rehearsal(drawn.source_of(verses), [:ana, :ben])
   for step in steps {
     take_step(edit rehearsal, step)
     lines = rehearsal.pass?.follower.lines() else []
@@ -107,7 +109,7 @@ test "a cut keeps the missed cues before it, and adds none that one of the place
   verses: Verses,
   steps: List<Step>,
 ) {
-  var rehearsal = rehearsal_of(drawn.source_of(verses), [:ana, :ben])
+  var rehearsal = started_rehearsal(drawn.source_of(verses), [:ana, :ben])
   for step in steps {
     take_step(edit rehearsal, step)
     places = rehearsal.pass?.follower.places else continue
@@ -152,7 +154,7 @@ test "a cue is as late if the pass is stopped as if its line is said, in whateve
   verses: Verses,
   steps: List<(Step, Bool)>,
 ) {
-  var rehearsal = rehearsal_of(drawn.source_of(verses), [:ana, :ben])
+  var rehearsal = started_rehearsal(drawn.source_of(verses), [:ana, :ben])
   for (step, is_slow) in steps {
     take_step(edit rehearsal, step)
     if is_slow { _ = tasks.sleep(1m) }
@@ -188,7 +190,7 @@ test "a cue that was overdue is in the report once, unless a cut or leaving excu
   verses: Verses,
   steps: List<(Bool, Step)>,
 ) {
-  var rehearsal = rehearsal_of(drawn.source_of(verses), [:ana, :ben])
+  var rehearsal = started_rehearsal(drawn.source_of(verses), [:ana, :ben])
   var cued = awaited_shares(rehearsal), overdue = Set<(Size, Voice)>(), unexcused = copy overdue
   for (is_slow, step) in steps {
     before = rehearsal.pass?.follower.lines() else break
@@ -248,7 +250,7 @@ test "the hints for a line are just its first words as they were written, short 
     text.add("{gap.text}{piece.text}")
   }
 
-  var rehearsal = rehearsal_of("{drawn.cast_lines}ana: \t{text} \t", [:ana])
+  var rehearsal = started_rehearsal("{drawn.cast_lines}ana: \t{text} \t", [:ana])
   for opening in openings { expect act(edit rehearsal, :hint).hint?.text == opening }
   expect act(edit rehearsal, :hint) fails :last_word
 }
@@ -270,7 +272,7 @@ type Tokens = List<Token> where 1 <= it.size <= 5
 // Ana drills a poem of this one line. Returns what her words are taken for, the words that are
 // passed on, and what follows.
 fn try_line(scripted: Str, typed: Str) -> (follow.Heard, Text, Text) {
-  var rehearsal = Rehearsal(Frozen.of(script.parse("Ana: {scripted}")), Paces())
+  var rehearsal = drawn.new_rehearsal("Ana: {scripted}")
   for input in [Input.join(0), :drill(1, 1, 1)] { _ = act(edit rehearsal, input) }
   :act(input) = protocol.parse(0, typed) else panic("it has words")
   output = act(edit rehearsal, input)

@@ -1,7 +1,7 @@
 // The report's missed cues and notes, against what a listener with a pencil would have written
 // down. No two lines are alike here, so the listener can take the relay's word for the place.
 import tasks
-import ./drawn { Member, Part, act, first_line, first_number }
+import ./drawn { Member, Part, VerseShare, act, first_line, first_number, verse_share }
 import ./notice { Notice }
 import ./rehearsal { Input, Rehearsal }
 
@@ -16,20 +16,18 @@ fn line_text(line: Size, delivery: Delivery = :right) -> Text {
 
 type Parts = List<Part> where 1 <= it.size <= 8
 
-// A line's position in `parts`, and one of its performers.
-type Share = (Size, Member)
-
 type Listener {
   parts: List<Part>,
   relay: Rehearsal,
   present: Set<Member>,
   waiting: Set<Member>,  // They've been here since the cue, and had no prompt.
   is_overdue: Bool = false,
-  dried: Set<Share> = Set(),  // These were overdue when they stopped being due, with no excuse.
-  said: Set<Share> = Set(),   // What doesn't have to be said again, unless they go back.
-  heard: Set<Share> = Set(),  // All that anyone has spoken in this pass, the relay too.
-  misses: Map<Share, Text> = Map(),
-  first_tries: Map<Share, Delivery> = Map(),
+  // These were overdue when they stopped being due, with no excuse.
+  dried: Set<VerseShare> = Set(),
+  said: Set<VerseShare> = Set(),   // What doesn't have to be said again, unless they go back.
+  heard: Set<VerseShare> = Set(),  // All that anyone has spoken in this pass, the relay too.
+  misses: Map<VerseShare, Text> = Map(),
+  first_tries: Map<VerseShare, Delivery> = Map(),
 }
 
 fn Listener.line(self) -> Size {
@@ -38,19 +36,19 @@ fn Listener.line(self) -> Size {
   line - first_line
 }
 
-fn Listener.shares(self, line: Size) -> List<Share> {
+fn Listener.shares(self, line: Size) -> List<VerseShare> {
   Member.all.filter(member => @parts[line].has(member)).map(member => (line, member))
 }
 
-fn Listener.connected_shares(self, line: Size) -> List<Share> {
+fn Listener.connected_shares(self, line: Size) -> List<VerseShare> {
   @shares(line).filter(share => @present.has(share.1))
 }
 
-fn Listener.awaited(self) -> List<Share> {
+fn Listener.awaited(self) -> List<VerseShare> {
   @connected_shares(@line()).filter(share => not @said.has(share))
 }
 
-fn Listener.overdue(self) -> List<Share> {
+fn Listener.overdue(self) -> List<VerseShare> {
   if @is_overdue { @awaited().filter(share => @waiting.has(share.1)) } else { [] }
 }
 
@@ -75,7 +73,7 @@ fn Listener.go_back_to(edit self, line: Size) {
 }
 
 // Whether this would cut into a line that the relay was about to supply.
-fn Listener.is_early(self, share: Share) -> Bool {
+fn Listener.is_early(self, share: VerseShare) -> Bool {
   place = @line()
   (any line in place..share.0 { not @heard.has_any(Set.of(@shares(line))) })
     and every line in place..share.0 {
@@ -88,7 +86,7 @@ fn Listener.is_early(self, share: Share) -> Bool {
     }
 }
 
-fn Listener.say(edit self, share: Share, delivery: Delivery) {
+fn Listener.say(edit self, share: VerseShare, delivery: Delivery) {
   (line, member) = share
   before = @line()
   if @misses.get(share) == "skipped" { @misses[share] = "late" }
@@ -174,13 +172,13 @@ fn Listener.stop(edit self) {
   _ = act(edit @relay, :stop)
 }
 
-fn Listener.say_one_of(edit self, shares: [Share], choice: Choice, delivery: Delivery) {
+fn Listener.say_one_of(edit self, shares: [VerseShare], choice: Choice, delivery: Delivery) {
   if not shares.is_empty() { @say(shares[choice % shares.size], delivery) }
 }
 
 // By line, and then in the cast's order.
-fn Listener.notes(self) -> List<(Share, Text)> {
-  var notes = List<(Share, Text)>()
+fn Listener.notes(self) -> List<(VerseShare, Text)> {
+  var notes = List<(VerseShare, Text)>()
   for line in 0..@parts.size {
     for share in @shares(line) {
       if @first_tries.get(share) is some(delivery) and delivery is not :right {
@@ -199,7 +197,7 @@ test "the report has just the cues that were missed, and the shares that were fi
 ) {
   lines = List.filled_by(parts.size, line => "{parts[line].speakers}: {line_text(line)}\n")
   present = Set.of([Member.ana] + guests)
-  relay = drawn.rehearsal_of("{drawn.cast_lines}{lines.join("")}", present.keys())
+  relay = drawn.started_rehearsal("{drawn.cast_lines}{lines.join("")}", present.keys())
   var listener = Listener { parts, relay, present, waiting: present }
   for step in steps {
     if listener.relay.pass is not none { listener.watch_step(step) }
@@ -211,15 +209,9 @@ test "the report has just the cues that were missed, and the shares that were fi
   }
 
   report = listener.relay.last_report else panic("the pass has ended")
-  reported = Map.of(report.misses, miss => {
-    ((Size(miss.line - first_line), Member.all[miss.voice]), "{miss.mark.name}")
-  })
-
+  reported = Map.of(report.misses, miss => (verse_share(miss.line, miss.voice), "{miss.mark.name}"))
   expect reported == listener.misses
   expect reported.size == report.misses.size
-  noted = report.notes.map(note => {
-    ((Size(note.line - first_line), Member.all[note.voice]), "{note.words}")
-  })
-
+  noted = report.notes.map(note => (verse_share(note.line, note.voice), "{note.words}"))
   expect noted == listener.notes()
 }

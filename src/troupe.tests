@@ -1,7 +1,10 @@
 // Rule 4, against the truth. A troupe that knows where it is rehearses a generated poem with skips,
 // slips and corrections, and the relay has to keep that place among those that it holds.
 import random
-import ./drawn { Member, Part, Verse, Verses, Words, act, first_line, first_number, listen, pick }
+import ./drawn {
+  Member, Verse, VerseShare, Verses, Words, act, first_line, first_number, listen, pick,
+  verse_share,
+}
 import ./rehearsal { Rehearsal }
 
 // ## What gets typed
@@ -46,8 +49,8 @@ type Troupe {
   latest: Map<Member, Size> = Map(),  // The last line that each has said.
 
   // The rest is about this pass alone.
-  said: Map<(Size, Member), Typed> = Map(),  // The first words for each share.
-  typed: Set<(Member, Text)> = Set(),        // All that each has typed, in lower case.
+  said: Map<VerseShare, Typed> = Map(),  // The first words for each share.
+  typed: Set<(Member, Text)> = Set(),    // All that each has typed, in lower case.
   was_in_doubt: Bool = false,
   came: Set<Member>,
   is_history_known: Bool = true,  // No mistake has hidden from the relay which verses were said.
@@ -296,7 +299,7 @@ fn Troupe.come_or_go(edit self, member: Member) {
 fn Troupe.check_blame(self) {
   misses = @relay.pass?.follower.misses(@relay.stage) else @relay.last_report?.misses else []
   for miss in misses {
-    (line, member) = (Size(miss.line - first_line), Member.all[miss.voice])
+    (line, member) = verse_share(miss.line, miss.voice)
     expect @verses[line].has(member) and @came.has(member)
     if miss.mark is :skipped and @is_history_known { expect not @said.has((line, member)) }
   }
@@ -307,13 +310,12 @@ fn Troupe.check_blame(self) {
 fn Troupe.check_notes(self) {
   notes = @relay.pass?.follower.notes(@relay.stage) else @relay.last_report?.notes else []
   noted = Map.of(notes, note => {
-    share = (Size(note.line - first_line), Member.all[note.voice])
-    (share, note.words.replace("[", "").replace("]", ""))
+    (verse_share(note.line, note.voice), note.words.replace("[", "").replace("]", ""))
   })
 
   for (_, member), text in noted { expect @typed.has((member, text)) }
   if not @is_history_known { return }
-  var slipped = Map<(Size, Member), Text>()
+  var slipped = Map<VerseShare, Text>()
   for share, typed in @said {
     if typed.slips(@verses[share.0].words) != 0 { slipped[share] = typed.text().lower_ascii() }
   }
@@ -324,7 +326,7 @@ fn Troupe.check_notes(self) {
 
 fn rehearse(verses: Verses, guests: [Member], steps: [Step]) {
   present = Set.of([Member.ana] + guests).keys()
-  relay = drawn.rehearsal_of(drawn.source_of(verses), present)
+  relay = drawn.started_rehearsal(drawn.source_of(verses), present)
   var troupe = Troupe { verses, relay, present, came: Set.of(present) }
   for step in steps {
     is_forgiven = troupe.take_step(step)
@@ -349,11 +351,7 @@ test "the true place is held through a long rehearsal of a poem with few parts a
   seed: Int,
 ) {
   var rng = random.new(seed)
-  parts = List.filled_by(1 + rng.below(4), _ => pick(edit rng, Part.all))
-  words = Words.all[..2 + rng.below(Words.all.size - 1)]
-  verses =
-    List.filled_by(12, _ => Verse { part: pick(edit rng, parts), words: pick(edit rng, words) })
-
+  verses = drawn.draw_poem(edit rng, size: 12, min_words: 2)
   rehearse(verses, [:ben], List.filled_by(100, _ => draw_step(edit rng)))
 }
 
