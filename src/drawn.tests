@@ -3,6 +3,7 @@
 // letter.
 import random
 import tasks
+import ./notice { Report }
 import ./pace { Paces }
 import ./pass { Output }
 import ./rehearsal { Input, Rehearsal }
@@ -109,4 +110,10 @@ pub fn listen(edit rehearsal: Rehearsal) -> List<Size> {
   }
 
   lines
+}
+
+// The report that there would be if the pass were stopped now, or that there was if it has ended.
+pub fn report_if_stopped(take rehearsal: Rehearsal) -> Report {
+  if rehearsal.pass is not none { _ = act(edit rehearsal, :stop) }
+  rehearsal.last_report else panic("no pass has been started")
 }

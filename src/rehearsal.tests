@@ -98,11 +98,8 @@ test "whatever performers do, the places stay in order and the pass can be repor
   expect rehearsal.last_report is not none
 }
 
-// The missed cues that would be reported if the pass ended now.
-fn misses_of(rehearsal: Rehearsal) -> List<(Size, Size)> {
-  misses =
-    rehearsal.pass?.follower.misses(rehearsal.stage) else rehearsal.last_report?.misses else []
-  misses.map(miss => (miss.line, miss.voice))
+fn misses_if_stopped(rehearsal: Rehearsal) -> List<Share> {
+  drawn.report_if_stopped(rehearsal).misses.map(miss => (miss.line, miss.voice))
 }
 
 test "a cut keeps the missed cues before it, and adds none that one of the places doesn't have" (
@@ -113,19 +110,21 @@ test "a cut keeps the missed cues before it, and adds none that one of the place
   for step in steps {
     take_step(edit rehearsal, step)
     places = rehearsal.pass?.follower.places else continue
+    before = misses_if_stopped(rehearsal)
     for line in first_line..first_line + verses.size {
       var cut = copy rehearsal
       _ = act(edit cut, :go_to(line + 1))
+      after = misses_if_stopped(cut)
 
       // To name one of the places is to say that it was the right one.
       is_named = places.any(place => place.line == line)
       origins = places.filter(place => place.line == line or not is_named)
-      for (missed, voice) in misses_of(cut) {
+      for (missed, voice) in after {
         expect origins.all(place => place.mark(missed, voice).is_miss)
       }
 
-      for (missed, voice) in misses_of(rehearsal) {
-        if missed < line { expect misses_of(cut).has((missed, voice)) }
+      for (missed, voice) in before {
+        if missed < line { expect after.has((missed, voice)) }
       }
     }
   }
@@ -174,15 +173,10 @@ test "a cue is as late if the pass is stopped as if its line is said, in whateve
 }
 
 // The shares that a certain place is waiting for.
-fn awaited_shares(rehearsal: Rehearsal) -> List<(Size, Voice)> {
+fn awaited_shares(rehearsal: Rehearsal) -> List<Share> {
   places = rehearsal.pass?.follower.places else return []
   [place] = places else return []
   place.awaited(rehearsal.stage).map(voice => (place.line, voice))
-}
-
-fn misses_if_stopped(take rehearsal: Rehearsal) -> List<(Size, Voice)> {
-  if rehearsal.pass is not none { _ = act(edit rehearsal, :stop) }
-  misses_of(rehearsal)
 }
 
 // Rule 10. This doesn't ask the relay who is overdue: it's whoever lets a minute go by on a cue.
@@ -191,7 +185,7 @@ test "a cue that was overdue is in the report once, unless a cut or leaving excu
   steps: List<(Bool, Step)>,
 ) {
   var rehearsal = started_rehearsal(drawn.source_of(verses), [:ana, :ben])
-  var cued = awaited_shares(rehearsal), overdue = Set<(Size, Voice)>(), unexcused = copy overdue
+  var cued = awaited_shares(rehearsal), overdue = Set<Share>(), unexcused = copy overdue
   for (is_slow, step) in steps {
     before = rehearsal.pass?.follower.lines() else break
     if is_slow {

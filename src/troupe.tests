@@ -5,6 +5,7 @@ import ./drawn {
   Member, Verse, VerseShare, Verses, Words, act, first_line, first_number, listen, pick,
   verse_share,
 }
+import ./notice { Report }
 import ./rehearsal { Rehearsal }
 
 // ## What gets typed
@@ -295,21 +296,19 @@ fn Troupe.come_or_go(edit self, member: Member) {
   }
 }
 
-// If the pass were stopped now, nobody would be blamed for a line that they said, or weren't at.
-fn Troupe.check_blame(self) {
-  misses = @relay.pass?.follower.misses(@relay.stage) else @relay.last_report?.misses else []
-  for miss in misses {
+// Nobody is blamed for a line that they said, or weren't at.
+fn Troupe.check_blame(self, report: Report) {
+  for miss in report.misses {
     (line, member) = verse_share(miss.line, miss.voice)
     expect @verses[line].has(member) and @came.has(member)
     if miss.mark is :skipped and @is_history_known { expect not @said.has((line, member)) }
   }
 }
 
-// If the pass were stopped now, each note would show words that its performer typed. Unless a
-// mistake was hidden, they'd be the first for that share, and only doubt could leave a slip out.
-fn Troupe.check_notes(self) {
-  notes = @relay.pass?.follower.notes(@relay.stage) else @relay.last_report?.notes else []
-  noted = Map.of(notes, note => {
+// Each note shows words that its performer typed. Unless a mistake was hidden, they're the first
+// for that share, and only doubt can leave a slip out.
+fn Troupe.check_notes(self, report: Report) {
+  noted = Map.of(report.notes, note => {
     (verse_share(note.line, note.voice), note.words.replace("[", "").replace("]", ""))
   })
 
@@ -332,8 +331,9 @@ fn rehearse(verses: Verses, guests: [Member], steps: [Step]) {
     is_forgiven = troupe.take_step(step)
     expect troupe.grip() is not :lost or is_forgiven
     if is_forgiven { troupe.is_history_known = false }
-    troupe.check_blame()
-    troupe.check_notes()
+    report = drawn.report_if_stopped(troupe.relay)
+    troupe.check_blame(report)
+    troupe.check_notes(report)
     if troupe.grip() is not :exact or troupe.line == verses.size { troupe.start_again() }
   }
 }
