@@ -1,6 +1,5 @@
-// Generated poems, and a relay to rehearse them on, for the tests of several modules. They have so
-// few different lines that most are refrains, or differ from another line by one word or one
-// letter.
+// Generated poems, and a relay to rehearse them on, for the tests of several modules. The poems
+// have so few different lines that most are refrains, or differ from another by a word or a letter.
 import random
 import tasks
 import ./notice { Report }
@@ -13,14 +12,15 @@ import ./script { Voice }
 
 pub type Member = ana | ben | cy
 
-pub table Part | speakers: Str {
-  ana          | "ana"
-  ben          | "ben"
-  cy           | "cy"
-  ana_and_ben  | "ana+ben"
-  ana_and_cy   | "ana+cy"
-  ben_and_cy   | "ben+cy"
-  everyone     | "ana+ben+cy"
+// Who says a line, and how that's written before its colon.
+pub table Speakers | heading: Str {
+  ana              | "ana"
+  ben              | "ben"
+  cy               | "cy"
+  ana_and_ben      | "ana+ben"
+  ana_and_cy       | "ana+cy"
+  ben_and_cy       | "ben+cy"
+  everyone         | "ana+ben+cy"
 }
 
 // Lines of one family differ only in their last word, and by a typo before it.
@@ -40,19 +40,19 @@ pub fn Words.reads_like(self, other: Words) -> Bool {
   @family == other.family and @text.cut_last(' ').1 == other.text.cut_last(' ').1
 }
 
-pub data Verse { part: Part, words: Words }
+pub data Verse { speakers: Speakers, words: Words }
 pub type Verses = List<Verse> where 1 <= it.size <= 12
 
-pub fn Part.has(self, member: Member) -> Bool { @speakers.split('+').has(member.name) }
+pub fn Speakers.has(self, member: Member) -> Bool { @heading.split('+').has(member.name) }
 
-pub fn Verse.has(self, member: Member) -> Bool { @part.has(member) }
+pub fn Verse.has(self, member: Member) -> Bool { @speakers.has(member) }
 
 // Three lines that only fix the cast's order, so a pass starts at `first_number`.
 pub const cast_lines = "ana: 1\nben: 2\ncy: 3\n"
 pub const first_number = 4
 pub const first_line = 3
 
-pub fn Verse.row(self) -> Text { "{@part.speakers}: {@words.text}\n" }
+pub fn Verse.row(self) -> Text { "{@speakers.heading}: {@words.text}\n" }
 
 pub fn source_of(verses: [Verse]) -> Text {
   "{cast_lines}{verses.map(verse => verse.row()).join("")}"
@@ -70,16 +70,23 @@ pub fn verse_share(line: Size, voice: Voice) -> VerseShare {
 
 pub fn pick<T: Copy>(edit rng: random.Rng, choices: [T]) -> T { choices[rng.below(choices.size)] }
 
-pub fn draw_verses(edit rng: random.Rng, size: Size, parts: [Part], words: [Words]) -> List<Verse> {
-  List.filled_by(size, _ => Verse { part: pick(edit rng, parts), words: pick(edit rng, words) })
+pub fn draw_verses(
+  edit rng: random.Rng,
+  size: Size,
+  speakers: [Speakers],
+  words: [Words],
+) -> List<Verse> {
+  List.filled_by(size, _ => Verse {
+    speakers: pick(edit rng, speakers),
+    words: pick(edit rng, words),
+  })
 }
 
-// Its verses come from up to four sets of speakers, and from the first `min_words` or more of
-// Words.
+// It has up to four kinds of Speakers, and draws on at least `min_words` of the Words.
 pub fn draw_poem(edit rng: random.Rng, size: Size, min_words: Size) -> List<Verse> {
-  parts = List.filled_by(1 + rng.below(4), _ => pick(edit rng, Part.all))
+  speakers = List.filled_by(1 + rng.below(4), _ => pick(edit rng, Speakers.all))
   words = Words.all[..min_words + rng.below(Words.all.size - min_words + 1)]
-  draw_verses(edit rng, size, parts, words)
+  draw_verses(edit rng, size, speakers, words)
 }
 
 // ## Rehearsing

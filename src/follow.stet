@@ -62,7 +62,7 @@ pub fn Follower.hear(edit self, stage: Stage, voice: Voice, text: Str) -> Heard 
     }
   }
 
-  claim if has_exact_part(stage, voice, fits) {
+  claim if has_exact_share(stage, voice, fits) {
     result is :unsure or (result is :line(line, _) and script.spells(fits, line))
   }
 
@@ -88,7 +88,7 @@ pub fn Follower.hear(edit self, stage: Stage, voice: Voice, text: Str) -> Heard 
           and (old self).waits_for(stage, line, other)
           and not @waits_for(stage, line, other) {
         any fit in fits {
-          stage.has_part(fit.line, voice) and (voice == other or fit.line != line)
+          stage.has_share(fit.line, voice) and (voice == other or fit.line != line)
         }
       }
     }
@@ -339,7 +339,7 @@ fn Follower.likeliest_readings(self, stage: Stage, voice: Voice, fits: [Fit]) ->
     }
   }
 
-  claim if has_exact_part(stage, voice, fits) {
+  claim if has_exact_share(stage, voice, fits) {
     any reading in result { reading.fit.is_exact and reading.timing is not :borrowed }
   }
 
@@ -361,13 +361,13 @@ fn Follower.exact_readings(self, stage: Stage, voice: Voice, fits: [Fit]) -> Lis
       and is_possible(stage, @places[reading.place], voice, reading.fit.line, reading.timing)
   }
 
-  claim if has_exact_part(stage, voice, fits) {
+  claim if has_exact_share(stage, voice, fits) {
     any reading in result { reading.fit.is_exact and reading.timing is not :borrowed }
   }
 
   claim if @places is [place] and is_cued(stage, place) {
     every fit in fits {
-      if stage.has_part(fit.line, voice) and is_spelled_afar(place, fits, fit) {
+      if stage.has_share(fit.line, voice) and is_spelled_afar(place, fits, fit) {
         result.has(Reading { place: 0, fit, timing: :elsewhere })
       }
     }
@@ -400,14 +400,14 @@ fn Follower.find_readings(self, stage: Stage, voice: Voice, fits: [Fit]) -> List
 
   claim if @places is [place] and is_cued(stage, place) {
     every fit in fits {
-      if stage.has_part(fit.line, voice) and is_far(place, fits, fit) {
+      if stage.has_share(fit.line, voice) and is_far(place, fits, fit) {
         result.has(Reading { place: 0, fit, timing: :elsewhere })
       }
     }
   }
 
   claim every fit in fits {
-    if stage.has_part(fit.line, voice) {
+    if stage.has_share(fit.line, voice) {
       any reading in result { reading.fit == fit and reading.timing is not :borrowed }
     }
   }
@@ -515,8 +515,8 @@ fn fits_as_well(fits: [Fit], line: Size, other: Size) -> Bool {
 // In a run of lines that the same voices share, a quick typist may be ahead of the others.
 fn is_due(stage: Stage, place: Place, next: Size) -> Bool {
   claim every voice: Voice {
-    if result and place.line < next and stage.has_part(next, voice) {
-      stage.has_part(place.line, voice)
+    if result and place.line < next and stage.has_share(next, voice) {
+      stage.has_share(place.line, voice)
     }
   }
 
@@ -534,7 +534,7 @@ fn is_clear_until(stage: Stage, place: Place, next: Size) -> Bool {
 fn recent_lines(stage: Stage, place: Place, voice: Voice) -> List<Size> {
   claim every line in result {
     if place.owes(place.line, voice) {
-      place.line - nearby <= line < place.line and stage.has_part(line, voice)
+      place.line - nearby <= line < place.line and stage.has_share(line, voice)
     } else {
       line >= place.line
     }
@@ -614,14 +614,14 @@ pub spec fn is_likeliest_jump(
   fits: [Fit],
   fit: Fit,
 ) -> Bool {
-  stage.has_part(fit.line, voice)
+  stage.has_share(fit.line, voice)
     and (is_far(place, fits, fit) or is_spelled_afar(place, fits, fit))
     and every rival in fits { fit.slips <= rival.slips }
 }
 
 // The words have just the letters of a line of this voice's.
-pub spec fn has_exact_part(stage: Stage, voice: Voice, fits: [Fit]) -> Bool {
-  any fit in fits { fit.is_exact and stage.has_part(fit.line, voice) }
+pub spec fn has_exact_share(stage: Stage, voice: Voice, fits: [Fit]) -> Bool {
+  any fit in fits { fit.is_exact and stage.has_share(fit.line, voice) }
 }
 
 // A connected performer's line is due, and hasn't been begun.
@@ -631,7 +631,7 @@ pub spec fn is_cued(stage: Stage, place: Place) -> Bool {
 
 // A line is the speaker's own, unless it's borrowed, or the place has it as the one they just said.
 spec fn is_possible(stage: Stage, place: Place, voice: Voice, line: Size, timing: Timing) -> Bool {
-  stage.has_part(line, voice)
+  stage.has_share(line, voice)
     or timing is :borrowed
     or (timing is :recent and not place.owes(place.line, voice))
 }
@@ -645,7 +645,7 @@ spec fn beats(one: Reading, other: Reading) -> Bool {
 // The speaker's line is due or is a jump, and nobody has begun the line that's due.
 spec fn is_plain(stage: Stage, from: Place, voice: Voice, reading: Reading) -> Bool {
   from.is_fresh()
-    and stage.has_part(reading.fit.line, voice)
+    and stage.has_share(reading.fit.line, voice)
     and (reading.timing is :elsewhere or (reading.timing is :due and reading.fit.line == from.line))
 }
 

@@ -318,7 +318,7 @@ fn Run.try_reworded(
   typed: Words,
   reword: fn(Words) -> Text,
 ) -> Set<Size> {
-  rows = verses.map(verse => "{verse.part.speakers}: {reword(verse.words)}\n")
+  rows = verses.map(verse => "{verse.speakers.heading}: {reword(verse.words)}\n")
   stage = stage_with(@stage.present.keys(), "{drawn.cast_lines}{rows.join("")}")
   var run = Run { stage, follower: @follower }
   Set.of(run.say(Int(member), typed.text))
@@ -344,9 +344,9 @@ fn Run.check_places(edit self, verses: [Verse], member: Member, typed: Words) {
 test "a line's own letters add the places that fewer slips would, and take none away" (seed: Int) {
   var rng = random.new(seed)
   few_words = [Words.from_fire, :thy_fire, :from_river, :silence]
-  parts = [drawn.Part.ana, :ana, :ben, :ana_and_ben, :cy]
+  speakers = [drawn.Speakers.ana, :ana, :ben, :ana_and_ben, :cy]
   size = 2 + rng.below(10)
-  verses = drawn.draw_verses(edit rng, size, parts, few_words)
+  verses = drawn.draw_verses(edit rng, size, speakers, few_words)
   present = [Member.ana, :ben][..1 + rng.below(2)]
   stage = stage_with(present.map(member => Size(Int(member))), drawn.source_of(verses))
   var run = Run(stage, first_line)

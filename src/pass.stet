@@ -3,7 +3,7 @@ import unicode
 import ./follow { Follower, Miss }
 import ./notice { Notice, Refusal }
 import ./pace { Paces }
-import ./script { Voice }
+import ./script { Share, Voice }
 import ./stage { Stage }
 
 const gaps = ascii_set(" \t")  // What stands between the words of a hint.
@@ -16,9 +16,6 @@ pub type Hint { pub readonly line: Size, pub readonly text: Text }
 
 // What everyone is sent, in this order.
 pub data Output { speech: Speech? = none, hint: Hint? = none, notices: List<Notice> = [] }
-
-// One voice's part in a line.
-pub type Share = (Size, Voice)
 
 pub type Pass {
   pub readonly follower: Follower,
@@ -58,7 +55,7 @@ pub spec fn Pass.is_sure_of(self, line: Size) -> Bool {
   @follower.places.size == 1 and @follower.places[0].line == line
 }
 
-// The place is certain, and this voice has owed its part of that line for too long, having been
+// The place is certain, and this voice has owed its share of that line for too long, having been
 // here and unprompted since the cue.
 pub spec fn Pass.is_overdue(self, stage: Stage, share: Share, now: MonotonicTime) -> Bool {
   (line, voice) = share

@@ -1,10 +1,10 @@
 // One account of how far a pass has got, and of what became of each cue on the way. A line is a
-// position in the script's list, and a part is one voice's share of a line.
+// position in the script's list.
 import ./notebook { Notebook }
 import ./script { Fit, Voice }
 import ./stage { Stage }
 
-// What became of a part.
+// What became of a share.
 pub table Mark | was_heard: Bool | is_miss: Bool {
   pending      | false           | false
   said         | true            | false
@@ -41,12 +41,12 @@ pub fn Place.is_over(self, stage: Stage) -> Bool { @line >= stage.line_count() }
 
 // ## Marks
 
-fn Place.part(self, line: Size, voice: Voice) -> Int { line * @latest.size + voice }
+fn Place.mark_index(self, line: Size, voice: Voice) -> Int { line * @latest.size + voice }
 
-pub fn Place.mark(self, line: Size, voice: Voice) -> Mark { @marks[@part(line, voice)] }
+pub fn Place.mark(self, line: Size, voice: Voice) -> Mark { @marks[@mark_index(line, voice)] }
 
 pub fn Place.set_mark(edit self, line: Size, voice: Voice, mark: Mark) {
-  @marks[@part(line, voice)] = mark
+  @marks[@mark_index(line, voice)] = mark
 }
 
 pub fn Place.was_heard(self, stage: Stage, line: Size) -> Bool {
@@ -67,8 +67,8 @@ pub fn Place.latest_line(self, voice: Voice) -> Size? { @latest[voice] }
 
 // The first line from here on that this voice has yet to say.
 pub fn Place.next_line_of(self, stage: Stage, voice: Voice) -> Size? {
-  claim if result is some(line) { line >= @line and stage.has_part(line, voice) }
-  claim if stage.has_part(@line, voice) and @owes(@line, voice) { result == @line }
+  claim if result is some(line) { line >= @line and stage.has_share(line, voice) }
+  claim if stage.has_share(@line, voice) and @owes(@line, voice) { result == @line }
 
   first = if @latest[voice] is some(said) { max(said + 1, @line) } else { @line }
   for line in first..stage.line_count() {
@@ -78,7 +78,7 @@ pub fn Place.next_line_of(self, stage: Stage, voice: Voice) -> Size? {
   none
 }
 
-// Whether this voice has said its part of a line that's due or still to come.
+// Whether this voice has said its share of a line that's due or still to come.
 pub fn Place.has_said(self, line: Size, voice: Voice) -> Bool {
   @latest[voice] is some(latest) and latest >= line
 }
@@ -95,8 +95,8 @@ pub fn Place.say(edit self, line: Size, voice: Voice) {
   }
 }
 
-// Merges in another account of the same place. A part that's due or to come is unsaid if either has
-// it so, and a cue is missed or a note kept only if both have it so.
+// Merges in another account of the same place. A share that's due or to come is unsaid if either
+// has it so, and a cue is missed or a note kept only if both have it so.
 pub fn Place.keep_common_ground(edit self, other: Place) {
   require other.line == @line
   claim @covers(old self) and @covers(other) and @counts_no_more_than(old self)
@@ -110,9 +110,9 @@ pub fn Place.keep_common_ground(edit self, other: Place) {
     }
   }
 
-  for part, theirs in other.marks {
-    ours = @marks[part]
-    if ours is :skipped or (ours.is_miss and not theirs.is_miss) { @marks[part] = theirs }
+  for index, theirs in other.marks {
+    ours = @marks[index]
+    if ours is :skipped or (ours.is_miss and not theirs.is_miss) { @marks[index] = theirs }
   }
 
   for voice, theirs in other.notebooks {
@@ -156,8 +156,8 @@ pub fn Place.go_to(edit self, target: Size) {
       if latest is some(line) and line >= target { latest = none }
     }
 
-    for part in @part(target, 0)..@marks.size {
-      if @marks[part] is :skipped { @marks[part] = :pending }
+    for index in @mark_index(target, 0)..@marks.size {
+      if @marks[index] is :skipped { @marks[index] = :pending }
     }
   }
 
@@ -187,7 +187,7 @@ pub fn Place.advance(edit self, stage: Stage) {
   }
 
   claim every voice: Voice {
-    if (old self).is_begun_only_by(voice) and stage.has_part(old @line, voice) {
+    if (old self).is_begun_only_by(voice) and stage.has_share(old @line, voice) {
       @line == stage.line_after(old @line, voice)
     }
   }
@@ -210,9 +210,9 @@ fn Place.is_line_complete(self, stage: Stage) -> Bool {
 
 // ## Terms for the claims
 
-// The line is due, and this voice is connected and has yet to say its part.
+// The line is due, and this voice is connected and has yet to say its share.
 pub spec fn Place.waits_for(self, stage: Stage, line: Size, voice: Voice) -> Bool {
-  @line == line and stage.has_part(line, voice) and stage.present.has(voice) and @owes(line, voice)
+  @line == line and stage.has_share(line, voice) and stage.present.has(voice) and @owes(line, voice)
 }
 
 // The claims' own version of `not has_said`, so that a slip in that can't change them too.
@@ -220,7 +220,7 @@ pub spec fn Place.owes(self, line: Int, voice: Voice) -> Bool {
   not (voice < @latest.size and @latest[voice] is some(said) and said >= line)
 }
 
-// It's at the same line as the other, and counts no part of it as said that the other doesn't.
+// It's at the same line as the other, and counts no share of it as said that the other doesn't.
 pub spec fn Place.covers(self, other: Place) -> Bool {
   @line == other.line and every voice: Voice {
     if other.owes(@line, voice) { @owes(@line, voice) }
@@ -248,7 +248,7 @@ pub spec fn Place.is_fresh(self) -> Bool {
   every voice: Voice { @owes(@line, voice) }
 }
 
-// This voice has said its part of the line that's due, and that's all that has been said from
+// This voice has said its share of the line that's due, and that's all that has been said from
 // there.
 spec fn Place.is_begun_only_by(self, voice: Voice) -> Bool {
   not @owes(@line, voice)

@@ -4,9 +4,9 @@ import ./drill { Drill, Goal }
 import ./follow
 import ./notice { Ending, Notice, Refusal, Report }
 import ./pace { Paces }
-import ./pass { Output, Pass, Share }
+import ./pass { Output, Pass }
 import ./place { Note }
-import ./script { Script, Voice }
+import ./script { Script, Share, Voice }
 import ./stage { Stage }
 import ./words { Phrase }
 
@@ -42,7 +42,7 @@ pub fn Rehearsal.new(take script: Frozen<Script>, take paces: Paces) -> Rehearsa
 pub fn Rehearsal.mark_saved(edit self, rows: [(pace.Key, pace.History)]) { @paces.mark_saved(rows) }
 
 pub fn Rehearsal.apply(edit self, input: Input, now: MonotonicTime) -> Output fails Refusal {
-  // The relay never speaks a line that a connected performer has a part in, except as a prompt.
+  // The relay never speaks a line that a connected performer has a share in, except as a prompt.
   claim if succeeds and result.speech is some(speech) and input is not :prompt {
     every voice in @stage.script.lines[speech.line].voices { not @stage.present.has(voice) }
   }
@@ -124,7 +124,7 @@ pub fn Rehearsal.apply(edit self, input: Input, now: MonotonicTime) -> Output fa
   // spell.
   claim if succeeds and input is :say(voice, text) and old @pass is not none {
     spec fits = @stage.script.find_fits(text)
-    if follow.has_exact_part(@stage, voice, fits) {
+    if follow.has_exact_share(@stage, voice, fits) {
       result.notices.first() is some(:said(_, heard, _))
         and (heard is :unsure or (heard is :line(line, _) and script.spells(fits, line)))
     }
@@ -155,7 +155,7 @@ pub fn Rehearsal.apply(edit self, input: Input, now: MonotonicTime) -> Output fa
       and (result.speech is not none) == (time <= now)
   }
 
-  // Time alone never takes the pass beyond a line that a connected performer has a part in.
+  // Time alone never takes the pass beyond a line that a connected performer has a share in.
   claim if input is :tick and old @pass is some(before) and before.follower.places.size == 1 {
     spec line = before.follower.places[0].line
     if @stage.script.lines.get(line) is some(due) and due.voices.any(v => @stage.present.has(v)) {
@@ -163,7 +163,7 @@ pub fn Rehearsal.apply(edit self, input: Input, now: MonotonicTime) -> Output fa
     }
   }
 
-  // Nobody's part comes to count as said unless they type something themselves.
+  // Nobody's share comes to count as said unless they type something themselves.
   claim every line: Size {
     every voice: Voice {
       if @counts_as_said(line, voice) and not old @counts_as_said(line, voice) {
@@ -172,7 +172,7 @@ pub fn Rehearsal.apply(edit self, input: Input, now: MonotonicTime) -> Output fa
     }
   }
 
-  // It keeps waiting for a connected performer's part of the line that's due, at any of the places
+  // It keeps waiting for a connected performer's share of the line that's due, at any of the places
   // that it holds, whoever else comes or goes.
   claim every line: Size {
     every voice: Voice {
@@ -182,7 +182,7 @@ pub fn Rehearsal.apply(edit self, input: Input, now: MonotonicTime) -> Output fa
     }
   }
 
-  // It also does when someone else says their part of that line, even if it's a refrain.
+  // It also does when someone else says their share of that line, even if it's a refrain.
   claim every line: Size {
     every voice: Voice {
       if input is :say(speaker, text) and speaker != voice and old @pass is some(before) {
@@ -194,7 +194,7 @@ pub fn Rehearsal.apply(edit self, input: Input, now: MonotonicTime) -> Output fa
     }
   }
 
-  // From a certain place, no typed line ends the wait unless it's the part that was awaited, or
+  // From a certain place, no typed line ends the wait unless it's the share that was awaited, or
   // another line of its speaker's.
   claim every line: Size {
     every voice: Voice {
@@ -203,7 +203,7 @@ pub fn Rehearsal.apply(edit self, input: Input, now: MonotonicTime) -> Output fa
           and not @waits_for(line, voice) {
         (old @pass is some(before) and not before.is_sure_of(line))
           or any fit in @stage.script.find_fits(text) {
-            @stage.has_part(fit.line, speaker) and (speaker == voice or fit.line != line)
+            @stage.has_share(fit.line, speaker) and (speaker == voice or fit.line != line)
           }
       }
     }
@@ -353,8 +353,8 @@ spec fn Rehearsal.sets_aside(self, voice: Voice, text: Str) -> Bool {
     and (any line in @poem.lines {
       line.voices.has(voice) and line.phrase.has_same_letters(Phrase(text))
     })
-    and not follow.has_exact_part(@stage, voice, fits)
-    and any fit in fits { fit.slips == 0 and @stage.has_part(fit.line, voice) }
+    and not follow.has_exact_share(@stage, voice, fits)
+    and any fit in fits { fit.slips == 0 and @stage.has_share(fit.line, voice) }
 }
 
 // The place is certain, someone is listening, and the line that's due is new and wholly absent.

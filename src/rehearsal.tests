@@ -37,8 +37,8 @@ test "a refrain that's said out of turn never sets the relay speaking" (
   between: Verses,
   after: Verses,
 ) {
-  refrain = Verse { part: :ana, words: :rise }
-  reply = Verse { part: :ben, words: :naming }
+  refrain = Verse { speakers: :ana, words: :rise }
+  reply = Verse { speakers: :ben, words: :naming }
   opening = Verse { ..refrain, words: :silence }
   verses = [opening]
     + before.first_items(2)

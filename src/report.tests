@@ -1,7 +1,7 @@
 // The report's missed cues and notes, against what a listener with a pencil would have written
 // down. No two lines are alike here, so the listener can take the relay's word for the place.
 import tasks
-import ./drawn { Member, Part, VerseShare, act, first_line, first_number, verse_share }
+import ./drawn { Member, Speakers, VerseShare, act, first_line, first_number, verse_share }
 import ./notice { Notice }
 import ./rehearsal { Input, Rehearsal }
 
@@ -14,10 +14,10 @@ fn line_text(line: Size, delivery: Delivery = :right) -> Text {
   "{words[line]} {words[line]} {if delivery is :right { words[line][..] } else { delivery.name }}"
 }
 
-type Parts = List<Part> where 1 <= it.size <= 8
+type Headings = List<Speakers> where 1 <= it.size <= 8
 
 type Listener {
-  parts: List<Part>,
+  speakers: List<Speakers>,  // For each line.
   relay: Rehearsal,
   present: Set<Member>,
   waiting: Set<Member>,  // They've been here since the cue, and had no prompt.
@@ -31,13 +31,13 @@ type Listener {
 }
 
 fn Listener.line(self) -> Size {
-  current = @relay.pass else return @parts.size
+  current = @relay.pass else return @speakers.size
   [line] = current.follower.lines() else panic("there are no refrains")
   line - first_line
 }
 
 fn Listener.shares(self, line: Size) -> List<VerseShare> {
-  Member.all.filter(member => @parts[line].has(member)).map(member => (line, member))
+  Member.all.filter(member => @speakers[line].has(member)).map(member => (line, member))
 }
 
 fn Listener.connected_shares(self, line: Size) -> List<VerseShare> {
@@ -78,7 +78,7 @@ fn Listener.is_early(self, share: VerseShare) -> Bool {
   (any line in place..share.0 { not @heard.has_any(Set.of(@shares(line))) })
     and every line in place..share.0 {
       is_begun = @said.has_any(Set.of(@shares(line)))
-      if @parts[line].has(share.1) {
+      if @speakers[line].has(share.1) {
         @said.has((line, share.1))
       } else {
         is_begun or @connected_shares(line).is_empty()
@@ -123,7 +123,7 @@ fn Listener.take_step(edit self, step: Step) {
   match step {
     :say_due_line(choice, delivery) => @say_one_of(@awaited(), choice, delivery)
     :say_any_line(other, choice, delivery) =>
-      @say_one_of(@connected_shares(other % @parts.size), choice, delivery)
+      @say_one_of(@connected_shares(other % @speakers.size), choice, delivery)
     :come_or_go(:ana) => _ = @send(:join(Int(Member.ana)))  // She only changes her connection.
     :come_or_go(member) => if @present.add(member) {
       _ = @send(:join(Int(member)))
@@ -152,7 +152,7 @@ fn Listener.take_step(edit self, step: Step) {
     :hint => _ = @send(:hint) catch _ { return }  // There's nothing to write down.
     :skip => _ = @send(:skip)
     :go_to(other) => {
-      target = other % @parts.size
+      target = other % @speakers.size
       if target < line { @go_back_to(target) }
       _ = @send(:go_to(first_number + target))
     }
@@ -179,7 +179,7 @@ fn Listener.say_one_of(edit self, shares: [VerseShare], choice: Choice, delivery
 // By line, and then in the cast's order.
 fn Listener.notes(self) -> List<(VerseShare, Text)> {
   var notes = List<(VerseShare, Text)>()
-  for line in 0..@parts.size {
+  for line in 0..@speakers.size {
     for share in @shares(line) {
       if @first_tries.get(share) is some(delivery) and delivery is not :right {
         notes.push((share, "{words[line]} {words[line]} [{delivery.name}]"))
@@ -191,14 +191,14 @@ fn Listener.notes(self) -> List<(VerseShare, Text)> {
 }
 
 test "the report has just the cues that were missed, and the shares that were first said wrong" (
-  parts: Parts,
+  speakers: Headings,
   guests: List<Member>,
   steps: List<Step>,
 ) {
-  lines = List.filled_by(parts.size, line => "{parts[line].speakers}: {line_text(line)}\n")
+  lines = List.filled_by(speakers.size, line => "{speakers[line].heading}: {line_text(line)}\n")
   present = Set.of([Member.ana] + guests)
   relay = drawn.started_rehearsal("{drawn.cast_lines}{lines.join("")}", present.keys())
-  var listener = Listener { parts, relay, present, waiting: present }
+  var listener = Listener { speakers, relay, present, waiting: present }
   for step in steps {
     if listener.relay.pass is not none { listener.watch_step(step) }
   }

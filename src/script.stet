@@ -9,8 +9,11 @@ pub const max_cast = 32
 pub const max_text_size = 1_024
 const max_name_size = 64
 
-// A performer, as a position in the cast.
+// A performer, as a position in the cast. Their part is all that they say in the script.
 pub type Voice = Size
+
+// What one voice says of one line, which is named by its position in the script's list.
+pub type Share = (Size, Voice)
 
 pub data Line {
   number: Size,         // Its line number in the file, which is how performers refer to it.

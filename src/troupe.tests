@@ -64,7 +64,7 @@ fn Troupe.has_said(self, member: Member, line: Size) -> Bool {
 // The line is due, or is further on in a run that the same voices share, and they've said the rest.
 fn Troupe.has_reached(self, member: Member, line: Size) -> Bool {
   line >= @line and every earlier in @line..line {
-    @verses[earlier].part == @verses[line].part and @has_said(member, earlier)
+    @verses[earlier].speakers == @verses[line].speakers and @has_said(member, earlier)
   }
 }
 
@@ -162,7 +162,7 @@ fn Troupe.is_recent(self, member: Member, line: Size, meant: Size) -> Bool {
 }
 
 fn Troupe.may_be_begun(self, line: Size) -> Bool {
-  if @held().size == 1 { @is_begun(line) } else { @verses[line].part.speakers.contains("+") }
+  if @held().size == 1 { @is_begun(line) } else { @verses[line].speakers.heading.contains("+") }
 }
 
 // ## Steps
@@ -347,7 +347,7 @@ test "the troupe's true place is always among those that the relay holds" (
 }
 
 // Generated lists are short, and most of the ways to lose a place take several mistakes in a row.
-test "the true place is held through a long rehearsal of a poem with few parts and few words" (
+test "the true place is held through a long rehearsal of a poem with few speakers and few words" (
   seed: Int,
 ) {
   var rng = random.new(seed)

@@ -82,7 +82,7 @@ fn check_largest_script() {
     for edit client in clients {
       _ = client.read_through("END finished\n")
 
-      // The opening was skipped, and so was every part of the refrains but the one that was said.
+      // The opening was skipped, and so was every share of the refrains but the one that was said.
       missed = client.read_through("LIKELY").count("MISSED")
       if missed != 1 + 998 * 32 - 1 { panic("the report is wrong") }
     }
