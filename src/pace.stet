@@ -1,5 +1,5 @@
 // How long performers take over their lines, from the cue until the whole line has arrived.
-import ./script { Line, Script, Voice }
+import ./script { Line, Script, Voice, name_key }
 
 // This is for someone who has never been timed, and is about the speed of a poem that's read aloud.
 const default_time_per_letter = 100ms
@@ -22,15 +22,15 @@ pub type Paces { histories: Map<Key, History>, unsaved: Set<Key> = Set() }
 
 pub fn Paces.new(take histories: Map<Key, History> = Map()) -> Paces { Paces { histories } }
 
-fn performer(poem: Script, voice: Voice) -> Text { script.name_key(poem.cast[voice]) }
+fn performer(script: Script, voice: Voice) -> Text { name_key(script.cast[voice]) }
 
 // A line that takes this long was a lapse or a break, and says nothing about anyone's pace.
 pub fn is_overdue(line: Line, time: Duration) -> Bool {
   time > 30s + 500ms * line.phrase.count_letters()
 }
 
-pub fn Paces.learn(edit self, poem: Script, voice: Voice, line: Line, time: Duration) {
-  key = (performer(poem, voice), line.id)
+pub fn Paces.learn(edit self, script: Script, voice: Voice, line: Line, time: Duration) {
+  key = (performer(script, voice), line.id)
   var times = List<Duration>()
   if @histories.get(key) is some(history) { times.extend(history.times.last_items(times_kept - 1)) }
   times.push(time)
@@ -38,8 +38,8 @@ pub fn Paces.learn(edit self, poem: Script, voice: Voice, line: Line, time: Dura
   @unsaved.add(key)
 }
 
-pub fn Paces.time_for(self, poem: Script, line: Line) -> Duration {
-  @slowest_time(poem, @speeds(poem), line)
+pub fn Paces.time_for(self, script: Script, line: Line) -> Duration {
+  @slowest_time(script, @speeds(script), line)
 }
 
 // How long the whole poem is likely to take.
@@ -51,10 +51,10 @@ pub fn Paces.running_time(self, poem: Script) -> Duration {
 }
 
 // A shared line takes as long as its slowest voice.
-fn Paces.slowest_time(self, poem: Script, speeds: [Speed], line: Line) -> Duration {
+fn Paces.slowest_time(self, script: Script, speeds: [Speed], line: Line) -> Duration {
   var longest = 0s
   for voice in line.voices {
-    time = @usual_time(performer(poem, voice), line) else speeds[voice].estimate(line)
+    time = @usual_time(performer(script, voice), line) else speeds[voice].estimate(line)
     longest = max(longest, time)
   }
 
@@ -68,8 +68,8 @@ fn Paces.usual_time(self, name: Text, line: Line) -> Duration? {
 // The total over all the lines that someone has been timed on.
 type Speed { time: Duration = 0s, letters: Int = 0 }
 
-fn Paces.speeds(self, poem: Script) -> List<Speed> {
-  List.filled_by(poem.cast.size, voice => @speed_of(performer(poem, voice)))
+fn Paces.speeds(self, script: Script) -> List<Speed> {
+  List.filled_by(script.cast.size, voice => @speed_of(performer(script, voice)))
 }
 
 fn Paces.speed_of(self, name: Str) -> Speed {

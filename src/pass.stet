@@ -1,4 +1,5 @@
-// One run through the poem. Only this module can make a Speech or a Hint.
+// One run through the poem, or through the passage of a drill. Only this module can make a Speech
+// or a Hint.
 import unicode
 import ./follow { Follower, Miss }
 import ./notice { Notice, Refusal }
@@ -77,7 +78,7 @@ pub spec fn Pass.differs_only_in_hints(self, other: Pass) -> Bool {
   identical(self, Pass { ..other, hinted: @hinted })
 }
 
-// Returns none if the place is uncertain, or the poem is over.
+// Returns none if the place is uncertain, or the pass is over.
 fn Pass.due_line(self, stage: Stage) -> Size? {
   if @follower.is_sure() and not @is_over(stage) { @follower.places[0].line } else { none }
 }

@@ -19,7 +19,7 @@ pub table Mark | was_heard: Bool | is_miss: Bool {
 pub data Note { line: Size, voice: Voice, words: Frozen<Text> }
 
 pub type Place {
-  pub readonly line: Size,  // The line that's due, or the number of lines once the poem is over.
+  pub readonly line: Size,  // The line that's due, or the number of lines once the pass is over.
   latest: List<Size?>,      // For each voice, the last line that it said.
   marks: List<Mark>,        // For each line in turn, a mark for each member of the cast.
 

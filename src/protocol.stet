@@ -82,36 +82,40 @@ fn printable(line: [u8]) -> Text {
   unicode.trim(text)
 }
 
-pub fn output_text(poem: Script, output: Output) -> Text {
-  var text = if output.speech is some(speech) { speech_text(poem, speech) } else { "" }
-  if output.hint is some(hint) { text.add(hint_text(poem, hint)) }
-  for notice in output.notices { text.add(notice_text(poem, notice)) }
+// The script is the stage's, so in a drill it has only the passage's lines.
+pub fn output_text(script: Script, output: Output) -> Text {
+  var text = if output.speech is some(speech) { speech_text(script, speech) } else { "" }
+  if output.hint is some(hint) { text.add(hint_text(script, hint)) }
+  for notice in output.notices { text.add(notice_text(script, notice)) }
   text
 }
 
-fn speech_text(poem: Script, speech: Speech) -> Text {
+fn speech_text(script: Script, speech: Speech) -> Text {
   claim result.ends_with(": {speech.text}\n")
 
   kind = if speech.is_prompt { "PROMPT" } else { "FOR" }
-  "{kind} {heading(poem, speech.line)}: {speech.text}\n"
+  "{kind} {heading(script, speech.line)}: {speech.text}\n"
 }
 
-fn hint_text(poem: Script, hint: Hint) -> Text { "HINT {heading(poem, hint.line)}: {hint.text}\n" }
+fn hint_text(script: Script, hint: Hint) -> Text {
+  "HINT {heading(script, hint.line)}: {hint.text}\n"
+}
 
-fn notice_text(poem: Script, notice: Notice) -> Text {
+fn notice_text(script: Script, notice: Notice) -> Text {
   match notice {
-    :joined(voice) => "JOINED {poem.cast[voice]}\n"
-    :left(voice) => "LEFT {poem.cast[voice]}\n"
-    :said(voice, :off_script, text) => "SAID - {poem.cast[voice]}: {text}\n"
-    :said(voice, :unsure, text) => "SAID ? {poem.cast[voice]}: {text}\n"
-    :said(voice, :line(line, _), text) => "SAID {label(poem, line)} {poem.cast[voice]}: {text}\n"
-    :counted_in(line, absent) => "WITH {label(poem, line)} {names(poem, absent)}\n"
-    :already_given(line) => "AGAIN {heading(poem, line)}\n"
-    :started(line) => "START {label(poem, line)}\n"
-    :place([line]) => "PLACE {label(poem, line)}\n"
-    :place(lines) => "UNSURE {lines.map(line => label(poem, line)).join(" or ")}\n"
+    :joined(voice) => "JOINED {script.cast[voice]}\n"
+    :left(voice) => "LEFT {script.cast[voice]}\n"
+    :said(voice, :off_script, text) => "SAID - {script.cast[voice]}: {text}\n"
+    :said(voice, :unsure, text) => "SAID ? {script.cast[voice]}: {text}\n"
+    :said(voice, :line(line, _), text) =>
+      "SAID {label(script, line)} {script.cast[voice]}: {text}\n"
+    :counted_in(line, absent) => "WITH {label(script, line)} {names(script, absent)}\n"
+    :already_given(line) => "AGAIN {heading(script, line)}\n"
+    :started(line) => "START {label(script, line)}\n"
+    :place([line]) => "PLACE {label(script, line)}\n"
+    :place(lines) => "UNSURE {lines.map(line => label(script, line)).join(" or ")}\n"
     :ended(report) => "END {report.ending.name}\n{report_text(report)}"
-    :drilling => "DRILL {label(poem, 0)} to {label(poem, poem.lines.size - 1)}\n"
+    :drilling => "DRILL {label(script, 0)} to {label(script, script.lines.size - 1)}\n"
     :round_counted(streak, goal) => "CLEAN {streak} of {goal}\n"
     :drill_done => "DRILL done\n"
     :drill_stopped => "DRILL stopped\n"
@@ -119,14 +123,14 @@ fn notice_text(poem: Script, notice: Notice) -> Text {
 }
 
 fn report_text(report: Report) -> Text {
-  poem = report.script.value
+  script = report.script.value
   var text = ""
   for miss in report.misses {
-    text.add("MISSED {label(poem, miss.line)} {poem.cast[miss.voice]} {miss.mark.name}\n")
+    text.add("MISSED {label(script, miss.line)} {script.cast[miss.voice]} {miss.mark.name}\n")
   }
 
   for note in report.notes {
-    text.add("WORDS {label(poem, note.line)} {poem.cast[note.voice]}: {note.words}\n")
+    text.add("WORDS {label(script, note.line)} {script.cast[note.voice]}: {note.words}\n")
   }
 
   "{text}TOOK {minutes_and_seconds(report.took)}\nLIKELY {minutes_and_seconds(report.likely)}\n"
@@ -140,26 +144,28 @@ fn minutes_and_seconds(time: Duration) -> Text {
 expect [0s, 59_499ms, 59_500ms, 61m].map(minutes_and_seconds) == ["0:00", "0:59", "1:00", "61:00"]
 
 // A line's number and whose it is, as in "7 Ana+Ben".
-fn heading(poem: Script, line: Size) -> Text {
-  "{label(poem, line)} {names(poem, poem.lines[line].voices)}"
+fn heading(script: Script, line: Size) -> Text {
+  "{label(script, line)} {names(script, script.lines[line].voices)}"
 }
 
-fn names(poem: Script, voices: [Voice]) -> Text { voices.map(voice => poem.cast[voice]).join("+") }
+fn names(script: Script, voices: [Voice]) -> Text {
+  voices.map(voice => script.cast[voice]).join("+")
+}
 
-fn label(poem: Script, line: Size) -> Text {
-  if poem.lines.get(line) is some(found) { "{found.number}" } else { "end" }
+fn label(script: Script, line: Size) -> Text {
+  if script.lines.get(line) is some(found) { "{found.number}" } else { "end" }
 }
 
 pub fn status_text(rehearsal: Rehearsal) -> Text {
-  poem = rehearsal.stage.script.value
+  script = rehearsal.stage.script.value
   var here = "HERE", absent = "ABSENT"
-  for voice, name in poem.cast {
+  for voice, name in script.cast {
     edit list = if rehearsal.stage.present.has(voice) { here } else { absent }
     list.add(" {name}")
   }
 
-  place = rehearsal.pass.map(current => notice_text(poem, :place(current.follower.lines())))
-  drill = if rehearsal.drill is none { "" } else { notice_text(poem, :drilling) }
+  place = rehearsal.pass.map(current => notice_text(script, :place(current.follower.lines())))
+  drill = if rehearsal.drill is none { "" } else { notice_text(script, :drilling) }
   "{here}\n{absent}\n{place else ""}{drill}"
 }
 

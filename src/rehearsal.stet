@@ -290,7 +290,7 @@ pub fn Rehearsal.apply(edit self, input: Input, now: MonotonicTime) -> Output fa
     :drill(from, to, goal) => @start_drill(from, to, goal, now)
     :go_to(number) => {
       edit current = @pass else fail Refusal.no_pass
-      current.go_to(@stage, find_line(@poem.value, @stage, number), now)
+      current.go_to(@stage, target_of_cut(@poem.value, @stage, number), now)
     }
     :skip => {
       edit current = @pass else fail Refusal.no_pass
@@ -414,7 +414,7 @@ fn Rehearsal.say(edit self, voice: Voice, text: Str, now: MonotonicTime) -> Outp
 
 fn Rehearsal.start(edit self, number: Int, now: MonotonicTime) -> Output {
   @check_idle()
-  line = @poem.find_line(number) else fail Refusal.no_such_line
+  line = @poem.first_line_from(number) else fail Refusal.no_such_line
   @stage.script = @poem
   Output { notices: [@begin_pass(line, now)] }
 }
@@ -431,9 +431,9 @@ fn Rehearsal.begin_pass(edit self, line: Size, now: MonotonicTime) -> Notice {
   :started(line)
 }
 
-// Returns the position on the stage of the poem's first line at or after this number.
-fn find_line(poem: Script, stage: Stage, number: Int) -> Size {
-  target = poem.lines[poem.find_line(number) else fail Refusal.no_such_line]
+// Where `/goto` lands: the poem's first line at or after this number, as a position on the stage.
+fn target_of_cut(poem: Script, stage: Stage, number: Int) -> Size {
+  target = poem.lines[poem.first_line_from(number) else fail Refusal.no_such_line]
   stage.script.lines.find_where(line => line.number == target.number)
     else fail Refusal.outside_passage
 }

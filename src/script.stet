@@ -155,7 +155,7 @@ fn find_name(cast: [Text], name: Str) -> Voice? {
 pub fn Script.find_voice(self, name: Str) -> Voice? { find_name(@cast, name) }
 
 // Returns the position of the first line to say at or after this line of the file.
-pub fn Script.find_line(self, number: Int) -> Size? {
+pub fn Script.first_line_from(self, number: Int) -> Size? {
   @lines.find_where(line => line.number >= number)
 }
 

@@ -136,7 +136,7 @@ test "a script has just the words, voices and line numbers that were written in 
   expect script.lines.size == written.size
   for index, (number, spoken) in written {
     line = script.lines[index]
-    expect line.number == number and script.find_line(number) == index
+    expect line.number == number and script.first_line_from(number) == index
     expect line.text == spoken.words()
     expect line.voices == List.filled_by(cast.size, voice => voice).filter(voice => {
       spoken.names.is_empty() or spoken.names.any(name => name.performer == cast[voice].performer)
