@@ -16,19 +16,14 @@ pub type Drill {
 
 pub fn Drill.new(goal: Goal, now: MonotonicTime) -> Drill { Drill { goal, rests_until: now } }
 
-pub fn Drill.finish_round(edit self, report: Report, now: MonotonicTime) {
-  @streak = if is_clean(report) { @streak + 1 } else { 0 }
+// A round can be spoiled in ways that its report doesn't show, as Pass.can_be_clean says.
+pub fn Drill.finish_round(edit self, can_be_clean: Bool, report: Report, now: MonotonicTime) {
+  is_clean = can_be_clean and report.misses.is_empty() and report.notes.is_empty()
+  @streak = if is_clean { @streak + 1 } else { 0 }
   @rests_until = now + pause
 }
 
 pub fn Drill.is_done(self) -> Bool { @streak >= @goal }
-
-fn is_clean(report: Report) -> Bool {
-  report.was_straight
-    and not report.was_hinted
-    and report.misses.is_empty()
-    and report.notes.is_empty()
-}
 
 // Whether the words spell a line of this voice's outside the passage, but would pass for one inside
 // by a typo. No note would show that, so they're taken for chatter.

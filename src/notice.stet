@@ -26,8 +26,6 @@ pub data Report {
   ending: Ending,
   misses: List<Miss>,
   notes: List<Note>,
-  was_straight: Bool,  // See Pass.is_straight.
-  was_hinted: Bool,
   took: Duration,
   likely: Duration,
 }

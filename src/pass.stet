@@ -31,9 +31,9 @@ pub type Pass {
   // since no later doubt or going back can undo that.
   pub readonly lapses: Set<Share> = Set(),
 
-  // There has been no doubt, the place has never gone back or been moved by a command, and nobody
-  // with a part has joined or left.
-  pub readonly is_straight: Bool = true,
+  // There has been doubt, the place has gone back or been moved by a command, or someone with a
+  // part has joined or left.
+  is_disrupted: Bool = false,
 
   // Those whose time for the line that's due would be a fair one: they've been here since its cue,
   // and haven't yet said it or been prompted.
@@ -51,6 +51,9 @@ pub fn Pass.new(stage: Stage, line: Size, now: MonotonicTime) -> Pass {
 pub fn Pass.is_over(self, stage: Stage) -> Bool {
   @follower.is_sure() and @follower.places[0].is_over(stage)
 }
+
+// Whether this pass, as a drill's round, will be clean if its report has nothing in it.
+pub fn Pass.can_be_clean(self) -> Bool { not @is_disrupted and @hinted.is_empty() }
 
 pub spec fn Pass.is_sure_of(self, line: Size) -> Bool {
   @follower.places.size == 1 and @follower.places[0].line == line
@@ -156,7 +159,7 @@ pub fn Pass.hear(
   }
 
   went_back = heard is :line(line, :elsewhere) and line < before[0]
-  if heard is :unsure or after.size > before.size or went_back { @is_straight = false }
+  if heard is :unsure or after.size > before.size or went_back { @is_disrupted = true }
 
   if after != before { @cue(stage, now) }
   @keep_lapses(stage, overdue, now)
@@ -192,8 +195,8 @@ fn Pass.time_line(
 }
 
 // Call this whenever someone joins or leaves, even if it's only to change their connection.
-pub fn Pass.note_coming_or_going(edit self, stage: Stage, voice: Voice) {
-  if stage.script.has_part_for(voice) { @is_straight = false }
+pub fn Pass.disrupt_if_involved(edit self, stage: Stage, voice: Voice) {
+  if stage.script.has_part_for(voice) { @is_disrupted = true }
 }
 
 // Call this once the stage has the performer.
@@ -229,7 +232,7 @@ pub fn Pass.skip(edit self, stage: Stage, now: MonotonicTime) -> Output {
 
 // This is a cut that the group chose, so nobody misses a cue by it.
 pub fn Pass.go_to(edit self, stage: Stage, line: Size, now: MonotonicTime) -> Output {
-  @is_straight = false
+  @is_disrupted = true
   @follower.go_to(stage, line)
   @cue(stage, now)
   Output { notices: [:place(@follower.lines())] }

@@ -386,7 +386,7 @@ fn Rehearsal.tick(edit self, now: MonotonicTime) -> Output {
 fn Rehearsal.join(edit self, voice: Voice, now: MonotonicTime) -> Output {
   is_new = @stage.present.add(voice)
   if edit @pass is some(current) {
-    current.note_coming_or_going(@stage, voice)
+    current.disrupt_if_involved(@stage, voice)
     if is_new { current.welcome(@stage, now) }
   }
 
@@ -397,7 +397,7 @@ fn Rehearsal.leave(edit self, voice: Voice, now: MonotonicTime) -> Output {
   @stage.present.swap_remove(voice)
   var notices: List<Notice> = [:left(voice)]
   if edit @pass is some(current) {
-    current.note_coming_or_going(@stage, voice)
+    current.disrupt_if_involved(@stage, voice)
     notices.append(current.see_off(@stage, now))
   }
 
@@ -448,9 +448,10 @@ fn Rehearsal.stop(edit self, now: MonotonicTime) -> Output {
 }
 
 fn Rehearsal.finish(edit self, now: MonotonicTime) -> List<Notice> {
+  can_be_clean = @pass is some(current) and current.can_be_clean()
   report = @end_pass(:finished, now)
   edit drill = @drill else return [:ended(report)]
-  drill.finish_round(report, now)
+  drill.finish_round(can_be_clean, report, now)
   var notices: List<Notice> = [:ended(report), :round_counted(drill.streak, drill.goal)]
   if drill.is_done() {
     @drill = none
@@ -476,8 +477,6 @@ fn Rehearsal.end_pass(edit self, ending: Ending, now: MonotonicTime) -> Report {
     script: @stage.script,
     ending,
     took: now - current.began_at,
-    was_straight: current.is_straight,
-    was_hinted: not current.hinted.is_empty(),
     notes: current.follower.notes(@stage),
     misses: current.end(@stage, now),
     likely: @paces.running_time(@poem.value),
