@@ -2,10 +2,10 @@
 // have so few different lines that most are refrains, or differ from another by a word or a letter.
 import random
 import tasks
-import ./notice { Report }
 import ./pace { Paces }
 import ./pass { Output }
 import ./rehearsal { Input, Rehearsal }
+import ./report { Report }
 import ./script { Voice }
 
 // ## Poems

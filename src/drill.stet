@@ -1,6 +1,6 @@
 // Repeats a passage until enough rounds in a row are clean. Each round is a pass whose script has
 // only the passage's lines.
-import ./notice { Report }
+import ./report { Report }
 import ./script { Script, Voice }
 import ./words { Phrase }
 

@@ -6,7 +6,7 @@
 //
 // A typo isn't a slip, so it never rules a reading out. But to forgive one mustn't rule out a line
 // that was typed to the letter either, so such words are read both ways.
-import ./place { Mark, Note, Place }
+import ./place { Note, Place }
 import ./script { Fit, Voice }
 import ./stage { Stage }
 
@@ -156,6 +156,16 @@ pub fn Follower.go_to(edit self, stage: Stage, line: Size) {
   @advance(stage)
 }
 
+// Marks the cue in each account that takes the voice's latest words for this line.
+pub fn Follower.mark_late(edit self, line: Size, voice: Voice) {
+  claim @places.size == old @places.size
+  claim every index, place in old @places { @places[index].differs_only_in_marks(place) }
+
+  for edit place in @places {
+    if place.latest_line(voice) == line { place.set_mark(line, voice, :late) }
+  }
+}
+
 // A jump is taken to come from the last place before it, which makes it the shortest.
 fn Follower.origin_of(self, line: Size) -> Size {
   @places.find_last_where(place => place.line <= line) else 0
@@ -263,54 +273,6 @@ fn distinct_places(take places: List<Place>) -> List<Place> {
   }
 
   kept
-}
-
-// ## Missed cues
-
-pub data Miss { line: Size, voice: Voice, mark: Mark }
-
-// Marks the cue in each account that takes the voice's latest words for this line.
-pub fn Follower.mark_late(edit self, line: Size, voice: Voice) {
-  claim @places.size == old @places.size
-  claim every index, place in old @places { @places[index].differs_only_in_marks(place) }
-
-  for edit place in @places {
-    if place.latest_line(voice) == line { place.set_mark(line, voice, :late) }
-  }
-}
-
-// While the place is uncertain, a cue counts as missed only if every account agrees.
-pub fn Follower.misses(self, stage: Stage) -> List<Miss> {
-  var misses = List<Miss>()
-  for line in 0..stage.line_count() {
-    for voice in stage.voices(line) {
-      mark = @places[0].mark(line, voice)
-      if mark.is_miss and @places.all(place => place.mark(line, voice) == mark) {
-        misses.push(Miss { line, voice, mark })
-      }
-    }
-  }
-
-  misses
-}
-
-// ## Line notes
-
-// Like a missed cue, a note counts only if every account agrees.
-pub fn Follower.notes(self, stage: Stage) -> List<Note> {
-  claim every note in result { @has_note(note) }
-
-  var notes = List<Note>()
-  for line in 0..stage.line_count() {
-    for voice in stage.voices(line) {
-      words = @places[0].note(line, voice) else continue
-      if @places.all(place => place.note(line, voice) == words) {
-        notes.push(Note { line, voice, words })
-      }
-    }
-  }
-
-  notes
 }
 
 // ## Readings

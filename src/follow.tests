@@ -1,6 +1,7 @@
 import random
 import ./drawn { Member, Verse, Words, first_line, pick }
 import ./helpers { ana, ben, boat, born, cradles, cy, gills, jar, refrain, score, stage_with }
+import ./report { Miss }
 
 // A follower along with its stage.
 type Run { stage: Stage, follower: Follower }
@@ -12,6 +13,8 @@ fn Run.say(edit self, voice: Voice, text: Str) -> List<Size> {
   _ = @follower.hear(@stage, voice, text)
   @follower.lines()
 }
+
+fn Run.misses(self) -> List<Miss> { report.find_misses(@follower, @stage) }
 
 test "a poem that's said in order is followed through its refrains, whoever is first in a shared line" {
   var run = Run(stage_with([ana, ben, cy]), 0)
@@ -146,7 +149,7 @@ test "a quick typist who goes back a line doesn't take the place past a slow one
   source = "Ana+Ben: first\nAna+Ben: second\nAna+Ben: third\nCy: last"
   var run = Run(stage_with([ana, ben], source), 0)
   for text in ["first", "second", "third", "second"] { expect run.say(ana, text) == [0] }
-  expect run.follower.misses(run.stage).is_empty()
+  expect run.misses().is_empty()
 }
 
 test "a shared line that's typed again isn't counted as its next verse" {
@@ -228,12 +231,12 @@ test "a next line that fits less well doesn't rule out the other verses of a rep
 test "the cues that were missed depend on how a refrain is settled" {
   var run = Run(stage_with([ana, ben]), 1)
   _ = run.say(ana, refrain)
-  expect run.follower.misses(run.stage) == [Miss { line: 1, voice: ben, mark: :skipped }]
+  expect run.misses() == [Miss { line: 1, voice: ben, mark: :skipped }]
   _ = run.say(ben, refrain)
 
   (voice, text, skipped) = each((ana, "my father kept his silence", 1), (ben, gills, 5))
   _ = run.say(voice, text)
-  expect run.follower.misses(run.stage).size == skipped
+  expect run.misses().size == skipped
 }
 
 test "when two accounts come to one place, nobody is blamed for what only one of them has missed" {
@@ -243,18 +246,18 @@ test "when two accounts come to one place, nobody is blamed for what only one of
   _ = run.say(ben, "I am from the river")
   expect run.say(ana, "I am from the fire") == [1, 2]
   expect run.say(ben, "up") == [3]
-  expect run.follower.misses(run.stage).is_empty()
+  expect run.misses().is_empty()
 }
 
 test "cutting into an absent member's line is early, unless the relay was holding it back" {
   var run = Run(stage_with([ana]), 3)
   _ = run.say(ana, boat)
-  expect run.follower.misses(run.stage) == [Miss { line: 4, voice: ana, mark: :early }]
+  expect run.misses() == [Miss { line: 4, voice: ana, mark: :early }]
 
   run = Run(stage_with([ana]), 0)
   _ = run.say(ana, refrain)
   _ = run.say(ana, boat)
-  expect run.follower.misses(run.stage) == [Miss { line: 0, voice: ana, mark: :skipped }]
+  expect run.misses() == [Miss { line: 0, voice: ana, mark: :skipped }]
 }
 
 type TimingIndex = Size where it < 8

@@ -1,7 +1,7 @@
 // What the rehearsal tells its performers. A line is a position in the stage's script.
-import ./follow { Heard, Miss }
-import ./place { Note }
-import ./script { Script, Voice }
+import ./follow { Heard }
+import ./report { Report }
+import ./script { Voice }
 
 // Something that everyone is told.
 pub type Notice =
@@ -17,18 +17,6 @@ pub type Notice =
   | round_counted(streak: Size, goal: Size)
   | drill_done
   | drill_stopped
-
-pub type Ending = finished | stopped
-
-// `likely` is the running time of the whole poem, however much of it this pass covered.
-pub data Report {
-  script: Frozen<Script>,  // The one that its lines are in, since the stage may go on to another.
-  ending: Ending,
-  misses: List<Miss>,
-  notes: List<Note>,
-  took: Duration,
-  likely: Duration,
-}
 
 // Why a command was refused. Only the one who sent it is told.
 pub table Refusal | message: Str {

@@ -1,9 +1,11 @@
-// One run through the poem, or through the passage of a drill. Only this module can make a Speech
-// or a Hint.
+// One run through the poem, or through the passage of a drill.
+//
+// Only this module can make a Speech or a Hint.
 import unicode
-import ./follow { Follower, Miss }
+import ./follow { Follower }
 import ./notice { Notice, Refusal }
 import ./pace { Paces }
+import ./report { Miss }
 import ./script { Share, Voice }
 import ./stage { Stage }
 
@@ -249,7 +251,7 @@ pub fn Pass.end(take self, stage: Stage, now: MonotonicTime) -> List<Miss> {
   overdue = @overdue_shares(stage, now)
   @lapses.extend(overdue)
   for (line, voice) in overdue { @follower.sure_place().set_mark(line, voice, :late) }
-  add_lapses(@follower.misses(stage), @lapses)
+  add_lapses(report.find_misses(@follower, stage), @lapses)
 }
 
 // A lapse is late, unless it's already listed for another reason.

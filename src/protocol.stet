@@ -1,9 +1,10 @@
 // The lines that go over a connection, in both directions.
 import unicode
 import ./drill { Goal }
-import ./notice { Notice, Report }
+import ./notice { Notice }
 import ./pass { Hint, Output, Speech }
 import ./rehearsal { Input, Rehearsal }
+import ./report { Report }
 import ./script { Script, Voice }
 import ./words { visible }
 

@@ -2,10 +2,11 @@
 import unicode
 import ./drill { Drill, Goal }
 import ./follow
-import ./notice { Ending, Notice, Refusal, Report }
+import ./notice { Notice, Refusal }
 import ./pace { Paces }
 import ./pass { Output, Pass }
 import ./place { Note }
+import ./report { Ending, Report, find_notes }
 import ./script { Script, Share, Voice }
 import ./stage { Stage }
 import ./words { Phrase }
@@ -477,7 +478,7 @@ fn Rehearsal.end_pass(edit self, ending: Ending, now: MonotonicTime) -> Report {
     script: @stage.script,
     ending,
     took: now - current.began_at,
-    notes: current.follower.notes(@stage),
+    notes: find_notes(current.follower, @stage),
     misses: current.end(@stage, now),
     likely: @paces.running_time(@poem.value),
   }

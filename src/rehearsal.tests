@@ -5,6 +5,7 @@ import ./drawn {
 }
 import ./helpers { Smudges, smudged }
 import ./protocol
+import ./report { Miss }
 
 test "when those present make no mistake, the relay fills in just the rest, in order" (
   verses: Verses,
@@ -142,7 +143,7 @@ fn lateness_after(take rehearsal: Rehearsal, input: Input, line: Size, voice: Vo
   }
 
   report = rehearsal.last_report else panic("the pass has ended")
-  [report.misses.has(follow.Miss { line, voice, mark: :late })]
+  [report.misses.has(Miss { line, voice, mark: :late })]
 }
 
 fn fits_line(rehearsal: Rehearsal, words: Words, line: Size) -> Bool {

@@ -5,8 +5,8 @@ import ./drawn {
   Member, Verse, VerseShare, Verses, Words, act, first_line, first_number, listen, pick,
   verse_share,
 }
-import ./notice { Report }
 import ./rehearsal { Rehearsal }
+import ./report { Report }
 
 // ## What gets typed
 
