@@ -1,31 +1,13 @@
 // Finds the place in the script from what the performers type.
 //
-// Each way to explain a typed line is a reading. One is dropped only if another beats it, being at
-// least as expected and at least as close in its words. If several are left, as when a refrain
-// comes out of turn, the follower keeps a place for each until a later line rules out the rest.
-//
-// A typo isn't a slip, so it never rules a reading out. But to forgive one mustn't rule out a line
-// that was typed to the letter either, so such words are read both ways.
+// Each way to explain a typed line is a reading, and follow/readings.stet finds the likeliest. If
+// there are several, as when a refrain comes out of turn, the follower keeps a place for each until
+// a later line rules out the rest.
+part follow/readings, follow/terms
+
 import ./place { Note, Place }
 import ./script { Fit, Voice }
 import ./stage { Stage }
-
-// A line that's within this many of the place may have crossed with someone else's.
-const nearby = 3
-
-// How a line relates to a place. A lower rank is more to be expected.
-pub table Timing | rank: Size {
-  due            | 0  // It's the speaker's turn for it.
-  uncued         | 0  // It's the speaker's next line, after some that the relay held back.
-  ahead          | 1  // It's the speaker's next line, and only the relay's come before it.
-  recent         | 1  // It has just gone by, so it's a late arrival or a correction.
-  in_doubt       | 1  // It's the speaker's next line, but has the words of a recent one too.
-  repeated       | 2  // It's the speaker's last line over again, after the poem has gone on.
-  borrowed       | 2  // It's someone else's line.
-  elsewhere      | 2
-}
-
-data Reading { place: Size, fit: Fit, timing: Timing }
 
 // What a typed line turned out to be.
 pub type Heard = off_script | unsure | line(Size, Timing)
@@ -166,11 +148,6 @@ pub fn Follower.mark_late(edit self, line: Size, voice: Voice) {
   }
 }
 
-// A jump is taken to come from the last place before it, which makes it the shortest.
-fn Follower.origin_of(self, line: Size) -> Size {
-  @places.find_last_where(place => place.line <= line) else 0
-}
-
 // Replaces the places with those that the readings lead to.
 fn Follower.follow_each(edit self, stage: Stage, voice: Voice, readings: [Reading]) {
   proved require every reading in readings { reading.place < @places.size }
@@ -273,353 +250,4 @@ fn distinct_places(take places: List<Place>) -> List<Place> {
   }
 
   kept
-}
-
-// ## Readings
-
-fn Follower.likeliest_readings(self, stage: Stage, voice: Voice, fits: [Fit]) -> List<Reading> {
-  claim every reading in result {
-    reading.place < @places.size
-      and fits.has(reading.fit)
-      and is_possible(stage, @places[reading.place], voice, reading.fit.line, reading.timing)
-  }
-
-  claim every index, place in @places {
-    every fit in fits {
-      if place.waits_for(stage, fit.line, voice)
-          and every rival in fits { fit.slips <= rival.slips } {
-        result.has(Reading { place: index, fit, timing: :due })
-      }
-    }
-  }
-
-  claim if @places is [place] and is_cued(stage, place) {
-    every fit in fits {
-      if is_likeliest_jump(stage, place, voice, fits, fit) {
-        result.has(Reading { place: 0, fit, timing: :elsewhere })
-      }
-    }
-  }
-
-  claim if has_exact_share(stage, voice, fits) {
-    any reading in result { reading.fit.is_exact and reading.timing is not :borrowed }
-  }
-
-  var readings = unbeaten(@find_readings(stage, voice, fits))
-  spells_own_line = fits.any(fit => fit.is_exact and stage.voices(fit.line).has(voice))
-  if spells_own_line and fits.any(fit => fit.slips == 0 and not fit.is_exact) {
-    added = @exact_readings(stage, voice, fits).filter(reading => not readings.has(reading))
-    readings.append(added)
-  }
-
-  readings
-}
-
-// The readings of lines that the words spell, as they'd stand if every other line had a slip more.
-fn Follower.exact_readings(self, stage: Stage, voice: Voice, fits: [Fit]) -> List<Reading> {
-  claim every reading in result {
-    reading.place < @places.size
-      and fits.has(reading.fit)
-      and is_possible(stage, @places[reading.place], voice, reading.fit.line, reading.timing)
-  }
-
-  claim if has_exact_share(stage, voice, fits) {
-    any reading in result { reading.fit.is_exact and reading.timing is not :borrowed }
-  }
-
-  claim if @places is [place] and is_cued(stage, place) {
-    every fit in fits {
-      if stage.has_share(fit.line, voice) and is_spelled_afar(place, fits, fit) {
-        result.has(Reading { place: 0, fit, timing: :elsewhere })
-      }
-    }
-  }
-
-  strict = fits.map(fit => if fit.is_exact { fit } else { Fit { ..fit, slips: fit.slips + 1 } })
-  unbeaten(@find_readings(stage, voice, strict)).filter(reading => reading.fit.is_exact)
-}
-
-fn Follower.find_readings(self, stage: Stage, voice: Voice, fits: [Fit]) -> List<Reading> {
-  claim every reading in result {
-    reading.place < @places.size
-      and fits.has(reading.fit)
-      and is_possible(stage, @places[reading.place], voice, reading.fit.line, reading.timing)
-  }
-
-  claim every index, place in @places {
-    every fit in fits {
-      if place.waits_for(stage, fit.line, voice) {
-        result.has(Reading { place: index, fit, timing: :due })
-      }
-    }
-  }
-
-  claim if @places is [place] and is_cued(stage, place) {
-    every reading in result {
-      reading.timing is :elsewhere | :borrowed or not is_far(place, fits, reading.fit)
-    }
-  }
-
-  claim if @places is [place] and is_cued(stage, place) {
-    every fit in fits {
-      if stage.has_share(fit.line, voice) and is_far(place, fits, fit) {
-        result.has(Reading { place: 0, fit, timing: :elsewhere })
-      }
-    }
-  }
-
-  claim every fit in fits {
-    if stage.has_share(fit.line, voice) {
-      any reading in result { reading.fit == fit and reading.timing is not :borrowed }
-    }
-  }
-
-  var readings = List<Reading>()
-  for index, place in @places {
-    turn = Turn(stage, place, voice, fits)
-    for fit in fits {
-      if turn.timing_of(fit.line) is some(timing) {
-        is_uncued = timing is :ahead and not @is_sure()
-        readings.push(Reading {
-          place: index,
-          fit,
-          timing: if is_uncued { :uncued } else { timing },
-        })
-      }
-    }
-  }
-
-  // When it's surely the speaker's turn, words that stray toward someone else's are just a slip.
-  is_in_turn = @is_sure() and readings.any(reading => reading.timing is :due)
-  for fit in fits {
-    if not stage.voices(fit.line).has(voice) {
-      if not is_in_turn { readings.push(Reading { place: 0, fit, timing: :borrowed }) }
-    } else if not readings.any(reading => reading.timing is :repeated and reading.fit == fit) {
-      readings.push(Reading { place: @origin_of(fit.line), fit, timing: :elsewhere })
-    }
-  }
-
-  readings
-}
-
-// Returns the readings that no other beats, with the most expected first.
-fn unbeaten(readings: [Reading]) -> List<Reading> {
-  claim every reading in result { readings.has(reading) }
-  claim every reading in readings {
-    result.has(reading) or any other in result { beats(other, reading) }
-  }
-
-  var kept = List<Reading>()
-  for rank in 0..=Timing.elsewhere.rank {
-    invariant every reading in kept { readings.has(reading) and reading.timing.rank < rank }
-    invariant every reading in readings {
-      reading.timing.rank >= rank
-        or kept.has(reading)
-        or any other in kept { beats(other, reading) }
-    }
-
-    peers = readings.filter(reading => reading.timing.rank == rank)
-    fewest = peers.map(reading => reading.fit.slips).min() else continue
-    if kept.all(reading => fewest < reading.fit.slips) {
-      kept.append(peers.filter(reading => reading.fit.slips == fewest))
-    }
-  }
-
-  kept
-}
-
-// The lines that one voice might say at one place without it being a jump.
-type Turn { lines: List<(Size, Timing)> }
-
-fn Turn.timing_of(self, line: Size) -> Timing? { (try @lines.first_where(it => it.0 == line)).1 }
-
-fn Turn.new(stage: Stage, place: Place, voice: Voice, fits: [Fit]) -> Turn {
-  claim every (line, timing) in result.lines { is_possible(stage, place, voice, line, timing) }
-  claim if place.waits_for(stage, place.line, voice) { result.timing_of(place.line) == :due }
-  claim if is_cued(stage, place) {
-    every fit in fits {
-      if is_far(place, fits, fit) { result.timing_of(fit.line) is none }
-    }
-  }
-
-  next_line = place.next_line_of(stage, voice)
-  is_up_next = next_line is some(line) and is_clear_until(stage, place, line)
-
-  // A repeat grows less likely as the poem goes on, but never less so than cutting in early.
-  var lines = recent_lines(stage, place, voice).map(line => {
-    may_be_early = is_up_next and next_line is some(next) and fits_as_well(fits, next, line)
-    is_stale = line == place.latest_line(voice) and line + 1 < place.line and not may_be_early
-    (line, if is_stale { Timing.repeated } else { :recent })
-  })
-
-  may_be_recent = next_line is some(next)
-    and lines.any(((line, timing)) => timing is :recent and fits_as_well(fits, line, next))
-
-  if next_line is some(next) {
-    if is_due(stage, place, next) {
-      lines.push((next, :due))
-    } else if is_up_next {
-      lines.push((next, :ahead))
-    } else if may_be_recent and next <= place.line + nearby {
-      lines.push((next, :in_doubt))
-    }
-  }
-
-  Turn { lines }
-}
-
-// A line that fits less well mustn't make another more expected, which would rule out its refrains.
-fn fits_as_well(fits: [Fit], line: Size, other: Size) -> Bool {
-  fit = fits.first_where(it => it.line == line) else return false
-  fits.all(it => it.line != other or fit.slips <= it.slips)
-}
-
-// In a run of lines that the same voices share, a quick typist may be ahead of the others.
-fn is_due(stage: Stage, place: Place, next: Size) -> Bool {
-  claim every voice: Voice {
-    if result and place.line < next and stage.has_share(next, voice) {
-      stage.has_share(place.line, voice)
-    }
-  }
-
-  every line in place.line..next { stage.voices(line) == stage.voices(next) }
-}
-
-fn is_clear_until(stage: Stage, place: Place, next: Size) -> Bool {
-  claim if is_cued(stage, place) and place.line < next { not result }
-
-  every line in place.line..next { place.is_begun(stage, line) or not stage.is_attended(line) }
-}
-
-// To say a line from before the speaker's latest, or from before one that was never heard, is to
-// go back.
-fn recent_lines(stage: Stage, place: Place, voice: Voice) -> List<Size> {
-  claim every line in result {
-    if place.owes(place.line, voice) {
-      place.line - nearby <= line < place.line and stage.has_share(line, voice)
-    } else {
-      line >= place.line
-    }
-  }
-
-  latest = place.latest_line(voice)
-  if latest is some(line) and line >= place.line { return [line] }
-  var lines = List<Size>()
-  for line in reverse max(place.line - nearby, latest else 0)..place.line {
-    if stage.voices(line).has(voice) { lines.push(line) }
-    if not place.was_heard(stage, line) { break }
-  }
-
-  lines
-}
-
-// ## Terms for the claims
-
-pub spec fn Follower.waits_for(self, stage: Stage, line: Size, voice: Voice) -> Bool {
-  any place in @places { place.waits_for(stage, line, voice) }
-}
-
-pub spec fn Follower.waits_for_both(
-  self,
-  stage: Stage,
-  line: Size,
-  one: Voice,
-  other: Voice,
-) -> Bool {
-  any place in @places {
-    place.waits_for(stage, line, one) and place.waits_for(stage, line, other)
-  }
-}
-
-pub spec fn Follower.counts_as_said(self, line: Size, voice: Voice) -> Bool {
-  not all_owe(@places, line, voice)
-}
-
-spec fn all_owe(places: [Place], line: Size, voice: Voice) -> Bool {
-  every place in places { place.owes(line, voice) }
-}
-
-pub spec fn Follower.has_note(self, note: Note) -> Bool { any_has_note(@places, note) }
-
-spec fn any_has_note(places: [Place], note: Note) -> Bool {
-  any place in places { place.has_note(note) }
-}
-
-// The note is this voice's, and has the words and the line of this fit.
-pub spec fn is_note_on(note: Note, voice: Voice, fit: Fit) -> Bool {
-  note.voice == voice and note.line == fit.line and fit.note == note.words
-}
-
-pub spec fn Follower.holds(self, line: Int) -> Bool {
-  any place in @places { place.line == line }
-}
-
-// The words fit this line better than they do the one that's due, or any of the last three.
-spec fn is_far(place: Place, fits: [Fit], fit: Fit) -> Bool {
-  every rival in fits {
-    if place.line - 3 <= rival.line <= place.line { rival.slips > fit.slips }
-  }
-}
-
-// The words spell this line, and neither the one that's due nor any of the last three.
-spec fn is_spelled_afar(place: Place, fits: [Fit], fit: Fit) -> Bool {
-  fit.is_exact and every rival in fits {
-    if place.line - 3 <= rival.line <= place.line { not rival.is_exact }
-  }
-}
-
-// It's a line of this voice's that's far from the place, and no line fits better.
-pub spec fn is_likeliest_jump(
-  stage: Stage,
-  place: Place,
-  voice: Voice,
-  fits: [Fit],
-  fit: Fit,
-) -> Bool {
-  stage.has_share(fit.line, voice)
-    and (is_far(place, fits, fit) or is_spelled_afar(place, fits, fit))
-    and every rival in fits { fit.slips <= rival.slips }
-}
-
-// The words have just the letters of a line of this voice's.
-pub spec fn has_exact_share(stage: Stage, voice: Voice, fits: [Fit]) -> Bool {
-  any fit in fits { fit.is_exact and stage.has_share(fit.line, voice) }
-}
-
-// A connected performer's line is due, and hasn't been begun.
-pub spec fn is_cued(stage: Stage, place: Place) -> Bool {
-  place.is_fresh() and any voice: Voice { place.waits_for(stage, place.line, voice) }
-}
-
-// A line is the speaker's own, unless it's borrowed, or the place has it as the one they just said.
-spec fn is_possible(stage: Stage, place: Place, voice: Voice, line: Size, timing: Timing) -> Bool {
-  stage.has_share(line, voice)
-    or timing is :borrowed
-    or (timing is :recent and not place.owes(place.line, voice))
-}
-
-spec fn beats(one: Reading, other: Reading) -> Bool {
-  one.timing.rank <= other.timing.rank
-    and one.fit.slips <= other.fit.slips
-    and (one.timing.rank < other.timing.rank or one.fit.slips < other.fit.slips)
-}
-
-// The speaker's line is due or is a jump, and nobody has begun the line that's due.
-spec fn is_plain(stage: Stage, from: Place, voice: Voice, reading: Reading) -> Bool {
-  from.is_fresh()
-    and stage.has_share(reading.fit.line, voice)
-    and (reading.timing is :elsewhere or (reading.timing is :due and reading.fit.line == from.line))
-}
-
-// The place is waiting for `other`, and this reading of someone else's words is no reason to stop.
-spec fn leaves_waiting(
-  stage: Stage,
-  from: Place,
-  voice: Voice,
-  reading: Reading,
-  other: Voice,
-) -> Bool {
-  other != voice
-    and from.waits_for(stage, from.line, other)
-    and (reading.timing is :recent or reading.fit.line == from.line)
 }
