@@ -1,6 +1,8 @@
 // One run through the poem, or through the passage of a drill.
 //
 // Only this module can make a Speech or a Hint.
+part pass/overdue
+
 import unicode
 import ./follow { Follower }
 import ./notice { Notice, Refusal }
@@ -29,8 +31,7 @@ pub type Pass {
   // For each line that has had a hint, the size in bytes of its latest.
   pub readonly hinted: Map<Size, Size> = Map(),
 
-  // The shares that had become overdue, and weren't excused. They're kept apart from the places,
-  // since no later doubt or going back can undo that.
+  // The shares that were overdue when the wait for them ended. See pass/overdue.stet.
   pub readonly lapses: Set<Share> = Set(),
 
   // There has been doubt, the place has gone back or been moved by a command, or someone with a
@@ -61,24 +62,6 @@ pub spec fn Pass.is_sure_of(self, line: Size) -> Bool {
   @follower.places.size == 1 and @follower.places[0].line == line
 }
 
-// The place is certain, and this voice has owed its share of that line for too long, having been
-// here and unprompted since the cue.
-pub spec fn Pass.is_overdue(self, stage: Stage, share: Share, now: MonotonicTime) -> Bool {
-  (line, voice) = share
-  @follower.places is [place]
-    and place.waits_for(stage, line, voice)
-    and @timed.has(voice)
-    and pace.is_overdue(stage.script.lines[line], now - @cued_at)
-}
-
-// Each share that was overdue or a lapse before is still one or the other, and no lapse is lost.
-spec fn Pass.excuses_nobody(self, stage: Stage, before: Pass, now: MonotonicTime) -> Bool {
-  opaque
-  (every share in before.lapses { @lapses.has(share) }) and every share: Share {
-    if before.is_overdue(stage, share, now) { @is_overdue(stage, share, now) or @lapses.has(share) }
-  }
-}
-
 pub spec fn Pass.differs_only_in_hints(self, other: Pass) -> Bool {
   identical(self, Pass { ..other, hinted: @hinted })
 }
@@ -93,31 +76,6 @@ fn Pass.cue(edit self, stage: Stage, now: MonotonicTime) {
   @cued_at = now
   @timed = stage.present
   @is_cue_exact = @due_line(stage) is some(line) and not @follower.places[0].is_begun(stage, line)
-}
-
-// The shares of the line that's due which have yet to be said, and have run out of time.
-fn Pass.overdue_shares(self, stage: Stage, now: MonotonicTime) -> List<Share> {
-  claim every share: Share { result.has(share) == @is_overdue(stage, share, now) }
-
-  line = @due_line(stage) else return []
-  if not pace.is_overdue(stage.script.lines[line], now - @cued_at) { return [] }
-  @follower.places[0].awaited(stage).filter(voice => @timed.has(voice)).map(voice => (line, voice))
-}
-
-// Call this with the shares that were overdue before a step. One that's still due isn't a lapse
-// yet, since a cut or leaving may excuse it.
-fn Pass.keep_lapses(edit self, stage: Stage, overdue: [Share], now: MonotonicTime) {
-  claim identical(self, Pass { ..old self, lapses: @lapses })
-  claim every share in old @lapses { @lapses.has(share) }
-  claim every share in overdue { @lapses.has(share) or @is_overdue(stage, share, now) }
-  claim if every share in overdue { (old self).is_overdue(stage, share, now) } {
-    identical(self, old self)
-  }
-
-  still_due = @overdue_shares(stage, now)
-  for share in overdue {
-    if not still_due.has(share) { @lapses.add(share) }
-  }
 }
 
 // ## Performers
@@ -152,10 +110,9 @@ pub fn Pass.hear(
 
   before = @follower.lines()
   overdue = @overdue_shares(stage, now)
-  is_overdue = overdue.has((before[0], voice))
   heard = @follower.hear(stage, voice, text)
   after = @follower.lines()
-  if is_overdue and heard is not :off_script { @follower.mark_late(before[0], voice) }
+  if heard is not :off_script { @mark_said_late(overdue, voice) }
   if heard is :line(line, :due) and before == [line] {
     @time_line(stage, edit paces, voice, line, now)
   }
@@ -227,9 +184,11 @@ pub fn Pass.skip(edit self, stage: Stage, now: MonotonicTime) -> Output {
   claim @excuses_nobody(stage, old self, now)
 
   line = @due_line(stage) else fail Refusal.unsure
-  @lapses.extend(@overdue_shares(stage, now))
+  overdue = @overdue_shares(stage, now)
   @follower.sure_place().skip_to(stage, line + 1)
-  @go_to(stage, line + 1, now)
+  output = @go_to(stage, line + 1, now)
+  @keep_lapses(stage, overdue, now)
+  output
 }
 
 // This is a cut that the group chose, so nobody misses a cue by it.
@@ -238,34 +197,6 @@ pub fn Pass.go_to(edit self, stage: Stage, line: Size, now: MonotonicTime) -> Ou
   @follower.go_to(stage, line)
   @cue(stage, now)
   Output { notices: [:place(@follower.lines())] }
-}
-
-// Returns the cues that were missed, including one that's overdue as the pass ends.
-pub fn Pass.end(take self, stage: Stage, now: MonotonicTime) -> List<Miss> {
-  claim every share: Share {
-    if (old self).lapses.has(share) or (old self).is_overdue(stage, share, now) {
-      lists(result, share)
-    }
-  }
-
-  overdue = @overdue_shares(stage, now)
-  @lapses.extend(overdue)
-  for (line, voice) in overdue { @follower.sure_place().set_mark(line, voice, :late) }
-  add_lapses(report.find_misses(@follower, stage), @lapses)
-}
-
-// A lapse is late, unless it's already listed for another reason.
-fn add_lapses(misses: [Miss], lapses: Set<Share>) -> List<Miss> {
-  claim every share in lapses { lists(result, share) }
-
-  listed = Set.of(misses.map(miss => (miss.line, miss.voice)))
-  unlisted = lapses.keys().filter(share => not listed.has(share))
-  late = unlisted.map(((line, voice)) => Miss { line, voice, mark: :late })
-  (misses + late).sorted_by(miss => (miss.line, miss.voice))
-}
-
-pub spec fn lists(misses: [Miss], share: Share) -> Bool {
-  any miss in misses { miss.line == share.0 and miss.voice == share.1 }
 }
 
 // ## The relay's own voice
@@ -292,8 +223,9 @@ pub fn Pass.prompt(edit self, stage: Stage, now: MonotonicTime) -> Output {
   line = @due_line(stage) else fail Refusal.unsure
   if not stage.is_attended(line) { fail Refusal.on_its_way }
   speech = @give(stage, line, is_prompt: true) else fail Refusal.already_given
-  @lapses.extend(@overdue_shares(stage, now))
+  overdue = @overdue_shares(stage, now)
   @timed = Set()
+  @keep_lapses(stage, overdue, now)
   edit place = @follower.sure_place()
   for voice in place.awaited(stage) { place.set_mark(line, voice, :prompted) }
   Output { speech }
