@@ -6,6 +6,7 @@ part pass/overdue
 import unicode
 import ./follow { Follower }
 import ./notice { Notice, Refusal }
+import ./outcome { Outcome }
 import ./pace { Paces }
 import ./report { Miss }
 import ./script { Share, Voice }
@@ -108,34 +109,20 @@ pub fn Pass.hear(
     }
   }
 
-  before = @follower.lines()
   overdue = @overdue_shares(stage, now)
+  before = @follower.lines()
   heard = @follower.hear(stage, voice, text)
-  after = @follower.lines()
+  outcome = Outcome { heard, before, after: @follower.lines() }
+
+  if outcome.line_in_turn() is some(line) { @time_line(stage, edit paces, voice, line, now) }
+  if outcome.is_disruptive() { @is_disrupted = true }
+  if outcome.has_moved() { @cue(stage, now) }
   if heard is not :off_script { @mark_said_late(overdue, voice) }
-  if heard is :line(line, :due) and before == [line] {
-    @time_line(stage, edit paces, voice, line, now)
-  }
-
-  went_back = heard is :line(line, :elsewhere) and line < before[0]
-  if heard is :unsure or after.size > before.size or went_back { @is_disrupted = true }
-
-  if after != before { @cue(stage, now) }
   @keep_lapses(stage, overdue, now)
-
-  var notices: List<Notice> = [:said(voice, heard, text)]
-  if after == before { return Output { notices } }
-
-  if heard is :line(line, _) and after == [line + 1] {
-    absent = stage.voices(line).filter(other => not stage.present.has(other))
-    if not absent.is_empty() { notices.push(:counted_in(line, absent)) }
-  }
-
-  is_smooth = before.size == 1 and after.size == 1 and heard is not :unsure | :line(_, :elsewhere)
-  if not is_smooth { notices.push(:place(after)) }
-  Output { notices }
+  Output { notices: outcome.notices(stage, voice, text) }
 }
 
+// Learns this voice's pace for the line that it has just said, if the time was a fair one.
 fn Pass.time_line(
   edit self,
   stage: Stage,
