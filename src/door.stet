@@ -1,10 +1,9 @@
 // Decides whose part a new connection gets.
 import net
-import unicode
 import server/auth_throttle
 import server/config
 import ./script { Script, Voice, name_key }
-import ./words { visible }
+import ./typed
 
 // Without tokens, anyone who can reach the relay may take any part.
 pub data Door { poem: Frozen<Script>, tokens: config.Tokens? }
@@ -21,12 +20,12 @@ pub fn Door.how_to_join(self) -> Str {
 }
 
 pub fn Door.admit(self, socket: net.Conn, first_line: Str) -> Voice fails Denial {
-  words = unicode.words(first_line).filter(word => not visible(word).is_empty())
-  ["/join", name, ..] = words else fail Denial.not_joining
+  arguments = typed.join_arguments(first_line) else fail Denial.not_joining
+  name = arguments.first() else fail Denial.not_joining
   if @tokens is some(tokens) {
-    [_, _, token] = words else fail Denial.wrong_token
+    [_, token] = arguments else fail Denial.wrong_token
     check_token(socket, name, token, tokens)
-  } else if words.size > 2 {
+  } else if arguments.size > 1 {
     fail Denial.unknown_name
   }
 

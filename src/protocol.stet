@@ -1,12 +1,11 @@
 // The lines that go over a connection, in both directions.
-import unicode
 import ./drill { Goal }
 import ./notice { Notice }
 import ./pass { Hint, Output, Speech }
 import ./rehearsal { Input, Rehearsal }
 import ./report { Report }
 import ./script { Script, Voice }
-import ./words { visible }
+import ./typed
 
 pub type Request = act(Input) | who | report | help | quit | blank | unknown | too_long
 
@@ -31,10 +30,16 @@ pub const help = """
   """
 
 pub fn parse(voice: Voice, line: [u8]) -> Request {
-  text = printable(line)
-  words = unicode.split_where(text, is_gap).filter(word => not word.is_empty())
+  // A line that the door takes for a join is never said to everyone, so its token stays private.
+  claim if typed.join_arguments(line.utf8_lossy()) is not none { result is not :act(:say(_, _)) }
+
+  text = typed.printable(line.utf8_lossy())
+  words = typed.command_words(text)
   if words.is_empty() { return :blank }
-  if not line.starts_with("/") and not is_join(words) { return :act(:say(voice, text)) }
+  if not line.starts_with("/") and not typed.looks_like_join(words) {
+    return :act(:say(voice, text))
+  }
+
   match words {
     ["/start"] => :act(:start(1))
     ["/start", word] if parse_number(word) is some(number) => :act(:start(number))
@@ -53,15 +58,6 @@ pub fn parse(voice: Voice, line: [u8]) -> Request {
   }
 }
 
-// The door allows spaces and invisible marks before a join, and one that's sent again mustn't give
-// its token away.
-fn is_join(words: [Str]) -> Bool {
-  words.map(visible).first_where(word => word != "") == "/join"
-}
-
-// In a command, a direction mark counts as a space.
-fn is_gap(char: Char) -> Bool { char.is_space() or char.is_unsafe_to_print() }
-
 fn parse_drill(from: Str, to: Str, times: Str) -> Request? {
   goal = try Goal.of(try times.to_int())
   :act(:drill(try parse_number(from), try parse_number(to), goal))
@@ -70,17 +66,6 @@ fn parse_drill(from: Str, to: Str, times: Str) -> Request? {
 fn parse_number(word: Str) -> Int? {
   number = try word.to_int()
   if number >= 1 { number } else { none }
-}
-
-// With a control character, a performer's line could pass for one of the relay's.
-fn printable(line: [u8]) -> Text {
-  var text = ""
-  for char in line.utf8_lossy().chars {
-    is_control = char.is_unsafe_to_print() and not unicode.is_default_ignorable(char)
-    text.push_char(if is_control { ' ' } else { char })
-  }
-
-  unicode.trim(text)
 }
 
 // The script is the stage's, so in a drill it has only the passage's lines.
