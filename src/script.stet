@@ -20,7 +20,7 @@ pub data Line {
   voices: List<Voice>,  // In the cast's order. A shared line has several.
   text: Text,
   phrase: Phrase,
-  id: Text = "",  // It depends only on the words, and on how many earlier lines have the same ones.
+  id: Text,  // It depends only on the words, and on how many earlier lines have the same ones.
 }
 
 pub type Script { pub readonly cast: List<Text>, pub readonly lines: List<Line> }
@@ -44,23 +44,19 @@ pub Invalid is Shown {
   fn text(self) -> LogLine { "line {@number} of the script: {@problem.message}" }
 }
 
-// Whether the line's text is all that follows the first colon on its own row of the file, apart
-// from the space at either end.
-spec fn is_as_written(line: Line, rows: [Str]) -> Bool {
-  row = rows.get(line.number - 1) else return false
-  words = unicode.trim(row).cut(':').1 else return false
-  is_to_be_said(row) and line.text == unicode.trim(words)
-}
+// ## Reading the file
 
-spec fn is_to_be_said(row: Str) -> Bool {
-  unicode.trim(visible(row)).size > 0 and not unicode.trim(visible(row)).starts_with("#")
-}
+// Who `All` means is only known once the whole script has been read.
+type Speakers = everyone | named(List<Voice>)
+
+// What one row of the file gives, without anything that depends on the other rows.
+data Entry { number: Size, speakers: Speakers, text: Text }
 
 fn rows_of(source: Str) -> List<Str> { source.trim_prefix("\u{feff}").lines() }
 
 pub fn parse(source: Str) -> Script fails Invalid {
   claim if succeeds {
-    every line in result.lines { is_as_written(line, rows_of(source)) }
+    every line in result.lines { is_as_written(line.number, line.text, rows_of(source)) }
   }
 
   // No line is left out or comes twice, and they're in the file's order.
@@ -72,35 +68,64 @@ pub fn parse(source: Str) -> Script fails Invalid {
     every i in 1..result.lines.size { result.lines[i - 1].number < result.lines[i].number }
   }
 
-  var cast = List<Text>(), lines = List<Line>()
-  rows = rows_of(source)
+  (cast, entries) = read_rows(rows_of(source))
+  ids = line_ids(entries)
+  lines = List.filled_by(entries.size, at => Line(entries[at], ids[at], cast.size))
+  Script { cast, lines }
+}
+
+// Returns the cast, and an entry for each row that has something to say.
+fn read_rows(rows: [Str]) -> (List<Text>, List<Entry>) fails Invalid {
+  claim if succeeds {
+    spec entries = result.1
+    (every entry in entries { is_as_written(entry.number, entry.text, rows) })
+      and entries.size == rows.count(row => is_to_be_said(row))
+      and every i in 1..entries.size { entries[i - 1].number < entries[i].number }
+  }
+
+  var cast = List<Text>(), entries = List<Entry>()
   for index, row in rows {
-    invariant every line in lines { is_as_written(line, rows) and line.number <= index }
-    invariant lines.size == rows[..index].count(done => is_to_be_said(done))
+    invariant every entry in entries {
+      is_as_written(entry.number, entry.text, rows) and entry.number <= index
+    }
+
+    invariant entries.size == rows[..index].count(done => is_to_be_said(done))
 
     number = index + 1
     if has_odd_line_break(row) { fail Invalid { number, problem: :odd_line_break } }
     if is_blank_or_comment(row) { continue }
-    if lines.size >= max_lines { fail Invalid { number, problem: :too_many_lines } }
-    lines.push(parse_line(edit cast, number, unicode.trim(row)) catch problem {
+    if entries.size >= max_lines { fail Invalid { number, problem: :too_many_lines } }
+    entries.push(read_entry(edit cast, number, unicode.trim(row)) catch problem {
       fail Invalid { number, problem }
     })
   }
 
   if cast.is_empty() { fail Invalid { number: max(rows.size, 1), problem: :nobody } }
+  (cast, entries)
+}
 
-  var repeats = Map<Text, Int>()
-  for edit line in lines {
-    spelling = words.spelling(line.text)
+// Saved paces go by these ids, so how they're made mustn't change.
+fn line_ids(entries: [Entry]) -> List<Text> {
+  var ids = List<Text>(), repeats = Map<Text, Int>()
+  for entry in entries {
+    spelling = words.spelling(entry.text)
     edit earlier = repeats.get_or_insert(spelling, 0)
-    line.id = codec.hex(sha256.sha256("{earlier} {spelling}"))
+    ids.push(codec.hex(sha256.sha256("{earlier} {spelling}")))
     earlier += 1
-
-    // Who `All` means is only known once the whole script has been read.
-    if line.voices.is_empty() { line.voices = List.filled_by(cast.size, voice => voice) }
   }
 
-  Script { cast, lines }
+  ids
+}
+
+fn Line.new(entry: Entry, id: Text, cast_size: Size) -> Line {
+  claim result.number == entry.number and result.text == entry.text
+
+  voices: List<Voice> = match entry.speakers {
+    :everyone => List.filled_by(cast_size, voice => voice)
+    :named(named) => named.sorted()
+  }
+
+  Line { number: entry.number, voices, text: entry.text, phrase: Phrase(entry.text), id }
 }
 
 // Some editors show these as the end of a line, so what follows one would seem to be another's.
@@ -113,23 +138,25 @@ fn is_blank_or_comment(row: Str) -> Bool {
   unicode.trim(shown).is_empty() or unicode.trim(shown).starts_with("#")
 }
 
-// Adds any new names to the cast. A line for `All` is returned with no voices.
-fn parse_line(edit cast: List<Text>, number: Size, content: Str) -> Line fails Problem {
+// Adds any new names to the cast.
+fn read_entry(edit cast: List<Text>, number: Size, content: Str) -> Entry fails Problem {
   if content.bytes.any(byte => byte < ' ' and byte != '\t') { fail Problem.control_character }
   (heading, rest) = content.cut(':')
   text = unicode.trim(rest else fail Problem.no_speaker)
   if text.is_empty() { fail Problem.no_words }
   if text.size > max_text_size { fail Problem.too_long }
-
-  speakers = visible(heading)
-  if speakers.chars.any(char => char is ',' | '&' | '/') { fail Problem.joined_names }
-  var voices = List<Voice>()
-  if not means_everyone(speakers) {
-    for name in speakers.split('+') { voices.push_unique(enroll(edit cast, unicode.trim(name))) }
-  }
-
-  Line { number, voices: voices.sorted(), text, phrase: Phrase(text) }
+  Entry { number, speakers: read_speakers(edit cast, visible(heading)), text }
 }
+
+fn read_speakers(edit cast: List<Text>, heading: Str) -> Speakers fails Problem {
+  if heading.chars.any(char => char is ',' | '&' | '/') { fail Problem.joined_names }
+  if means_everyone(heading) { return :everyone }
+  var voices = List<Voice>()
+  for name in heading.split('+') { voices.push_unique(enroll(edit cast, unicode.trim(name))) }
+  :named(voices)
+}
+
+// ## Names
 
 // Two spellings are the same performer if they have the same key.
 pub fn name_key(name: Str) -> Text { unicode.name_key(visible(name)) }
@@ -153,6 +180,8 @@ fn find_name(cast: [Text], name: Str) -> Voice? {
 }
 
 pub fn Script.find_voice(self, name: Str) -> Voice? { find_name(@cast, name) }
+
+// ## Lines
 
 // Returns the position of the first line to say at or after this line of the file.
 pub fn Script.first_line_from(self, number: Int) -> Size? {
@@ -182,18 +211,6 @@ pub data Fit {
   note: Frozen<Text>? = none,  // The words with their slips marked, if they have any.
 } where slips == 0 or not is_exact
 
-// The words are this line, and no other has fewer slips.
-pub spec fn is_best_fit(fits: [Fit], line: Size) -> Bool {
-  any fit in fits {
-    fit.line == line and every other in fits { fit.slips <= other.slips }
-  }
-}
-
-// The words have just the letters of this line.
-pub spec fn spells(fits: [Fit], line: Size) -> Bool {
-  any fit in fits { fit.line == line and fit.is_exact }
-}
-
 pub fn Script.find_fits(self, text: Str) -> List<Fit> {
   claim every fit in result {
     fit.line < @lines.size
@@ -209,4 +226,30 @@ pub fn Script.find_fits(self, text: Str) -> List<Fit> {
   }
 
   fits
+}
+
+// ## Terms for the claims
+
+// Whether the text is all that follows the first colon on that row of the file, apart
+// from the space at either end.
+spec fn is_as_written(number: Size, text: Str, rows: [Str]) -> Bool {
+  row = rows.get(number - 1) else return false
+  words = unicode.trim(row).cut(':').1 else return false
+  is_to_be_said(row) and text == unicode.trim(words)
+}
+
+spec fn is_to_be_said(row: Str) -> Bool {
+  unicode.trim(visible(row)).size > 0 and not unicode.trim(visible(row)).starts_with("#")
+}
+
+// The words are this line, and no other has fewer slips.
+pub spec fn is_best_fit(fits: [Fit], line: Size) -> Bool {
+  any fit in fits {
+    fit.line == line and every other in fits { fit.slips <= other.slips }
+  }
+}
+
+// The words have just the letters of this line.
+pub spec fn spells(fits: [Fit], line: Size) -> Bool {
+  any fit in fits { fit.line == line and fit.is_exact }
 }
