@@ -21,7 +21,7 @@ Tests cite these by number.
 16. A mark that I can't see never changes whose line it is, or whether I said it right.
 
 ## Other rules
-These are the ones that neither SPEC.md nor README.md gives.
+These are the ones that neither SPEC.md nor README.md gives. README.md also lists the four cases where the relay is known to break a rule.
 
 **The script**
 - A line with an ASCII control character below the space is refused, unless that's a tab. `All` means those who are named somewhere, so nobody can be only in `All` lines.
